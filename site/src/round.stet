@@ -1,0 +1,160 @@
+// One deal: two hands, three planks, and the turns that the teams take.
+import json { Json }
+import ./family { Child, Team, Uncle }
+import ./plank { Plank, Rider, Seat, seat_count }
+
+pub const hand_size = 6
+pub const plank_count = 3
+pub const blankets_each = 2
+
+pub type PlankIndex = Int where 0 <= it < plank_count
+
+// A hidden child is a card played face down, which takes one of the team's blankets.
+pub data Move { child: Child, plank: PlankIndex, seat: Seat, is_hidden: Bool = false }
+pub Move is Json
+
+pub fn Move.rider(self, team: Team, turn: Int) -> Rider {
+  Rider { child: @child, team, seat: @seat, is_hidden: @is_hidden, turn }
+}
+
+pub data Side { hand: List<Child>, blankets: Size = blankets_each }
+
+pub data Round {
+  yours: Side,
+  rivals: Side,
+  planks: [Plank; plank_count],
+  next: Team,
+  moves_made: Int = 0,
+}
+
+pub fn Round.deal(deck: [Child], uncles: [Uncle; plank_count], leader: Team) -> Round {
+  require deck.size >= 2 * hand_size
+
+  Round {
+    yours: Side { hand: deck[..hand_size] },
+    rivals: Side { hand: deck[hand_size..2 * hand_size] },
+    planks: [Plank(uncles[0]), Plank(uncles[1]), Plank(uncles[2])],
+    next: leader,
+  }
+}
+
+pub fn Round.side(self, team: Team) -> read Side {
+  if team == :you { @yours } else { @rivals }
+}
+
+// The team whose turn it is, or none once the round is over. A team with an empty hand is skipped.
+pub fn Round.mover(self) -> Team? {
+  claim (result is none)
+    == ((every plank in @planks { plank.outcome != :open })
+      or (@yours.hand.is_empty() and @rivals.hand.is_empty()))
+
+  if @planks.all(plank => plank.outcome != :open) { return none }
+  if not @side(@next).hand.is_empty() { return @next }
+  if not @side(@next.other()).hand.is_empty() { return @next.other() }
+  none
+}
+
+pub fn Round.allows(self, team: Team, move: Move) -> Bool {
+  @mover() == team
+    and @side(team).hand.has(move.child)
+    and @planks[move.plank].is_free(move.seat)
+    and (@side(team).blankets > 0 or not move.is_hidden)
+}
+
+// The game can't jam: a team whose turn it is has a move that it may make.
+pub proof fn mover_can_move(round: Round, team: Team) {
+  require round.mover() == team
+  claim any plank in 0..plank_count {
+    any seat in 1..=seat_count {
+      round.allows(team, Move { child: round.side(team).hand[0], plank, seat })
+    }
+  }
+}
+
+// Returns false if the move isn't allowed.
+pub fn Round.play(edit self, team: Team, move: Move) -> Bool {
+  spec before = old self
+  claim result == before.allows(team, move)
+  claim if not result { identical(self, before) }
+
+  // The child takes the seat, the other planks are left alone, and the turn passes.
+  spec riders = before.planks[move.plank].riders + [move.rider(team, before.moves_made)]
+  claim if result { @planks[move.plank].riders == riders and @next != team }
+  claim every at in 0..plank_count {
+    at == move.plank or identical(@planks[at], before.planks[at])
+  }
+
+  // If that settles the plank, every child of a team that didn't win it is back in that team's
+  // hand. No other child comes into a hand, and only the one who was played leaves.
+  claim every owner: Team, child: Child {
+    played = if owner == team and child == move.child { 1 } else { 0 }
+    returned = losers(@planks[move.plank], owner, child)
+    if result {
+      in_hand(self, owner, child) == in_hand(before, owner, child) - played + returned
+    }
+  }
+
+  // No child is ever lost, doubled or handed to the other team.
+  claim every owner: Team, child: Child {
+    copies(self, owner, child) == copies(before, owner, child)
+  }
+
+  // Hiding a child costs a blanket, and nothing else does.
+  claim every owner: Team {
+    used = if result and owner == team and move.is_hidden { 1 } else { 0 }
+    @side(owner).blankets == before.side(owner).blankets - used
+  }
+
+  if not @allows(team, move) { return false }
+  if team == :you { @yours.give_up(move) } else { @rivals.give_up(move) }
+  @planks[move.plank].seat(move.rider(team, @moves_made))
+  @yours.take_back(@planks[move.plank], :you)
+  @rivals.take_back(@planks[move.plank], :rival)
+  @next = team.other()
+  @moves_made += 1
+  true
+}
+
+fn Side.give_up(edit self, move: Move) {
+  require @hand.has(move.child)
+  claim every child: Child {
+    held(@hand, child) == held(old @hand, child) - (if child == move.child { 1 } else { 0 })
+  }
+
+  _ = @hand.remove(@hand.find(move.child) else panic("the child isn't in this hand"))
+  if move.is_hidden { @blankets -= 1 }
+}
+
+fn Side.take_back(edit self, plank: Plank, team: Team) {
+  claim every child: Child {
+    held(@hand, child) == held(old @hand, child) + losers(plank, team, child)
+  }
+
+  if plank.outcome.sends_back(team) { @hand += plank.children_of(team) }
+}
+
+pub fn Round.uncles_won(self, team: Team) -> List<Uncle> {
+  @planks.filter(plank => plank.outcome == :won(team)).map(plank => plank.uncle)
+}
+
+pub fn Round.score(self, team: Team) -> Int { @uncles_won(team).sum(uncle => uncle.load) }
+
+spec fn held(hand: [Child], child: Child) -> Int { hand.count(other => other == child) }
+
+spec fn in_hand(round: Round, team: Team, child: Child) -> Int {
+  held(round.side(team).hand, child)
+}
+
+spec fn seated(plank: Plank, team: Team, child: Child) -> Int {
+  plank.riders.count(rider => rider.team == team and rider.child == child)
+}
+
+spec fn losers(plank: Plank, team: Team, child: Child) -> Int {
+  if plank.outcome == :open or plank.outcome == :won(team) { 0 } else { seated(plank, team, child) }
+}
+
+// How many of this child a team has: in its hand, on an open plank, or holding up an uncle it won.
+spec fn copies(round: Round, team: Team, child: Child) -> Int {
+  in_hand(round, team, child)
+    + round.planks.sum(plank => seated(plank, team, child) - losers(plank, team, child))
+}
