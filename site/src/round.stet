@@ -29,6 +29,11 @@ pub data Round {
 
 pub fn Round.deal(deck: [Child], uncles: [Uncle; plank_count], leader: Team) -> Round {
   require deck.size >= 2 * hand_size
+  claim every child: Child {
+    in_hand(result, :you, child) + in_hand(result, :rival, child) <= held(deck, child)
+  }
+
+  prove deck == deck[..hand_size] + deck[hand_size..2 * hand_size] + deck[2 * hand_size..]
 
   Round {
     yours: Side { hand: deck[..hand_size] },

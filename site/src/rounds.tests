@@ -1,4 +1,5 @@
 // Helpers for tests that set up a round by hand.
+import random
 import ./family { Child, Team }
 import ./plank { Plank, Seat }
 import ./round { Move, PlankIndex, Round, Side }
@@ -27,4 +28,19 @@ pub fn after(take round: Round, moves: [Move]) -> Round {
   }
 
   round
+}
+
+// One of the moves that can be made now, or none if the round is over.
+pub fn any_move(round: Round, edit rng: random.Rng) -> Move? {
+  team = try round.mover()
+  loop {
+    move = Move {
+      child: try rng.choice(round.side(team).hand),
+      plank: rng.below(3),
+      seat: rng.between(1, 5),
+      is_hidden: rng.chance(0.4),
+    }
+
+    if round.allows(team, move) { return move }
+  }
 }
