@@ -61,7 +61,7 @@ pub fn Plank.children_of(self, team: Team) -> List<Child> {
 }
 
 pub fn Plank.seat(edit self, rider: Rider) {
-  require @is_free(rider.seat)
+  proved require @is_free(rider.seat)
   claim @riders == old @riders + [rider] and @uncle == old @uncle
 
   @riders.push(rider)

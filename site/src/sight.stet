@@ -1,0 +1,86 @@
+// What one team can see of a round. The rival thinks from a Sight, and the planks are drawn from
+// one, so neither can give away what's under a blanket.
+import ./family { Child, Team, Uncle }
+import ./plank { Outcome, Plank, Rider, Seat }
+import ./round { Round, Side, plank_count }
+
+// `child` is none while it's under the other team's blanket.
+pub data Spotted { child: Child?, team: Team, seat: Seat, is_hidden: Bool, turn: Int }
+
+pub data PlankSight { uncle: Uncle, outcome: Outcome, riders: List<Spotted> }
+
+pub data Sight { team: Team, side: Side, other_hand_size: Size, planks: List<PlankSight> }
+
+pub fn Sight.new(round: Round, team: Team) -> Sight {
+  Sight {
+    team,
+    side: round.side(team),
+    other_hand_size: round.side(team.other()).hand.size,
+    planks: round.planks.map(plank => look_at(plank, team)),
+  }
+}
+
+// The blankets come off when a plank is settled.
+fn look_at(plank: Plank, viewer: Team) -> PlankSight {
+  riders = plank.riders.map(rider => spot(rider, viewer, plank.outcome == :open))
+  PlankSight { uncle: plank.uncle, outcome: plank.outcome, riders }
+}
+
+fn spot(rider: Rider, viewer: Team, is_open: Bool) -> Spotted {
+  Rider { child, team, seat, is_hidden, turn } = rider
+  is_covered = is_hidden and is_open and team != viewer
+  Spotted { child: if is_covered { none } else { child }, team, seat, is_hidden, turn }
+}
+
+// Swap the children in the other team's hand and under its blankets for any others, and a team
+// sees exactly the same.
+pub proof fn no_peeking(round: Round, swapped: Round, team: Team) {
+  require round.side(team) == swapped.side(team)
+  require round.side(team.other()).hand.size == swapped.side(team.other()).hand.size
+  require every at in 0..plank_count {
+    differ_only_under_blankets(round.planks[at], swapped.planks[at], team.other())
+  }
+
+  claim Sight(round, team) == Sight(swapped, team)
+}
+
+spec fn differ_only_under_blankets(a: Plank, b: Plank, owner: Team) -> Bool {
+  a.uncle == b.uncle
+    and a.outcome == b.outcome
+    and a.riders.size == b.riders.size
+    and every at, rider in a.riders {
+      is_secret = rider.team == owner and rider.is_hidden and a.outcome == :open
+      b.riders[at]
+        == Rider { ..rider, child: if is_secret { b.riders[at].child } else { rider.child } }
+    }
+}
+
+pub fn PlankSight.rider_in(self, seat: Int) -> Spotted? {
+  @riders.first_where(rider => rider.seat == seat)
+}
+
+pub fn PlankSight.shows(self, child: Child) -> Bool { @riders.any(rider => rider.child == child) }
+
+// The team that a child is known to belong to this round, or none if the card hasn't been seen.
+pub fn Sight.owner_of(self, child: Child) -> Team? {
+  if @side.hand.has(child) { return @team }
+  for plank in @planks {
+    if plank.riders.first_where(rider => rider.child == child) is some(rider) { return rider.team }
+  }
+
+  none
+}
+
+pub fn Sight.unseen(self) -> List<Child> { Child.all.filter(child => @owner_of(child) is none) }
+
+// The other team's children who were sent back before this turn, and haven't been seen since.
+pub fn Sight.sent_back_before(self, turn: Int) -> List<Child> {
+  other = @team.other()
+  Child.all.filter(
+    child => @owner_of(child) == other
+      and @planks.all(
+        plank => not plank.shows(child)
+          or (plank.outcome.sends_back(other) and plank.riders.all(rider => rider.turn < turn))
+      )
+  )
+}
