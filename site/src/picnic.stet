@@ -4,6 +4,7 @@ import random
 import ./family { Child, Team, Uncle }
 import ./round { Move, Round, hand_size, plank_count }
 
+// Each course has its uncles in order of load.
 pub table Course | title: Str | uncles: [Uncle; plank_count] {
   lunch          | "Lunch"    | [:ned, :raj, :gus]
   tea            | "Tea"      | [:lou, :kofi, :bruno]

@@ -68,7 +68,7 @@ pub fn Plank.seat(edit self, rider: Rider) {
   @outcome = judge(@uncle, team_lift(@riders, :you), team_lift(@riders, :rival), is_full(@riders))
 }
 
-pub fn judge(uncle: Uncle, your_lift: Int, rival_lift: Int, is_full: Bool) -> Outcome {
+fn judge(uncle: Uncle, your_lift: Int, rival_lift: Int, is_full: Bool) -> Outcome {
   if your_lift + rival_lift < uncle.load {
     return if is_full { :stuck } else { :open }
   }

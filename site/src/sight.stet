@@ -7,6 +7,8 @@ import ./round { Round, Side, plank_count }
 // `child` is none while it's under the other team's blanket.
 pub data Spotted { child: Child?, team: Team, seat: Seat, is_hidden: Bool, turn: Int }
 
+pub fn Spotted.lift(self) -> Int? { @child.map(child => child.weight * @seat) }
+
 pub data PlankSight { uncle: Uncle, outcome: Outcome, riders: List<Spotted> }
 
 pub data Sight { team: Team, side: Side, other_hand_size: Size, planks: List<PlankSight> }
@@ -59,7 +61,17 @@ pub fn PlankSight.rider_in(self, seat: Int) -> Spotted? {
   @riders.first_where(rider => rider.seat == seat)
 }
 
-pub fn PlankSight.shows(self, child: Child) -> Bool { @riders.any(rider => rider.child == child) }
+pub fn PlankSight.is_free(self, seat: Int) -> Bool { @outcome == :open and @rider_in(seat) is none }
+
+// A team's lift, leaving out any children who can't be seen.
+pub fn PlankSight.known_lift(self, team: Team) -> Int {
+  @riders.filter(rider => rider.team == team).filter_map(rider => rider.lift()).sum()
+}
+
+// How far the lift that can be seen is from the load.
+pub fn PlankSight.shortfall(self) -> Int { @uncle.load - @known_lift(:you) - @known_lift(:rival) }
+
+fn PlankSight.shows(self, child: Child) -> Bool { @riders.any(rider => rider.child == child) }
 
 // The team that a child is known to belong to this round, or none if the card hasn't been seen.
 pub fn Sight.owner_of(self, child: Child) -> Team? {
