@@ -26,3 +26,5 @@ body { background: var(--grass); color: var(--ink) }
 @media (prefers-reduced-motion: reduce) {
   *, ::before, ::after { animation: none !important; transition: none !important }
 }
+
+.toasts { --toasts-inset: 1rem 1rem auto auto }

@@ -1,9 +1,11 @@
-import ./picnic { Picnic }
-import ./seesaw { Seesaw }
-import ./sight { Sight }
+import widgets/toasts
+import ./hand { Hand }
+import ./lawn { Lawn }
 
 view Page() {
-  <main class="flow narrow light">
-    for plank in Sight(Picnic(1).round, :you).planks key plank.uncle { <Seesaw plank={plank}/> }
-  </main>
+  <div class="picnic light">
+    <main><Lawn/></main>
+    <Hand/>
+    <toasts.ToastList/>
+  </div>
 }

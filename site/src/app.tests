@@ -1,5 +1,106 @@
-import test_tabs { css, open_tab }
+import test_tabs { css, open_tab, wait }
+import ./rounds { hide, show }
+import ./tabs { hand_of, open_after, prompt_of }
 
-test "each uncle has his load printed on him" with test_tabs {
+with test_tabs
+
+test "each uncle has his load printed on him" {
   expect open_tab("/").texts(css(".uncle .load")) == ["40", "50", "60"]
+}
+
+test "you seat a child, and the rival answers once" {
+  tab = open_after([])
+  expect hand_of(tab) == "Dot Kay Remy Hana Hugo Theo"
+  tab.click("Kay, weight 4")
+  expect tab.texts(css("#plank-2 .marker")) == ["+4", "+8", "+12", "+16", "+20"]
+  tab.click("Uncle Gus, seat 3")
+  expect tab.texts(css("#plank-2 [data-seat='3'] .tag")) == ["12"]
+  expect hand_of(tab) == "Dot Remy Hana Hugo Theo"
+  expect prompt_of(tab) == "Poppy is thinking…" and tab.is_disabled("Uncle Ned, seat 1")
+
+  wait(1m)
+  expect tab.count(css(".rider.team-rival")) == 1
+  expect tab.is_disabled("Uncle Gus, seat 3: your Kay, weight 4")
+  expect prompt_of(tab) == "Your turn. Pick a child, and then a seat."
+}
+
+test "a seat asks for a child if none is picked, or the child was put down again" {
+  tab = open_after([])
+  tab.click("Kay, weight 4")
+  tab.click("Kay, weight 4")
+  tab.click("Uncle Gus, seat 3")
+  expect tab.is_visible("Pick a child from your hand first.")
+  expect tab.count(css(".rider")) == 0
+}
+
+test "a blanket covers one child, and there are only two" {
+  tab = open_after([hide(:dot, 2, 1), show(:dex, 1, 1)])
+  tab.click(css(".blanket-button"))
+  tab.click("Kay, weight 4")
+  expect prompt_of(tab) == "Where will Kay hide?"
+  tab.click("Uncle Gus, seat 2")
+  expect tab.count(css(".rider.team-you .blanket")) == 2
+  expect tab.is_disabled(css(".blanket-button")) and tab.is_visible("0 left")
+}
+
+test "the next child is face up unless you ask again" {
+  tab = open_after([])
+  tab.click(css(".blanket-button"))
+  tab.click("Dot, weight 1")
+  tab.click("Uncle Gus, seat 1")
+  wait(1m)
+  tab.click("Kay, weight 4")
+  expect prompt_of(tab) == "Where will Kay sit?"
+}
+
+test "a hidden child helps to raise an uncle, and your losers come back" {
+  tab = open_after([show(:dot, 0, 1), hide(:tess, 0, 4)])
+  expect tab.texts(css("#plank-0 .tag")) == ["1", "?"] and tab.count(css(".risen")) == 0
+  tab.click("Kay, weight 4")
+  tab.click("Uncle Ned, seat 2")
+  expect tab.texts(css("#plank-0 .tag")) == ["1", "8", "36"]
+    and tab.count(css("#plank-0 .risen")) == 1
+  expect tab.texts(css(".rider.gone .tag")) == ["1", "8"]
+  expect hand_of(tab) == "Dot Kay Remy Hana Hugo Theo"
+}
+
+test "the page is the same whichever child the rival hides" {
+  with_dex = open_after([show(:dot, 0, 1), hide(:dex, 2, 4)]).screen()
+  expect open_after([show(:dot, 0, 1), hide(:tess, 2, 4)]).screen() == with_dex
+}
+
+test "a reload in the rival's turn loses nothing" {
+  tab = open_after([])
+  tab.click("Dot, weight 1")
+  tab.click("Uncle Gus, seat 1")
+  tab.reload()
+  wait(1m)
+  expect hand_of(tab) == "Kay Remy Hana Hugo Theo" and tab.count(css(".rider")) == 2
+}
+
+test "two tabs share one game, in which the rival still moves once" {
+  first = open_after([])
+  second = open_tab("/")
+  second.click("Dot, weight 1")
+  first.click("Dot, weight 1")
+  first.click("Uncle Gus, seat 1")
+  wait(1m)
+  expect first.count(css(".rider")) == 2 and second.count(css(".rider")) == 2
+  expect prompt_of(second) == "Your turn. Pick a child, and then a seat."
+}
+
+test "a damaged save gives a new game" {
+  tab = open_after([show(:dot, 0, 1)])
+  tab.store(:local, "diary", `{"seed":3,"steps":[{"play":{"child":"dot","plank":7,"seat":1}}]}`)
+  tab.reload()
+  expect tab.count(css(".child-card")) == 6
+}
+
+test "the game goes on when it can't be saved" {
+  tab = open_after([])
+  tab.set_storage_full(true)
+  tab.click("Dot, weight 1")
+  tab.click("Uncle Gus, seat 1")
+  wait(1m)
+  expect tab.count(css(".rider")) == 2
 }

@@ -96,3 +96,23 @@ pub fn Sight.sent_back_before(self, turn: Int) -> List<Child> {
       )
   )
 }
+
+// A move as this team saw it. `settles` is true if it was the one that settled its plank.
+pub data SeenMove { rider: Spotted, plank: PlankSight, settles: Bool }
+
+pub fn Sight.moves(self) -> List<SeenMove> {
+  var moves = List<SeenMove>()
+  for plank in @planks {
+    for at, rider in plank.riders {
+      moves.push(SeenMove {
+        rider,
+        plank,
+        settles: plank.outcome != :open and at == plank.riders.size - 1,
+      })
+    }
+  }
+
+  moves.sorted_by(move => move.rider.turn)
+}
+
+pub fn Sight.has_just_settled(self) -> Bool { @moves().last()?.settles else false }

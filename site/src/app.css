@@ -1,0 +1,13 @@
+.picnic {
+  /* The three seesaws share the height that the sky and the cloth leave. */
+  --card-height: clamp(84px, 14dvh, 150px);
+  --seesaw-width: max(430px, 100dvh - var(--card-height) - 140px);
+  display: grid; grid-template: 1fr auto / minmax(0, 1fr); min-height: 100dvh; overflow-x: clip;
+}
+
+main { display: flex; justify-content: center; gap: 2rem; padding: 0 1rem }
+
+@media (max-width: 640px) {
+  .picnic { --card-height: 84px }
+  main { padding: 0 0.4rem }
+}

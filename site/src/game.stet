@@ -1,0 +1,71 @@
+// The state of the page, and everything that changes it.
+import random
+import storage
+import widgets/toasts
+import ./diary { Diary }
+import ./family { Child }
+import ./picnic { Step }
+import ./plank { Seat }
+import ./rival
+import ./round { Move, PlankIndex }
+import ./sight { Sight }
+
+const thinking_time = 1100ms
+
+// How long the drawing takes to show a plank being settled.
+pub const settling_time = 2600ms
+
+var first_seed = fresh_seed()
+live diary = storage.slot("diary", Diary { seed: @first_seed })
+
+pub live captain = @diary.value.captain
+pub live picnic = @diary.value.picnic()
+pub live mover = @picnic.round.mover()
+pub live sight = Sight(@picnic.round, :you)
+live bookmark = @diary.value.bookmark()
+
+var picked: Child? = none
+var wants_blanket = false
+
+// The hand can change under these choices, so they only count while they can be acted on.
+pub live chosen = @sight.side.hand.first_where(child => child == @picked)
+pub live is_hiding = @wants_blanket and @sight.side.blankets > 0
+
+fn fresh_seed() -> Int { Random.below(1_000_000_000) }
+
+pub fn pick(child: Child?) { @picked = child }
+
+pub fn toggle_blanket() { @wants_blanket = not @is_hiding and @sight.side.blankets > 0 }
+
+pub fn seat_chosen(plank: PlankIndex, seat: Seat) {
+  if @mover != :you { return }
+  child = @chosen else return toasts.show("Pick a child from your hand first.", duration: 2s)
+  take_step(:play(Move { child, plank, seat, is_hidden: @is_hiding }))
+  start_turn_afresh()
+}
+
+pub fn deal_again() {
+  take_step(:deal_again)
+  start_turn_afresh()
+}
+
+fn start_turn_afresh() {
+  @picked = none
+  @wants_blanket = false
+  Window.focus("hand")
+}
+
+fn take_step(step: Step) {
+  now = @bookmark
+  @diary.change(it => it.record(step, now))
+}
+
+// The rival's luck comes from the seed, so reloading the page doesn't change its move.
+task play_for_rival {
+  run while @mover == :rival
+  restart on @bookmark
+
+  await sleep(if @sight.has_just_settled() { settling_time } else { thinking_time })
+  var rng = random.stream(-1 - i128(@bookmark.seed), @bookmark.steps_taken)
+  take_step(:play(rival.choose(Sight(@picnic.round, :rival), @captain, edit rng)))
+}

@@ -1,0 +1,69 @@
+// The picnic cloth, which holds your children and says what to do next.
+import ./child_figure { BlanketFigure, ChildFigure }
+import ./family { Child }
+import ./game
+import ./words
+
+pub view Hand() {
+  <section class="cloth" id="hand" tabindex="-1" aria-label="Your hand">
+    <p class="prompt" role="status">{prompt()}</p>
+    <div class="cards">
+      if game.mover is none {
+        if game.picnic.course.next() is some(course) {
+          <button class="primary onward" on.click={game.deal_again()}>"On to {course.name}"</button>
+        }
+      } else {
+        for child in game.sight.side.hand.sorted_by(child => Int(child)) key child {
+          <Card child={child}/>
+        }
+        <BlanketButton/>
+      }
+    </div>
+  </section>
+}
+
+fn prompt() -> Text {
+  mover = game.mover else return words.round_summary(game.picnic, game.captain)
+  if game.sight.side.hand.is_empty() {
+    return "You have nobody left, so {game.captain.title} plays on."
+  }
+
+  if mover == :rival { return "{game.captain.title} is thinking…" }
+  child = game.chosen else return "Your turn. Pick a child, and then a seat."
+  if game.is_hiding { "Where will {child.title} hide?" } else { "Where will {child.title} sit?" }
+}
+
+view Card(child: Child) {
+  is_chosen = game.chosen == child
+
+  <button
+    class="plain child-card"
+    aria-label="{child.title}, weight {child.weight}"
+    aria-pressed={is_chosen}
+    on.click={game.pick(if is_chosen { none } else { child })}
+  >
+    <svg viewBox="-40 -82 80 110" aria-hidden="true">
+      if is_chosen and game.is_hiding {
+        <BlanketFigure team={:you} weight={child.weight}/>
+      } else {
+        <ChildFigure child={child} team={:you}/>
+      }
+    </svg>
+    <span class="name">{child.title}</span>
+  </button>
+}
+
+view BlanketButton() {
+  left = game.sight.side.blankets
+
+  <button
+    class="plain blanket-button"
+    aria-pressed={game.is_hiding}
+    disabled={left == 0}
+    on.click={game.toggle_blanket()}
+  >
+    <svg viewBox="-32 -64 64 72" aria-hidden="true"><BlanketFigure team={:you} weight={none}/></svg>
+    <strong>"Face down"</strong>
+    <small>"{left} left"</small>
+  </button>
+}

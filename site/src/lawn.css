@@ -1,0 +1,27 @@
+.lawn { display: grid; align-content: space-evenly; min-width: 0 }
+.plank { display: flex; align-items: center; justify-content: center; gap: 1.5rem }
+.ride { position: relative; flex: 0 1 var(--seesaw-width); container-type: inline-size }
+
+.seat-button {
+  position: absolute; top: 0; height: 100%; translate: -50% 0;
+  padding: 0; min-width: 0; background: none; opacity: 1; outline: none;
+}
+
+.marker {
+  position: absolute; left: 50%; translate: -50% 0;
+  display: grid; place-content: center; width: 8.2cqw; height: 8.2cqw;
+  border: 2px dashed #4d7a35; border-radius: 50%; background: #ffffff38; color: #35591f;
+  font-size: max(3.1cqw, 13px); font-weight: 800; transition: scale 0.12s, background 0.12s;
+}
+
+.marker.ready { border: 2px solid var(--you); background: var(--paper); color: var(--you) }
+.seat-button:focus-visible .marker { outline: 3px solid var(--ink); outline-offset: 2px }
+
+@media (hover: hover) {
+  .seat-button:enabled:hover .marker { scale: 1.18; background: var(--sun) }
+}
+
+@media (max-width: 640px) {
+  .plank { flex-direction: column; align-items: stretch; gap: 0 }
+  .ride { flex: none }
+}

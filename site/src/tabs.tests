@@ -1,0 +1,25 @@
+// Helpers for page tests.
+import json
+import test_tabs { BrowserTab, css, open_blank_tab }
+import ./diary { Diary }
+import ./picnic { Step }
+import ./round { Move }
+
+// With this seed, you're dealt Dot 1, Kay 4, Remy 6, Hana 8, Hugo 8 and Theo 9.
+// Poppy is dealt Dex 1, Bea 2, Mina 3, Kit 4, Otto 5 and Tess 9.
+pub fn diary_after(moves: [Move]) -> Diary {
+  Diary { seed: 3, steps: moves.map(move => Step.play(move)) }
+}
+
+pub fn open_diary(diary: Diary) -> BrowserTab {
+  tab = open_blank_tab()
+  tab.store(:local, "diary", json.encode(diary))
+  tab.visit("/")
+  tab
+}
+
+pub fn open_after(moves: [Move]) -> BrowserTab { open_diary(diary_after(moves)) }
+
+pub fn hand_of(tab: BrowserTab) -> Text { tab.texts(css(".child-card .name")).join(" ") }
+
+pub fn prompt_of(tab: BrowserTab) -> Text { tab.texts(css(".prompt")).join("") }
