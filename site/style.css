@@ -28,3 +28,8 @@ body { background: var(--grass); color: var(--ink) }
 }
 
 .toasts { --toasts-inset: 1rem 1rem auto auto }
+
+@keyframes pop {
+  from { opacity: 0; scale: 0.4 }
+  70% { scale: 1.12 }
+}

@@ -2,7 +2,8 @@
   /* The three seesaws share the height that the sky and the cloth leave. */
   --card-height: clamp(84px, 14dvh, 150px);
   --seesaw-width: max(430px, 100dvh - var(--card-height) - 140px);
-  display: grid; grid-template: 1fr auto / minmax(0, 1fr); min-height: 100dvh; overflow-x: clip;
+  display: grid; grid-template: auto 1fr auto / minmax(0, 1fr); min-height: 100dvh; overflow-x: clip;
+  background: var(--grass); color: var(--ink);
 }
 
 main { display: flex; justify-content: center; gap: 2rem; padding: 0 1rem }

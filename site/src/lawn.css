@@ -1,6 +1,6 @@
 .lawn { display: grid; align-content: space-evenly; min-width: 0 }
-.plank { display: flex; align-items: center; justify-content: center; gap: 1.5rem }
-.ride { position: relative; flex: 0 1 var(--seesaw-width); container-type: inline-size }
+.plank { display: flex; align-items: center; justify-content: center; gap: 1.5rem; min-width: 0 }
+.ride { position: relative; width: var(--seesaw-width); container-type: inline-size }
 
 .seat-button {
   position: absolute; top: 0; height: 100%; translate: -50% 0;
@@ -23,5 +23,5 @@
 
 @media (max-width: 640px) {
   .plank { flex-direction: column; align-items: stretch; gap: 0 }
-  .ride { flex: none }
+  .lawn, .ride { width: 100% }
 }

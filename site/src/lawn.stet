@@ -4,12 +4,14 @@ import ./plank { Seat, seat_count }
 import ./round { PlankIndex }
 import ./seesaw { Seesaw }
 import ./sight { PlankSight }
+import ./sign { Sign }
 import ./words
 
 pub view Lawn() {
   <div class="lawn">
     for at, plank in game.sight.planks key plank.uncle {
       <section class="plank" id="plank-{at}" aria-label="Uncle {plank.uncle.title}'s seesaw">
+        <Sign plank={plank} captain={game.captain}/>
         <div class="ride">
           <Seesaw plank={plank}/>
           for seat in 1..=seat_count { <SeatButton plank={plank} at={at} seat={seat}/> }

@@ -68,6 +68,10 @@ pub fn PlankSight.known_lift(self, team: Team) -> Int {
   @riders.filter(rider => rider.team == team).filter_map(rider => rider.lift()).sum()
 }
 
+pub fn PlankSight.has_secrets(self, team: Team) -> Bool {
+  @riders.any(rider => rider.team == team and rider.child is none)
+}
+
 // How far the lift that can be seen is from the load.
 pub fn PlankSight.shortfall(self) -> Int { @uncle.load - @known_lift(:you) - @known_lift(:rival) }
 

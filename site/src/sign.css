@@ -1,0 +1,31 @@
+.sign {
+  position: relative; display: grid; gap: 0.35rem; flex: none; width: 12.5rem; padding: 0.6rem 0.8rem;
+  border: 2px solid var(--ink); border-radius: 10px; background: var(--paper); rotate: -1deg;
+}
+
+/* The post that it stands on. */
+.sign::after {
+  content: ""; position: absolute; top: 100%; left: calc(50% - 7px); width: 14px; height: 20px;
+  border: 2px solid var(--ink); background: #a9713f;
+}
+
+h2, p { margin: 0; line-height: 1.2 }
+h2 { color: var(--ink); font-size: 1.15rem }
+.standing { color: var(--team, var(--ink)); font-size: 0.95rem; font-weight: 700 }
+.lifts { display: flex; justify-content: space-between; gap: 0.6rem; font-size: 0.88rem; font-weight: 700; white-space: nowrap }
+.lifts span { color: var(--team) }
+
+.meter { display: flex; height: 13px; overflow: hidden; border: 2px solid var(--ink); border-radius: 7px; background: white }
+.meter span { background: var(--team); transition: width 0.5s 0.25s }
+.meter .unknown { flex: 1; background: linear-gradient(90deg, #2b5fb888, transparent 80%) }
+
+.settled { background: color-mix(in srgb, var(--team, gray) 10%, var(--paper)); transition: background 0.4s var(--tip-delay) }
+.settled .standing { animation: pop 0.4s calc(var(--tip-delay) + 0.3s) backwards }
+
+@media (max-width: 640px) {
+  .sign { grid-template-columns: 1fr auto; align-items: center; gap: 0 0.7rem; width: auto; padding: 0.15rem 0.6rem; rotate: none }
+  .sign::after { content: none }
+  h2 { font-size: 0.9rem }
+  .standing, .lifts { font-size: 0.78rem; justify-self: end }
+  .meter { height: 10px }
+}

@@ -1,0 +1,31 @@
+// The board beside a seesaw, which adds up its lift and says how it ended.
+import ./family { Team }
+import ./rival { Captain }
+import ./sight { PlankSight }
+import ./words
+
+pub view Sign(plank: PlankSight, captain: Captain) {
+  // The meter is full at the load, and makes room for any lift beyond that.
+  scale = plank.uncle.load - min(plank.shortfall(), 0)
+
+  <div
+    class="sign"
+    class.settled={plank.outcome != :open}
+    class.team-you={plank.outcome == :won(:you)}
+    class.team-rival={plank.outcome == :won(:rival)}
+  >
+    <h2>"Uncle {plank.uncle.title}"</h2>
+    <p class="standing">{words.standing(plank, captain)}</p>
+    <div class="meter">
+      for team in Team.all {
+        <span class="team-{team.name}" style.width="{100 * plank.known_lift(team) / scale}%"></span>
+      }
+      if plank.has_secrets(:rival) { <span class="unknown"></span> }
+    </div>
+    <p class="lifts">
+      for team in Team.all {
+        <span class="team-{team.name}">{words.lift(plank, team, captain)}</span>
+      }
+    </p>
+  </div>
+}

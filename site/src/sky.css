@@ -1,0 +1,54 @@
+.sky {
+  position: relative; isolation: isolate;
+  display: grid; grid-template-columns: 1fr auto 1fr; align-items: center; gap: 0 1rem;
+  min-height: 90px; padding: 14px 1.5rem 8px; background-color: #b7e4f7;
+  background-image: linear-gradient(transparent, #fff6d8cc); transition: background-color 2s;
+}
+
+.at-tea { background-color: #fbe0a0 }
+.at-supper { background-color: #f0a3a0 }
+.at-tea .sun { translate: 0 14px }
+.at-supper .sun { translate: 0 30px; fill: #ff9b4a }
+
+.scenery { position: absolute; inset: 0; z-index: -1; width: 100%; height: 100% }
+.sun { fill: var(--sun); transition: translate 2s, fill 2s }
+.cloud { fill: #ffffffd0 }
+.hills { fill: #9ccd7c }
+.field { fill: var(--grass) }
+.trunk { stroke: #94693f; stroke-width: 4 }
+.leaves { fill: #6bab5c }
+.string { fill: none; stroke: #3b2a2280 }
+.flag-0 { fill: #e5675c }
+.flag-1 { fill: var(--paper) }
+.flag-2 { fill: #5d8ddb }
+
+h1, p { margin: 0; line-height: 1.15; color: var(--ink); white-space: nowrap }
+hgroup { display: block }
+h1 { font-size: 1.7rem; font-weight: 800 }
+.course { font-size: 0.9rem; font-weight: 700 }
+
+.scores { display: grid; grid-template-columns: 1fr 1fr; gap: 0.5rem }
+.score, .trophies { display: flex; align-items: center }
+.score.team-you { flex-direction: row-reverse }
+.score p {
+  padding: 0.25rem 0.9rem; border: 2px solid var(--ink); border-radius: 12px;
+  background: var(--team); color: white; box-shadow: 0 3px 0 var(--ink); font-weight: 700;
+}
+.score strong { margin-left: 0.2rem; font-size: 1.6rem; font-weight: 800 }
+.trophies { padding: 0 0.5rem }
+.trophy { width: 38px; margin: 0 -4px; animation: pop 0.5s calc(var(--tip-delay) + 0.6s) backwards }
+
+@media (max-width: 1000px) {
+  .trophies { display: none }
+}
+
+@media (max-width: 640px) {
+  .sky { grid-template-columns: 1fr auto; gap: 0.2rem 0; padding: 18px 0.6rem 10px }
+  hgroup { display: contents }
+  h1 { font-size: 1.3rem }
+  .course, .scores { grid-row: 2 }
+  .course { font-size: 0.8rem }
+  .scores { display: flex; gap: 0.3rem }
+  .score p { padding: 0.1rem 0.5rem; border-radius: 9px; box-shadow: none; font-size: 0.8rem }
+  .score strong { font-size: 1.05rem }
+}
