@@ -8,6 +8,10 @@
 
 main { display: flex; justify-content: center; gap: 2rem; padding: 0 1rem }
 
+@media (max-width: 1000px) {
+  main { flex-direction: column; align-items: center; gap: 0.5rem }
+}
+
 @media (max-width: 640px) {
   .picnic { --card-height: 84px }
   main { padding: 0 0.4rem }

@@ -1,9 +1,10 @@
 // A drawing of a child, who sits at the origin with their weight on their shirt.
 import ./family { Child, Team, Weight }
+import ./rival { Captain }
 
 type Hairdo = tuft | bunches | bob | curls | spikes | cap | bun
 
-table hairdo(child: Child) -> Hairdo {
+table hairdo_of(child: Child) -> Hairdo {
   :dex                             => :tuft
   :bea or :opal or :hana           => :bunches
   :kay or :tess or :jude           => :bob
@@ -32,7 +33,7 @@ fn body_height(child: Child) -> F64 { 23.0 + 2.0 * F64(child.weight) }
 pub fn height_of(child: Child) -> F64 { body_height(child) + 32.0 }
 
 pub view ChildFigure(child: Child, team: Team) {
-  (skin, _) = coloring(child.weight)
+  (skin, hair) = coloring(child.weight)
   width = 26.0 + 2.4 * F64(child.weight)
   height = body_height(child)
 
@@ -48,18 +49,37 @@ pub view ChildFigure(child: Child, team: Team) {
     }
     <rect class="shirt" x={-width / 2.0} y={-height} width={width} height={height} rx="11"/>
     <text y={7.5 - height / 2.0}>"{child.weight}"</text>
-    <g transform="translate(0 {-height - 11.0})"><ChildHead child={child}/></g>
+    <g transform="translate(0 {-height - 11.0})">
+      <Head skin={skin} hair={hair} hairdo={hairdo_of(child)}/>
+    </g>
   </g>
 }
 
-// The head is centered on the origin, and fits in a circle of radius 22.
-pub view ChildHead(child: Child) {
-  (skin, hair) = coloring(child.weight)
+table portrait(captain: Captain) -> (Literal, Literal, Hairdo) {
+  :poppy => ("#fcd9c0", "#e58a2e", :bunches)
+  :felix => ("#b1744a", "#2e1d16", :spikes)
+  :vera  => ("#f5cfa4", "#2b2430", :bob)
+}
 
-  <g class="child">
-    <g fill={hair}><HairBehind hairdo={hairdo(child)}/></g>
+pub view CaptainPortrait(captain: Captain) {
+  (skin, hair, hairdo) = portrait(captain)
+
+  <svg class="child team-rival" viewBox="-24 -22 48 48" aria-hidden="true">
+    <path class="shirt" d="M-16 25q0-14 16-14t16 14z"/>
+    <Head skin={skin} hair={hair} hairdo={hairdo}/>
+    if captain == :vera {
+      for x in [-6, 6] {
+        <circle cx={x} cy="1" r="4.8" fill="none" stroke-width="1.1"/>
+      }
+    }
+  </svg>
+}
+
+view Head(skin: Literal, hair: Literal, hairdo: Hairdo) {
+  <g>
+    <g fill={hair}><HairBehind hairdo={hairdo}/></g>
     <circle r="13.5" fill={skin}/>
-    <g fill={hair}><HairInFront hairdo={hairdo(child)}/></g>
+    <g fill={hair}><HairInFront hairdo={hairdo}/></g>
     <path class="cheeks" d="M-8.5 5.5h.1M8.5 5.5h.1"/>
     <path class="eyes" d="M-5 1v1M5 1v1"/>
     <path d="M-3.5 6.5q3.5 3.5 7 0" fill="none"/>

@@ -1,4 +1,4 @@
-.lawn { display: grid; align-content: space-evenly; min-width: 0 }
+.lawn { display: grid; align-content: space-evenly; min-width: 0; max-width: 100% }
 .plank { display: flex; align-items: center; justify-content: center; gap: 1.5rem; min-width: 0 }
 .ride { position: relative; width: var(--seesaw-width); container-type: inline-size }
 
@@ -24,4 +24,5 @@
 @media (max-width: 640px) {
   .plank { flex-direction: column; align-items: stretch; gap: 0 }
   .lawn, .ride { width: 100% }
+  .lawn { gap: 0.5rem; min-height: calc(100svh - var(--card-height) - 145px) }
 }

@@ -11,13 +11,20 @@ pub fn Spotted.lift(self) -> Int? { @child.map(child => child.weight * @seat) }
 
 pub data PlankSight { uncle: Uncle, outcome: Outcome, riders: List<Spotted> }
 
-pub data Sight { team: Team, side: Side, other_hand_size: Size, planks: List<PlankSight> }
+pub data Sight {
+  team: Team,
+  side: Side,
+  other_hand_size: Size,
+  other_blankets: Size,
+  planks: List<PlankSight>,
+}
 
 pub fn Sight.new(round: Round, team: Team) -> Sight {
   Sight {
     team,
     side: round.side(team),
     other_hand_size: round.side(team.other()).hand.size,
+    other_blankets: round.side(team.other()).blankets,
     planks: round.planks.map(plank => look_at(plank, team)),
   }
 }
@@ -39,6 +46,7 @@ fn spot(rider: Rider, viewer: Team, is_open: Bool) -> Spotted {
 pub proof fn no_peeking(round: Round, swapped: Round, team: Team) {
   require round.side(team) == swapped.side(team)
   require round.side(team.other()).hand.size == swapped.side(team.other()).hand.size
+  require round.side(team.other()).blankets == swapped.side(team.other()).blankets
   require every at in 0..plank_count {
     differ_only_under_blankets(round.planks[at], swapped.planks[at], team.other())
   }

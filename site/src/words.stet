@@ -2,7 +2,7 @@
 import ./family { Team }
 import ./picnic { Picnic }
 import ./rival { Captain }
-import ./sight { PlankSight }
+import ./sight { PlankSight, SeenMove, Spotted }
 
 pub fn name_of(team: Team, captain: Captain) -> Text {
   if team == :you { "You" } else { captain.title }
@@ -35,4 +35,28 @@ pub fn standing(plank: PlankSight, captain: Captain) -> Text {
     :tied => "A tie. Nobody wins."
     :stuck => "He won't budge."
   }
+}
+
+pub fn seating(move: SeenMove, captain: Captain) -> Text {
+  Spotted { team, seat, is_hidden, .. } = move.rider
+  who = "{name_of(team, captain)} {if is_hidden { "hid" } else { "sat" }}"
+  place = "on {move.plank.uncle.title}'s plank"
+  child = move.rider.child else return "{who} someone {place}, in seat {seat}."
+  "{who} {child.title} {place}: {child.weight}×{seat}={child.weight * seat}."
+}
+
+// How a settled plank ended.
+pub fn ending(plank: PlankSight, captain: Captain) -> Text {
+  uncle = plank.uncle.title
+  if plank.outcome == :stuck {
+    return "It's full, and {uncle} won't budge. Everyone goes back."
+  }
+
+  :won(winner) = plank.outcome else return "{uncle} rose on a tie. Everyone goes back."
+  loser = winner.other()
+  margin = "{plank.known_lift(winner)} to {plank.known_lift(loser)}"
+  verdict = "{name_of(winner, captain)} won {uncle}, {margin}."
+  returned = plank.riders.count(rider => rider.team == loser)
+  if returned == 0 { return verdict }
+  "{verdict} {name_of(loser, captain)} got {returned.with_noun("child", "children")} back."
 }

@@ -1,0 +1,93 @@
+// What a careful player would jot down: the rival's hand, the unseen cards and the moves so far.
+import ./child_figure { CaptainPortrait }
+import ./family { Child, Team }
+import ./rival { Captain }
+import ./sight { Sight }
+import ./words
+
+pub view Notebook(sight: Sight, captain: Captain) {
+  <aside aria-label="Notebook">
+    <RivalHand sight={sight} captain={captain}/>
+    <Deck sight={sight} captain={captain}/>
+    <Story sight={sight} captain={captain}/>
+  </aside>
+}
+
+view RivalHand(sight: Sight, captain: Captain) {
+  children = sight.other_hand_size.with_noun("child", "children")
+
+  <section class="rival">
+    <CaptainPortrait captain={captain}/>
+    <div>
+      <h2>"Cousin {captain.title}"</h2>
+      <div class="backs">
+        for _ in 0..sight.other_hand_size { <span></span> }
+      </div>
+      <p class="holding">"{children}, {sight.other_blankets.with_noun("blanket", "blankets")}"</p>
+    </div>
+  </section>
+}
+
+view Deck(sight: Sight, captain: Captain) {
+  // Six cards are never dealt, so there are always some that are unseen.
+  unseen = sight.unseen()
+  average = F64(unseen.sum(child => Int(child.weight))) / F64(unseen.size)
+
+  <section>
+    <h2>"The deck"</h2>
+    <div class="deck">
+      for child in Child.all {
+        <Chip child={child} owner={sight.owner_of(child)} captain={captain}/>
+      }
+    </div>
+    <p class="average">"{unseen.size} unseen cards, averaging {average.to_fixed(1)}"</p>
+  </section>
+}
+
+view Chip(child: Child, owner: Team?, captain: Captain) {
+  whose = match owner {
+    some(:you) => "yours"
+    some(:rival) => "{captain.title}'s"
+    none => "unseen"
+  }
+
+  label = "{child.title} ({child.weight}) is {whose}"
+
+  <span
+    class.unseen={owner is none}
+    class.team-you={owner == :you}
+    class.team-rival={owner == :rival}
+    role="img"
+    aria-label={label}
+    data-tip={label}
+  >
+    "{child.weight}"
+  </span>
+}
+
+view Story(sight: Sight, captain: Captain) {
+  moves = sight.moves()
+
+  <section class="story">
+    <h2>
+      if moves.is_empty() { "In short" } else { "This round" }
+    </h2>
+    <div class="lines" role="log" aria-label="Moves" tabindex="0">
+      if moves.is_empty() {
+        <p>"A child lifts " <b>"weight × seat"</b> ". Both teams share the seats."</p>
+        <p>"When the lift reaches the number on an uncle's belly, up he goes."</p>
+        <p>
+          "The team with "
+          <b>"more lift"</b>
+          " scores that number. The other gets its children back."
+        </p>
+      }
+      for move in moves.reversed() key move.rider.turn {
+        <p class="move team-{move.rider.team.name}">
+          {words.seating(move, captain)}
+          if move.settles { " " <b>{words.ending(move.plank, captain)}</b> }
+        </p>
+      }
+    </div>
+  </section>
+}

@@ -1,0 +1,25 @@
+import test_tabs { css }
+import ./rounds { hide, show }
+import ./tabs { open_after }
+
+with test_tabs
+
+test "a card that the rival shows is crossed off, and one that it hides isn't" {
+  tab = open_after([show(:dot, 0, 1), show(:tess, 1, 1), show(:kay, 0, 2), hide(:otto, 1, 2)])
+  expect tab.texts(css(".deck .unseen")).join("") == "12233455677"
+  expect tab.texts(css(".deck .team-you")).join("") == "146889"
+  expect tab.texts(css(".deck .team-rival")) == ["9"]
+  expect tab.texts(css(".average")) == ["11 unseen cards, averaging 4.1"]
+  expect tab.texts(css(".holding")) == ["4 children, 1 blanket"]
+}
+
+test "the moves are told newest first, and a hidden child is named once the plank is settled" {
+  tab = open_after([show(:dot, 0, 1), hide(:tess, 0, 4), show(:kay, 0, 2), hide(:otto, 1, 2)])
+  expect tab.texts(css(".move")) == [
+    "Poppy hid someone on Raj's plank, in seat 2.",
+    "You sat Kay on Ned's plank: 4×2=8. Poppy won Ned, 36 to 9. You got 2 children back.",
+    "Poppy hid Tess on Ned's plank: 9×4=36.",
+    "You sat Dot on Ned's plank: 1×1=1.",
+  ]
+  expect tab.count(css(".backs span")) == 4
+}
