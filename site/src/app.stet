@@ -11,7 +11,7 @@ view Page() {
     <Sky/>
     <main>
       <Lawn/>
-      <Notebook sight={game.sight} captain={game.captain}/>
+      <Notebook sight={game.sight} captain={game.captain} hunches={game.hunches}/>
     </main>
     <Hand/>
     <toasts.ToastList/>

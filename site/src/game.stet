@@ -3,7 +3,9 @@ import random
 import storage
 import widgets/toasts
 import ./diary { Diary }
+import ./estimate { Estimate }
 import ./family { Child }
+import ./odds
 import ./picnic { Step }
 import ./plank { Seat }
 import ./rival
@@ -22,6 +24,8 @@ pub live captain = @diary.value.captain
 pub live picnic = @diary.value.picnic()
 pub live mover = @picnic.round.mover()
 pub live sight = Sight(@picnic.round, :you)
+pub live estimate = Estimate(@sight)
+pub live hunches = odds.hunches(@picnic.round)
 live bookmark = @diary.value.bookmark()
 
 var picked: Child? = none

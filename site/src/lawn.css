@@ -17,6 +17,14 @@
 .marker.ready { border: 2px solid var(--you); background: var(--paper); color: var(--you) }
 .seat-button:focus-visible .marker { outline: 3px solid var(--ink); outline-offset: 2px }
 
+.chances { position: absolute; bottom: 84%; left: 50%; translate: -50% 0; display: grid; gap: 1px }
+.chance {
+  padding: 0 0.3em; border: 1px solid var(--ink); border-radius: 5px; background: #e6dfd2; color: var(--ink);
+  font-size: max(2.15cqw, 9px); line-height: 1.3; white-space: nowrap;
+}
+.good { background: var(--sun) }
+.bad { background: var(--rival); color: white }
+
 @media (hover: hover) {
   .seat-button:enabled:hover .marker { scale: 1.18; background: var(--sun) }
 }

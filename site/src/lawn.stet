@@ -1,7 +1,8 @@
 // The three seesaws, with a button over each seat.
 import ./game
+import ./odds
 import ./plank { Seat, seat_count }
-import ./round { PlankIndex }
+import ./round { Move, PlankIndex }
 import ./seesaw { Seesaw }
 import ./sight { PlankSight }
 import ./sign { Sign }
@@ -13,7 +14,7 @@ pub view Lawn() {
       <section class="plank" id="plank-{at}" aria-label="Uncle {plank.uncle.title}'s seesaw">
         <Sign plank={plank} captain={game.captain}/>
         <div class="ride">
-          <Seesaw plank={plank}/>
+          <Seesaw plank={plank} hunches={game.hunches}/>
           for seat in 1..=seat_count { <SeatButton plank={plank} at={at} seat={seat}/> }
         </div>
       </section>
@@ -28,20 +29,42 @@ view SeatButton(plank: PlankSight, at: PlankIndex, seat: Seat) {
     style.left="{percent_across(seesaw.pivot_x + seat * seesaw.seat_spacing)}%"
     style.width="{percent_across(seesaw.seat_spacing)}%"
     aria-label={words.seat_label(plank, seat, game.captain)}
+    aria-describedby="marker-{at}-{seat}"
     disabled={game.mover != :you or not plank.is_free(seat)}
     on.click={game.seat_chosen(at, seat)}
   >
-    if plank.is_free(seat) {
-      // The markers climb with the plank.
-      <span
-        class="marker"
-        class.ready={game.chosen is not none and game.mover == :you}
-        style.bottom="{37 + 4 * seat}%"
-      >
-        if game.chosen is some(child) { "+{child.weight * seat}" } else { "×{seat}" }
-      </span>
-    }
+    if plank.is_free(seat) { <Marker at={at} seat={seat}/> }
   </button>
+}
+
+// A free seat shows its multiplier, or what the chosen child would do there.
+view Marker(at: PlankIndex, seat: Seat) {
+  is_ready = game.chosen is not none and game.mover == :you
+
+  // The markers climb with the plank.
+  <span
+    id="marker-{at}-{seat}"
+    class="marker"
+    class.ready={is_ready}
+    style.bottom="{37 + 4 * seat}%"
+  >
+    if game.chosen is some(child) {
+      "+{child.weight * seat}"
+      <span class="chances">
+        for i, chance in odds.chances(game.estimate, Move { child, plank: at, seat }) key i {
+          <span
+            class="chance"
+            class.good={chance.outcome == :won(:you)}
+            class.bad={chance.outcome == :won(:rival)}
+          >
+            {words.forecast(chance)}
+          </span>
+        }
+      </span>
+    } else {
+      "×{seat}"
+    }
+  </span>
 }
 
 fn percent_across(x: Int) -> F64 { 100.0 * F64(x) / F64(seesaw.width) }

@@ -10,7 +10,8 @@ h2 { color: var(--ink); font-size: 1rem }
 p { font-size: 0.88rem; line-height: 1.35 }
 .holding, .average { color: var(--faint-ink) }
 
-.rival { display: grid; grid-template-columns: 4.2rem 1fr; align-items: center; gap: 0.8rem }
+.rival { display: grid; grid-template-columns: 4.2rem 1fr; align-items: center; gap: 0.3rem 0.8rem }
+.boast { grid-column: 1 / -1; color: var(--rival); font-size: 0.82rem; font-style: italic }
 .backs { display: flex; gap: 4px; height: 28px; margin: 0.2rem 0 }
 .backs span {
   width: 21px; border: 1.5px solid var(--ink); border-radius: 4px; animation: pop 0.4s;

@@ -1,19 +1,20 @@
 // What a careful player would jot down: the rival's hand, the unseen cards and the moves so far.
 import ./child_figure { CaptainPortrait }
 import ./family { Child, Team }
+import ./odds { Hunch }
 import ./rival { Captain }
 import ./sight { Sight }
 import ./words
 
-pub view Notebook(sight: Sight, captain: Captain) {
+pub view Notebook(sight: Sight, captain: Captain, hunches: [Hunch]) {
   <aside aria-label="Notebook">
-    <RivalHand sight={sight} captain={captain}/>
+    <RivalHand sight={sight} captain={captain} hunches={hunches}/>
     <Deck sight={sight} captain={captain}/>
     <Story sight={sight} captain={captain}/>
   </aside>
 }
 
-view RivalHand(sight: Sight, captain: Captain) {
+view RivalHand(sight: Sight, captain: Captain, hunches: [Hunch]) {
   children = sight.other_hand_size.with_noun("child", "children")
 
   <section class="rival">
@@ -25,6 +26,7 @@ view RivalHand(sight: Sight, captain: Captain) {
       </div>
       <p class="holding">"{children}, {sight.other_blankets.with_noun("blanket", "blankets")}"</p>
     </div>
+    for at, hunch in hunches key at { <p class="boast">{words.boast(hunch)}</p> }
   </section>
 }
 

@@ -12,6 +12,9 @@ text { font-weight: 800; text-anchor: middle }
 .grass { fill: none; stroke: #5c9a3f; stroke-width: 2.5 }
 .tag rect { fill: var(--paper); stroke: var(--team); stroke-width: 2 }
 .tag text { fill: var(--team); font-size: 17px }
+.hunch circle { fill: var(--rival); stroke: var(--paper); stroke-width: 2 }
+.hunch text { fill: white; font-size: 15px }
+.hunch > * { animation: pop 0.4s 0.6s backwards }
 
 /* A plank is settled in order: the child lands, the blankets fly off, it tips, and the losers go. */
 .rider { animation: land 0.4s ease-in }

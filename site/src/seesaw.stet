@@ -1,5 +1,6 @@
 // The drawing of one plank, with its uncle and its riders.
 import ./child_figure { BlanketFigure, ChildFigure, blanket_height, height_of }
+import ./odds { Hunch }
 import ./plank { seat_count }
 import ./sight { PlankSight, Spotted }
 import ./uncle_figure { Mood, UncleFigure }
@@ -11,7 +12,7 @@ pub const seat_spacing = 66
 
 const pivot_y = 140
 
-pub view Seesaw(plank: PlankSight) {
+pub view Seesaw(plank: PlankSight, hunches: [Hunch]) {
   <svg viewBox="0 0 {width} {height}" aria-hidden="true">
     <g transform="translate({pivot_x} {pivot_y})">
       <ellipse class="shadow" cx="65" cy="51" rx="295" ry="8"/>
@@ -34,9 +35,24 @@ pub view Seesaw(plank: PlankSight) {
             <text class="seat-number" y="14">"{seat}"</text>
           </g>
         }
+        for hunch in hunches.filter(hunch => hunch.uncle == plank.uncle) key hunch.seat {
+          <Thought hunch={hunch}/>
+        }
       </g>
     </g>
   </svg>
+}
+
+// The rival's guess, in a bubble at the shoulder of your blanket.
+view Thought(hunch: Hunch) {
+  <g
+    class="hunch"
+    data-seat="{hunch.seat}"
+    transform="translate({hunch.seat * seat_spacing + 27} -60)"
+  >
+    <circle r="13"/>
+    <text y="5">"{hunch.weight}?"</text>
+  </g>
 }
 
 // An uncle goes by the lift that's in view, so that his face gives nothing away.

@@ -1,6 +1,8 @@
 // The sentences that the page says about the game.
 import ./family { Team }
+import ./odds { Chance, Hunch }
 import ./picnic { Picnic }
+import ./plank { Outcome }
 import ./rival { Captain }
 import ./sight { PlankSight, SeenMove, Spotted }
 
@@ -59,4 +61,21 @@ pub fn ending(plank: PlankSight, captain: Captain) -> Text {
   returned = plank.riders.count(rider => rider.team == loser)
   if returned == 0 { return verdict }
   "{verdict} {name_of(loser, captain)} got {returned.with_noun("child", "children")} back."
+}
+
+table short_name(outcome: Outcome) -> Str {
+  :won(:you)   => "win"
+  :won(:rival) => "lose"
+  :tied        => "tie"
+  :stuck       => "full"
+  :open        => "open"
+}
+
+pub fn forecast(chance: Chance) -> Text {
+  name = short_name(chance.outcome)
+  if chance.percent == 100 { name } else { "{name} {chance.percent}%" }
+}
+
+pub fn boast(hunch: Hunch) -> Text {
+  "“Seat {hunch.seat} on {hunch.uncle.title}'s plank? About {hunch.weight}, I'd say.”"
 }

@@ -1,0 +1,48 @@
+// The figures that the page takes from the two teams' estimates.
+import ./estimate { Estimate }
+import ./family { Uncle }
+import ./plank { Outcome, Seat }
+import ./round { Move, Round }
+import ./sight { Sight }
+
+pub data Chance { outcome: Outcome, percent: Int }
+
+const endings: List<Outcome> = [:won(:you), :won(:rival), :tied, :stuck]
+
+// Each way in which this move might settle its plank.
+pub fn chances(estimate: Estimate, move: Move) -> List<Chance> {
+  outcomes = estimate.outcomes(move)
+  endings.filter(outcome => outcomes.has(outcome)).map(outcome => Chance {
+    outcome,
+    percent: percent(outcomes.count(other => other == outcome), outcomes.size),
+  })
+}
+
+fn percent(part: Int, whole: Int) -> Int {
+  require 0 < part <= whole
+
+  // Rounding never passes a gamble off as a sure thing, or a long shot as hopeless.
+  claim (result == 100) == (part == whole) and result > 0
+
+  if part == whole { 100 } else { ((200 * part + whole) / (2 * whole)).clamp(1, 99) }
+}
+
+// What the rival thinks that one of your hidden children weighs.
+pub data Hunch { uncle: Uncle, seat: Seat, weight: Int }
+
+pub fn hunches(round: Round) -> List<Hunch> {
+  sight = Sight(round, :rival)
+  estimate = Estimate(sight)
+  var found = List<Hunch>()
+  for at, plank in sight.planks {
+    for rider in plank.riders.filter(rider => rider.child is none) {
+      found.push(Hunch {
+        uncle: plank.uncle,
+        seat: rider.seat,
+        weight: estimate.weight_in(at, rider.seat),
+      })
+    }
+  }
+
+  found
+}

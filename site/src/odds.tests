@@ -1,0 +1,41 @@
+import test_tabs { css }
+import ./family { Child }
+import ./rounds { hide, show }
+import ./tabs { open_after }
+
+with test_tabs
+
+test "a seat says when it would win, lose, tie or fill the plank" {
+  tab = open_after([
+    show(:dot, 2, 5), show(:otto, 0, 4), show(:remy, 2, 1), show(:tess, 1, 5), show(:hana, 2, 2),
+    show(:dex, 2, 4),
+  ])
+  expect tab.count(css(".chance")) == 0
+  tab.click("Kay, weight 4")
+  expect tab.texts(css("#plank-0 .chance")) == ["tie"]
+    and tab.texts(css("#seat-0-5 .chance")) == ["tie"]
+  expect tab.texts(css("#plank-1 .chance")) == ["lose", "lose", "lose"]
+  expect tab.texts(css("#seat-2-3 .chance")) == ["full"]
+  tab.click("Theo, weight 9")
+  expect tab.texts(css("#plank-0 .chance")) == ["win", "win"]
+}
+
+test "beside a blanket, the chances come from the unseen cards and not from the real one" {
+  tab = open_after([show(:dot, 2, 1), hide(each(Child.dex, Child.tess), 0, 4)])
+  tab.click("Remy, weight 6")
+
+  // The unseen cards are 1 2 2 3 3 4 5 5 6 7 7 9. Against Remy's 30, the 9 wins, the first three
+  // leave Ned down, and the other eight lose.
+  expect tab.texts(css("#seat-0-5 .chance")) == ["win 67%", "lose 8%"]
+}
+
+test "the rival says what it makes of your hidden children" {
+  // Poppy hasn't seen 1 2 3 4 5 6 6 7 7 8 8 9, which average 5.5.
+  near = open_after([hide(:dot, 2, 1), show(:dex, 1, 1)])
+  expect near.texts(css("#plank-2 .hunch[data-seat='1']")) == ["6?"]
+    and near.count(css(".hunch")) == 1
+
+  // Here an 8 or a 9 would have raised Ned, and the rest average 4.6.
+  far = open_after([hide(:dot, 0, 5), show(:dex, 1, 1)])
+  expect far.texts(css(".boast")) == ["“Seat 5 on Ned's plank? About 5, I'd say.”"]
+}
