@@ -20,6 +20,13 @@
 
 body { background: var(--grass); color: var(--ink) }
 
+dialog {
+  border: 2px solid var(--ink); border-radius: 18px; background: var(--paper); color: var(--ink);
+  box-shadow: 0 5px 0 var(--ink);
+}
+
+dialog footer { display: flex; justify-content: end; gap: 0.6rem; margin-top: 1.1rem }
+
 .team-you { --team: var(--you) }
 .team-rival { --team: var(--rival) }
 

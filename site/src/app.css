@@ -7,12 +7,16 @@
 }
 
 main { display: flex; justify-content: center; gap: 2rem; padding: 0 1rem }
+button { border: 2px solid var(--ink); background: var(--paper); color: var(--ink); font-weight: 700 }
+button:hover { background: var(--sun) }
 
 @media (max-width: 1000px) {
+  .caption { display: none }
   main { flex-direction: column; align-items: center; gap: 0.5rem }
 }
 
 @media (max-width: 640px) {
   .picnic { --card-height: 84px }
   main { padding: 0 0.4rem }
+  button { min-height: 2rem; height: 2rem; padding: 0 0.6rem }
 }

@@ -1,9 +1,20 @@
 // What the browser keeps. A picnic is saved as its steps, and is read back through the rules.
 import json { Json }
+import ./family { Team }
 import ./picnic { Picnic, Step }
 import ./rival { Captain }
 
-pub data Diary { seed: Int, captain: Captain = :poppy, steps: List<Step> = [] }
+// `winner` is none for a draw.
+pub data Result { captain: Captain, winner: Team? }
+pub Result is Json
+
+pub data Diary {
+  seed: Int,
+  captain: Captain = :poppy,
+  steps: List<Step> = [],
+  results: List<Result> = [],
+}
+
 pub Diary is Json
 
 pub fn Diary.picnic(self) -> Picnic { Picnic.replay(@seed, @steps) }
@@ -20,4 +31,11 @@ pub fn Diary.record(edit self, step: Step, chosen_at: Bookmark) {
   var picnic = @picnic()
   if chosen_at != @bookmark() or not picnic.apply(step) { return }
   @steps.push(step)
+  if picnic.is_over() {
+    @results.push(Result { captain: @captain, winner: picnic.ahead() })
+  }
+}
+
+pub fn Diary.start(edit self, seed: Int, captain: Captain) {
+  self = Diary { seed, captain, results: @results }
 }

@@ -2,6 +2,7 @@
 import json { Json }
 
 pub type Team = you | rival
+pub Team is Json
 
 pub table Team.other(self) -> Team {
   :you   => :rival

@@ -8,7 +8,7 @@ import ./family { Child }
 import ./odds
 import ./picnic { Step }
 import ./plank { Seat }
-import ./rival
+import ./rival { Captain }
 import ./round { Move, PlankIndex }
 import ./sight { Sight }
 
@@ -22,6 +22,9 @@ live diary = storage.slot("diary", Diary { seed: @first_seed })
 
 pub live captain = @diary.value.captain
 pub live picnic = @diary.value.picnic()
+pub live results = @diary.value.results
+pub live is_over = @picnic.is_over()
+pub live is_under_way = not @diary.value.steps.is_empty() and not @is_over
 pub live mover = @picnic.round.mover()
 pub live sight = Sight(@picnic.round, :you)
 pub live estimate = Estimate(@sight)
@@ -36,6 +39,12 @@ pub live chosen = @sight.side.hand.first_where(child => child == @picked)
 pub live is_hiding = @wants_blanket and @sight.side.blankets > 0
 
 fn fresh_seed() -> Int { Random.below(1_000_000_000) }
+
+pub fn start(opponent: Captain) {
+  seed = fresh_seed()
+  @diary.change(it => it.start(seed, opponent))
+  start_turn_afresh()
+}
 
 pub fn pick(child: Child?) { @picked = child }
 

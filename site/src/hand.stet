@@ -4,13 +4,15 @@ import ./family { Child }
 import ./game
 import ./words
 
-pub view Hand() {
+pub view Hand(on.again) {
   <section class="cloth" id="hand" tabindex="-1" aria-label="Your hand">
     <p class="prompt" role="status">{prompt()}</p>
     <div class="cards">
       if game.mover is none {
         if game.picnic.course.next() is some(course) {
           <button class="primary onward" on.click={game.deal_again()}>"On to {course.name}"</button>
+        } else {
+          <button class="primary onward" on.click={on.again()}>"Another picnic"</button>
         }
       } else {
         for child in game.sight.side.hand.sorted_by(child => Int(child)) key child {
@@ -23,6 +25,7 @@ pub view Hand() {
 }
 
 fn prompt() -> Text {
+  if game.is_over { return words.verdict(game.picnic, game.captain) }
   mover = game.mover else return words.round_summary(game.picnic, game.captain)
   if game.sight.side.hand.is_empty() {
     return "You have nobody left, so {game.captain.title} plays on."

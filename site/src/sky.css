@@ -38,6 +38,8 @@ h1 { font-size: 1.7rem; font-weight: 800 }
 .trophies { padding: 0 0.5rem }
 .trophy { width: 38px; margin: 0 -4px; animation: pop 0.5s calc(var(--tip-delay) + 0.6s) backwards }
 
+.tools { display: flex; justify-content: end; gap: 0.4rem }
+
 @media (max-width: 1000px) {
   .trophies { display: none }
 }

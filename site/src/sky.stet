@@ -5,7 +5,7 @@ import ./picnic { Course }
 import ./uncle_figure { UncleHead }
 import ./words
 
-pub view Sky() {
+pub view Sky(children: view()) {
   course = game.picnic.course
 
   <header class="sky at-{course.name}">
@@ -17,6 +17,7 @@ pub view Sky() {
     <div class="scores">
       for team in Team.all { <Score team={team}/> }
     </div>
+    <div class="tools">children()</div>
   </header>
 }
 

@@ -79,3 +79,11 @@ pub fn forecast(chance: Chance) -> Text {
 pub fn boast(hunch: Hunch) -> Text {
   "“Seat {hunch.seat} on {hunch.uncle.title}'s plank? About {hunch.weight}, I'd say.”"
 }
+
+pub fn verdict(picnic: Picnic, captain: Captain) -> Text {
+  match picnic.ahead() {
+    some(:you) => "You win the picnic!"
+    some(:rival) => "{captain.title} wins the picnic."
+    none => "The picnic is a draw."
+  }
+}

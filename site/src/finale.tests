@@ -1,0 +1,92 @@
+import test_tabs { BrowserTab, css, open_tab, wait }
+import ./diary { Diary }
+import ./rounds { show }
+import ./tabs { hand_of, open_after, open_diary }
+
+with test_tabs
+
+// Plays the heaviest child in the outermost free seat until the round is over.
+fn play_round(tab: BrowserTab) {
+  while tab.count(css(".onward")) == 0 {
+    tab.click(css(".child-card:nth-child({tab.count(css(".child-card"))})"))
+    tab.click(best_free_seat(tab))
+    wait(1m)
+  }
+}
+
+fn best_free_seat(tab: BrowserTab) -> Text {
+  seats = List.filled_by(15, at => css("#seat-{at % 3}-{5 - at / 3}"))
+  seats.first_where(seat => tab.is_enabled(seat)) else panic("no seat is free")
+}
+
+// Plays to the end, and returns the loads that the signs said were yours and the rival's.
+fn play_picnic(tab: BrowserTab, captain: Captain) -> (List<Int>, List<Int>) {
+  var yours = List<Int>(), rivals = List<Int>()
+  for course, loads in [[40, 50, 60], [45, 55, 65], [48, 58, 70]] {
+    if course > 0 { tab.click(css(".onward")) }
+    wait(1m)
+    play_round(tab)
+    for at, standing in tab.texts(css(".standing")) {
+      if standing == "You won him!" { yours.push(loads[at]) }
+      if standing == "{captain.title} won him!" { rivals.push(loads[at]) }
+    }
+  }
+
+  (yours, rivals)
+}
+
+test "a whole picnic ends with the right uncles, totals and winner, and is counted once" {
+  set_time_limit(120s)
+  captain = Captain.all[each(0..3)]
+  tab = open_diary(Diary { seed: 3, captain })
+  (yours, rivals) = play_picnic(tab, captain)
+  expect tab.texts(css(".finale .team-you .load")) == yours.map(load => "{load}")
+  expect tab.texts(css(".finale .team-rival .load")) == rivals.map(load => "{load}")
+  expect tab.texts(css(".finale strong")) == ["{yours.sum()}", "{rivals.sum()}"]
+  has_won = yours.sum() > rivals.sum()
+  expect tab.texts(css(".finale h2"))
+    == [if has_won { "You win the picnic!" } else { "{captain.title} wins the picnic." }]
+
+  tab.reload()
+  tab.click("Another picnic")
+  wait(1m)
+  expect tab.texts(css("#play-{captain.name} .record"))
+    == ["You've won {if has_won { 1 } else { 0 }} of 1"]
+  expect tab.count(css(".record", text: "Not played yet")) == 2
+}
+
+test "a new picnic in another tab takes the result away, and keeps the record" {
+  set_time_limit(120s)
+  tab = open_after([])
+  _ = play_picnic(tab, :poppy)
+  expect tab.is_visible("Play again")
+  other = open_tab("/")
+  other.click("New game")
+  other.click(css("#play-vera"))
+  wait(1m)
+  expect not tab.is_visible("Play again") and tab.is_visible("Cousin Vera")
+  tab.click("New game")
+  expect tab.has_text(css("#play-poppy .record"), "of 1")
+}
+
+test "a new game warns of the one under way, and can be canceled" {
+  tab = open_after([show(:dot, 0, 1), show(:dex, 0, 2)])
+  tab.click(css(".blanket-button"))
+  tab.click("New game")
+  expect tab.is_visible("This ends the picnic that you're playing.")
+  tab.click("Cancel")
+  expect hand_of(tab) == "Kay Remy Hana Hugo Theo"
+
+  tab.click("New game")
+  tab.click(css("#play-felix"))
+  expect tab.count(css(".rider")) == 0 and tab.texts(css(".score p")) == ["You 0", "Felix 0"]
+  expect tab.attribute(css(".blanket-button"), "aria-pressed") == "false"
+}
+
+test "a rival who was thinking doesn't move in the new game" {
+  tab = open_after([show(:dot, 0, 1)])
+  tab.click("New game")
+  tab.click(css("#play-poppy"))
+  wait(1m)
+  expect tab.count(css(".rider")) == 0
+}
