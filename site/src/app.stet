@@ -1,15 +1,18 @@
 import icons { Icon }
+import widgets/shortcuts
 import widgets/toasts
 import widgets/tooltips
 import ./finale { Finale }
 import ./game
 import ./hand { Hand }
+import ./help { Help }
+import ./keys { Shortcut }
 import ./lawn { Lawn }
 import ./new_game { NewGame }
 import ./notebook { Notebook }
 import ./sky { Sky }
 
-type Popup = finale | new_game
+type Popup = finale | new_game | help
 
 var popup: Popup? = none
 
@@ -25,8 +28,22 @@ task announce_result {
   }
 }
 
+fn run(shortcut: Shortcut) {
+  match shortcut {
+    :pick(weight) => game.pick(game.sight.side.hand.first_where(child => child.weight == weight))
+    :sit(plank, seat) => game.seat_chosen(plank, seat)
+    :face_down => game.toggle_blanket()
+    :help => @popup = :help
+  }
+}
+
 view Page() {
-  <div class="picnic light">
+  var listener = shortcuts.Listener()
+
+  <div
+    class="picnic light"
+    on.keydown={if @listener.press(event, keys.commands()) is some(shortcut) { run(shortcut) }}
+  >
     <Sky><Tools/></Sky>
     <main>
       <Lawn/>
@@ -40,6 +57,9 @@ view Page() {
 }
 
 view Tools() {
+  <button aria-label="How to play" on.click={@popup = :help}>
+    <Icon name={icons.book_open}/><span class="caption">"How to play"</span>
+  </button>
   <button aria-label="New game" on.click={@popup = :new_game}>
     <Icon name={icons.rotate_ccw}/><span class="caption">"New game"</span>
   </button>
@@ -49,6 +69,7 @@ view Popups() {
   shown = @popup else return
 
   match shown {
+    :help => <Help on.close={@popup = none}/>
     :new_game => <NewGame on.close={@popup = none}/>
     :finale => <Finale
       picnic={game.picnic}

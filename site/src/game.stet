@@ -52,10 +52,13 @@ pub fn toggle_blanket() { @wants_blanket = not @is_hiding and @sight.side.blanke
 
 pub fn seat_chosen(plank: PlankIndex, seat: Seat) {
   if @mover != :you { return }
-  child = @chosen else return toasts.show("Pick a child from your hand first.", duration: 2s)
+  child = @chosen else return nudge("Pick a child from your hand first.")
+  if not @sight.planks[plank].is_free(seat) { return nudge("That seat isn't free.") }
   take_step(:play(Move { child, plank, seat, is_hidden: @is_hiding }))
   start_turn_afresh()
 }
+
+fn nudge(advice: Str) { toasts.show(advice, duration: 2500ms) }
 
 pub fn deal_again() {
   take_step(:deal_again)

@@ -30,7 +30,7 @@ pub fn Sight.new(round: Round, team: Team) -> Sight {
 }
 
 // The blankets come off when a plank is settled.
-fn look_at(plank: Plank, viewer: Team) -> PlankSight {
+pub fn look_at(plank: Plank, viewer: Team) -> PlankSight {
   riders = plank.riders.map(rider => spot(rider, viewer, plank.outcome == :open))
   PlankSight { uncle: plank.uncle, outcome: plank.outcome, riders }
 }

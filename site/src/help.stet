@@ -1,0 +1,49 @@
+// The rules, with an example that's played and drawn by the game's own code.
+import widgets/dialog
+import widgets/shortcuts
+import ./keys
+import ./plank { Plank, Rider }
+import ./seesaw { Seesaw }
+import ./sight { PlankSight }
+
+fn example() -> PlankSight {
+  var plank = Plank(:ned)
+  plank.seat(Rider { child: :opal, team: :you, seat: 5 })
+  plank.seat(Rider { child: :theo, team: :rival, seat: 2 })
+  sight.look_at(plank, :you)
+}
+
+pub view Help(on.close) {
+  <dialog.Dialog class="help" aria-label="The rules" on.close={on.close()}>
+    <h2 tabindex="-1" autofocus>"How to lift an uncle"</h2>
+    <figure>
+      <Seesaw plank={example()} hunches={[]}/>
+      <figcaption>"25 + 18 reaches 40, so Ned rises. Your 5, far out, beats their 9."</figcaption>
+    </figure>
+    <ol>
+      <li><b>"Take turns to seat a child"</b> " in any free seat. A child lifts weight × seat."</li>
+      <li><b>"An uncle rises"</b> " as soon as the lift on his plank reaches his load."</li>
+      <li>
+        <b>"The team with more lift"</b>
+        " scores his load, and its children stay to hold him up. The other team gets its children back."
+      </li>
+      <li>
+        <b>"Twice a round,"</b>
+        " you may play a child face down, under a blanket. Hidden children still count. Your rival guesses at them from the unseen cards, in a blue bubble."
+      </li>
+      <li>
+        <b>"If it's a tie, or the plank fills up"</b>
+        " and he won't budge, nobody scores and everyone goes back. A baby in the best seat can spoil a plank."
+      </li>
+      <li>
+        <b>"The higher score after three rounds wins."</b>
+        " There's no passing. A round ends when the planks are all settled, or both hands are empty."
+      </li>
+    </ol>
+    <details>
+      <summary>"Keyboard"</summary>
+      <shortcuts.Sheet commands={keys.examples()}/>
+    </details>
+    <footer><button class="primary" on.click={on.close()}>"Got it"</button></footer>
+  </dialog.Dialog>
+}

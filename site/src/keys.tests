@@ -1,0 +1,33 @@
+import test_tabs { css }
+import ./rounds { show }
+import ./tabs { open_after, prompt_of }
+
+with test_tabs
+
+test "a whole move can be typed" {
+  tab = open_after([])
+  for key in ["6", "f", "b", "4"] { tab.press(key) }
+  expect tab.texts(css("#plank-1 [data-seat='4'] .blanket")) == ["6"]
+}
+
+test "the keys can't take a seat that's gone, and the child stays picked" {
+  tab = open_after([show(:dot, 0, 1), show(:dex, 0, 5)])
+  for key in ["6", "a", "5"] { tab.press(key) }
+  expect tab.is_visible("That seat isn't free.") and prompt_of(tab) == "Where will Remy sit?"
+}
+
+test "the keys can't move in the rival's turn" {
+  tab = open_after([show(:dot, 0, 1)])
+  for key in ["6", "a", "5"] { tab.press(key) }
+  expect tab.count(css(".rider")) == 1
+}
+
+test "the rules' picture agrees with its caption, and the game takes no keys behind it" {
+  tab = open_after([])
+  tab.press("?")
+  expect tab.texts(css(".help .risen .tag")) == ["18", "25"]
+  expect tab.texts(css(".help .cheering.team-you .tag")) == ["25"]
+  for key in ["6", "a", "5"] { tab.press(key) }
+  tab.click("Got it")
+  expect tab.count(css(".rider")) == 0
+}
