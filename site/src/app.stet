@@ -2,6 +2,7 @@ import icons { Icon }
 import widgets/shortcuts
 import widgets/toasts
 import widgets/tooltips
+import ./carrying
 import ./finale { Finale }
 import ./game
 import ./hand { Hand }
@@ -34,6 +35,10 @@ fn run(shortcut: Shortcut) {
     :sit(plank, seat) => game.seat_chosen(plank, seat)
     :face_down => game.toggle_blanket()
     :help => @popup = :help
+    :put_back => {
+      carrying.cancel()
+      game.pick(none)
+    }
   }
 }
 

@@ -128,3 +128,12 @@ pub view BlanketFigure(team: Team, weight: Weight?) {
     </text>
   </g>
 }
+
+// One of your own children, as they'd be played.
+pub view CardFigure(child: Child, is_hidden: Bool) {
+  if is_hidden {
+    <BlanketFigure team={:you} weight={child.weight}/>
+  } else {
+    <ChildFigure child={child} team={:you}/>
+  }
+}

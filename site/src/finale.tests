@@ -8,7 +8,8 @@ with test_tabs
 // Plays the heaviest child in the outermost free seat until the round is over.
 fn play_round(tab: BrowserTab) {
   while tab.count(css(".onward")) == 0 {
-    tab.click(css(".child-card:nth-child({tab.count(css(".child-card"))})"))
+    // A click on a card may start a drag, which would move this long test to a real browser.
+    tab.press_in(css(".child-card:nth-child({tab.count(css(".child-card"))})"), "enter")
     tab.click(best_free_seat(tab))
     wait(1m)
   }

@@ -29,7 +29,7 @@
 }
 
 svg { flex: 1; width: 100%; min-height: 0 }
-.child-card { animation: deal 0.35s }
+.child-card { animation: deal 0.35s; cursor: grab; touch-action: none }
 .blanket-button { flex-basis: calc(var(--card-height) * 0.9); margin-left: clamp(2px, 2vw, 24px); background: var(--paper) }
 .blanket-button:disabled { opacity: 1; filter: grayscale(1); color: var(--faint-ink); box-shadow: none }
 .blanket-button small { font-weight: 400; color: inherit }

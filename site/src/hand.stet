@@ -1,5 +1,6 @@
 // The picnic cloth, which holds your children and says what to do next.
-import ./child_figure { BlanketFigure, ChildFigure }
+import ./carrying { CarriedChild }
+import ./child_figure { BlanketFigure, CardFigure }
 import ./family { Child }
 import ./game
 import ./words
@@ -22,6 +23,7 @@ pub view Hand(on.again) {
       }
     </div>
   </section>
+  <CarriedChild/>
 }
 
 fn prompt() -> Text {
@@ -43,14 +45,11 @@ view Card(child: Child) {
     class="plain child-card"
     aria-label="{child.title}, weight {child.weight}"
     aria-pressed={is_chosen}
+    on.pointerdown={carrying.press(child, event)}
     on.click={game.pick(if is_chosen { none } else { child })}
   >
     <svg viewBox="-40 -82 80 110" aria-hidden="true">
-      if is_chosen and game.is_hiding {
-        <BlanketFigure team={:you} weight={child.weight}/>
-      } else {
-        <ChildFigure child={child} team={:you}/>
-      }
+      <CardFigure child={child} is_hidden={is_chosen and game.is_hiding}/>
     </svg>
     <span class="name">{child.title}</span>
   </button>

@@ -3,7 +3,12 @@ import widgets/shortcuts { Command }
 import ./plank { Seat, seat_count }
 import ./round { PlankIndex }
 
-pub type Shortcut = pick(weight: Int) | sit(plank: PlankIndex, seat: Seat) | face_down | help
+pub type Shortcut =
+  | pick(weight: Int)
+  | sit(plank: PlankIndex, seat: Seat)
+  | face_down
+  | put_back
+  | help
 
 pub fn commands() -> List<Command<Shortcut>> {
   var all = List<Command<Shortcut>>()
@@ -26,11 +31,12 @@ pub fn commands() -> List<Command<Shortcut>> {
   }
 
   all.push(Command { id: :face_down, label: "Play face down", keys: "f" })
+  all.push(Command { id: :put_back, label: "Put the child back", keys: "escape" })
   all.push(Command { id: :help, label: "Show these rules", keys: "?" })
   all
 }
 
 // The help has room for just one weight and one seat.
 pub fn examples() -> List<Command<Shortcut>> {
-  commands().filter(command => command.id is :pick(7) | :sit(0, 5) | :face_down | :help)
+  commands().filter(command => command.id is :pick(7) | :sit(0, 5) | :face_down | :put_back | :help)
 }

@@ -1,4 +1,5 @@
 // The three seesaws, with a button over each seat.
+import ./carrying
 import ./game
 import ./odds
 import ./plank { Seat, seat_count }
@@ -45,6 +46,7 @@ view Marker(at: PlankIndex, seat: Seat) {
   <span
     id="marker-{at}-{seat}"
     class="marker"
+    class.aimed={carrying.target == (at, seat)}
     class.ready={is_ready}
     style.bottom="{37 + 4 * seat}%"
   >

@@ -1,0 +1,65 @@
+// Dragging a child from the hand to a seat.
+import page
+import extra/sortable/dragging
+import ./child_figure { CardFigure }
+import ./family { Child }
+import ./game
+import ./plank { Seat, seat_count }
+import ./round { PlankIndex, plank_count }
+
+// The seat that a child is being held over.
+pub var target: (PlankIndex, Seat)? = none
+
+live drag = dragging.drag<Child>(
+  on.lift: game.pick(value),
+  on.follow: aim(),
+  on.drop: put_down(),
+  on.cancel: @target = none,
+)
+
+pub fn press(child: Child, event: PointerEvent) {
+  @drag.begin(child, event.handle, on_handle: true)
+}
+
+pub fn cancel() {
+  @drag.stop()
+  @target = none
+}
+
+fn aim() { @target = seat_at(@drag.pointer) }
+
+fn put_down() {
+  if @target is some((plank, seat)) { game.seat_chosen(plank, seat) }
+  @target = none
+}
+
+fn seat_at(point: dragging.Point) -> (PlankIndex, Seat)? {
+  // In a short window, the cloth lies over some of the seats.
+  if is_over("#hand", point) { return none }
+  for plank in 0..plank_count {
+    for seat in 1..=seat_count {
+      if is_over("#seat-{plank}-{seat}", point) { return (plank, seat) }
+    }
+  }
+
+  none
+}
+
+fn is_over(selector: Str, point: dragging.Point) -> Bool {
+  box = page.rect(selector) else return false
+  box.x <= point.x < box.x + box.width and box.y <= point.y < box.y + box.height
+}
+
+pub view CarriedChild() {
+  if @drag.is_lifted and game.chosen is some(child) {
+    <svg
+      class="carried"
+      viewBox="-40 -82 80 110"
+      style.left="{@drag.pointer.x}px"
+      style.top="{@drag.pointer.y}px"
+      aria-hidden="true"
+    >
+      <CardFigure child={child} is_hidden={game.is_hiding}/>
+    </svg>
+  }
+}

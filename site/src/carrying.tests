@@ -1,0 +1,50 @@
+import test_tabs { BrowserTab, css }
+import ./rounds { show }
+import ./tabs { hand_of, open_after }
+
+with test_tabs
+
+fn carry_kay_to(tab: BrowserTab, target: Str) {
+  tab.point_at("Kay, weight 4", 20.0, 20.0)
+  tab.pointer_down()
+  tab.point_at("Kay, weight 4", 40.0, 40.0)
+  tab.point_at(target, 20.0, 20.0)
+  expect tab.count(css(".carried")) == 1
+}
+
+test "a child sits where they're dropped" {
+  tab = open_after([])
+  carry_kay_to(tab, "Uncle Raj, seat 3")
+  expect tab.texts(css("#plank-1 .aimed")) == ["+12"]
+  tab.pointer_up()
+  expect tab.texts(css("#plank-1 [data-seat='3'] .tag")) == ["12"]
+  expect tab.count(css(".carried")) == 0
+}
+
+test "a child who's dropped off the planks, or on a taken seat, stays in the hand" {
+  tab = open_after([show(:dot, 0, 1), show(:dex, 0, 5)])
+  carry_kay_to(tab, "Uncle Raj, seat 3")
+  spot = tab.bounding_box(css(each("h1", "#seat-0-5")))
+  tab.point_at(css("body"), spot.x + 20.0, spot.y + 20.0)
+  tab.pointer_up()
+  expect hand_of(tab) == "Kay Remy Hana Hugo Theo" and tab.count(css(".carried")) == 0
+}
+
+test "Escape ends a drag" {
+  tab = open_after([])
+  carry_kay_to(tab, "Uncle Raj, seat 3")
+  tab.press("escape")
+  tab.pointer_up()
+  expect tab.count(css(".rider, .carried, .aimed")) == 0
+}
+
+test "a finger seats a child, unless its touch is interrupted" {
+  is_interrupted = each(false, true)
+  tab = open_after([])
+  tab.finger_down("Kay, weight 4", 20.0, 20.0)
+  tab.finger_move("Kay, weight 4", 50.0, 50.0)
+  tab.finger_move("Uncle Raj, seat 3", 20.0, 20.0)
+  if is_interrupted { tab.cancel_touch() } else { tab.finger_up() }
+  expect tab.count(css(".rider.team-you")) == (if is_interrupted { 0 } else { 1 })
+  expect tab.count(css(".carried, .aimed")) == 0
+}
