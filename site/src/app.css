@@ -10,8 +10,11 @@ main { display: flex; justify-content: center; gap: 2rem; padding: 0 1rem }
 button { border: 2px solid var(--ink); background: var(--paper); color: var(--ink); font-weight: 700 }
 button:hover { background: var(--sun) }
 
-@media (max-width: 1000px) {
+@media (max-width: 1240px) {
   .caption { display: none }
+}
+
+@media (max-width: 1000px) {
   main { flex-direction: column; align-items: center; gap: 0.5rem }
 }
 

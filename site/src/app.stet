@@ -62,8 +62,11 @@ view Page() {
 }
 
 view Tools() {
-  <button aria-label="How to play" on.click={@popup = :help}>
-    <Icon name={icons.book_open}/><span class="caption">"How to play"</span>
+  <button aria-label="Ask Grandma" disabled={game.mover != :you} on.click={game.ask_grandma()}>
+    <Icon name={icons.glasses}/><span class="caption">"Ask Grandma"</span>
+  </button>
+  <button aria-label="Rules" on.click={@popup = :help}>
+    <Icon name={icons.book_open}/><span class="caption">"Rules"</span>
   </button>
   <button aria-label="New game" on.click={@popup = :new_game}>
     <Icon name={icons.rotate_ccw}/><span class="caption">"New game"</span>

@@ -104,3 +104,12 @@ test "the game goes on when it can't be saved" {
   wait(1m)
   expect tab.count(css(".rider")) == 2
 }
+
+test "Grandma picks a child and marks the seat that she names, until you pick another" {
+  tab = open_after([show(:hana, 0, 5), show(:tess, 1, 5), show(:kay, 1, 2), show(:otto, 2, 5)])
+  tab.click("Ask Grandma")
+  expect prompt_of(tab) == "Grandma would put Theo in seat 4 of Gus's plank."
+  expect tab.count(css(".advised")) == 1 and tab.count(css("#seat-2-4 .advised")) == 1
+  tab.press("1")
+  expect prompt_of(tab) == "Where will Dot sit?" and tab.count(css(".advised")) == 0
+}

@@ -2,9 +2,9 @@
 import random
 import storage
 import widgets/toasts
-import ./diary { Diary }
+import ./diary { Bookmark, Diary }
 import ./estimate { Estimate }
-import ./family { Child }
+import ./family { Child, Team }
 import ./odds
 import ./picnic { Step }
 import ./plank { Seat }
@@ -38,6 +38,13 @@ var wants_blanket = false
 pub live chosen = @sight.side.hand.first_where(child => child == @picked)
 pub live is_hiding = @wants_blanket and @sight.side.blankets > 0
 
+// Grandma's advice lasts for one turn, and shows while the child that she named is chosen.
+var advice: (Bookmark, Move)? = none
+pub live hint: Move? = match @advice {
+  some((given_at, move)) if given_at == @bookmark and move.child == @chosen => move
+  else => none
+}
+
 fn fresh_seed() -> Int { Random.below(1_000_000_000) }
 
 pub fn start(opponent: Captain) {
@@ -58,6 +65,14 @@ pub fn seat_chosen(plank: PlankIndex, seat: Seat) {
   start_turn_afresh()
 }
 
+pub fn ask_grandma() {
+  if @mover != :you { return }
+  move = think_for(:you, :vera)
+  @advice = (@bookmark, move)
+  @picked = move.child
+  @wants_blanket = move.is_hidden
+}
+
 fn nudge(advice: Str) { toasts.show(advice, duration: 2500ms) }
 
 pub fn deal_again() {
@@ -76,12 +91,17 @@ fn take_step(step: Step) {
   @diary.change(it => it.record(step, now))
 }
 
-// The rival's luck comes from the seed, so reloading the page doesn't change its move.
 task play_for_rival {
   run while @mover == :rival
   restart on @bookmark
 
   await sleep(if @sight.has_just_settled() { settling_time } else { thinking_time })
+  take_step(:play(think_for(:rival, @captain)))
+}
+
+// The luck in a choice comes from the seed, so reloading or asking again doesn't change it. The
+// seed is negated to keep these numbers apart from those that shuffled the deck.
+fn think_for(team: Team, thinker: Captain) -> Move {
   var rng = random.stream(-1 - i128(@bookmark.seed), @bookmark.steps_taken)
-  take_step(:play(rival.choose(Sight(@picnic.round, :rival), @captain, edit rng)))
+  rival.choose(Sight(@picnic.round, team), thinker, edit rng)
 }

@@ -16,6 +16,7 @@
 
 .marker.ready { border: 2px solid var(--you); background: var(--paper); color: var(--you) }
 .marker.ready.aimed { scale: 1.25; background: var(--sun) }
+.marker.advised { background: var(--sun); box-shadow: 0 0 0 5px var(--paper) }
 .seat-button:focus-visible .marker { outline: 3px solid var(--ink); outline-offset: 2px }
 
 .chances { position: absolute; bottom: 84%; left: 50%; translate: -50% 0; display: grid; gap: 1px }

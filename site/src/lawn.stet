@@ -47,6 +47,7 @@ view Marker(at: PlankIndex, seat: Seat) {
     id="marker-{at}-{seat}"
     class="marker"
     class.aimed={carrying.target == (at, seat)}
+    class.advised={game.hint is some(move) and move.plank == at and move.seat == seat}
     class.ready={is_ready}
     style.bottom="{37 + 4 * seat}%"
   >

@@ -1,9 +1,10 @@
 // The sentences that the page says about the game.
-import ./family { Team }
+import ./family { Team, Uncle }
 import ./odds { Chance, Hunch }
 import ./picnic { Picnic }
 import ./plank { Outcome }
 import ./rival { Captain }
+import ./round { Move }
 import ./sight { PlankSight, SeenMove, Spotted }
 
 pub fn name_of(team: Team, captain: Captain) -> Text {
@@ -86,4 +87,9 @@ pub fn verdict(picnic: Picnic, captain: Captain) -> Text {
     some(:rival) => "{captain.title} wins the picnic."
     none => "The picnic is a draw."
   }
+}
+
+pub fn advice(move: Move, uncle: Uncle) -> Text {
+  verb = if move.is_hidden { "hide" } else { "put" }
+  "Grandma would {verb} {move.child.title} in seat {move.seat} of {uncle.title}'s plank."
 }
