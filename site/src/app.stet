@@ -12,6 +12,7 @@ import ./lawn { Lawn }
 import ./new_game { NewGame }
 import ./notebook { Notebook }
 import ./sky { Sky }
+import ./sound
 
 type Popup = finale | new_game | help
 
@@ -70,6 +71,9 @@ view Tools() {
   </button>
   <button aria-label="New game" on.click={@popup = :new_game}>
     <Icon name={icons.rotate_ccw}/><span class="caption">"New game"</span>
+  </button>
+  <button aria-label="Sound" aria-pressed={sound.is_on} data-tip="Sound" on.click={sound.toggle()}>
+    <Icon name={if sound.is_on { icons.volume_2 } else { icons.volume_x }}/>
   </button>
 }
 

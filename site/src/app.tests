@@ -113,3 +113,11 @@ test "Grandma picks a child and marks the seat that she names, until you pick an
   tab.press("1")
   expect prompt_of(tab) == "Where will Dot sit?" and tab.count(css(".advised")) == 0
 }
+
+test "the sound stays off after a reload" {
+  tab = open_tab("/")
+  expect tab.attribute("Sound", "aria-pressed") == "true"
+  tab.click("Sound")
+  tab.reload()
+  expect tab.attribute("Sound", "aria-pressed") == "false"
+}

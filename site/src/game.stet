@@ -11,6 +11,8 @@ import ./plank { Seat }
 import ./rival { Captain }
 import ./round { Move, PlankIndex }
 import ./sight { Sight }
+import ./sound
+import ./tunes
 
 const thinking_time = 1100ms
 
@@ -40,6 +42,7 @@ pub live is_hiding = @wants_blanket and @sight.side.blankets > 0
 
 // Grandma's advice lasts for one turn, and shows while the child that she named is chosen.
 var advice: (Bookmark, Move)? = none
+
 pub live hint: Move? = match @advice {
   some((given_at, move)) if given_at == @bookmark and move.child == @chosen => move
   else => none
@@ -61,6 +64,7 @@ pub fn seat_chosen(plank: PlankIndex, seat: Seat) {
   if @mover != :you { return }
   child = @chosen else return nudge("Pick a child from your hand first.")
   if not @sight.planks[plank].is_free(seat) { return nudge("That seat isn't free.") }
+  sound.wake()
   take_step(:play(Move { child, plank, seat, is_hidden: @is_hiding }))
   start_turn_afresh()
 }
@@ -89,6 +93,7 @@ fn start_turn_afresh() {
 fn take_step(step: Step) {
   now = @bookmark
   @diary.change(it => it.record(step, now))
+  if @sight.moves().last() is some(move) { sound.play(tunes.tune_for(move)) }
 }
 
 task play_for_rival {

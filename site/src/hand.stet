@@ -34,7 +34,10 @@ fn prompt() -> Text {
   }
 
   if mover == :rival { return "{game.captain.title} is thinking…" }
-  if game.hint is some(move) { return words.advice(move, game.sight.planks[move.plank].uncle) }
+  if game.hint is some(move) {
+    return words.advice(move, game.sight.planks[move.plank].uncle)
+  }
+
   child = game.chosen else return "Your turn. Pick a child, and then a seat."
   if game.is_hiding { "Where will {child.title} hide?" } else { "Where will {child.title} sit?" }
 }
