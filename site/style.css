@@ -27,6 +27,8 @@ dialog {
 
 dialog footer { display: flex; justify-content: end; gap: 0.6rem; margin-top: 1.1rem }
 
+h2 { font-family: var(--font-heading) }
+
 .team-you { --team: var(--you) }
 .team-rival { --team: var(--rival) }
 

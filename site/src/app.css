@@ -8,9 +8,13 @@
 
 main { display: flex; justify-content: center; gap: 2rem; padding: 0 1rem }
 button { border: 2px solid var(--ink); background: var(--paper); color: var(--ink); font-weight: 700 }
-button:hover { background: var(--sun) }
+button:disabled { opacity: 1; color: #a3948a }
 
-@media (max-width: 1240px) {
+@media (hover: hover) {
+  button:enabled:hover { background: var(--sun) }
+}
+
+@media (max-width: 1260px) {
   .caption { display: none }
 }
 
@@ -21,5 +25,5 @@ button:hover { background: var(--sun) }
 @media (max-width: 640px) {
   .picnic { --card-height: 84px }
   main { padding: 0 0.4rem }
-  button { min-height: 2rem; height: 2rem; padding: 0 0.6rem }
+  button { min-height: 2rem; height: 2rem; padding: 0 0.45rem }
 }

@@ -1,3 +1,4 @@
+// The page: its layout, its toolbar and its dialogs.
 import icons { Icon }
 import widgets/shortcuts
 import widgets/toasts
@@ -63,17 +64,20 @@ view Page() {
 }
 
 view Tools() {
-  <button aria-label="Ask Grandma" disabled={game.mover != :you} on.click={game.ask_grandma()}>
-    <Icon name={icons.glasses}/><span class="caption">"Ask Grandma"</span>
-  </button>
-  <button aria-label="Rules" on.click={@popup = :help}>
-    <Icon name={icons.book_open}/><span class="caption">"Rules"</span>
-  </button>
-  <button aria-label="New game" on.click={@popup = :new_game}>
-    <Icon name={icons.rotate_ccw}/><span class="caption">"New game"</span>
-  </button>
+  <Tool label="Ask Grandma" disabled={game.mover != :you} on.click={game.ask_grandma()}>
+    <Icon name={icons.glasses}/>
+  </Tool>
+  <Tool label="Rules" on.click={@popup = :help}><Icon name={icons.book_open}/></Tool>
+  <Tool label="New game" on.click={@popup = :new_game}><Icon name={icons.rotate_ccw}/></Tool>
   <button aria-label="Sound" aria-pressed={sound.is_on} data-tip="Sound" on.click={sound.toggle()}>
     <Icon name={if sound.is_on { icons.volume_2 } else { icons.volume_x }}/>
+  </button>
+}
+
+// A narrow window shows just the icon.
+view Tool(label: Str, children: view(), ...button) {
+  <button aria-label={label} data-tip={label} ...>
+    children() <span class="caption">{label}</span>
   </button>
 }
 

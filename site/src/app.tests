@@ -121,3 +121,8 @@ test "the sound stays off after a reload" {
   tab.reload()
   expect tab.attribute("Sound", "aria-pressed") == "false"
 }
+
+test "clicking at random breaks nothing" {
+  set_time_limit(120s)
+  open_after([]).run_random_steps(150)
+}

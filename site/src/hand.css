@@ -29,8 +29,9 @@
 }
 
 svg { flex: 1; width: 100%; min-height: 0 }
-.child-card { animation: deal 0.35s; cursor: grab; touch-action: none }
-.blanket-button { flex-basis: calc(var(--card-height) * 0.9); margin-left: clamp(2px, 2vw, 24px); background: var(--paper) }
+.corner { position: absolute; top: 1px; left: 5px; color: var(--you); font-size: 1.4em; font-weight: 800 }
+.child-card { position: relative; animation: deal 0.35s; cursor: grab; touch-action: none }
+.blanket-button { flex-basis: var(--card-height); margin-left: clamp(2px, 2vw, 24px); background: var(--paper) }
 .blanket-button:disabled { opacity: 1; filter: grayscale(1); color: var(--faint-ink); box-shadow: none }
 .blanket-button small { font-weight: 400; color: inherit }
 .cards [aria-pressed="true"] { --arms: -150deg; translate: 0 -7px; background: var(--sun) }
@@ -42,6 +43,7 @@ svg { flex: 1; width: 100%; min-height: 0 }
 
 @media (max-width: 640px) {
   .prompt { font-size: 0.85rem }
+  .child-card { padding-top: 12px }
   .child-card, .blanket-button { border-radius: 9px; font-size: 0.72rem }
 }
 

@@ -38,7 +38,7 @@ fn prompt() -> Text {
     return words.advice(move, game.sight.planks[move.plank].uncle)
   }
 
-  child = game.chosen else return "Your turn. Pick a child, and then a seat."
+  child = game.chosen else return words.invitation(is_first_move: not game.is_under_way)
   if game.is_hiding { "Where will {child.title} hide?" } else { "Where will {child.title} sit?" }
 }
 
@@ -55,6 +55,7 @@ view Card(child: Child) {
     <svg viewBox="-40 -82 80 110" aria-hidden="true">
       <CardFigure child={child} is_hidden={is_chosen and game.is_hiding}/>
     </svg>
+    <span class="corner">"{child.weight}"</span>
     <span class="name">{child.title}</span>
   </button>
 }

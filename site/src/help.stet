@@ -32,14 +32,15 @@ pub view Help(on.close) {
         " you may play a child face down, under a blanket. Hidden children still count. Your rival guesses at them from the unseen cards, in a blue bubble."
       </li>
       <li>
-        <b>"If it's a tie, or the plank fills up"</b>
-        " and he won't budge, nobody scores and everyone goes back. A baby in the best seat can spoil a plank."
+        <b>"If he rises on a tie, or the plank fills before he rises,"</b>
+        " nobody scores and everyone goes back. A baby in the best seat can spoil a plank."
       </li>
       <li>
         <b>"The higher score after three rounds wins."</b>
         " There's no passing. A round ends when the planks are all settled, or both hands are empty."
       </li>
     </ol>
+    <p>"Once you've picked a child, a tag marks each seat that could settle its plank at once."</p>
     <details>
       <summary>"Keyboard"</summary>
       <shortcuts.Sheet commands={keys.examples()}/>

@@ -22,7 +22,7 @@
 .chances { position: absolute; bottom: 84%; left: 50%; translate: -50% 0; display: grid; gap: 1px }
 .chance {
   padding: 0 0.3em; border: 1px solid var(--ink); border-radius: 5px; background: #e6dfd2; color: var(--ink);
-  font-size: max(2.15cqw, 9px); line-height: 1.3; white-space: nowrap;
+  font-size: max(2.05cqw, 9px); line-height: 1.3; text-align: center; white-space: nowrap;
 }
 .good { background: var(--sun) }
 .bad { background: var(--rival); color: white }
@@ -33,6 +33,9 @@
 
 @media (max-width: 640px) {
   .plank { flex-direction: column; align-items: stretch; gap: 0 }
+  /* A phone's seats are too close for one line, so the chances hang under the plank in two. */
+  .chances { top: 125%; bottom: auto; width: 10cqw }
+  .chance { padding: 1px 0; font-size: 10px; line-height: 1; white-space: normal }
   .lawn, .ride { width: 100% }
   .lawn { gap: 0.5rem; min-height: calc(100svh - var(--card-height) - 145px) }
 }

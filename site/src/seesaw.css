@@ -23,7 +23,7 @@ text { font-weight: 800; text-anchor: middle }
 .beam.risen { rotate: 7deg; transition: rotate 0.45s var(--tip-delay) cubic-bezier(0.6, 0, 0.6, 1.4) }
 .risen .passenger { animation: launch 1s calc(var(--tip-delay) + 0.28s) }
 .cheering { --arms: -150deg; --arms-delay: var(--tip-delay) }
-.gone .body, .gone .tag { transition: opacity 0.5s calc(var(--tip-delay) + 0.9s) }
+.gone .body, .gone .tag { animation: fade 0.5s calc(var(--tip-delay) + 0.9s) backwards }
 .gone .body { opacity: 0.25 }
 .gone .tag { opacity: 0.75 }
 
@@ -31,6 +31,10 @@ text { font-weight: 800; text-anchor: middle }
   from { opacity: 0; translate: 0 -60px }
   60% { opacity: 1; translate: 0 0; scale: 1 }
   80% { scale: 1.12 0.86 }
+}
+
+@keyframes fade {
+  from { opacity: 1 }
 }
 
 @keyframes launch {

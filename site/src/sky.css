@@ -35,8 +35,8 @@ h1 { font-size: 1.7rem; font-weight: 800 }
   background: var(--team); color: white; box-shadow: 0 3px 0 var(--ink); font-weight: 700;
 }
 .score strong { margin-left: 0.2rem; font-size: 1.6rem; font-weight: 800 }
-.trophies { padding: 0 0.5rem }
-.trophy { width: 38px; margin: 0 -4px; animation: pop 0.5s calc(var(--tip-delay) + 0.6s) backwards }
+.trophies { max-width: max(7.5rem, 50vw - 32rem); padding: 0 0.5rem }
+.trophy { width: 38px; min-width: 0; margin: 0 -4px; animation: pop 0.5s calc(var(--tip-delay) + 0.6s) backwards }
 
 .tools { display: flex; justify-content: end; gap: 0.4rem }
 
@@ -47,10 +47,11 @@ h1 { font-size: 1.7rem; font-weight: 800 }
 @media (max-width: 640px) {
   .sky { grid-template-columns: 1fr auto; gap: 0.2rem 0; padding: 18px 0.6rem 10px }
   hgroup { display: contents }
-  h1 { font-size: 1.3rem }
+  h1 { font-size: min(5.2vw, 1.5rem) }
   .course, .scores { grid-row: 2 }
   .course { font-size: 0.8rem }
-  .scores { display: flex; gap: 0.3rem }
+  .tools { gap: 0.25rem }
+  .scores { display: flex; justify-self: end; gap: 0.3rem }
   .score p { padding: 0.1rem 0.5rem; border-radius: 9px; box-shadow: none; font-size: 0.8rem }
   .score strong { font-size: 1.05rem }
 }

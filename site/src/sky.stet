@@ -42,11 +42,11 @@ view Scenery() {
   <svg
     class="scenery"
     viewBox="0 0 2400 90"
-    preserveAspectRatio="xMidYMax slice"
+    preserveAspectRatio="xMinYMax slice"
     aria-hidden="true"
   >
-    <circle class="sun" cx="1530" cy="36" r="24"/>
-    for x in [180, 880, 1590, 2050] {
+    <circle class="sun" cx="400" cy="36" r="24"/>
+    for x in [335, 790, 1230, 2050] {
       <path
         class="cloud"
         transform="translate({x} 46)"
@@ -54,7 +54,7 @@ view Scenery() {
       />
     }
     <path class="hills" d="M0 90V70q150-26 300-2t300-4t300 2t300 0t300 2t300-2t300 0t300 2V90z"/>
-    for x in [120, 410, 450, 850, 1480, 1900, 1945, 2260] {
+    for x in [285, 1340, 1385, 2260] {
       <g transform="translate({x} 80)">
         <path class="trunk" d="M0 4v-16"/>
         <path class="leaves" d="M-10-8a9 9 0 0 1-1-16a11 11 0 0 1 22 0a9 9 0 0 1-1 16z"/>

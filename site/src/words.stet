@@ -93,3 +93,11 @@ pub fn advice(move: Move, uncle: Uncle) -> Text {
   verb = if move.is_hidden { "hide" } else { "put" }
   "Grandma would {verb} {move.child.title} in seat {move.seat} of {uncle.title}'s plank."
 }
+
+pub fn invitation(is_first_move: Bool = false) -> Text {
+  if is_first_move {
+    return "Pick a child, and then a seat. Weight × seat lifts the uncle."
+  }
+
+  "Your turn. Pick a child, and then a seat."
+}

@@ -1,0 +1,40 @@
+import test_tabs { css, wait }
+import ./rounds { hide, show }
+import ./tabs { open_after }
+
+with test_tabs
+
+test "the game fits the window, and each button is over the seat that it names" {
+  set_time_limit(120s)
+  (width, height) = each((320, 640), (390, 760), (820, 1100), (1024, 700), (1920, 1000))
+  tab = open_after([show(:dot, 2, 1), hide(:tess, 0, 4)])
+  tab.resize(width, height)
+  tab.press("6")
+  for box in tab.bounding_boxes(css("button, .sign, .score, aside")) {
+    expect box.x >= 0.0 and box.x + box.width <= F64(width)
+  }
+
+  for seat in 1..=5 {
+    button = tab.bounding_box(css("#seat-1-{seat}"))
+    plate = tab.bounding_box(css("#plank-1 [data-seat='{seat}'] .plate"))
+    expect button.x < plate.x and plate.x + plate.width < button.x + button.width
+  }
+
+  tags = tab.bounding_boxes(css(".chance"))
+  expect tags.size == 5
+  for at in 1..tags.size { expect not tags[at].overlaps(tags[at - 1]) }
+}
+
+test "an uncle leaves the ground at his load, and not before" {
+  tab = open_after([])
+  belly = css("#plank-0 .load")
+  on_the_ground = tab.bounding_box(belly).y
+  for (moves, is_up) in [
+    ([show(:remy, 0, 4), show(:otto, 0, 3)], false),
+    ([show(:remy, 0, 5), show(:otto, 0, 2)], true),
+  ] {
+    later = open_after(moves)
+    wait(5s)
+    expect (later.bounding_box(belly).y < on_the_ground - 20.0) == is_up
+  }
+}
