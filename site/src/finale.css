@@ -9,7 +9,7 @@ section {
 h3 { flex: none; width: 4.2rem; margin: 0; color: var(--team); font-family: var(--font-sans); text-align: center }
 h3 strong { display: block; font-size: 2rem; font-weight: 800; line-height: 1.1 }
 .line-up { display: flex; flex: 1; flex-wrap: wrap; justify-content: center }
-figure { width: clamp(3.8rem, 15vw, 6rem); margin: 0 }
+figure { flex: 1 1 3.3rem; max-width: clamp(3.4rem, 15vw, 6rem); margin: 0 }
 figure svg { display: block; width: 100%; overflow: visible }
 figcaption { margin: 0; color: var(--ink); font-size: 0.85rem; font-weight: 700; text-align: center }
 

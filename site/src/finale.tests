@@ -1,6 +1,8 @@
+import random
 import test_tabs { BrowserTab, css, open_tab, wait }
 import ./diary { Diary }
 import ./rounds { show }
+import ./sight { Sight }
 import ./tabs { hand_of, open_after, open_diary }
 
 with test_tabs
@@ -54,6 +56,31 @@ test "a whole picnic ends with the right uncles, totals and winner, and is count
   expect tab.texts(css("#play-{captain.name} .record"))
     == ["You've won {if has_won { 1 } else { 0 }} of 1"]
   expect tab.count(css(".record", text: "Not played yet")) == 2
+}
+
+// A finished picnic, in which Vera made your moves against Poppy.
+fn well_played() -> Diary {
+  var diary = Diary { seed: 3 }, rng = random.new(1)
+  while not diary.picnic().is_over() {
+    round = diary.picnic().round
+    if round.mover() is some(team) {
+      move = rival.choose(Sight(round, team), if team == :you { :vera } else { :poppy }, edit rng)
+      diary.record(:play(move), diary.bookmark())
+    } else {
+      diary.record(:deal_again, diary.bookmark())
+    }
+  }
+
+  diary
+}
+
+test "a win gets confetti, and goes on your record" {
+  tab = open_diary(well_played())
+  wait(3s)
+  expect tab.texts(css(".finale h2")) == ["You win the picnic!"]
+    and tab.count(css(".confetti")) == 1
+  tab.click("Play again")
+  expect tab.texts(css("#play-poppy .record")) == ["You've won 1 of 1"]
 }
 
 test "a new picnic in another tab takes the result away, and keeps the record" {
