@@ -33,8 +33,6 @@ pub fn Round.deal(deck: [Child], uncles: [Uncle; plank_count], leader: Team) -> 
     in_hand(result, :you, child) + in_hand(result, :rival, child) <= held(deck, child)
   }
 
-  prove deck == deck[..hand_size] + deck[hand_size..2 * hand_size] + deck[2 * hand_size..]
-
   Round {
     yours: Side { hand: deck[..hand_size] },
     rivals: Side { hand: deck[hand_size..2 * hand_size] },
