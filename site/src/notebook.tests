@@ -23,3 +23,12 @@ test "the moves are told newest first, and a hidden child is named once the plan
   ]
   expect tab.count(css(".backs span")) == 4
 }
+
+test "a tie and a full plank are told apart" {
+  tie = [show(:kay, 0, 5), show(:otto, 0, 4)]
+  jam = [show(:dot, 2, 5), show(:dex, 2, 4), show(:kay, 2, 3), show(:bea, 2, 2), show(:theo, 2, 1)]
+  expect open_after(tie[..] + jam).texts(css(".move b")) == [
+    "It's full, and Gus won't budge. Everyone goes back.",
+    "Ned rose on a tie. Everyone goes back.",
+  ]
+}

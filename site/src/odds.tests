@@ -39,3 +39,9 @@ test "the rival says what it makes of your hidden children" {
   far = open_after([hide(:dot, 0, 5), show(:dex, 1, 1)])
   expect far.texts(css(".boast")) == ["“Seat 5 on Ned's plank? About 5, I'd say.”"]
 }
+
+test "each of two blankets gets its own guess" {
+  tab = open_after([hide(:dot, 0, 5), show(:dex, 1, 1), hide(:kay, 2, 1), show(:bea, 1, 2)])
+  expect tab.texts(css("#plank-0 .hunch")) == ["5?"]
+  expect tab.texts(css("#plank-2 .hunch")) == ["6?"]
+}

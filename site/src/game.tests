@@ -1,0 +1,36 @@
+import test_tabs { css, wait }
+import ./rounds { hide, show }
+import ./tabs { diary_after, open_diary, prompt_of }
+
+with test_tabs
+
+fn reply_to(move: Move, opponent: Captain) -> Text {
+  tab = open_diary(Diary { ..diary_after([move]), captain: opponent })
+  wait(2s)
+  reply = tab.texts(css(".move.team-rival"))[0]
+  tab.close()
+  reply
+}
+
+test "the rival's reply is the same whichever child you hide" {
+  opponent = Captain.all[each(0..3)]
+  expect reply_to(hide(:dot, 2, 5), opponent) == reply_to(hide(:theo, 2, 5), opponent)
+}
+
+test "the captain that you chose does the thinking" {
+  expect reply_to(show(:dot, 2, 1), :poppy) != reply_to(show(:dot, 2, 1), :vera)
+}
+
+test "the blanket is ready just when Grandma says to hide" {
+  var times_hidden = 0
+  for seed in 0..8 {
+    tab = open_diary(Diary { seed })
+    tab.click("Ask Grandma")
+    says_hide = prompt_of(tab).starts_with("Grandma would hide")
+    expect tab.attribute(css(".blanket-button"), "aria-pressed") == "{says_hide}"
+    if says_hide { times_hidden += 1 }
+    tab.close()
+  }
+
+  expect 0 < times_hidden < 8
+}
