@@ -9,6 +9,8 @@ pub table Team.other(self) -> Team {
   :rival => :you
 }
 
+claim every team: Team { team.other() != team }
+
 pub type Weight = Int where 1 <= it <= 9
 
 // The deck is nine pairs of twins, so there are two cards of each weight.

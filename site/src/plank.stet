@@ -39,6 +39,10 @@ pub type Plank {
   // Nobody gives up on an uncle while there's a seat left, or waits for one when there isn't.
   claim if @outcome == :stuck { not has_room(@riders) }
   claim if @outcome == :open { has_room(@riders) }
+  // Nobody sits down once he has risen.
+  claim every at in 0..@riders.size {
+    @riders[..at].sum(rider => rider.child.weight * rider.seat) < @uncle.load
+  }
 
 spec fn supplied(riders: [Rider], team: Team) -> Int {
   riders.sum(rider => if rider.team == team { rider.child.weight * rider.seat } else { 0 })

@@ -42,6 +42,8 @@ pub fn Round.deal(deck: [Child], uncles: [Uncle; plank_count], leader: Team) -> 
 }
 
 pub fn Round.side(self, team: Team) -> read Side {
+  claim identical(result, if team == :you { @yours } else { @rivals })
+
   if team == :you { @yours } else { @rivals }
 }
 
@@ -51,6 +53,15 @@ pub fn Round.mover(self) -> Team? {
     == ((every plank in @planks { plank.outcome != :open })
       or (@yours.hand.is_empty() and @rivals.hand.is_empty()))
 
+  // Nobody is asked to play from an empty hand, and nobody who has a child loses a turn.
+  claim if result == :you {
+    @yours.hand.size > 0 and (@next == :you or @rivals.hand.size == 0)
+  }
+
+  claim if result == :rival {
+    @rivals.hand.size > 0 and (@next == :rival or @yours.hand.size == 0)
+  }
+
   if @planks.all(plank => plank.outcome != :open) { return none }
   if not @side(@next).hand.is_empty() { return @next }
   if not @side(@next.other()).hand.is_empty() { return @next.other() }
@@ -58,6 +69,17 @@ pub fn Round.mover(self) -> Team? {
 }
 
 pub fn Round.allows(self, team: Team, move: Move) -> Bool {
+  // On its turn, a team may put any child that it holds in any empty seat of an open plank. To
+  // hide the child, it needs a blanket. No other move is allowed.
+  spec own = if team == :you { @yours } else { @rivals }
+  spec plank = @planks[move.plank]
+  claim result
+    == (@mover() == team
+      and held(own.hand, move.child) > 0
+      and plank.outcome == :open
+      and (every rider in plank.riders { rider.seat != move.seat })
+      and (if move.is_hidden { own.blankets >= 1 }))
+
   @mover() == team
     and @side(team).hand.has(move.child)
     and @planks[move.plank].is_free(move.seat)
@@ -81,8 +103,18 @@ pub fn Round.play(edit self, team: Team, move: Move) -> Bool {
   claim if not result { identical(self, before) }
 
   // The child takes the seat, the other planks are left alone, and the turn passes.
-  spec riders = before.planks[move.plank].riders + [move.rider(team, before.moves_made)]
+  spec newcomer = Rider {
+    child: move.child,
+    team,
+    seat: move.seat,
+    is_hidden: move.is_hidden,
+    turn: before.moves_made,
+  }
+
+  spec riders = before.planks[move.plank].riders + [newcomer]
   claim if result { @planks[move.plank].riders == riders and @next != team }
+  claim if result { @moves_made == before.moves_made + 1 }
+  claim @planks[move.plank].uncle == before.planks[move.plank].uncle
   claim every at in 0..plank_count {
     at == move.plank or identical(@planks[at], before.planks[at])
   }
