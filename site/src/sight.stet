@@ -20,6 +20,14 @@ pub data Sight {
 }
 
 pub fn Sight.new(round: Round, team: Team) -> Sight {
+  // A team sees its own hand and blankets, how many the other team has, and each plank.
+  spec own = if team == :you { round.yours } else { round.rivals }
+  spec other = if team == :you { round.rivals } else { round.yours }
+  claim result.team == team and identical(result.side, own)
+  claim result.other_hand_size == other.hand.size and result.other_blankets == other.blankets
+  claim result.planks.size == plank_count
+  claim every at in 0..plank_count { looks_like(round.planks[at], result.planks[at], team) }
+
   Sight {
     team,
     side: round.side(team),
@@ -31,6 +39,8 @@ pub fn Sight.new(round: Round, team: Team) -> Sight {
 
 // The blankets come off when a plank is settled.
 pub fn look_at(plank: Plank, viewer: Team) -> PlankSight {
+  claim looks_like(plank, result, viewer)
+
   riders = plank.riders.map(rider => spot(rider, viewer, plank.outcome == :open))
   PlankSight { uncle: plank.uncle, outcome: plank.outcome, riders }
 }
@@ -39,6 +49,21 @@ fn spot(rider: Rider, viewer: Team, is_open: Bool) -> Spotted {
   Rider { child, team, seat, is_hidden, turn } = rider
   is_covered = is_hidden and is_open and team != viewer
   Spotted { child: if is_covered { none } else { child }, team, seat, is_hidden, turn }
+}
+
+// A team sees its own children, those who are face up, and everyone on a settled plank. Of any
+// other rider, it sees all but who it is.
+pub spec fn looks_like(plank: Plank, seen: PlankSight, viewer: Team) -> Bool {
+  seen.uncle == plank.uncle
+    and seen.outcome == plank.outcome
+    and seen.riders.size == plank.riders.size
+    and every at, rider in plank.riders {
+      spotted = seen.riders[at]
+      is_in_view = rider.team == viewer or not rider.is_hidden or plank.outcome != :open
+      (if is_in_view { spotted.child == rider.child } else { spotted.child is none })
+        and (spotted.team, spotted.seat) == (rider.team, rider.seat)
+        and (spotted.is_hidden, spotted.turn) == (rider.is_hidden, rider.turn)
+    }
 }
 
 // Swap the children in the other team's hand and under its blankets for any others, and a team
@@ -87,6 +112,11 @@ fn PlankSight.shows(self, child: Child) -> Bool { @riders.any(rider => rider.chi
 
 // The team that a child is known to belong to this round, or none if the card hasn't been seen.
 pub fn Sight.owner_of(self, child: Child) -> Team? {
+  claim (result is none) == is_unseen(self, child)
+  claim if result is some(owner) {
+    if @side.hand.has(child) { owner == @team } else { is_seen_with(self, child, owner) }
+  }
+
   if @side.hand.has(child) { return @team }
   for plank in @planks {
     if plank.riders.first_where(rider => rider.child == child) is some(rider) { return rider.team }
@@ -95,10 +125,30 @@ pub fn Sight.owner_of(self, child: Child) -> Team? {
   none
 }
 
-pub fn Sight.unseen(self) -> List<Child> { Child.all.filter(child => @owner_of(child) is none) }
+pub fn Sight.unseen(self) -> List<Child> {
+  claim every child: Child { result.has(child) == is_unseen(self, child) }
+  claim result.all_distinct(child => child)
+
+  Child.all.filter(child => @owner_of(child) is none)
+}
+
+pub spec fn is_unseen(sight: Sight, child: Child) -> Bool {
+  not sight.side.hand.has(child) and every plank in sight.planks {
+    every rider in plank.riders { rider.child != child }
+  }
+}
+
+pub spec fn is_seen_with(sight: Sight, child: Child, team: Team) -> Bool {
+  any plank in sight.planks {
+    any rider in plank.riders { rider.child == child and rider.team == team }
+  }
+}
 
 // The other team's children who were sent back before this turn, and haven't been seen since.
 pub fn Sight.sent_back_before(self, turn: Int) -> List<Child> {
+  claim every child: Child { result.has(child) == was_sent_back(self, child, turn) }
+  claim result.all_distinct(child => child)
+
   other = @team.other()
   Child.all.filter(
     child => @owner_of(child) == other
@@ -107,6 +157,16 @@ pub fn Sight.sent_back_before(self, turn: Int) -> List<Child> {
           or (plank.outcome.sends_back(other) and plank.riders.all(rider => rider.turn < turn))
       )
   )
+}
+
+// The child is the other team's, and wherever it's been seen, that team lost before this turn.
+pub spec fn was_sent_back(sight: Sight, child: Child, turn: Int) -> Bool {
+  sight.owner_of(child) == sight.team.other() and every plank in sight.planks {
+    if any rider in plank.riders { rider.child == child } {
+      (plank.outcome is :tied | :stuck or plank.outcome == :won(sight.team))
+        and every rider in plank.riders { rider.turn < turn }
+    }
+  }
 }
 
 // A move as this team saw it. `settles` is true if it was the one that settled its plank.
