@@ -2,7 +2,7 @@
 import json { Json }
 import random
 import ./family { Child, Team, Uncle }
-import ./round { Move, Round, hand_size, plank_count }
+import ./round { Move, Round, copies, hand_size, is_fresh, loads_won, plank_count }
 
 // Each course has its uncles in order of load.
 pub table Course | title: Str | uncles: [Uncle; plank_count] {
@@ -22,8 +22,17 @@ pub type Picnic {
   pub readonly round: Round,
   earlier: List<Round>,
 }
+  // In any picnic that can be reached, each team has six children, and no child is in two places.
+  claim every team: Team { head_count(@round, team) == hand_size }
+  claim every child: Child {
+    copies(@round, :you, child) + copies(@round, :rival, child) <= 1
+  }
+  // Each earlier course has left one round to be scored, and that round was played to its end.
+  claim @earlier.size == Int(@course) and every past in @earlier { past.mover() is none }
 
 pub fn Picnic.new(seed: Int) -> Picnic {
+  claim result.course == :lunch and is_fresh(result.round, Course.lunch.uncles, :you)
+
   Picnic { seed, course: :lunch, round: deal(seed, :lunch, :you), earlier: [] }
 }
 
@@ -34,14 +43,55 @@ pub fn Picnic.replay(seed: Int, steps: [Step]) -> Picnic {
   picnic
 }
 
+// A move is for the team whose turn it is. A new deal waits for the end of lunch or tea.
+pub spec fn is_allowed(picnic: Picnic, step: Step) -> Bool {
+  match step {
+    :play(move) => picnic.round.allows(:you, move) or picnic.round.allows(:rival, move)
+    :deal_again => picnic.round.mover() is none and picnic.course != :supper
+  }
+}
+
 // Returns false if the step isn't allowed now.
 pub fn Picnic.apply(edit self, step: Step) -> Bool {
-  claim result or identical(self, old self)
+  spec before = old self
+  claim result == is_allowed(before, step)
+  claim result or identical(self, before)
+
+  // A move is played by the round's rules, for the team whose turn it is, and that's all.
+  claim if result and step is :play(move) and before.round.mover() is some(team) {
+    identical(@round, before.round.after(team, move))
+      and @course == before.course
+      and identical(@earlier, before.earlier)
+  }
+
+  // A new deal starts the next course and keeps the scores. The rival leads only if it's behind.
+  spec leader = if points(before, :rival) < points(before, :you) { Team.rival } else { Team.you }
+  claim if result and step == :deal_again {
+    Int(@course) == Int(before.course) + 1
+      and is_fresh(@round, @course.uncles, leader)
+      and identical(@earlier, before.earlier + [before.round])
+      and every team: Team { points(self, team) == points(before, team) }
+  }
+
+  claim @seed == before.seed
+
+  // No step takes points away from anyone.
+  claim every team: Team { points(self, team) >= points(before, team) }
 
   match step {
-    :play(move) => @round.play(@round.mover() else return false, move)
+    :play(move) => {
+      is_played = @round.play(@round.mover() else return false, move)
+      prove every team: Team { head_count(@round, team) == head_count(before.round, team) }
+      is_played
+    }
     :deal_again => @deal_again()
   }
+}
+
+// The picnic as `apply` would leave it. It's for claims, which can't call a function that edits.
+pub fn Picnic.after(take self, step: Step) -> Picnic {
+  _ = @apply(step)
+  self
 }
 
 fn Picnic.deal_again(edit self) -> Bool {
@@ -55,6 +105,7 @@ fn Picnic.deal_again(edit self) -> Bool {
 
 fn deal(seed: Int, course: Course, leader: Team) -> Round {
   claim result.yours.hand.size == hand_size and result.rivals.hand.size == hand_size
+  claim is_fresh(result, course.uncles, leader)
 
   // Nobody is dealt twice.
   claim every child: Child {
@@ -75,15 +126,38 @@ pub fn Picnic.next_leader(self) -> Team {
   if @ahead() == :you { :rival } else { :you }
 }
 
-pub fn Picnic.is_over(self) -> Bool { @course.next() is none and @round.mover() is none }
+pub fn Picnic.is_over(self) -> Bool {
+  claim result == (@course == :supper and @round.mover() is none)
 
-pub fn Picnic.uncles_won(self, team: Team) -> List<Uncle> {
-  @earlier.flat_map(round => round.uncles_won(team)) + @round.uncles_won(team)
+  @course.next() is none and @round.mover() is none
 }
 
-pub fn Picnic.score(self, team: Team) -> Int { @uncles_won(team).sum(uncle => uncle.load) }
+pub fn Picnic.uncles_won(self, team: Team) -> List<Uncle> {
+  claim result.sum(uncle => uncle.load) == points(self, team)
+
+  var uncles = List<Uncle>()
+  for past in @earlier { uncles += past.uncles_won(team) }
+  uncles + @round.uncles_won(team)
+}
+
+pub fn Picnic.score(self, team: Team) -> Int {
+  claim result == points(self, team)
+
+  @uncles_won(team).sum(uncle => uncle.load)
+}
 
 pub fn Picnic.ahead(self) -> Team? {
+  claim (result == :you) == (points(self, :you) > points(self, :rival))
+  claim (result == :rival) == (points(self, :rival) > points(self, :you))
+
   if @score(:you) == @score(:rival) { return none }
   if @score(:you) > @score(:rival) { :you } else { :rival }
+}
+
+spec fn head_count(round: Round, team: Team) -> Int {
+  Child.all.sum(child => copies(round, team, child))
+}
+
+spec fn points(picnic: Picnic, team: Team) -> Int {
+  picnic.earlier.sum(past => loads_won(past, team)) + loads_won(picnic.round, team)
 }

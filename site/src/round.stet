@@ -33,12 +33,24 @@ pub fn Round.deal(deck: [Child], uncles: [Uncle; plank_count], leader: Team) -> 
     in_hand(result, :you, child) + in_hand(result, :rival, child) <= held(deck, child)
   }
 
+  claim is_fresh(result, uncles, leader)
+
   Round {
     yours: Side { hand: deck[..hand_size] },
     rivals: Side { hand: deck[hand_size..2 * hand_size] },
     planks: [Plank(uncles[0]), Plank(uncles[1]), Plank(uncles[2])],
     next: leader,
   }
+}
+
+// Each team has six children and two blankets, and nobody has sat down.
+pub spec fn is_fresh(round: Round, uncles: [Uncle; plank_count], leader: Team) -> Bool {
+  (every team: Team {
+    round.side(team).hand.size == 6 and round.side(team).blankets == 2
+  })
+    and (every at, plank in round.planks { plank.uncle == uncles[at] and plank.riders.size == 0 })
+    and round.mover() == leader
+    and round.moves_made == 0
 }
 
 pub fn Round.side(self, team: Team) -> read Side {
@@ -134,6 +146,9 @@ pub fn Round.play(edit self, team: Team, move: Move) -> Bool {
     copies(self, owner, child) == copies(before, owner, child)
   }
 
+  // An uncle who has been won stays won.
+  claim every owner: Team { loads_won(self, owner) >= loads_won(before, owner) }
+
   // Hiding a child costs a blanket, and nothing else does.
   claim every owner: Team {
     used = if result and owner == team and move.is_hidden { 1 } else { 0 }
@@ -148,6 +163,12 @@ pub fn Round.play(edit self, team: Team, move: Move) -> Bool {
   @next = team.other()
   @moves_made += 1
   true
+}
+
+// The round as `play` would leave it. It's for claims, which can't call a function that edits.
+pub fn Round.after(take self, team: Team, move: Move) -> Round {
+  _ = @play(team, move)
+  self
 }
 
 fn Side.give_up(edit self, move: Move) {
@@ -169,10 +190,16 @@ fn Side.take_back(edit self, plank: Plank, team: Team) {
 }
 
 pub fn Round.uncles_won(self, team: Team) -> List<Uncle> {
+  claim result.sum(uncle => uncle.load) == loads_won(self, team)
+
   @planks.filter(plank => plank.outcome == :won(team)).map(plank => plank.uncle)
 }
 
 pub fn Round.score(self, team: Team) -> Int { @uncles_won(team).sum(uncle => uncle.load) }
+
+pub spec fn loads_won(round: Round, team: Team) -> Int {
+  round.planks.sum(plank => if plank.outcome == :won(team) { plank.uncle.load } else { 0 })
+}
 
 spec fn held(hand: [Child], child: Child) -> Int { hand.count(other => other == child) }
 
@@ -189,7 +216,7 @@ spec fn losers(plank: Plank, team: Team, child: Child) -> Int {
 }
 
 // How many of this child a team has: in its hand, on an open plank, or holding up an uncle it won.
-spec fn copies(round: Round, team: Team, child: Child) -> Int {
+pub spec fn copies(round: Round, team: Team, child: Child) -> Int {
   in_hand(round, team, child)
     + round.planks.sum(plank => seated(plank, team, child) - losers(plank, team, child))
 }
