@@ -38,9 +38,35 @@ pub fn Picnic.new(seed: Int) -> Picnic {
 
 // A step that the rules refuse is passed over, so no list of steps can give an illegal game.
 pub fn Picnic.replay(seed: Int, steps: [Step]) -> Picnic {
+  claim if steps.size == 0 { identical(result, Picnic(seed)) }
+
   var picnic = Picnic(seed)
-  for step in steps { _ = picnic.apply(step) }
+  for step in steps { picnic = picnic.after(step) }
   picnic
+}
+
+// A replay takes each step once, in order.
+pub proof fn replay_goes_on(seed: Int, steps: [Step], longer: [Step], step: Step) {
+  require longer == steps + [step]
+  claim identical(Picnic.replay(seed, longer), Picnic.replay(seed, steps).after(step))
+
+  prove every taken in 0..steps.size + 1 {
+    identical(
+      Picnic.replay.given(seed, longer).after(taken).picnic,
+      Picnic.replay.given(seed, steps).after(taken).picnic,
+    )
+  }
+
+  spec so_far = Picnic.replay.given(seed, longer).after(steps.size).picnic
+  prove identical(Picnic.replay(seed, steps), so_far)
+  prove identical(
+    Picnic.replay(seed, longer),
+    Picnic.replay.given(seed, longer).after(steps.size + 1).picnic,
+  )
+  prove identical(
+    so_far.after(step),
+    Picnic.replay.given(seed, longer).after(steps.size + 1).picnic,
+  )
 }
 
 // A move is for the team whose turn it is. A new deal waits for the end of lunch or tea.
@@ -88,7 +114,7 @@ pub fn Picnic.apply(edit self, step: Step) -> Bool {
   }
 }
 
-// The picnic as `apply` would leave it. It's for claims, which can't call a function that edits.
+// The picnic as `apply` would leave it.
 pub fn Picnic.after(take self, step: Step) -> Picnic {
   _ = @apply(step)
   self
