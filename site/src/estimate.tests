@@ -43,6 +43,17 @@ test "a child who was sent back, and isn't in the hand, has to be under the blan
   expect rival_suspects(round, 2, 1) == [:kit]
 }
 
+test "two blankets cover two different children, and each pair is counted once" {
+  round = after(round_of([:dot, :kay], [:tess, :theo, :hana, :hugo, :juno, :jude]), [
+    hide(:dot, 2, 1), show(:tess, 1, 1), hide(:kay, 2, 2),
+  ])
+  pairs = Estimate(Sight(round, :rival)).guesses.map(guess => guess.planks[2].children_of(:you))
+
+  // There are 12 unseen cards, and no two of them would raise Gus from these seats.
+  expect pairs.size == 12 * 11 and Set.of(pairs).size == 12 * 11
+  expect pairs.all(pair => pair[0] != pair[1])
+}
+
 test "a move's outcomes are counted over the cards that could be hidden" {
   round = after(round_of([:rosa], [:dot], leader: :rival), [hide(:dot, 0, 4)])
   outcomes = Estimate(Sight(round, :you)).outcomes(show(:rosa, 0, 5))
@@ -67,4 +78,81 @@ test "the truth is always among the guesses" (seed: u32, team: Team) {
 
 fn children_on(planks: [Plank]) -> List<Child> {
   planks.flat_map(plank => plank.riders.map(rider => rider.child))
+}
+
+type Turn = Int where 0 <= it <= 12
+
+test "the guesses are just the games that could have looked like this one" (
+  seed: u32,
+  first_blanket: Turn,
+  team: Team,
+) {
+  set_time_limit(120s)
+  start = Picnic(seed).round
+  var round = copy start, moves = List<Move>(), rng = random.new(seed)
+  while any_move(round, edit rng) is some(drawn) {
+    // Left to chance, the blankets would mostly be gone before anyone had been sent back.
+    move = Move { ..drawn, is_hidden: drawn.is_hidden and moves.size >= first_blanket }
+    moves.push(move)
+    round = after(round, [move])
+    sight = Sight(round, team)
+    estimate = Estimate(sight)
+    games = retellings(moves, sight).filter_map(told => act_out(told, start.side(team).hand, sight))
+    expect estimate.guesses.map(describe).sorted() == games.map(describe).sorted()
+
+    for at, plank in sight.planks {
+      for place, rider in plank.riders {
+        total = games.sum(game => Int(game.planks[at].riders[place].child.weight))
+        expect F64(estimate.weight_in(at, rider.seat)) == (F64(total) / F64(games.size)).round()
+      }
+    }
+  }
+}
+
+// These moves, with any child at all under each blanket that the team can't see beneath.
+fn retellings(moves: [Move], sight: Sight) -> List<List<Move>> {
+  var found: List<List<Move>> = [moves]
+  for seen in sight.moves().filter(seen => seen.rider.child is none) {
+    found = found.flat_map(told => Child.all.map(child => {
+      var changed = copy told
+      changed[seen.rider.turn].child = child
+      changed
+    }))
+  }
+
+  found
+}
+
+// Deals the other team the children that it plays here, and plays the moves by the real rules.
+// Returns none if there's no such deal, a move is refused, or the team would see something else.
+// This knows nothing of how an Estimate counts cards, and has to stay that way.
+fn act_out(moves: [Move], own_hand: [Child], sight: Sight) -> Guess? {
+  movers = sight.moves().map(seen => seen.rider.team)
+  var played = List<Child>()
+  for turn, move in moves {
+    if movers[turn] != sight.team and not played.has(move.child) { played.push(move.child) }
+  }
+
+  if played.size > 6 or played.any(child => own_hand.has(child)) { return none }
+  spare = Child.all.filter(child => not played.has(child) and not own_hand.has(child))
+  other_hand = played + spare[..6 - played.size]
+  var round = if sight.team == :you {
+    round_of(own_hand, other_hand)
+  } else {
+    round_of(other_hand, own_hand)
+  }
+
+  for turn, move in moves {
+    if not round.play(movers[turn], move) { return none }
+  }
+
+  if Sight(round, sight.team) != sight { return none }
+  in_hand = round.side(sight.team.other()).hand.filter(child => played.has(child))
+  Guess { planks: round.planks, in_hand }
+}
+
+fn describe(guess: Guess) -> Text {
+  seated = children_on(guess.planks).map(child => child.title).join(" ")
+  held = guess.in_hand.map(child => child.title).sorted().join(" ")
+  "{seated}, holding {held}"
 }
