@@ -1,8 +1,11 @@
 // Card counting: what a team can work out about the children under the other team's blankets.
 import ./family { Child, Team }
-import ./plank { Outcome, Plank, Rider }
+import ./plank { Outcome, Plank, Rider, seat_count }
 import ./round { Move, PlankIndex, plank_count }
-import ./sight { Sight, Spotted, is_unseen, was_sent_back }
+import ./sight { Sight, Spotted, looks_like }
+import ./suspects { blankets, is_line_up, is_suspect, line_ups }
+
+part proofs/estimate
 
 // One way that things could be. `in_hand` has the children that the other team must then hold.
 pub data Guess { planks: [Plank; plank_count], in_hand: List<Child> }
@@ -10,147 +13,152 @@ pub data Guess { planks: [Plank; plank_count], in_hand: List<Child> }
 // Every guess that fits what the team has seen. They're taken to be equally likely.
 pub type Estimate { team: Team, pub readonly guesses: List<Guess> }
 
-pub fn Estimate.new(sight: Sight) -> Estimate {
-  sent_back = sight.sent_back_before(Int.max_value())
-  guesses = line_ups(sight).filter_map(line_up => try_out(sight, line_up, sent_back))
-  Estimate { team: sight.team, guesses }
+// The planks would look just as they do. Each blanket covers a different child, who's unseen or was
+// sent back before it went down. The others who were sent back are in the hand, and fit there.
+pub spec fn is_possible(guess: Guess, sight: Sight) -> Bool {
+  hidden = all_secrets(guess.planks, sight.team)
+  (every at in 0..plank_count { looks_like(guess.planks[at], sight.planks[at], sight.team) })
+    and hidden.all_distinct(rider => rider.child)
+    and (every rider in hidden { is_suspect(sight, rider.child, rider.turn) })
+    and guess.in_hand
+      == sight.sent_back_before(Int.max_value()).filter(child => not children(hidden).has(child))
+    and guess.in_hand.size <= sight.other_hand_size
 }
 
-// A line-up names a different child for each blanket, in the order of the planks' riders.
-fn line_ups(sight: Sight) -> List<List<Child>> {
-  claim every line_up: List<Child> {
-    result.has(line_up) == is_line_up(line_up, blankets(sight), sight)
-  }
-
-  claim result.all_distinct(line_up => line_up)
-
-  var found: List<List<Child>> = [[]]
-  covered = sight.planks.flat_map(plank => plank.riders.filter(rider => rider.child is none))
-  prove covered == blankets(sight)
-  for at, rider in covered {
-    invariant every line_up: List<Child> {
-      found.has(line_up) == is_line_up(line_up, covered[..at], sight)
-    }
-
-    invariant found.all_distinct(line_up => line_up)
-
-    suspects = sight.unseen() + sight.sent_back_before(rider.turn)
-    prove every line_up: List<Child> {
-      is_one_longer(line_up, found, suspects) == is_line_up(line_up, covered[..at + 1], sight)
-    } by {
-      line_up_grows(line_up, found, suspects, covered, at, sight)
-    }
-
-    found = lengthen(found, suspects)
-  }
-
-  found
+// The riders of one plank whom the viewer can't see.
+spec fn secrets(riders: [Rider], outcome: Outcome, viewer: Team) -> [Rider] {
+  riders.filter(rider => rider.is_hidden and rider.team != viewer and outcome == :open)
 }
 
-// Each way to add one of the suspects to one of these line-ups that doesn't have them yet.
-fn lengthen(found: [List<Child>], suspects: [Child]) -> List<List<Child>> {
-  proved require found.all_distinct(line_up => line_up) and suspects.all_distinct(child => child)
-  claim every line_up: List<Child> {
-    result.has(line_up) == is_one_longer(line_up, found, suspects)
-  }
-
-  claim result.all_distinct(line_up => line_up)
-
-  var longer = List<List<Child>>()
-  for at, so_far in found {
-    invariant every line_up: List<Child> {
-      longer.has(line_up) == is_one_longer(line_up, found[..at], suspects)
-    }
-
-    invariant longer.all_distinct(line_up => line_up)
-
-    for place, child in suspects {
-      invariant every line_up: List<Child> {
-        longer.has(line_up)
-          == (is_one_longer(line_up, found[..at], suspects)
-            or is_one_longer(line_up, [so_far], suspects[..place]))
-      }
-
-      invariant longer.all_distinct(line_up => line_up)
-
-      if not so_far.has(child) { longer.push(so_far + [child]) }
-    }
-  }
-
-  longer
+spec fn all_secrets(planks: [Plank; plank_count], viewer: Team) -> [Rider] {
+  secrets(planks[0].riders, planks[0].outcome, viewer)
+    + secrets(planks[1].riders, planks[1].outcome, viewer)
+    + secrets(planks[2].riders, planks[2].outcome, viewer)
 }
 
-spec fn is_one_longer(line_up: [Child], shorter: [List<Child>], suspects: [Child]) -> Bool {
-  last = line_up.last() else return false
-  so_far = line_up[..line_up.size - 1]
-  (any other in shorter { other == so_far }) and suspects.has(last) and not so_far.has(last)
-}
+spec fn children(riders: [Rider]) -> [Child] { riders.map(rider => rider.child) }
 
-proof fn line_up_grows(
-  line_up: List<Child>,
-  found: [List<Child>],
-  suspects: [Child],
-  covered: [Spotted],
-  at: Int,
-  sight: Sight,
-) {
-  require 0 <= at < covered.size
-  require every so_far: List<Child> {
-    found.has(so_far) == is_line_up(so_far, covered[..at], sight)
-  }
-
-  require every child: Child {
-    suspects.has(child) == is_suspect(sight, child, covered[at].turn)
-  }
-
-  claim is_one_longer(line_up, found, suspects) == is_line_up(line_up, covered[..at + 1], sight)
-
-  if line_up.last() is some(last) {
-    so_far = line_up[..line_up.size - 1]
-    prove found.has(so_far) == is_line_up(so_far, covered[..at], sight)
-    prove is_line_up(line_up, covered[..at + 1], sight)
-      == (is_line_up(so_far, covered[..at], sight)
-        and is_suspect(sight, last, covered[at].turn)
-        and not so_far.has(last))
-  }
-}
-
-spec fn blankets(sight: Sight) -> [Spotted] {
-  sight.planks.flat_map(plank => plank.riders.filter(rider => rider.child is none))
-}
-
-spec fn is_line_up(line_up: [Child], covered: [Spotted], sight: Sight) -> Bool {
-  line_up.size == covered.size
-    and line_up.all_distinct(child => child)
-    and every at, child in line_up { is_suspect(sight, child, covered[at].turn) }
-}
-
-spec fn is_suspect(sight: Sight, child: Child, turn: Int) -> Bool {
+spec fn line_up_of(guess: Guess, viewer: Team) -> [Child] {
   opaque
-  is_unseen(sight, child) or was_sent_back(sight, child, turn)
+  children(all_secrets(guess.planks, viewer))
+}
+
+pub fn Estimate.new(sight: Sight) -> Estimate {
+  // Every guess is possible, every possibility is a guess, and none is counted twice.
+  claim every guess: Guess { result.guesses.has(guess) == is_possible(guess, sight) }
+  claim result.guesses.all_distinct(guess => line_up_of(guess, sight.team))
+  claim result.team == sight.team
+
+  sent_back = sight.sent_back_before(Int.max_value())
+  candidates = line_ups(sight)
+  var guesses = List<Guess>()
+  for at, line_up in candidates {
+    invariant every guess: Guess {
+      guesses.has(guess)
+        == (fits(guess, sight, sent_back)
+          and any tried in candidates[..at] { tried == line_up_of(guess, sight.team) })
+    }
+
+    invariant guesses.all_distinct(guess => line_up_of(guess, sight.team))
+
+    if try_out(sight, line_up, sent_back) is some(guess) { guesses.push(guess) }
+  }
+
+  prove every guess: Guess {
+    is_possible(guess, sight)
+      == (fits(guess, sight, sent_back)
+        and is_line_up(line_up_of(guess, sight.team), blankets(sight), sight))
+  } by {
+    possible_if_line_up_fits(guess, sight, sent_back)
+  }
+
+  prove every guess: Guess {
+    if is_possible(guess, sight) { candidates.has(line_up_of(guess, sight.team)) }
+  } by {
+    line_up_is_short(guess, sight.team)
+  }
+
+  Estimate { team: sight.team, guesses }
 }
 
 // Returns none if the line-up can't be right, as when it would have raised an uncle who's down.
 fn try_out(sight: Sight, line_up: [Child], sent_back: [Child]) -> Guess? {
-  var planks = [
-    Plank(sight.planks[0].uncle),
-    Plank(sight.planks[1].uncle),
-    Plank(sight.planks[2].uncle),
-  ]
-  var waiting = line_up.reversed()
-  for at, seen in sight.planks {
-    for rider in seen.riders {
-      if not planks[at].is_free(rider.seat) { return none }
-      child = rider.child else waiting.pop() else panic("a blanket has no suspect")
-      planks[at].seat(Rider { child, team: rider.team, seat: rider.seat })
-    }
-
-    if planks[at].outcome != seen.outcome { return none }
+  proved require line_up.size == blankets(sight).size
+  claim every guess: Guess {
+    (result == guess)
+      == (fits(guess, sight, sent_back) and line_up_of(guess, sight.team) == line_up)
   }
 
+  first = sight.planks[0].riders.count(rider => rider.child is none)
+  second = first + sight.planks[1].riders.count(rider => rider.child is none)
+  prove every guess: Guess {
+    if fits(guess, sight, sent_back) and line_up_of(guess, sight.team) == line_up {
+      is_filled(guess.planks[0], sight, 0, line_up[..first])
+        and is_filled(guess.planks[1], sight, 1, line_up[first..second])
+        and is_filled(guess.planks[2], sight, 2, line_up[second..])
+    }
+  } by {
+    line_up_splits(guess, sight, line_up, first, second)
+  }
+
+  planks = [
+    try fill(sight, 0, line_up[..first]),
+    try fill(sight, 1, line_up[first..second]),
+    try fill(sight, 2, line_up[second..]),
+  ]
   in_hand = sent_back.filter(child => not line_up.has(child))
   if in_hand.size > sight.other_hand_size { return none }
-  Guess { planks, in_hand }
+  found = Guess { planks, in_hand }
+  proof line_up_splits(found, sight, line_up, first, second)
+  found
+}
+
+// One plank with these children under its blankets, or none if it wouldn't then look as it does.
+fn fill(sight: Sight, at: PlankIndex, hidden: [Child]) -> Plank? {
+  proved require hidden.size == sight.planks[at].riders.count(rider => rider.child is none)
+  claim if result is some(plank) { is_filled(plank, sight, at, hidden) }
+  claim every plank: Plank {
+    if is_filled(plank, sight, at, hidden) { result == plank }
+  }
+
+  seen = sight.planks[at]
+  var filled = Plank(seen.uncle), used = 0
+  for place, rider in seen.riders {
+    invariant filled.uncle == seen.uncle and filled.riders.size == place
+    invariant used == seen.riders[..place].count(other => other.child is none)
+    invariant used <= hidden.size
+    invariant every done, other in filled.riders { could_be(seen.riders[done], other) }
+    invariant children(secrets(filled.riders, seen.outcome, sight.team)) == hidden[..used]
+    invariant every plank: Plank {
+      if is_filled(plank, sight, at, hidden) { plank.riders[..place] == filled.riders }
+    }
+
+    Spotted { child, team, seat, is_hidden, turn } = rider
+    prove every plank: Plank {
+      if is_filled(plank, sight, at, hidden) {
+        filled.is_free(seat)
+          and (if child is none {
+            used < hidden.size and plank.riders[place].child == hidden[used]
+          })
+      }
+    } by {
+      was_free(plank, filled, place)
+      secret_is_next(plank, sight, at, place)
+    }
+
+    if not filled.is_free(seat) { return none }
+    filled.seat(Rider { child: child else hidden[used], team, seat, is_hidden, turn })
+    if child is none { used += 1 }
+  }
+
+  prove every plank: Plank {
+    if is_filled(plank, sight, at, hidden) { plank == filled }
+  } by {
+    riders_decide_outcome(plank, filled)
+  }
+
+  if filled.outcome != seen.outcome { return none }
+  filled
 }
 
 // The average weight of the child in this seat over all the guesses, to the nearest whole number.

@@ -11,13 +11,19 @@ pub fn Spotted.lift(self) -> Int? { @child.map(child => child.weight * @seat) }
 
 pub data PlankSight { uncle: Uncle, outcome: Outcome, riders: List<Spotted> }
 
-pub data Sight {
-  team: Team,
-  side: Side,
-  other_hand_size: Size,
-  other_blankets: Size,
-  planks: List<PlankSight>,
+pub type Sight {
+  pub readonly team: Team,
+  pub readonly side: Side,
+  pub readonly other_hand_size: Size,
+  pub readonly other_blankets: Size,
+  pub readonly planks: List<PlankSight>,
 }
+  claim @planks.size == plank_count
+  claim every plank in @planks {
+    every rider in plank.riders {
+      (rider.child is none) == (rider.is_hidden and rider.team != @team and plank.outcome == :open)
+    }
+  }
 
 pub fn Sight.new(round: Round, team: Team) -> Sight {
   // A team sees its own hand and blankets, how many the other team has, and each plank.
@@ -25,7 +31,6 @@ pub fn Sight.new(round: Round, team: Team) -> Sight {
   spec other = if team == :you { round.rivals } else { round.yours }
   claim result.team == team and identical(result.side, own)
   claim result.other_hand_size == other.hand.size and result.other_blankets == other.blankets
-  claim result.planks.size == plank_count
   claim every at in 0..plank_count { looks_like(round.planks[at], result.planks[at], team) }
 
   Sight {

@@ -1,0 +1,114 @@
+// The lemmas which show that an estimate's guesses are just the possible ones.
+part of estimate
+
+// All that `is_possible` asks, apart from who may be under the blankets.
+spec fn fits(guess: Guess, sight: Sight, sent_back: [Child]) -> Bool {
+  opaque
+  (every at in 0..plank_count { looks_like(guess.planks[at], sight.planks[at], sight.team) })
+    and guess.in_hand == sent_back.filter(child => not line_up_of(guess, sight.team).has(child))
+    and guess.in_hand.size <= sight.other_hand_size
+}
+
+proof fn possible_if_line_up_fits(guess: Guess, sight: Sight, sent_back: [Child]) {
+  require sent_back == sight.sent_back_before(Int.max_value())
+  claim is_possible(guess, sight)
+    == (fits(guess, sight, sent_back)
+      and is_line_up(line_up_of(guess, sight.team), blankets(sight), sight))
+
+  if every at in 0..plank_count { looks_like(guess.planks[at], sight.planks[at], sight.team) } {
+    secrets_match_blankets(guess.planks[0], sight, 0, guess.planks[0].riders.size)
+    secrets_match_blankets(guess.planks[1], sight, 1, guess.planks[1].riders.size)
+    secrets_match_blankets(guess.planks[2], sight, 2, guess.planks[2].riders.size)
+    hidden = all_secrets(guess.planks, sight.team)
+    prove hidden.map(rider => rider.turn) == blankets(sight).map(rider => rider.turn)
+    line_up_by_riders(hidden, blankets(sight), sight)
+  }
+}
+
+proof fn line_up_by_riders(hidden: [Rider], covered: [Spotted], sight: Sight) {
+  require hidden.map(rider => rider.turn) == covered.map(rider => rider.turn)
+  claim is_line_up(children(hidden), covered, sight)
+    == (hidden.all_distinct(rider => rider.child)
+      and every rider in hidden { is_suspect(sight, rider.child, rider.turn) })
+}
+
+// A proof's lists have no limit, so this shows that code could hold this one.
+proof fn line_up_is_short(guess: Guess, viewer: Team) {
+  claim line_up_of(guess, viewer).size <= plank_count * seat_count
+
+  prove every plank in guess.planks { plank.riders.size <= seat_count } by {
+    pigeonhole_in_range(plank.riders, rider => Int(rider.seat), 1, seat_count + 1)
+  }
+}
+
+// A guess has this line-up just if each of its planks has its own share of it.
+proof fn line_up_splits(guess: Guess, sight: Sight, line_up: [Child], first: Int, second: Int) {
+  require every at in 0..plank_count { looks_like(guess.planks[at], sight.planks[at], sight.team) }
+  require first == sight.planks[0].riders.count(rider => rider.child is none)
+  require second == first + sight.planks[1].riders.count(rider => rider.child is none)
+  require second <= line_up.size
+  claim (line_up_of(guess, sight.team) == line_up)
+    == (is_filled(guess.planks[0], sight, 0, line_up[..first])
+      and is_filled(guess.planks[1], sight, 1, line_up[first..second])
+      and is_filled(guess.planks[2], sight, 2, line_up[second..]))
+
+  secrets_match_blankets(guess.planks[0], sight, 0, guess.planks[0].riders.size)
+  secrets_match_blankets(guess.planks[1], sight, 1, guess.planks[1].riders.size)
+  top = children(secrets(guess.planks[0].riders, guess.planks[0].outcome, sight.team))
+  middle = children(secrets(guess.planks[1].riders, guess.planks[1].outcome, sight.team))
+  bottom = children(secrets(guess.planks[2].riders, guess.planks[2].outcome, sight.team))
+  prove top.size == first and middle.size == second - first
+  prove line_up_of(guess, sight.team) == top + middle + bottom
+  prove line_up == line_up[..first] + line_up[first..second] + line_up[second..]
+}
+
+spec fn is_filled(plank: Plank, sight: Sight, at: PlankIndex, hidden: [Child]) -> Bool {
+  looks_like(plank, sight.planks[at], sight.team)
+    and children(secrets(plank.riders, plank.outcome, sight.team)) == hidden
+}
+
+spec fn could_be(spotted: Spotted, rider: Rider) -> Bool {
+  (spotted.child is none or spotted.child == rider.child)
+    and (spotted.team, spotted.seat) == (rider.team, rider.seat)
+    and (spotted.is_hidden, spotted.turn) == (rider.is_hidden, rider.turn)
+}
+
+// Any plank can be built again by seating its riders in order.
+proof fn was_free(plank: Plank, earlier: Plank, place: Int) {
+  require 0 <= place < plank.riders.size
+  require earlier.uncle == plank.uncle and earlier.riders == plank.riders[..place]
+  claim earlier.is_free(plank.riders[place].seat)
+}
+
+proof fn riders_decide_outcome(a: Plank, b: Plank) {
+  require a.uncle == b.uncle and a.riders == b.riders
+  claim a == b
+}
+
+// The secrets come in the same order as the blankets that cover them.
+proof fn secret_is_next(plank: Plank, sight: Sight, at: PlankIndex, place: Int) {
+  require looks_like(plank, sight.planks[at], sight.team) and 0 <= place < plank.riders.size
+
+  spec used = sight.planks[at].riders[..place].count(rider => rider.child is none)
+  spec hidden = secrets(plank.riders, plank.outcome, sight.team)
+  claim if sight.planks[at].riders[place].child is none {
+    used < hidden.size and hidden[used] == plank.riders[place]
+  }
+
+  secrets_match_blankets(plank, sight, at, place)
+  prove plank.riders == plank.riders[..place] + [plank.riders[place]] + plank.riders[place + 1..]
+  prove hidden
+    == secrets(plank.riders[..place], plank.outcome, sight.team)
+      + secrets([plank.riders[place]], plank.outcome, sight.team)
+      + secrets(plank.riders[place + 1..], plank.outcome, sight.team)
+}
+
+proof fn secrets_match_blankets(plank: Plank, sight: Sight, at: PlankIndex, place: Int) {
+  require looks_like(plank, sight.planks[at], sight.team) and 0 <= place <= plank.riders.size
+  claim secrets(plank.riders[..place], plank.outcome, sight.team).map(rider => rider.turn)
+    == sight.planks[at].riders[..place]
+      .filter(rider => rider.child is none)
+      .map(rider => rider.turn)
+
+  if place > 0 { secrets_match_blankets(plank, sight, at, place - 1) }
+}
