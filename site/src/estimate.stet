@@ -1,8 +1,12 @@
 // Card counting: what a team can work out about the children under the other team's blankets.
 import ./family { Child, Team }
+import ./picnic { Picnic }
 import ./plank { Outcome, Plank, Rider, seat_count }
-import ./round { Move, PlankIndex, plank_count }
-import ./sight { Sight, Spotted, looks_like }
+import ./round {
+  Move, PlankIndex, Round, copies, has_no_doubles, has_true_record, is_held_unless_seated,
+  plank_count, sits_in_one_place,
+}
+import ./sight { Sight, Spotted, looks_like, was_sent_back }
 import ./suspects { blankets, is_line_up, is_suspect, line_ups }
 
 part proofs/estimate
@@ -79,6 +83,22 @@ pub fn Estimate.new(sight: Sight) -> Estimate {
   }
 
   Estimate { team: sight.team, guesses }
+}
+
+// Card counting never rules out what's really so, in any picnic that can be reached. So there's
+// always a guess for the rival to draw from, and to take an average over.
+pub proof fn truth_is_guessed(picnic: Picnic, team: Team) {
+  claim any guess in Estimate(Sight(picnic.round, team)).guesses {
+    guess.planks == picnic.round.planks
+      and every child in guess.in_hand { picnic.round.side(team.other()).hand.has(child) }
+  }
+
+  sight = Sight(picnic.round, team)
+  hidden = children(all_secrets(picnic.round.planks, team))
+  in_hand = sight.sent_back_before(Int.max_value()).filter(child => not hidden.has(child))
+  truth = Guess { planks: picnic.round.planks, in_hand }
+  truth_is_possible(picnic.round, sight, truth)
+  prove Estimate(sight).guesses.has(truth)
 }
 
 // Returns none if the line-up can't be right, as when it would have raised an uncle who's down.

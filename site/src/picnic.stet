@@ -2,7 +2,9 @@
 import json { Json }
 import random
 import ./family { Child, Team, Uncle }
-import ./round { Move, Round, copies, hand_size, is_fresh, loads_won, plank_count }
+import ./round {
+  Move, Round, copies, hand_size, has_no_doubles, has_true_record, is_fresh, loads_won, plank_count,
+}
 
 // Each course has its uncles in order of load.
 pub table Course | title: Str | uncles: [Uncle; plank_count] {
@@ -24,9 +26,8 @@ pub type Picnic {
 }
   // In any picnic that can be reached, each team has six children, and no child is in two places.
   claim every team: Team { head_count(@round, team) == hand_size }
-  claim every child: Child {
-    copies(@round, :you, child) + copies(@round, :rival, child) <= 1
-  }
+  claim has_no_doubles(@round)
+  claim has_true_record(@round)
   // Each earlier course has left one round to be scored, and that round was played to its end.
   claim @earlier.size == Int(@course) and every past in @earlier { past.mover() is none }
 

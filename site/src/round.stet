@@ -3,6 +3,8 @@ import json { Json }
 import ./family { Child, Team, Uncle }
 import ./plank { Plank, Rider, Seat, seat_count }
 
+part proofs/round
+
 pub const hand_size = 6
 pub const plank_count = 3
 pub const blankets_each = 2
@@ -146,6 +148,9 @@ pub fn Round.play(edit self, team: Team, move: Move) -> Bool {
     copies(self, owner, child) == copies(before, owner, child)
   }
 
+  // The planks go on being a true record of the round.
+  claim if has_no_doubles(before) and has_true_record(before) { has_true_record(self) }
+
   // An uncle who has been won stays won.
   claim every owner: Team { loads_won(self, owner) >= loads_won(before, owner) }
 
@@ -162,6 +167,11 @@ pub fn Round.play(edit self, team: Team, move: Move) -> Bool {
   @rivals.take_back(@planks[move.plank], :rival)
   @next = team.other()
   @moves_made += 1
+  prove every owner: Team, child: Child {
+    copies(self, owner, child) == copies(before, owner, child)
+  }
+
+  proof move_keeps_record(before, self, move.plank, newcomer)
   true
 }
 
@@ -219,4 +229,29 @@ spec fn losers(plank: Plank, team: Team, child: Child) -> Int {
 pub spec fn copies(round: Round, team: Team, child: Child) -> Int {
   in_hand(round, team, child)
     + round.planks.sum(plank => seated(plank, team, child) - losers(plank, team, child))
+}
+
+pub spec fn has_no_doubles(round: Round) -> Bool {
+  every child: Child {
+    copies(round, :you, child) + copies(round, :rival, child) <= 1
+  }
+}
+
+// What card counting relies on. Each rider sat down on an earlier turn, and is still that team's.
+// One who's on an open plank sat down after the last move on any other plank that they've been on.
+pub spec fn has_true_record(round: Round) -> Bool {
+  opaque
+  every at in 0..plank_count {
+    every rider in round.planks[at].riders {
+      rider.turn < round.moves_made
+        and copies(round, rider.team, rider.child) >= 1
+        and every other in 0..plank_count {
+          if other != at
+              and round.planks[at].outcome == :open
+              and seated(round.planks[other], rider.team, rider.child) > 0 {
+            every earlier in round.planks[other].riders { earlier.turn < rider.turn }
+          }
+        }
+    }
+  }
 }

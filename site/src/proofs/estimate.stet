@@ -112,3 +112,147 @@ proof fn secrets_match_blankets(plank: Plank, sight: Sight, at: PlankIndex, plac
 
   if place > 0 { secrets_match_blankets(plank, sight, at, place - 1) }
 }
+
+spec fn is_sight_of(round: Round, sight: Sight) -> Bool {
+  has_no_doubles(round)
+    and has_true_record(round)
+    and sight.side == round.side(sight.team)
+    and sight.other_hand_size == round.side(sight.team.other()).hand.size
+    and every at in 0..plank_count { looks_like(round.planks[at], sight.planks[at], sight.team) }
+}
+
+proof fn truth_is_possible(round: Round, sight: Sight, truth: Guess) {
+  require is_sight_of(round, sight) and truth.planks == round.planks
+  require truth.in_hand == sight.sent_back_before(Int.max_value())
+    .filter(child => not children(all_secrets(round.planks, sight.team)).has(child))
+  claim is_possible(truth, sight)
+  claim every child in truth.in_hand { round.side(sight.team.other()).hand.has(child) }
+
+  hidden = all_secrets(round.planks, sight.team)
+  secrets_differ(round, sight.team)
+  prove every at in 0..plank_count {
+    every rider in secrets(round.planks[at].riders, round.planks[at].outcome, sight.team) {
+      is_suspect(sight, rider.child, rider.turn)
+    }
+  } by {
+    secret_is_suspected(round, sight, at, rider)
+  }
+
+  prove every rider in hidden { is_suspect(sight, rider.child, rider.turn) }
+  prove every child in truth.in_hand { round.side(sight.team.other()).hand.has(child) } by {
+    sent_back_is_held_or_hidden(round, sight, child)
+  }
+
+  pigeonhole(truth.in_hand, child => child, round.side(sight.team.other()).hand)
+}
+
+proof fn secrets_differ(round: Round, viewer: Team) {
+  require has_no_doubles(round)
+  claim all_secrets(round.planks, viewer).all_distinct(rider => rider.child)
+
+  hidden = all_secrets(round.planks, viewer)
+  prove every child: Child { hidden.count(rider => rider.child == child) <= 1 } by {
+    is_hidden_once(round, viewer, child)
+  }
+
+  singles_differ(hidden)
+}
+
+proof fn is_hidden_once(round: Round, viewer: Team, child: Child) {
+  require copies(round, :you, child) + copies(round, :rival, child) <= 1
+  claim all_secrets(round.planks, viewer).count(rider => rider.child == child) <= 1
+
+  secrets_are_seated(round.planks[0].riders, round.planks[0].outcome, viewer, child)
+  secrets_are_seated(round.planks[1].riders, round.planks[1].outcome, viewer, child)
+  secrets_are_seated(round.planks[2].riders, round.planks[2].outcome, viewer, child)
+  prove copies(round, viewer.other(), child) <= 1
+}
+
+proof fn secrets_are_seated(riders: [Rider], outcome: Outcome, viewer: Team, child: Child) {
+  claim secrets(riders, outcome, viewer).count(rider => rider.child == child)
+    <= if outcome == :open {
+      riders.count(rider => rider.team == viewer.other() and rider.child == child)
+    } else {
+      0
+    }
+}
+
+proof fn singles_differ(riders: [Rider]) {
+  require every child: Child { riders.count(rider => rider.child == child) <= 1 }
+  claim riders.all_distinct(rider => rider.child)
+
+  if riders.last() is some(last) {
+    singles_differ(riders[..riders.size - 1])
+    prove riders[..riders.size - 1].count(rider => rider.child == last.child) == 0
+  }
+}
+
+proof fn secret_is_suspected(round: Round, sight: Sight, at: PlankIndex, rider: Rider) {
+  require is_sight_of(round, sight)
+  require round.planks[at].outcome == :open and round.planks[at].riders.has(rider)
+  require rider.is_hidden and rider.team != sight.team
+  claim is_suspect(sight, rider.child, rider.turn)
+
+  sits_in_one_place(round, at, rider)
+  prove every other in 0..plank_count {
+    every place, spotted in sight.planks[other].riders {
+      if spotted.child == rider.child {
+        spotted.team == rider.team
+          and sight.planks[other].outcome.sends_back(rider.team)
+          and every earlier in sight.planks[other].riders { earlier.turn < rider.turn }
+      }
+    }
+  } by {
+    was_seen_earlier(round, sight, at, rider, other, place)
+  }
+}
+
+// Wherever a hidden child can be seen, they were sent back from there before they were hidden.
+proof fn was_seen_earlier(
+  round: Round,
+  sight: Sight,
+  at: PlankIndex,
+  rider: Rider,
+  other: PlankIndex,
+  place: Int,
+) {
+  require is_sight_of(round, sight)
+  require round.planks[at].outcome == :open and round.planks[at].riders.has(rider)
+  require rider.is_hidden and rider.team != sight.team
+  require 0 <= place < sight.planks[other].riders.size
+    and sight.planks[other].riders[place].child == rider.child
+  claim sight.planks[other].riders[place].team == rider.team
+    and sight.planks[other].outcome.sends_back(rider.team)
+  claim every earlier in sight.planks[other].riders { earlier.turn < rider.turn }
+
+  sits_in_one_place(round, at, rider)
+  same = round.planks[other].riders[place]
+  prove same.child == rider.child and copies(round, same.team, rider.child) >= 1
+  prove copies(round, rider.team, rider.child) >= 1
+  prove same.team == rider.team and other != at
+  prove every earlier in round.planks[other].riders { earlier.turn < rider.turn }
+}
+
+proof fn sent_back_is_held_or_hidden(round: Round, sight: Sight, child: Child) {
+  require is_sight_of(round, sight) and was_sent_back(sight, child, Int.max_value())
+  require not children(all_secrets(round.planks, sight.team)).has(child)
+  claim round.side(sight.team.other()).hand.has(child)
+
+  owner = sight.team.other()
+  prove copies(round, owner, child) >= 1
+  prove every at in 0..plank_count {
+    every rider in secrets(round.planks[at].riders, round.planks[at].outcome, sight.team) {
+      rider.child != child
+    }
+  }
+
+  prove every at in 0..plank_count {
+    every place, rider in round.planks[at].riders {
+      if rider.child == child {
+        sight.planks[at].riders[place].child == child and round.planks[at].outcome.sends_back(owner)
+      }
+    }
+  }
+
+  is_held_unless_seated(round, owner, child)
+}
