@@ -106,6 +106,16 @@ test "the guesses are just the games that could have looked like this one" (
         expect F64(estimate.weight_in(at, rider.seat)) == (F64(total) / F64(games.size)).round()
       }
     }
+
+    if round.mover() == team and any_move(round, edit rng) is some(next) {
+      endings = games.map(
+        game => after(Round { ..round, planks: game.planks }, [next]).planks[next.plank].outcome
+      )
+      outcomes = estimate.outcomes(next)
+      for ending in [Outcome.open, :won(:you), :won(:rival), :tied, :stuck] {
+        expect outcomes.count(other => other == ending) == endings.count(other => other == ending)
+      }
+    }
   }
 }
 

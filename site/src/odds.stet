@@ -24,6 +24,9 @@ fn percent(part: Int, whole: Int) -> Int {
   // Rounding never passes a gamble off as a sure thing, or a long shot as hopeless.
   claim (result == 100) == (part == whole) and result > 0
 
+  // From 1% to 99%, it's the nearest whole percent.
+  claim if whole <= 100 * part <= 99 * whole { 2 * (result * whole - 100 * part).abs() <= whole }
+
   if part == whole { 100 } else { ((200 * part + whole) / (2 * whole)).clamp(1, 99) }
 }
 
