@@ -1,9 +1,10 @@
 import random
 import test_tabs { BrowserTab, css, open_tab, wait }
 import ./diary { Diary }
+import ./picnic { Step }
 import ./rounds { show }
 import ./sight { Sight }
-import ./tabs { hand_of, open_after, open_diary }
+import ./tabs { hand_of, open_after, open_diary, prompt_of }
 
 with test_tabs
 
@@ -81,6 +82,47 @@ test "a win gets confetti, and goes on your record" {
     and tab.count(css(".confetti")) == 1
   tab.click("Play again")
   expect tab.texts(css("#play-poppy .record")) == ["You've won 1 of 1"]
+}
+
+// You have Ned, Raj and Magnus, for 160. Poppy has Gus, Lou, Bruno and Wen, for 218. Kofi rose on a
+// tie, and only Sal, who's worth 58, is still down.
+fn one_move_from_a_draw() -> Diary {
+  lunch = [
+    show(:hana, 1, 4), show(:tess, 2, 5), show(:theo, 2, 4), show(:kit, 1, 5), show(:hugo, 0, 5),
+  ]
+  tea = [
+    show(:hugo, 1, 2), show(:tess, 2, 4), show(:juno, 0, 5), show(:otto, 0, 3), show(:hana, 2, 5),
+    show(:mina, 1, 5), show(:opal, 1, 4), show(:jude, 1, 3),
+  ]
+  supper = [
+    show(:kit, 0, 4), show(:hugo, 2, 4), show(:hana, 2, 5), show(:juno, 1, 4), show(:opal, 1, 5),
+    show(:jude, 0, 5),
+  ]
+  steps = lunch.map(move => Step.play(move))
+    + [Step.deal_again]
+    + tea.map(move => Step.play(move))
+    + [Step.deal_again]
+    + supper.map(move => Step.play(move))
+  Diary { seed: 3, steps }
+}
+
+test "level scores are a draw, which counts as played but not won" {
+  tab = open_diary(one_move_from_a_draw())
+  expect tab.texts(css(".score p")) == ["You 160", "Poppy 218"]
+  tab.click("Kay, weight 4")
+  tab.click("Uncle Sal, seat 3")
+  wait(3s)
+  expect tab.texts(css(".finale h2")) == ["The picnic is a draw."]
+  expect tab.texts(css(".finale h3")) == ["You 218", "Poppy 218"]
+  expect tab.texts(css(".finale .team-you figcaption")) == ["Ned", "Raj", "Sal", "Magnus"]
+  expect tab.texts(css(".finale .team-rival figcaption")) == ["Gus", "Lou", "Bruno", "Wen"]
+  expect tab.count(css(".confetti")) == 0
+
+  tab.click("See the planks")
+  expect prompt_of(tab) == "The picnic is a draw."
+  tab.reload()
+  tab.click("Another picnic")
+  expect tab.texts(css("#play-poppy .record")) == ["You've won 0 of 1"]
 }
 
 test "a new picnic in another tab takes the result away, and keeps the record" {
