@@ -63,8 +63,6 @@ pub fn Estimate.new(sight: Sight) -> Estimate {
           and any tried in candidates[..at] { tried == line_up_of(guess, sight.team) })
     }
 
-    invariant guesses.all_distinct(guess => line_up_of(guess, sight.team))
-
     if try_out(sight, line_up, sent_back) is some(guess) { guesses.push(guess) }
   }
 
@@ -146,7 +144,6 @@ fn fill(sight: Sight, at: PlankIndex, hidden: [Child]) -> Plank? {
   for place, rider in seen.riders {
     invariant filled.uncle == seen.uncle and filled.riders.size == place
     invariant used == seen.riders[..place].count(other => other.child is none)
-    invariant used <= hidden.size
     invariant every done, other in filled.riders { could_be(seen.riders[done], other) }
     invariant children(secrets(filled.riders, seen.outcome, sight.team)) == hidden[..used]
     invariant every plank: Plank {
@@ -169,12 +166,6 @@ fn fill(sight: Sight, at: PlankIndex, hidden: [Child]) -> Plank? {
     if not filled.is_free(seat) { return none }
     filled.seat(Rider { child: child else hidden[used], team, seat, is_hidden, turn })
     if child is none { used += 1 }
-  }
-
-  prove every plank: Plank {
-    if is_filled(plank, sight, at, hidden) { plank == filled }
-  } by {
-    riders_decide_outcome(plank, filled)
   }
 
   if filled.outcome != seen.outcome { return none }

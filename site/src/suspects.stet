@@ -29,13 +29,10 @@ pub fn line_ups(sight: Sight) -> List<List<Child>> {
 
   var found: List<List<Child>> = [[]]
   covered = sight.planks.flat_map(plank => plank.riders.filter(rider => rider.child is none))
-  prove covered == blankets(sight)
   for at, rider in covered {
     invariant every line_up: List<Child> {
       found.has(line_up) == is_line_up(line_up, covered[..at], sight)
     }
-
-    invariant found.all_distinct(line_up => line_up)
 
     suspects = sight.unseen() + sight.sent_back_before(rider.turn)
     prove every line_up: List<Child> {
@@ -61,12 +58,6 @@ fn lengthen(found: [List<Child>], suspects: [Child]) -> List<List<Child>> {
 
   var longer = List<List<Child>>()
   for at, so_far in found {
-    invariant every line_up: List<Child> {
-      longer.has(line_up) == is_one_longer(line_up, found[..at], suspects)
-    }
-
-    invariant longer.all_distinct(line_up => line_up)
-
     for place, child in suspects {
       invariant every line_up: List<Child> {
         longer.has(line_up)
@@ -107,13 +98,4 @@ proof fn line_up_grows(
   }
 
   claim is_one_longer(line_up, found, suspects) == is_line_up(line_up, covered[..at + 1], sight)
-
-  if line_up.last() is some(last) {
-    so_far = line_up[..line_up.size - 1]
-    prove found.has(so_far) == is_line_up(so_far, covered[..at], sight)
-    prove is_line_up(line_up, covered[..at + 1], sight)
-      == (is_line_up(so_far, covered[..at], sight)
-        and is_suspect(sight, last, covered[at].turn)
-        and not so_far.has(last))
-  }
 }

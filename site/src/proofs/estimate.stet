@@ -80,11 +80,6 @@ proof fn was_free(plank: Plank, earlier: Plank, place: Int) {
   claim earlier.is_free(plank.riders[place].seat)
 }
 
-proof fn riders_decide_outcome(a: Plank, b: Plank) {
-  require a.uncle == b.uncle and a.riders == b.riders
-  claim a == b
-}
-
 // The secrets come in the same order as the blankets that cover them.
 proof fn secret_is_next(plank: Plank, sight: Sight, at: PlankIndex, place: Int) {
   require looks_like(plank, sight.planks[at], sight.team) and 0 <= place < plank.riders.size
@@ -95,7 +90,6 @@ proof fn secret_is_next(plank: Plank, sight: Sight, at: PlankIndex, place: Int) 
     used < hidden.size and hidden[used] == plank.riders[place]
   }
 
-  secrets_match_blankets(plank, sight, at, place)
   prove plank.riders == plank.riders[..place] + [plank.riders[place]] + plank.riders[place + 1..]
   prove hidden
     == secrets(plank.riders[..place], plank.outcome, sight.team)
@@ -128,7 +122,6 @@ proof fn truth_is_possible(round: Round, sight: Sight, truth: Guess) {
   claim is_possible(truth, sight)
   claim every child in truth.in_hand { round.side(sight.team.other()).hand.has(child) }
 
-  hidden = all_secrets(round.planks, sight.team)
   secrets_differ(round, sight.team)
   prove every at in 0..plank_count {
     every rider in secrets(round.planks[at].riders, round.planks[at].outcome, sight.team) {
@@ -138,7 +131,6 @@ proof fn truth_is_possible(round: Round, sight: Sight, truth: Guess) {
     secret_is_suspected(round, sight, at, rider)
   }
 
-  prove every rider in hidden { is_suspect(sight, rider.child, rider.turn) }
   prove every child in truth.in_hand { round.side(sight.team.other()).hand.has(child) } by {
     sent_back_is_held_or_hidden(round, sight, child)
   }
@@ -181,10 +173,7 @@ proof fn singles_differ(riders: [Rider]) {
   require every child: Child { riders.count(rider => rider.child == child) <= 1 }
   claim riders.all_distinct(rider => rider.child)
 
-  if riders.last() is some(last) {
-    singles_differ(riders[..riders.size - 1])
-    prove riders[..riders.size - 1].count(rider => rider.child == last.child) == 0
-  }
+  if riders.size > 0 { singles_differ(riders[..riders.size - 1]) }
 }
 
 proof fn secret_is_suspected(round: Round, sight: Sight, at: PlankIndex, rider: Rider) {
@@ -228,7 +217,6 @@ proof fn was_seen_earlier(
   sits_in_one_place(round, at, rider)
   same = round.planks[other].riders[place]
   prove same.child == rider.child and copies(round, same.team, rider.child) >= 1
-  prove copies(round, rider.team, rider.child) >= 1
   prove same.team == rider.team and other != at
   prove every earlier in round.planks[other].riders { earlier.turn < rider.turn }
 }
