@@ -1,5 +1,5 @@
 import ./picnic { Picnic }
-import ./rounds { after, round_of, show }
+import ./rounds { after, any_move, hide, round_of, show }
 
 // Plays a whole picnic, in which every move has to be allowed, and returns the winner.
 fn contest(seed: Int, yours: Captain, rivals: Captain) -> Team? {
@@ -33,4 +33,36 @@ test "Vera takes an uncle who would otherwise be lost" {
   var rng = random.new(each(0..5))
   move = choose(Sight(after(start, [show(:rosa, 2, 5)]), :rival), :vera, edit rng)
   expect move == show(:tess, 2, 4)
+}
+
+test "an imagined round looks like the real one, and has no child twice" (seed: u32) {
+  var round = copy Picnic(seed).round, rng = random.new(seed)
+  while any_move(round, edit rng) is some(move) {
+    round = after(round, [move])
+    team = round.mover() else return
+    sight = Sight(round, team)
+    imagined = imagine(sight, Estimate(sight), edit rng)
+    seen = Sight(imagined, team)
+    expect imagined.mover() == team and seen.side == sight.side and seen.planks == sight.planks
+    expect seen.other_hand_size == sight.other_hand_size
+
+    seated = imagined.planks.flat_map(
+      plank => plank.riders.filter(rider => not plank.outcome.sends_back(rider.team))
+    )
+    everyone = imagined.yours.hand + imagined.rivals.hand + seated.map(rider => rider.child)
+    expect everyone.size == 12 and Set.of(everyone).size == 12
+  }
+}
+
+test "the rival imagines each unseen child under your blanket about as often" {
+  start = round_of([:dot], [:tess, :theo, :hana, :hugo, :juno, :jude])
+  sight = Sight(after(start, [hide(:dot, 2, 1)]), :rival)
+  estimate = Estimate(sight)
+  var rng = random.new(1), times = Map<Child, Int>()
+  for _ in 0..12_000 {
+    times.get_or_insert(imagine(sight, estimate, edit rng).planks[2].riders[0].child, 0) += 1
+  }
+
+  expect times.size == 12
+  expect times.all((child, count) => child.weight <= 6 and 850 <= count <= 1150)
 }
