@@ -26,9 +26,9 @@ tried in Chromium.
 - The deck has two children of each weight from 1 to 9. Each round, a team is dealt six, and may
   play face down twice. Hidden children are shown when their plank is settled.
 - There's no passing, but a team with an empty hand is skipped. A round ends when all three planks
-  are settled, or both hands are empty.
-- The higher score after three rounds wins. The team that's behind leads a round, and you lead if
-  the scores are level.
+  are settled, or both hands are empty. A plank that's still open then scores nothing.
+- The higher score after three rounds wins, and level scores are a draw. The team that's behind
+  leads a round, and you lead if the scores are level.
 
 The rival lists every way that your blankets could be filled, from the cards that it hasn't seen and
 those that it saw you take back. It drops any that would have raised an uncle who's still down, and
@@ -38,26 +38,72 @@ seen. Grandma sees only what you do.
 
 ## What's proved
 
+**A plank** (plank.stet)
+
 - An uncle rises exactly when the sum of weight times seat reaches his load, counting hidden
-  children. He then goes to the team with more lift, or to nobody if they're equal. A plank is given
-  up only when it's full, and a seat holds one child (plank.stet).
+  children. He then goes to the team with more lift, or to nobody if they're equal, and nobody else
+  sits down. A plank is given up only when it's full, and a seat holds one child.
+
+**A round** (round.stet)
+
+- The turn passes after each move, and a team is skipped just when its hand is empty. The round ends
+  just when every plank is settled or both hands are empty.
+- On its turn, a team may put any child that it holds in any empty seat of an open plank, and may
+  hide the child for one blanket. It always has such a move. Any other is refused, and changes
+  nothing.
 - When a move settles a plank, every child of a team that didn't win it returns to that team's hand.
-  No move loses a child, doubles one, or gives one to the other team (round.stet).
-- A refused move changes nothing, hiding a child costs one blanket, and a team whose turn it is
-  always has a move (round.stet).
-- Each hand is dealt six children, and nobody is dealt twice (picnic.stet).
-- What a team sees is the same whichever children are in the other team's hand or under its
-  blankets (sight.stet). The rival's `choose` takes such a view, and not the round. That the page
-  passes it the right team's view is only tested.
+  No move loses a child, doubles one, or gives one to the other team.
+
+**A picnic** (picnic.stet, diary.stet)
+
+- In any picnic that can be reached, even from a save that's been edited, each team has six
+  children, and no child is in two places.
+- A move is accepted just when the round allows it, and is played for the team whose turn it is.
+- A new deal is accepted just when lunch or tea is over. It gives each team six children and two
+  blankets, brings the next course's uncles and keeps the scores. The rival leads only if it's
+  behind.
+- A score is the sum of the loads that a team has won, and never falls. The higher one wins.
+- The diary writes down a step just when the rules allow it and the game hasn't moved on since it
+  was chosen. It then reads back as the same picnic, one step on. The step that ends a picnic adds
+  its result, once, and a new game keeps the results.
+
+**What a team knows** (sight.stet, suspects.stet, estimate.stet, odds.stet)
+
+- A team sees its own children, those who are face up and all those on a settled plank, as they are.
+  It also sees where the other team's hidden children sit, and how many children and blankets that
+  team holds.
+- What it sees is the same whichever children are in the other team's hand or under its blankets.
+- An estimate has every possible guess once, and no others. A guess is possible if each blanket
+  covers a different child, who's unseen or was sent back before that blanket went down, the planks
+  would look just as they do, and the others who were sent back fit in the hand.
+- In any picnic that can be reached, the truth is among the guesses.
+- A hidden child's estimated weight is its average over the guesses, to the nearest whole number.
+- A share is rounded to the nearest percent, except that it's never 0%, and is 100% only if it's the
+  whole.
+
+### Where the proofs stop
+
+- They're about the rules' values. None covers game.stet or a view, so it's only tested that a click
+  becomes the right step, that each team's estimate is made from its own view, and that the page
+  shows what the rules worked out.
+- They cover calls that return, and don't rule out a panic. Indexes and sums that the compiler
+  couldn't prove safe are checked at run time, as is each plain `require`.
+- The diary's claims start from its seed and steps. Writing those to the browser and reading them
+  back is only tested.
+- `is_possible` is this program's own definition. That each guess which meets it could come from a
+  real deal is only tested, by dealing and playing every game that would have looked the same.
+- Nothing checks that the shuffle is fair. That the guesses are equally likely is just assumed,
+  though a player chooses whom to hide.
 
 ## What's only tested
 
-- Taking turns, the scores, who leads, and who wins.
-- The estimates, against cases worked out by hand. In random games, the truth is always among the
-  guesses.
-- That the rivals make legal moves, and that each usually beats the one before.
-- What the page shows: the signs, the chances, the notebook, the result, and its fit in windows from
-  320 to 1920 pixels wide.
+- What a move would do under each guess, against those same games, and the chances that are counted
+  from that, against cases worked out by hand.
+- That the rival draws evenly on its guesses, and imagines rounds that look like the real one. That
+  the rivals make legal moves, and that each usually beats the one before.
+- That the deck has two children of each weight, and which loads each course has.
+- What the page shows: the signs, the chances, the notebook, a skipped turn, a round that runs out of
+  children, a win, a loss and a draw, and its fit in windows from 320 to 1920 pixels wide.
 - Clicks, keys, dragging by mouse and finger, reloading, two tabs at once, and storage that's full
   or damaged.
 
@@ -70,11 +116,12 @@ It's all in site/src.
 | Files | What they have |
 |-|-|
 | family, plank, round, picnic | The rules |
-| sight, estimate, odds, rival | What a team knows, and how the rival chooses |
+| sight, suspects, estimate, odds, rival | What a team knows, and how the rival chooses |
 | diary, game | The saved game, and the page's state |
 | app, sky, lawn, sign, hand, notebook, help, new_game, finale | The views |
 | seesaw, child_figure, uncle_figure | The drawings |
 | carrying, keys, words, tunes, sound | Dragging, shortcuts, sentences and sounds |
+| proofs/round, proofs/estimate | Lemmas, which are never built into the page |
 
 It uses Stet's look, icons, dialog, toasts, tooltips and shortcuts, and the dragging from
 extra/sortable. It leaves out that package's lists, since a seat holds one child and nothing is
