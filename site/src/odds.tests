@@ -45,3 +45,8 @@ test "each of two blankets gets its own guess" {
   expect tab.texts(css("#plank-0 .hunch")) == ["5?"]
   expect tab.texts(css("#plank-2 .hunch")) == ["6?"]
 }
+
+test "the rival's guess doesn't give away the child that it hid on the same plank" {
+  beside_dex = open_after([hide(:dot, 0, 3), hide(:dex, 0, 4)]).texts(css(".hunch"))
+  expect open_after([hide(:dot, 0, 3), hide(:tess, 0, 4)]).texts(css(".hunch")) == beside_dex
+}
