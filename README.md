@@ -32,9 +32,9 @@ tried in Chromium.
 
 The rival lists every way that your blankets could be filled, from the cards that it hasn't seen and
 those that it saw you take back. It drops any that would have raised an uncle who's still down, and
-takes the rest as equally likely. Its rounded average shows beside your blanket, and is a slight
-tell about its own hand. The chances on your seats are counted in the same way, from what you've
-seen. Grandma sees only what you do.
+takes the rest as equally likely. The rounded average that it says aloud, beside your blanket,
+leaves out what it knows from its own hand and blankets, so that it gives nothing away. The chances
+on your seats are counted in the same way, from what you've seen. Grandma sees only what you do.
 
 ## What's proved
 

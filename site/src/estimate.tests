@@ -76,6 +76,16 @@ test "the truth is always among the guesses" (seed: u32, team: Team) {
   }
 }
 
+test "a guess that's made aloud never rules out the children that you hid" (seed: u32) {
+  var round = copy Picnic(seed).round, rng = random.new(seed)
+  while any_move(round, edit rng) is some(move) {
+    round = after(round, [move])
+    yours = round.planks.map(plank => plank.children_of(:you))
+    expect Estimate(Sight(round, :you).across_the_lawn()).guesses
+      .any(guess => guess.planks.map(plank => plank.children_of(:you)) == yours)
+  }
+}
+
 fn children_on(planks: [Plank]) -> List<Child> {
   planks.flat_map(plank => plank.riders.map(rider => rider.child))
 }

@@ -30,7 +30,7 @@ pub live is_under_way = not @diary.value.steps.is_empty() and not @is_over
 pub live mover = @picnic.round.mover()
 pub live sight = Sight(@picnic.round, :you)
 pub live estimate = Estimate(@sight)
-pub live hunches = odds.hunches(@picnic.round)
+pub live hunches = odds.hunches(@sight)
 live bookmark = @diary.value.bookmark()
 
 var picked: Child? = none

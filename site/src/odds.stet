@@ -2,7 +2,7 @@
 import ./estimate { Estimate }
 import ./family { Uncle }
 import ./plank { Outcome, Seat }
-import ./round { Move, Round }
+import ./round { Move }
 import ./sight { Sight }
 
 pub data Chance { outcome: Outcome, percent: Int }
@@ -30,11 +30,13 @@ fn percent(part: Int, whole: Int) -> Int {
   if part == whole { 100 } else { ((200 * part + whole) / (2 * whole)).clamp(1, 99) }
 }
 
-// What the rival thinks that one of your hidden children weighs.
+// What the rival says that one of your hidden children weighs.
 pub data Hunch { uncle: Uncle, seat: Seat, weight: Int }
 
-pub fn hunches(round: Round) -> List<Hunch> {
-  sight = Sight(round, :rival)
+// These are made from your sight. If the rival counted its own secret cards aloud, you could work
+// them out from what it said.
+pub fn hunches(yours: Sight) -> List<Hunch> {
+  sight = yours.across_the_lawn()
   estimate = Estimate(sight)
   var found = List<Hunch>()
   for at, plank in sight.planks {

@@ -30,19 +30,19 @@ test "beside a blanket, the chances come from the unseen cards and not from the 
 }
 
 test "the rival says what it makes of your hidden children" {
-  // Poppy hasn't seen 1 2 3 4 5 6 6 7 7 8 8 9, which average 5.5.
+  // Only Dex has been shown, and the other 17 cards average 5.2.
   near = open_after([hide(:dot, 2, 1), show(:dex, 1, 1)])
-  expect near.texts(css("#plank-2 .hunch[data-seat='1']")) == ["6?"]
+  expect near.texts(css("#plank-2 .hunch[data-seat='1']")) == ["5?"]
     and near.count(css(".hunch")) == 1
 
-  // Here an 8 or a 9 would have raised Ned, and the rest average 4.6.
+  // Here an 8 or a 9 would have raised Ned, and the rest average 4.2.
   far = open_after([hide(:dot, 0, 5), show(:dex, 1, 1)])
-  expect far.texts(css(".boast")) == ["“Seat 5 on Ned's plank? About 5, I'd say.”"]
+  expect far.texts(css(".boast")) == ["“Seat 5 on Ned's plank? About 4, I'd say.”"]
 }
 
 test "each of two blankets gets its own guess" {
   tab = open_after([hide(:dot, 0, 5), show(:dex, 1, 1), hide(:kay, 2, 1), show(:bea, 1, 2)])
-  expect tab.texts(css("#plank-0 .hunch")) == ["5?"]
+  expect tab.texts(css("#plank-0 .hunch")) == ["4?"]
   expect tab.texts(css("#plank-2 .hunch")) == ["6?"]
 }
 

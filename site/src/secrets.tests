@@ -2,6 +2,7 @@
 import random
 import test_tabs
 import ./diary { Diary }
+import ./family { Child }
 import ./picnic { Picnic, Step }
 import ./round { Move }
 import ./rounds { after, any_move }
@@ -18,9 +19,9 @@ test "the look-alike deals differ only in the rival's hand" {
 }
 
 test "two games that differ only in the rival's secrets give the same page" with test_tabs {
-  set_time_limit(120s)
+  set_time_limit(4m)
   var rng = random.new(1), compared = 0
-  for _ in 0..60 {
+  while compared < 40 {
     seed = look_alike_seeds[rng.below(look_alike_seeds.size)]
     var round = copy Picnic(seed).round, moves = List<Move>()
     for _ in 0..rng.between(1, 12) {
@@ -32,12 +33,10 @@ test "two games that differ only in the rival's secrets give the same page" with
     real = Diary { seed, steps: moves.map(move => Step.play(move)) }
     other = look_alike(moves, Sight(round, :you), edit rng)
     if other == real { continue }
-    weight = rng.choice(round.yours.hand)?.weight else 1
-    expect page_of(other, weight) == page_of(real, weight)
+    picked = if round.mover() is none { none } else { rng.choice(round.yours.hand) }
+    expect page_of(other, picked) == page_of(real, picked)
     compared += 1
   }
-
-  expect compared >= 40
 }
 
 // Any game that you couldn't tell from this one. It may be the same game.
@@ -55,9 +54,12 @@ fn look_alike(moves: [Move], sight: Sight, edit rng: random.Rng) -> Diary {
 }
 
 // A child is picked, so that the seats show their chances.
-fn page_of(diary: Diary, picked_weight: Int) -> Text {
+fn page_of(diary: Diary, picked: Child?) -> Text {
   tab = open_diary(diary)
-  tab.press("{picked_weight}")
+  if picked is some(child) {
+    tab.press_in("{child.title}, weight {child.weight}", "enter")
+  }
+
   screen = tab.screen()
   tab.close()
   screen
