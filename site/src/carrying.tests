@@ -1,4 +1,4 @@
-import test_tabs { BrowserTab, css }
+import test_tabs { BrowserTab, css, wait }
 import ./rounds { show }
 import ./tabs { hand_of, open_after }
 
@@ -47,4 +47,25 @@ test "a finger seats a child, unless its touch is interrupted" {
   if is_interrupted { tab.cancel_touch() } else { tab.finger_up() }
   expect tab.count(css(".rider.team-you")) == (if is_interrupted { 0 } else { 1 })
   expect tab.count(css(".carried, .aimed")) == 0
+}
+
+test "a child who's dropped after a scroll sits under the pointer" {
+  tab = open_after([])
+  tab.resize(900, 500)
+  carry_kay_to(tab, "Uncle Ned, seat 3")
+  seat = tab.bounding_box("Uncle Ned, seat 3")
+  tab.point_at("Uncle Ned, seat 3", seat.width / 2.0, seat.height / 2.0)
+  tab.scroll_by("Uncle Ned, seat 3", 0.0, seat.height)
+  wait(100ms)
+  tab.pointer_up()
+  expect tab.texts(css(".move")) == ["You sat Kay on Raj's plank: 4×3=12."]
+}
+
+test "a child who's dropped on the prompt doesn't take the seat behind it" {
+  tab = open_after([])
+  tab.resize(360, 640)
+  carry_kay_to(tab, css(".prompt"))
+  tab.point_at(css(".prompt"), 100.0, 8.0)
+  tab.pointer_up()
+  expect tab.texts(css(".move")) == []
 }
