@@ -1,3 +1,4 @@
+import random
 import test_tabs { BrowserTab, css, wait }
 import ./rounds { show }
 import ./tabs { hand_of, open_after }
@@ -68,4 +69,41 @@ test "a child who's dropped on the prompt doesn't take the seat behind it" {
   tab.point_at(css(".prompt"), 100.0, 8.0)
   tab.pointer_up()
   expect tab.texts(css(".move")) == []
+}
+
+test "a drop takes the seat that a click there would, however the page has scrolled" {
+  set_time_limit(4m)
+  (width, height) = each((360, 520), (800, 420))
+  var rng = random.new(width), seated = 0
+  for _ in 0..8 {
+    x = F64(rng.between(width * 6 / 10, width * 9 / 10))
+    y = F64(rng.between(height / 3, height - 110))
+    scroll = F64(rng.below(200))
+    dropped = moves_after(:drop, (width, height), x, y, scroll)
+    expect dropped == moves_after(:click, (width, height), x, y, scroll)
+    seated += dropped.size
+  }
+
+  expect 0 < seated < 8
+}
+
+type Gesture = drop | click
+
+// Takes Kay, points at this place in the window, scrolls, and then ends the gesture.
+fn moves_after(gesture: Gesture, size: (Int, Int), x: F64, y: F64, scroll: F64) -> List<Text> {
+  tab = open_after([])
+  tab.resize(size.0, size.1)
+  if gesture == :drop { carry_kay_to(tab, css("h1")) } else { tab.press("4") }
+  tab.point_at(css("body"), x, y)
+  tab.scroll_by(css("body"), 0.0, scroll)
+  wait(100ms)
+  if gesture == :click {
+    tab.point_at(css("body"), x, y + scroll)
+    tab.pointer_down()
+  }
+
+  tab.pointer_up()
+  moves = tab.texts(css(".move"))
+  tab.close()
+  moves
 }
