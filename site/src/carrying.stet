@@ -1,5 +1,5 @@
 // Dragging a child from the hand to a seat.
-import page
+import browser
 import extra/sortable/dragging
 import ./child_figure { CardFigure }
 import ./family { Child }
@@ -26,6 +26,16 @@ pub fn cancel() {
   @target = none
 }
 
+// A scroll moves the seats while the pointer stays still.
+task keep_aiming {
+  run while @drag.is_lifted
+
+  loop {
+    _ = await Window.next_frame()
+    aim()
+  }
+}
+
 fn aim() { @target = seat_at(@drag.pointer) }
 
 fn put_down() {
@@ -34,8 +44,6 @@ fn put_down() {
 }
 
 fn seat_at(point: dragging.Point) -> (PlankIndex, Seat)? {
-  // In a short window, the cloth lies over some of the seats.
-  if is_over("#hand", point) { return none }
   for plank in 0..plank_count {
     for seat in 1..=seat_count {
       if is_over("#seat-{plank}-{seat}", point) { return (plank, seat) }
@@ -45,9 +53,10 @@ fn seat_at(point: dragging.Point) -> (PlankIndex, Seat)? {
   none
 }
 
+// Only what's on top counts, as for a click. In a short window, the cloth lies over some seats.
 fn is_over(selector: Str, point: dragging.Point) -> Bool {
-  box = page.rect(selector) else return false
-  box.x <= point.x < box.x + box.width and box.y <= point.y < box.y + box.height
+  on_top = document.element_from_point(point.x, point.y) else return false
+  on_top.closest(selector) is not none
 }
 
 pub view CarriedChild() {

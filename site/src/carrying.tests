@@ -25,10 +25,12 @@ test "a child sits where they're dropped" {
 test "a child who's dropped off the planks, or on a taken seat, stays in the hand" {
   tab = open_after([show(:dot, 0, 1), show(:dex, 0, 5)])
   carry_kay_to(tab, "Uncle Raj, seat 3")
-  spot = tab.bounding_box(css(each("h1", "#seat-0-5")))
+  place = each("h1", "#seat-0-5")
+  spot = tab.bounding_box(css(place))
   tab.point_at(css("body"), spot.x + 20.0, spot.y + 20.0)
   tab.pointer_up()
   expect hand_of(tab) == "Kay Remy Hana Hugo Theo" and tab.count(css(".carried")) == 0
+  expect tab.is_visible("That seat isn't free.") == (place != "h1")
 }
 
 test "Escape ends a drag" {
@@ -77,7 +79,7 @@ test "a drop takes the seat that a click there would, however the page has scrol
   var rng = random.new(width), seated = 0
   for _ in 0..8 {
     x = F64(rng.between(width * 6 / 10, width * 9 / 10))
-    y = F64(rng.between(height / 3, height - 110))
+    y = F64(rng.between(height / 3, height - 60))
     scroll = F64(rng.below(200))
     dropped = moves_after(:drop, (width, height), x, y, scroll)
     expect dropped == moves_after(:click, (width, height), x, y, scroll)
