@@ -1,7 +1,7 @@
 import random
 import test_tabs { BrowserTab, css, wait }
 import ./rounds { show }
-import ./tabs { hand_of, open_after }
+import ./tabs { hand_of, open_after, prompt_of }
 
 with test_tabs
 
@@ -108,4 +108,13 @@ fn moves_after(gesture: Gesture, size: (Int, Int), x: F64, y: F64, scroll: F64) 
   moves = tab.texts(css(".move"))
   tab.close()
   moves
+}
+
+test "a click that slips a few pixels still picks the child" {
+  tab = open_after([])
+  tab.point_at("Kay, weight 4", 20.0, 20.0)
+  tab.pointer_down()
+  tab.point_at("Kay, weight 4", 24.0, 24.0)
+  tab.pointer_up()
+  expect prompt_of(tab) == "Where will Kay sit?"
 }
