@@ -118,3 +118,32 @@ test "a click that slips a few pixels still picks the child" {
   tab.pointer_up()
   expect prompt_of(tab) == "Where will Kay sit?"
 }
+
+test "a click or a tap picks a child or puts them back, whether or not it slips" {
+  set_time_limit(120s)
+  is_touch = each(false, true)
+  tab = open_after([])
+  for slip in [0.0, 4.0, 7.0, 30.0] {
+    // A finger that goes this far isn't tapping, and a drag always leaves its child picked.
+    after_kay = if is_touch and slip == 30.0 { "Kay" } else { "" }
+    for (key, picked) in [("escape", "Kay"), ("9", "Kay"), ("4", after_kay)] {
+      tab.press(key)
+      wait(1s)
+      slip_on(tab, "Kay, weight 4", slip, is_touch)
+      expect tab.texts(css(".child-card[aria-pressed='true'] .name")).join(" ") == picked
+    }
+  }
+}
+
+fn slip_on(tab: BrowserTab, target: Str, slip: F64, is_touch: Bool) {
+  if is_touch {
+    tab.finger_down(target, 20.0, 20.0)
+    tab.finger_move(target, 20.0 + slip, 20.0 + slip)
+    tab.finger_up()
+  } else {
+    tab.point_at(target, 20.0, 20.0)
+    tab.pointer_down()
+    tab.point_at(target, 20.0 + slip, 20.0 + slip)
+    tab.pointer_up()
+  }
+}
