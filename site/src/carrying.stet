@@ -10,15 +10,30 @@ import ./round { PlankIndex, plank_count }
 // The seat that a child is being held over.
 pub var target: (PlankIndex, Seat)? = none
 
+// Whether the latest press became a drag, and picked its child that way.
+var has_press_picked = false
+
 live drag = dragging.drag<Child>(
-  on.lift: game.pick(value),
+  on.lift: lift(value),
   on.follow: aim(),
   on.drop: put_down(),
   on.cancel: @target = none,
 )
 
 pub fn press(child: Child, event: PointerEvent) {
+  @has_press_picked = false
   @drag.begin(child, event.handle, on_handle: true)
+}
+
+fn lift(child: Child) {
+  @has_press_picked = game.chosen != child
+  game.pick(child)
+}
+
+// A press that slips is a drag and then a click, which mustn't undo it. A key's click has no count.
+pub fn click(child: Child, event: PointerEvent) {
+  has_slipped = event.click_count > 0 and @has_press_picked
+  game.pick(if game.chosen == child and not has_slipped { none } else { child })
 }
 
 pub fn cancel() {

@@ -117,6 +117,9 @@ test "a click that slips a few pixels still picks the child" {
   tab.point_at("Kay, weight 4", 24.0, 24.0)
   tab.pointer_up()
   expect prompt_of(tab) == "Where will Kay sit?"
+
+  tab.press_in("Kay, weight 4", "enter")
+  expect tab.attribute("Kay, weight 4", "aria-pressed") == "false"
 }
 
 test "a click or a tap picks a child or puts them back, whether or not it slips" {

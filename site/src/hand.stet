@@ -50,7 +50,7 @@ view Card(child: Child) {
     aria-label="{child.title}, weight {child.weight}"
     aria-pressed={is_chosen}
     on.pointerdown={carrying.press(child, event)}
-    on.click={game.pick(if is_chosen { none } else { child })}
+    on.click={carrying.click(child, event)}
   >
     <svg viewBox="-40 -82 80 110" aria-hidden="true">
       <CardFigure child={child} is_hidden={is_chosen and game.is_hiding}/>
