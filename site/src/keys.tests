@@ -1,4 +1,4 @@
-import test_tabs { css }
+import test_tabs { css, wait }
 import ./rounds { show }
 import ./tabs { open_after, prompt_of }
 
@@ -30,4 +30,13 @@ test "the rules' picture agrees with its caption, and the game takes no keys beh
   for key in ["6", "a", "5"] { tab.press(key) }
   tab.click("Got it")
   expect tab.count(css(".rider")) == 0
+}
+
+test "Tab brings a seat out from under the cloth" {
+  tab = open_after([])
+  tab.resize(900, 520)
+  tab.press_in("Uncle Raj, seat 5", "tab")
+  wait(1s)
+  expect tab.is_focused("Uncle Gus, seat 1")
+  expect not tab.bounding_box(css("#marker-2-1")).overlaps(tab.bounding_box(css("#hand")))
 }
