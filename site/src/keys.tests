@@ -40,3 +40,24 @@ test "Tab brings a seat out from under the cloth" {
   expect tab.is_focused("Uncle Gus, seat 1")
   expect not tab.bounding_box(css("#marker-2-1")).overlaps(tab.bounding_box(css("#hand")))
 }
+
+test "whatever Tab goes to can be seen, in a window of any height" {
+  set_time_limit(120s)
+  (width, height) = each((360, 640), (667, 375), (900, 520), (900, 1000), (1280, 540))
+  tab = open_after([])
+  tab.resize(width, height)
+  tab.focus("Sound")
+
+  // There are 15 seats, and then the notebook.
+  tab.press("tab")
+  var stops = 0
+  while tab.count(css("main :focus")) == 1 {
+    wait(1s)
+    box = tab.bounding_box(css(":focus .marker, aside :focus"))
+    expect 0.0 < box.y + box.height / 2.0 < tab.bounding_box(css(".prompt")).y
+    stops += 1
+    tab.press("tab")
+  }
+
+  expect stops > 15
+}
