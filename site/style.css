@@ -29,6 +29,9 @@ dialog footer { display: flex; justify-content: end; gap: 0.6rem; margin-top: 1.
 
 h2 { font-family: var(--font-heading) }
 
+/* The cloth sticks to the foot of the window, so whatever takes the focus has to scroll clear of it. */
+main :is(button, [tabindex]) { scroll-margin-bottom: calc(var(--card-height) + 5rem) }
+
 .team-you { --team: var(--you) }
 .team-rival { --team: var(--rival) }
 
