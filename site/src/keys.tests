@@ -1,4 +1,4 @@
-import test_tabs { css, wait }
+import test_tabs { css, role, wait }
 import ./rounds { show }
 import ./tabs { open_after, prompt_of }
 
@@ -60,4 +60,11 @@ test "whatever Tab goes to can be seen, in a window of any height" {
   }
 
   expect stops > 15
+}
+
+test "the keyboard can find out whose head a trophy is" {
+  tab = open_after([show(:hana, 0, 5), show(:dex, 1, 1)])
+  tab.press_in("Ask Grandma", "shift+tab")
+  wait(1s)
+  expect tab.texts(role(:tooltip)) == ["Uncle Ned, 40 points"]
 }
