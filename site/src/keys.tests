@@ -68,3 +68,17 @@ test "the keyboard can find out whose head a trophy is" {
   wait(1s)
   expect tab.texts(role(:tooltip)) == ["Uncle Ned, 40 points"]
 }
+
+test "Tab and the arrows reach everything that has a tip" {
+  set_time_limit(120s)
+  tab = open_after([show(:hana, 0, 5), show(:tess, 1, 5), show(:dot, 2, 1), show(:bea, 1, 4)])
+  focused = css("[data-tip]:focus")
+  var tips = Set<Text>()
+  for _ in 0..30 {
+    tab.press("tab")
+    while tab.count(focused) == 1 and tips.add(tab.name_of(focused)) { tab.press("down") }
+  }
+
+  expect tips.size == tab.count(css("[data-tip]"))
+  expect tips.has("Uncle Raj, 50 points") and tips.has("Tess (9) is Poppy's")
+}
