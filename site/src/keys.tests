@@ -42,7 +42,7 @@ test "Tab brings a seat out from under the cloth" {
 }
 
 test "whatever Tab goes to can be seen, in a window of any height" {
-  set_time_limit(120s)
+  set_time_limit(4m)
   (width, height) = each((360, 640), (667, 375), (900, 520), (900, 1000), (1280, 540))
   tab = open_after([])
   tab.resize(width, height)

@@ -31,22 +31,43 @@ view RivalHand(sight: Sight, captain: Captain, hunches: [Hunch]) {
 }
 
 view Deck(sight: Sight, captain: Captain) {
+  // The deck is one stop for Tab, and the arrows move within it.
+  var current = Child.dot
+
+  fn move_by(places: Int) {
+    @current = Child.all.get(Int(@current) + places) else return
+    Window.focus("chip-{@current.name}")
+  }
+
   // Six cards are never dealt, so there are always some that are unseen.
   unseen = sight.unseen()
   average = F64(unseen.sum(child => Int(child.weight))) / F64(unseen.size)
 
   <section>
     <h2>"The deck"</h2>
-    <div class="deck">
+    <div
+      class="deck"
+      on.keydown.up.prevent={move_by(-1)}
+      on.keydown.down.prevent={move_by(1)}
+      on.keydown.left.prevent={move_by(-2)}
+      on.keydown.right.prevent={move_by(2)}
+    >
       for child in Child.all {
-        <Chip child={child} owner={sight.owner_of(child)} captain={captain}/>
+        <Chip
+          child={child}
+          owner={sight.owner_of(child)}
+          captain={captain}
+          id="chip-{child.name}"
+          tabindex={if child == @current { 0 } else { -1 }}
+          on.focus={@current = child}
+        />
       }
     </div>
     <p class="average">"{unseen.size} unseen cards, averaging {average.to_fixed(1)}"</p>
   </section>
 }
 
-view Chip(child: Child, owner: Team?, captain: Captain) {
+view Chip(child: Child, owner: Team?, captain: Captain, ...span) {
   whose = match owner {
     some(:you) => "yours"
     some(:rival) => "{captain.title}'s"
@@ -62,6 +83,7 @@ view Chip(child: Child, owner: Team?, captain: Captain) {
     role="img"
     aria-label={label}
     data-tip={label}
+    ...
   >
     "{child.weight}"
   </span>

@@ -1,4 +1,4 @@
-import test_tabs { css }
+import test_tabs { css, role, wait }
 import ./rounds { hide, show }
 import ./tabs { open_after }
 
@@ -31,4 +31,20 @@ test "a tie and a full plank are told apart" {
     "It's full, and Gus won't budge. Everyone goes back.",
     "Ned rose on a tie. Everyone goes back.",
   ]
+}
+
+test "the arrows move through the deck as it's laid out, and stop at its edge" {
+  tab = open_after([])
+  tab.press_in("Uncle Gus, seat 5", "tab")
+  for (key, tip) in [
+    ("right", "Bea (2) is unseen"), ("down", "Bo (2) is unseen"), ("left", "Dex (1) is unseen"),
+    ("up", "Dot (1) is yours"),
+  ] {
+    tab.press(key)
+    wait(1s)
+    expect tab.texts(role(:tooltip)) == [tip]
+  }
+
+  tab.press("left")
+  expect tab.is_focused(css("#chip-dot"))
 }
