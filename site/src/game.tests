@@ -1,6 +1,6 @@
-import test_tabs { css, wait }
+import test_tabs { css, open_tab, wait }
 import ./rounds { hide, show }
-import ./tabs { diary_after, open_diary, prompt_of }
+import ./tabs { diary_after, hand_of, open_diary, prompt_of }
 
 with test_tabs
 
@@ -33,4 +33,11 @@ test "the blanket is ready just when Grandma says to hide" {
   }
 
   expect 0 < times_hidden < 8
+}
+
+test "the first deal survives a reload before any move" {
+  tab = open_tab("/")
+  dealt = hand_of(tab)
+  tab.reload()
+  expect hand_of(tab) == dealt
 }
