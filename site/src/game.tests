@@ -41,3 +41,28 @@ test "the first deal survives a reload before any move" {
   tab.reload()
   expect hand_of(tab) == dealt
 }
+
+test "from the first visit on, a new tab always opens on the same game" {
+  set_time_limit(4m)
+  tab = open_tab("/")
+  for _ in 0..20 {
+    other = open_tab("/")
+    expect other.screen() == tab.screen()
+    other.close()
+
+    if tab.is_visible("Another picnic") {
+      tab.click("Another picnic")
+      tab.click(css("#play-felix"))
+    } else if tab.count(css(".onward")) == 1 {
+      tab.click(css(".onward"))
+    } else {
+      tab.click("Ask Grandma")
+      tab.click(css(".advised"))
+    }
+
+    wait(1m)
+    if tab.is_visible("See the planks") { tab.click("See the planks") }
+  }
+
+  expect tab.is_visible("Cousin Felix")
+}
