@@ -91,9 +91,11 @@ test "two tabs share one game, in which the rival still moves once" {
 
 test "a damaged save gives a new game" {
   tab = open_after([show(:dot, 0, 1)])
-  tab.store(:local, "diary", `{"seed":3,"steps":[{"play":{"child":"dot","plank":7,"seat":1}}]}`)
+  damaged = `{"seed":3,"steps":[{"play":{"child":"dot","plank":7,"seat":1}}]}`
+  tab.store(:local, "diary", damaged)
   tab.reload()
   expect tab.count(css(".child-card")) == 6
+  expect tab.stored(:local, "diary") == damaged
 }
 
 test "the game goes on when it can't be saved" {

@@ -50,6 +50,11 @@ pub live hint: Move? = match @advice {
 
 fn fresh_seed() -> Int { Random.below(1_000_000_000) }
 
+// A save that can't be read is left alone until you move, since a newer page may have written it.
+task keep_first_deal {
+  if @diary.found is none and not @diary.is_unreadable { @diary.set(@diary.value) }
+}
+
 pub fn start(opponent: Captain) {
   seed = fresh_seed()
   @diary.change(it => it.start(seed, opponent))
