@@ -38,3 +38,9 @@ test "an uncle leaves the ground at his load, and not before" {
     expect (later.bounding_box(belly).y < on_the_ground - 20.0) == is_up
   }
 }
+
+test "the scores leave room for the title on a phone that's on its side" {
+  tab = open_after([show(:hana, 1, 5), show(:otto, 1, 4)])
+  tab.resize(667, 375)
+  expect not tab.overflows_horizontally(css("h1"))
+}
