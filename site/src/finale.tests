@@ -160,3 +160,19 @@ test "a rival who was thinking doesn't move in the new game" {
   wait(1m)
   expect tab.count(css(".rider")) == 0
 }
+
+test "with the scores at their widest, no words spill over at any width" {
+  set_time_limit(4m)
+  tab = open_diary(one_move_from_a_draw())
+
+  // The styles change at multiples of 20, so one past those is where each has the least room.
+  var too_narrow = List<Int>()
+  for width in 321..1921 by 20 {
+    tab.resize(width, 700)
+    if tab.overflows_horizontally(css("html, h1, .course, .score p, .tools, .sign p, aside")) {
+      too_narrow.push(width)
+    }
+  }
+
+  expect too_narrow == []
+}
