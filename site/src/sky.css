@@ -40,11 +40,11 @@ h1 { font-size: 1.7rem; font-weight: 800 }
 
 .tools { display: flex; justify-content: end; gap: 0.4rem }
 
-@media (max-width: 1000px) {
+@media (max-width: 1020px) {
   .trophies { display: none }
 }
 
-@media (max-width: 640px) {
+@media (max-width: 800px) {
   .sky { grid-template-columns: 1fr auto; gap: 0.2rem 0; padding: 18px 0.6rem 10px }
   hgroup { display: contents }
   h1 { font-size: min(5.2vw, 1.5rem) }
