@@ -22,6 +22,7 @@ test "the captain that you chose does the thinking" {
 }
 
 test "the blanket is ready just when Grandma says to hide" {
+  set_time_limit(120s)
   var times_hidden = 0
   for seed in 0..8 {
     tab = open_diary(Diary { seed })

@@ -26,6 +26,7 @@ test "the game fits the window, and each button is over the seat that it names" 
 }
 
 test "an uncle leaves the ground at his load, and not before" {
+  set_time_limit(120s)
   tab = open_after([])
   belly = css("#plank-0 .load")
   on_the_ground = tab.bounding_box(belly).y

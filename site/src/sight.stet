@@ -112,6 +112,7 @@ fn PlankSight.turned_from(self, team: Team) -> PlankSight {
     is_covered = rider.is_hidden and rider.team == team and @outcome == :open
     Spotted { ..rider, child: if is_covered { none } else { rider.child } }
   })
+
   PlankSight { ..self, riders }
 }
 

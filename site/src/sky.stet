@@ -33,7 +33,14 @@ view Score(team: Team) {
 view Trophy(uncle: Uncle) {
   label = "Uncle {uncle.title}, {uncle.load} points"
 
-  <svg class="trophy" viewBox="-33 -44 66 78" role="img" aria-label={label} data-tip={label} tabindex="0">
+  <svg
+    class="trophy"
+    viewBox="-33 -44 66 78"
+    role="img"
+    aria-label={label}
+    data-tip={label}
+    tabindex="0"
+  >
     <UncleHead uncle={uncle} mood={:smug}/>
   </svg>
 }
