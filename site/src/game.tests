@@ -1,3 +1,4 @@
+import json
 import test_tabs { css, open_tab, wait }
 import ./rounds { hide, show }
 import ./tabs { diary_after, hand_of, open_diary, prompt_of }
@@ -66,4 +67,14 @@ test "from the first visit on, a new tab always opens on the same game" {
   }
 
   expect tab.is_visible("Cousin Felix")
+}
+
+test "a tab that has missed some moves catches up, and doesn't play a move chosen without them" {
+  tab = open_diary(diary_after([]))
+  later = json.encode(diary_after([show(:dot, 2, 1), show(:tess, 2, 5)]))
+  tab.store(:local, "diary", later, is_heard: false)
+  tab.click("Kay, weight 4")
+  tab.click("Uncle Gus, seat 4")
+  wait(1m)
+  expect tab.stored(:local, "diary") == later and hand_of(tab) == "Kay Remy Hana Hugo Theo"
 }

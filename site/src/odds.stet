@@ -27,6 +27,10 @@ fn percent(part: Int, whole: Int) -> Int {
   // From 1% to 99%, it's the nearest whole percent.
   claim if whole <= 100 * part <= 99 * whole { 2 * (result * whole - 100 * part).abs() <= whole }
 
+  // Beyond those, a long shot is 1%, and all but a sure thing is 99%.
+  claim if 100 * part < whole { result == 1 }
+  claim if 99 * whole < 100 * part and part < whole { result == 99 }
+
   if part == whole { 100 } else { ((200 * part + whole) / (2 * whole)).clamp(1, 99) }
 }
 

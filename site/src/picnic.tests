@@ -35,3 +35,26 @@ test "a replay passes over a step that's refused" {
     == Picnic.replay(7, [:play(move)])
   expect Picnic.replay(7, [:play(move)]).round.moves_made == 1
 }
+
+test "each team gets each child a third of the time, whoever had them in the round before" {
+  set_time_limit(120s)
+  var dealt = Map<(Course, Team, Child), Int>(), kept = Map<(Course, Team), Int>()
+  for seed in 0..9000 {
+    for team in Team.all {
+      var last_hand = List<Child>()
+      for course in Course.all {
+        round = deal(seed, course, :you)
+        for child in round.side(team).hand {
+          dealt.get_or_insert((course, team, child), 0) += 1
+          if last_hand.has(child) { kept.get_or_insert((course, team), 0) += 1 }
+        }
+
+        last_hand = round.side(team).hand
+      }
+    }
+  }
+
+  // The margins are about four and a half standard deviations.
+  expect dealt.size == 3 * 2 * 18 and dealt.all((_, times) => 2800 <= times <= 3200)
+  expect kept.size == 2 * 2 and kept.all((_, times) => 17_600 <= times <= 18_400)
+}

@@ -205,7 +205,11 @@ pub fn Round.uncles_won(self, team: Team) -> List<Uncle> {
   @planks.filter(plank => plank.outcome == :won(team)).map(plank => plank.uncle)
 }
 
-pub fn Round.score(self, team: Team) -> Int { @uncles_won(team).sum(uncle => uncle.load) }
+pub fn Round.score(self, team: Team) -> Int {
+  claim result == loads_won(self, team)
+
+  @uncles_won(team).sum(uncle => uncle.load)
+}
 
 pub spec fn loads_won(round: Round, team: Team) -> Int {
   round.planks.sum(plank => if plank.outcome == :won(team) { plank.uncle.load } else { 0 })
