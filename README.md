@@ -17,6 +17,20 @@ The game is saved in the browser as you play.
 The page is HTML and SVG, written in Stet. Stet's pages are experimental, and this one has only been
 tried in Chromium.
 
+## Questions for the owner
+
+1. **Should the chances on your seats allow for how the rival plays?** They only count cards, and
+   flatter you. In simulated rounds, seats marked "win 80%" to "win 99%" would have won 86% of the
+   time in random play, but 60% between two Poppys, 51% for Felix and 44% for Vera. The page's rules
+   warn of this. The tags could say just "may win", or be worked out from the rival's habits.
+2. **Should the rival's bubble show its whole estimate?** It leaves out the rival's secret cards,
+   since a figure that counted them could tell you who's under its blanket.
+3. **Should the blankets come off when a round ends with a plank still open?** They stay on, so you
+   never learn who was there. It's rare: 16 of 4,000 random rounds, and none of 9,000 between rivals.
+4. **Should a save that can't be read keep your record of wins?** The page starts afresh without a
+   word, and at your first move the old text is put aside under the key `diary.unread`.
+5. **Should a picnic that you abandon count as a loss?** It isn't counted at all.
+
 ## The rules
 
 [SPEC.md](SPEC.md) has the idea. It leaves these open, and this is how they were decided.
@@ -93,8 +107,10 @@ on your seats are counted in the same way, from what you've seen. Grandma sees o
   back is only tested.
 - `is_possible` is this program's own definition. That each guess which meets it could come from a
   real deal is only tested, by dealing and playing every game that would have looked the same.
-- Nothing checks that the shuffle is fair. That the guesses are equally likely is just assumed,
-  though a player chooses whom to hide.
+- The guesses are taken as equally likely, which they aren't. A player chooses whom to hide, and is
+  sure to have held a child who was sent back, while an unseen one may not have been dealt.
+- The rival's bubble is made from your sight alone. That its guesses include the children whom you
+  really hid is only tested.
 
 ## What's only tested
 
@@ -102,11 +118,13 @@ on your seats are counted in the same way, from what you've seen. Grandma sees o
   from that, against cases worked out by hand.
 - That the rival draws evenly on its guesses, and imagines rounds that look like the real one. That
   the rivals make legal moves, and that each usually beats the one before.
-- That the deck has two children of each weight, and which loads each course has.
+- That the deck has two children of each weight, that each child is dealt to each team about as
+  often, and which loads each course has.
+- That the whole page is the same whichever secret cards the rival has.
 - What the page shows: the signs, the chances, the notebook, a skipped turn, a round that runs out of
   children, a win, a loss and a draw, and its fit in windows from 320 to 1920 pixels wide.
-- Clicks, keys, dragging by mouse and finger, reloading, two tabs at once, and storage that's full
-  or damaged.
+- Clicks, keys, where Tab goes, dragging by mouse and finger, reloading, two tabs at once, a tab
+  that's out of date, and storage that's full or damaged.
 
 The notes of the tunes are tested, but how they sound isn't, and nor is the timing of the animations.
 

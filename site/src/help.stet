@@ -40,7 +40,10 @@ pub view Help(on.close) {
         " There's no passing. A round ends when the planks are all settled, or both hands are empty."
       </li>
     </ol>
-    <p>"Once you've picked a child, a tag marks each seat that could settle its plank at once."</p>
+    <p>
+      "Once you've picked a child, a tag marks each seat that could settle its plank at once."
+      " A percentage only counts the cards. Your rival chooses whom to hide, so beware of a trap."
+    </p>
     <details>
       <summary>"Keyboard"</summary>
       <shortcuts.Sheet commands={keys.examples()}/>
