@@ -17,20 +17,6 @@ The game is saved in the browser as you play.
 The page is HTML and SVG, written in Stet. Stet's pages are experimental, and this one has only been
 tried in Chromium.
 
-## Questions for the owner
-
-1. **Should the chances on your seats allow for how the rival plays?** They only count cards, and
-   flatter you. In simulated rounds, seats marked "win 80%" to "win 99%" would have won 86% of the
-   time in random play, but 60% between two Poppys, 51% for Felix and 44% for Vera. The page's rules
-   warn of this. The tags could say just "may win", or be worked out from the rival's habits.
-2. **Should the rival's bubble show its whole estimate?** It leaves out the rival's secret cards,
-   since a figure that counted them could tell you who's under its blanket.
-3. **Should the blankets come off when a round ends with a plank still open?** They stay on, so you
-   never learn who was there. It's rare: 16 of 4,000 random rounds, and none of 9,000 between rivals.
-4. **Should a save that can't be read keep your record of wins?** The page starts afresh without a
-   word, and at your first move the old text is put aside under the key `diary.unread`.
-5. **Should a picnic that you abandon count as a loss?** It isn't counted at all.
-
 ## The rules
 
 [SPEC.md](SPEC.md) has the idea. It leaves these open, and this is how they were decided.
@@ -39,17 +25,36 @@ tried in Chromium.
 - **If a plank's five seats fill before he rises,** he stays down for good, and both teams get their
   children back. So a light child in a good seat can spoil a plank.
 - The deck has two children of each weight from 1 to 9. Each round, a team is dealt six, and may
-  play face down twice. Hidden children are shown when their plank is settled.
+  play face down twice. Hidden children are shown when their plank is settled or the round is over,
+  and until then nothing on the page gives away who's under the rival's blanket.
 - There's no passing, but a team with an empty hand is skipped. A round ends when all three planks
-  are settled, or both hands are empty. A plank that's still open then scores nothing.
+  are settled, or both hands are empty. One empty hand uncovers nobody.
+- **Once a round is over, nobody is under a blanket.** The children on a plank that's still open stay
+  seated, and nobody scores it. Its sign says "Nobody lifted him.", with both teams' true lifts. The
+  moves name those children, the deck marks them as seen, and the rival's guesses go. After lunch or
+  tea, the summary then says that both teams are out of children.
 - The higher score after three rounds wins, and level scores are a draw. The team that's behind
   leads a round, and you lead if the scores are level.
+- A picnic that you abandon isn't counted in your record.
+- **If the saved game can't be read,** you get a new one, with no record of wins. The page says so,
+  without covering a seat or the hand, until you dismiss that, move or start a new game. The old
+  text is left alone until you move or start a new game, and is then kept under `diary.unread`.
 
 The rival lists every way that your blankets could be filled, from the cards that it hasn't seen and
 those that it saw you take back. It drops any that would have raised an uncle who's still down, and
-takes the rest as equally likely. The rounded average that it says aloud, beside your blanket,
-leaves out what it knows from its own hand and blankets, so that it gives nothing away. The chances
-on your seats are counted in the same way, from what you've seen. Grandma sees only what you do.
+takes the rest as equally likely. The rounded average that it says aloud, beside your blanket, is
+made from what both teams see, so that it gives nothing away. Grandma sees only what you do.
+
+**A seat's tags** say what the cards allow the child that you've picked to do there. If the move
+settles the plank the same way whoever could be under the blankets, the tag is "win", "lose", "tie"
+or "full". Otherwise there's a tag for each ending that could happen, in the order "may win", "may
+lose", "may tie", "may fill". Staying open has no tag. So a tag without "may" always comes true, and
+a move never settles a plank in a way that its seat had no tag for. **"May" tells you nothing of how
+likely an ending is,** since the rival chooses whom to hide.
+
+On an upright phone, from 375×667 to 430×932, all three planks and every tag are in view at once,
+clear of the prompt, the hand, the signs and each other. In a smaller window, scrolling brings each
+tag into view.
 
 ## What's proved
 
