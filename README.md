@@ -98,8 +98,6 @@ tag into view.
   would look just as they do, and the others who were sent back fit in the hand.
 - In any picnic that can be reached, the truth is among the guesses.
 - A hidden child's estimated weight is its average over the guesses, to the nearest whole number.
-- A share is rounded to the nearest percent, except that it's never 0%, and is 100% only if it's the
-  whole.
 
 ### Where the proofs stop
 

@@ -42,7 +42,8 @@ pub view Help(on.close) {
     </ol>
     <p>
       "Once you've picked a child, a tag marks each seat that could settle its plank at once."
-      " A percentage only counts the cards. Your rival chooses whom to hide, so beware of a trap."
+      " A tag with “may” depends on who's under your rival's blanket, and doesn't say how likely it is."
+      " One without “may” always comes true."
     </p>
     <details>
       <summary>"Keyboard"</summary>

@@ -1,7 +1,10 @@
+import random
 import test_tabs { css }
 import ./family { Child }
-import ./rounds { hide, show }
+import ./picnic { Picnic }
+import ./rounds { after, any_move, hide, show }
 import ./tabs { open_after }
+import ./words
 
 with test_tabs
 
@@ -26,7 +29,63 @@ test "beside a blanket, the chances come from the unseen cards and not from the 
 
   // The unseen cards are 1 2 2 3 3 4 5 5 6 7 7 9. Against Remy's 30, the 9 wins, the first three
   // leave Ned down, and the other eight lose.
-  expect tab.texts(css("#seat-0-5 .chance")) == ["win 67%", "lose 8%"]
+  expect tab.texts(css("#seat-0-5 .chance")) == ["may win", "may lose"]
+}
+
+test "a seat says just what the cards allow, with no percentage" {
+  tab = open_after([show(:dot, 2, 1), hide(:tess, 2, 4)])
+  tab.click("Theo, weight 9")
+  expect tab.texts(css("#seat-0-5 .chance")) == ["win"]
+  expect tab.texts(css("#seat-2-3 .chance")) == ["may lose"]
+  expect tab.texts(css("#seat-2-5 .chance")) == ["may win"]
+  expect tab.count(css(".chance")) == 3 and not tab.screen().contains("%")
+
+  tab.click("Rules")
+  expect tab.has_text(css(".help"), "A tag with “may” depends on who's under your rival's blanket")
+}
+
+test "a seat that could end in any way has all four tags, in order" {
+  tab = open_after([show(:dot, 2, 1), show(:dex, 2, 3), show(:kay, 2, 2), hide(:bea, 2, 5)])
+  tab.click("Remy, weight 6")
+
+  // A hidden 5 wins, a 7 or a 9 loses, a 6 ties, and anyone lighter leaves Gus down.
+  expect tab.texts(css("#seat-2-4 .chance")) == ["may win", "may lose", "may tie", "may fill"]
+  expect tab.count(css(".chance")) == 4
+}
+
+test "a tag beside a blanket has no “may” if it holds whoever is hidden" {
+  tab = open_after([show(:dot, 2, 1), hide(:tess, 0, 1)])
+  tab.click("Theo, weight 9")
+
+  // From seat 5, Theo raises Ned alone. From seat 4, he needs a hidden 4 or more.
+  expect tab.texts(css("#seat-0-5 .chance")) == ["win"]
+  expect tab.texts(css("#seat-0-4 .chance")) == ["may win"]
+}
+
+test "in a random round, the tags foretell each of your moves" (seed: u32) {
+  var round = copy Picnic(seed).round, rng = random.new(seed)
+  while any_move(round, edit rng) is some(move) {
+    played = after(round, [move])
+    if round.mover() == :you {
+      tags = chances(Estimate(Sight(round, :you)), move).map(chance => words.forecast(chance))
+      (sure, unsure) = tags_for(played.planks[move.plank].outcome)
+      if tags.any(tag => not tag.starts_with("may ")) {
+        expect tags == [sure]
+      } else {
+        expect played.planks[move.plank].outcome == :open or tags.has(unsure)
+      }
+    }
+
+    round = played
+  }
+}
+
+table tags_for(outcome: Outcome) -> (Text, Text) {
+  :won(:you)   => ("win", "may win")
+  :won(:rival) => ("lose", "may lose")
+  :tied        => ("tie", "may tie")
+  :stuck       => ("full", "may fill")
+  :open        => ("", "")
 }
 
 test "the rival says what it makes of your hidden children" {

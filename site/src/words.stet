@@ -74,7 +74,8 @@ table short_name(outcome: Outcome) -> Str {
 
 pub fn forecast(chance: Chance) -> Text {
   name = short_name(chance.outcome)
-  if chance.percent == 100 { name } else { "{name} {chance.percent}%" }
+  if chance.is_sure { return name }
+  if chance.outcome == :stuck { "may fill" } else { "may {name}" }
 }
 
 pub fn boast(hunch: Hunch) -> Text {
