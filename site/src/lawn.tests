@@ -45,3 +45,11 @@ test "the scores leave room for the title on a phone that's on its side" {
   tab.resize(667, 375)
   expect not tab.overflows_horizontally(css("h1"))
 }
+
+test "on a small phone, the prompt doesn't cover the warning on Gus's plank" {
+  tab = open_after([show(:dot, 2, 1), hide(:tess, 2, 4)])
+  tab.resize(375, 667)
+  tab.press("9")
+  warning = tab.bounding_box(css(".chance", text: "may lose"))
+  expect warning.y + warning.height <= tab.bounding_box(css(".prompt")).y
+}
