@@ -1,0 +1,148 @@
+// No tag is ever out of sight, since a seat without its tag looks safe.
+import random
+import test_tabs { BoundingBox, BrowserTab, css, wait }
+import ./diary { Diary }
+import ./estimate { Estimate }
+import ./family { Child }
+import ./odds
+import ./picnic { Picnic, Step }
+import ./round { Move }
+import ./rounds { any_move, hide, show }
+import ./sight { Sight }
+import ./tabs { diary_after, open_diary }
+
+with test_tabs
+
+// The four corners of the range, and one size inside it.
+const upright_phones = [(375, 667), (430, 667), (375, 932), (430, 932), (390, 760)]
+
+data Position { diary: Diary, picked: Child }
+
+fn three_seats_tagged() -> Position {
+  Position { diary: diary_after([show(:dot, 2, 1), hide(:tess, 2, 4)]), picked: :theo }
+}
+
+fn one_seat_tagged_four_times() -> Position {
+  moves = [show(:dot, 2, 1), show(:dex, 2, 3), show(:kay, 2, 2), hide(:bea, 2, 5)]
+  Position { diary: diary_after(moves), picked: :remy }
+}
+
+// For each seat, the first positions in many random picnics that give it three tags, and four.
+fn crowded_positions() -> List<Position> {
+  var found = Map<(Int, Int, Int), Position>(), rng = random.new(1)
+  for seed in 0..1000 {
+    var picnic = Picnic(seed), steps = List<Step>()
+    while not picnic.is_over() {
+      if picnic.round.mover() == :you {
+        estimate = Estimate(Sight(picnic.round, :you))
+        for move in picnic.round.yours.hand.flat_map(to_every_seat) {
+          kind = (move.plank, move.seat, odds.chances(estimate, move).size)
+          if kind.2 >= 3 and not found.has(kind) {
+            found[kind] = Position { diary: Diary { seed, steps }, picked: move.child }
+          }
+        }
+      }
+
+      step = any_move(picnic.round, edit rng).map(move => Step.play(move)) else Step.deal_again
+      steps.push(step)
+      picnic = picnic.after(step)
+    }
+  }
+
+  expect Set.of(found.keys().map(kind => (kind.0, kind.1))).size == 15
+  found.values()
+}
+
+fn to_every_seat(child: Child) -> List<Move> {
+  List.filled_by(15, at => show(child, at / 5, at % 5 + 1))
+}
+
+fn open_at(position: Position) -> BrowserTab {
+  tab = open_diary(position.diary)
+  tab.set_reduced_motion(true)
+  tab.press("{position.picked.weight}")
+  tab
+}
+
+fn is_within(box: BoundingBox, width: Int, top: F64, bottom: F64) -> Bool {
+  box.x >= 0.0 and box.x + box.width <= F64(width) and box.y >= top and box.y + box.height <= bottom
+}
+
+// The prompt sticks up above the hand, so all that's above it is clear of both.
+fn expect_all_in_view(tab: BrowserTab, width: Int, height: Int) {
+  tab.resize(width, height)
+  prompt = tab.bounding_box(css(".prompt"))
+  expect tab.bounding_boxes(css(".cloth button"))
+    .all(box => is_within(box, width, prompt.y, F64(height)))
+  expect tab.bounding_boxes(css(".sign, .ride, .seat-button, .marker, .chance"))
+    .all(box => is_within(box, width, 0.0, prompt.y))
+  if tab.count(css(".chance")) == 0 { return }
+  expect_tags_apart(tab)
+
+  // That's a line of 10-pixel text, in a tag that's as wide as a seat.
+  expect tab.bounding_boxes(css(".chance")).all(tag => tag.width >= 36.0 and tag.height >= 14.0)
+}
+
+fn expect_tags_apart(tab: BrowserTab) {
+  tags = tab.bounding_boxes(css(".chance"))
+  signs = tab.bounding_boxes(css(".sign"))
+  for at, tag in tags {
+    expect not tags[..at].any(other => other.overlaps(tag))
+    expect not signs.any(sign => sign.overlaps(tag))
+  }
+
+  expect not tab.overflows_horizontally(css(".chance"))
+}
+
+test "an upright phone shows every plank and tag at once" {
+  set_time_limit(120s)
+  tab = open_at([three_seats_tagged(), one_seat_tagged_four_times()][each(0..2)])
+  expect tab.count(css(".chance")) >= 3
+  for (width, height) in upright_phones { expect_all_in_view(tab, width, height) }
+}
+
+test "the smallest phone shows every tag, whichever seat has the most" {
+  set_time_limit(4m)
+  for position in crowded_positions() {
+    tab = open_at(position)
+    expect tab.count(css(".chance")) >= 3
+    expect_all_in_view(tab, 375, 667)
+    tab.close()
+  }
+}
+
+test "the planks stay in view when the prompt takes two lines" {
+  tab = open_diary(diary_after([]))
+  tab.set_reduced_motion(true)
+  tab.resize(375, 667)
+  expect tab.bounding_box(css(".prompt")).height > 36.0
+  for (width, height) in upright_phones { expect_all_in_view(tab, width, height) }
+}
+
+test "a tag stays clear while a child is held over its seat" {
+  tab = open_at(one_seat_tagged_four_times())
+  tab.resize(375, 667)
+  tab.finger_down("Remy, weight 6", 20.0, 20.0)
+  tab.finger_move("Remy, weight 6", 50.0, 50.0)
+  tab.finger_move("Uncle Gus, seat 4", 20.0, 20.0)
+  expect tab.count(css(".aimed")) == 1
+  expect_all_in_view(tab, 375, 667)
+}
+
+test "in any other window, the tags are apart and scrolling brings each into view" {
+  set_time_limit(4m)
+
+  // Here four seats in a row say "may lose", which is the widest tag.
+  moves = [show(:dot, 2, 1), hide(:bea, 0, 5)]
+  side_by_side = Position { diary: diary_after(moves), picked: :remy }
+  tab = open_at([side_by_side, three_seats_tagged(), one_seat_tagged_four_times()][each(0..3)])
+  for (width, height) in [(320, 568), (360, 640), (568, 320), (641, 360), (667, 375), (1280, 540)] {
+    tab.resize(width, height)
+    expect_tags_apart(tab)
+    for at in 0..tab.count(css(".chance")) {
+      tab.scroll_by(css("body"), 0.0, tab.bounding_boxes(css(".chance"))[at].y - 10.0)
+      tag = tab.bounding_boxes(css(".chance"))[at]
+      expect is_within(tag, width, 0.0, tab.bounding_box(css(".prompt")).y)
+    }
+  }
+}
