@@ -27,3 +27,8 @@ button:disabled { opacity: 1; color: #a3948a }
   main { padding: 0 0.4rem }
   button { min-height: 2rem; height: 2rem; padding: 0 0.45rem }
 }
+
+@media (max-width: 440px) {
+  /* The cloth's height allows for a prompt of two lines. */
+  .picnic { --card-height: 76px; --sky-height: 76px; --sign-height: 36px; --cloth-height: calc(var(--card-height) + 58px) }
+}

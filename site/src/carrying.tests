@@ -66,8 +66,9 @@ test "a child who's dropped after a scroll sits under the pointer" {
 
 test "a child who's dropped on the prompt doesn't take the seat behind it" {
   tab = open_after([])
-  tab.resize(360, 640)
+  tab.resize(360, 560)
   carry_kay_to(tab, css(".prompt"))
+  expect tab.bounding_box(css(".prompt")).overlaps(tab.bounding_box("Uncle Gus, seat 2"))
   tab.point_at(css(".prompt"), 100.0, 8.0)
   tab.pointer_up()
   expect tab.texts(css(".move")) == []

@@ -47,6 +47,11 @@ svg { flex: 1; width: 100%; min-height: 0 }
   .child-card, .blanket-button { border-radius: 9px; font-size: 0.72rem }
 }
 
+@media (max-width: 440px) {
+  .cloth { padding-bottom: 0.4rem }
+  .prompt { margin-bottom: 0.55rem; padding: 0.3rem 0.8rem; line-height: 1.2 }
+}
+
 @keyframes deal {
   from { opacity: 0; translate: 0 -40px; rotate: -10deg }
 }

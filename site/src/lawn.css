@@ -8,7 +8,7 @@
 }
 
 .marker {
-  position: absolute; left: 50%; translate: -50% 0;
+  position: absolute; bottom: var(--rise); left: 50%; translate: -50% 0;
   display: grid; place-content: center; width: 8.2cqw; height: 8.2cqw;
   border: 2px dashed #4d7a35; border-radius: 50%; background: #ffffff38; color: #35591f;
   font-size: max(3.1cqw, 13px); font-weight: 800; transition: scale 0.12s, background 0.12s;
@@ -19,10 +19,11 @@
 .marker.advised { background: var(--sun); box-shadow: 0 0 0 5px var(--paper) }
 .seat-button:focus-visible .marker { outline: 3px solid var(--ink); outline-offset: 2px }
 
-.chances { position: absolute; bottom: 84%; left: 50%; translate: -50% 0; display: grid; gap: 1px }
+/* A tag is as wide as its seat, and wraps if it has to, so it never meets the next seat's. */
+.chances { position: absolute; bottom: calc(var(--rise) + 6.8cqw); inset-inline: 0.5px; display: grid; gap: 1px }
 .chance {
-  padding: 0 0.3em; border: 1px solid var(--ink); border-radius: 5px; background: #e6dfd2; color: var(--ink);
-  font-size: max(2.05cqw, 9px); line-height: 1.3; text-align: center; white-space: nowrap;
+  border: 1px solid var(--ink); border-radius: 5px; background: #e6dfd2; color: var(--ink);
+  font-size: max(2.05cqw, 9px); font-weight: 800; line-height: 1.3; text-align: center; white-space: normal;
 }
 .good { background: var(--sun) }
 .bad { background: var(--rival); color: white }
@@ -33,9 +34,26 @@
 
 @media (max-width: 640px) {
   .plank { flex-direction: column; align-items: stretch; gap: 0 }
-  /* A phone's seats are too close for one line, so the chances hang under the plank in two. */
-  .chances { top: 125%; bottom: auto; width: 10cqw }
-  .chance { padding: 1px 0; font-size: 10px; line-height: 1; white-space: normal }
   .lawn, .ride { width: 100% }
   .lawn { gap: 0.5rem; min-height: calc(100svh - var(--card-height) - 145px) }
+
+  /* The tags hang under the marker, and push it up if they need to, so they stay in their seat's button. */
+  .seat-button { display: flex; flex-direction: column; justify-content: end; align-items: center; gap: 0 }
+  .marker { position: static; translate: none; flex: none }
+  .chances { position: relative; inset: 0; flex: none; align-content: start; width: calc(100% - 1px); min-height: var(--rise) }
+  .chance { padding: 1px 0; font-size: 10px; line-height: 1 }
+
+  /* Only a plank's last free seat can have four, so these have room to take one line each. */
+  .chances:has(:nth-child(4)) { width: 5em; font-size: 10px }
+}
+
+/* On an upright phone, the three planks and their signs share the height that the sky and the cloth leave. */
+@media (max-width: 440px) {
+  .lawn {
+    --room: calc(100svh - var(--sky-height) - var(--cloth-height));
+    gap: 0; min-height: var(--room); margin-bottom: 1rem;
+  }
+
+  /* A seesaw is 3.05 times as wide as it's high, and needs 345 pixels for its tags. */
+  .ride { align-self: center; width: min(100%, max(345px, (var(--room) / 3 - var(--sign-height)) * 3.05)) }
 }

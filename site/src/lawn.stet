@@ -24,48 +24,53 @@ pub view Lawn() {
 }
 
 view SeatButton(plank: PlankSight, at: PlankIndex, seat: Seat) {
+  // The markers and their tags climb with the plank.
   <button
     class="plain seat-button"
     id="seat-{at}-{seat}"
     style.left="{percent_across(seesaw.pivot_x + seat * seesaw.seat_spacing)}%"
     style.width="{percent_across(seesaw.seat_spacing)}%"
+    style.--rise="{37 + 4 * seat}%"
     aria-label={words.seat_label(plank, seat, game.captain)}
-    aria-describedby="marker-{at}-{seat}"
+    aria-describedby="marker-{at}-{seat} chances-{at}-{seat}"
     disabled={game.mover != :you or not plank.is_free(seat)}
     on.click={game.seat_chosen(at, seat)}
   >
-    if plank.is_free(seat) { <Marker at={at} seat={seat}/> }
+    if plank.is_free(seat) {
+      <Marker at={at} seat={seat}/>
+      <Chances at={at} seat={seat}/>
+    }
   </button>
 }
 
-// A free seat shows its multiplier, or what the chosen child would do there.
+// A free seat shows its multiplier, or what the chosen child would lift there.
 view Marker(at: PlankIndex, seat: Seat) {
   is_ready = game.chosen is not none and game.mover == :you
 
-  // The markers climb with the plank.
   <span
     id="marker-{at}-{seat}"
     class="marker"
     class.aimed={carrying.target == (at, seat)}
     class.advised={game.hint is some(move) and move.plank == at and move.seat == seat}
     class.ready={is_ready}
-    style.bottom="{37 + 4 * seat}%"
   >
+    if game.chosen is some(child) { "+{child.weight * seat}" } else { "×{seat}" }
+  </span>
+}
+
+// The tags aren't part of the marker, which grows when it's aimed at.
+view Chances(at: PlankIndex, seat: Seat) {
+  <span id="chances-{at}-{seat}" class="chances">
     if game.chosen is some(child) {
-      "+{child.weight * seat}"
-      <span class="chances">
-        for i, chance in odds.chances(game.estimate, Move { child, plank: at, seat }) key i {
-          <span
-            class="chance"
-            class.good={chance.outcome == :won(:you)}
-            class.bad={chance.outcome == :won(:rival)}
-          >
-            {words.forecast(chance)}
-          </span>
-        }
-      </span>
-    } else {
-      "×{seat}"
+      for i, chance in odds.chances(game.estimate, Move { child, plank: at, seat }) key i {
+        <span
+          class="chance"
+          class.good={chance.outcome == :won(:you)}
+          class.bad={chance.outcome == :won(:rival)}
+        >
+          {words.forecast(chance)}
+        </span>
+      }
     }
   </span>
 }

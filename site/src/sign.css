@@ -29,3 +29,8 @@ h2 { color: var(--ink); font-size: 1.15rem }
   .standing, .lifts { font-size: 0.78rem; justify-self: end }
   .meter { height: 10px }
 }
+
+@media (max-width: 440px) {
+  .sign { height: var(--sign-height); padding-block: 0; align-content: center }
+  h2, p { line-height: 1.1 }
+}

@@ -55,3 +55,7 @@ h1 { font-size: 1.7rem; font-weight: 800 }
   .score p { padding: 0.1rem 0.5rem; border-radius: 9px; box-shadow: none; font-size: 0.8rem }
   .score strong { font-size: 1.05rem }
 }
+
+@media (max-width: 440px) {
+  .sky { min-height: var(--sky-height); padding-block: 10px 3px }
+}
