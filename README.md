@@ -91,8 +91,9 @@ tag into view.
 
 - A team sees its own children, those who are face up and all those on a settled plank, as they are.
   It also sees where the other team's hidden children sit, and how many children and blankets that
-  team holds.
-- What it sees is the same whichever children are in the other team's hand or under its blankets.
+  team holds. Once the round is over, it sees everyone who's on a plank.
+- Until then, what it sees is the same whichever children are in the other team's hand or under its
+  blankets.
 - An estimate has every possible guess once, and no others. A guess is possible if each blanket
   covers a different child, who's unseen or was sent back before that blanket went down, the planks
   would look just as they do, and the others who were sent back fit in the hand.

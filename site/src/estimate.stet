@@ -20,7 +20,7 @@ pub type Estimate { team: Team, pub readonly guesses: List<Guess> }
 // The planks would look just as they do. Each blanket covers a different child, who's unseen or was
 // sent back before it went down. The others who were sent back are in the hand, and fit there.
 pub spec fn is_possible(guess: Guess, sight: Sight) -> Bool {
-  hidden = all_secrets(guess.planks, sight.team)
+  hidden = all_secrets(guess.planks, sight)
   (every at in 0..plank_count { looks_like(guess.planks[at], sight.planks[at], sight.team) })
     and hidden.all_distinct(rider => rider.child)
     and (every rider in hidden { is_suspect(sight, rider.child, rider.turn) })
@@ -30,27 +30,27 @@ pub spec fn is_possible(guess: Guess, sight: Sight) -> Bool {
 }
 
 // The riders of one plank whom the viewer can't see.
-spec fn secrets(riders: [Rider], outcome: Outcome, viewer: Team) -> [Rider] {
-  riders.filter(rider => rider.is_hidden and rider.team != viewer and outcome == :open)
+spec fn secrets(riders: [Rider], is_in_play: Bool, viewer: Team) -> [Rider] {
+  riders.filter(rider => rider.is_hidden and rider.team != viewer and is_in_play)
 }
 
-spec fn all_secrets(planks: [Plank; plank_count], viewer: Team) -> [Rider] {
-  secrets(planks[0].riders, planks[0].outcome, viewer)
-    + secrets(planks[1].riders, planks[1].outcome, viewer)
-    + secrets(planks[2].riders, planks[2].outcome, viewer)
+spec fn all_secrets(planks: [Plank; plank_count], sight: Sight) -> [Rider] {
+  secrets(planks[0].riders, sight.planks[0].is_in_play(), sight.team)
+    + secrets(planks[1].riders, sight.planks[1].is_in_play(), sight.team)
+    + secrets(planks[2].riders, sight.planks[2].is_in_play(), sight.team)
 }
 
 spec fn children(riders: [Rider]) -> [Child] { riders.map(rider => rider.child) }
 
-spec fn line_up_of(guess: Guess, viewer: Team) -> [Child] {
+spec fn line_up_of(guess: Guess, sight: Sight) -> [Child] {
   opaque
-  children(all_secrets(guess.planks, viewer))
+  children(all_secrets(guess.planks, sight))
 }
 
 pub fn Estimate.new(sight: Sight) -> Estimate {
   // Every guess is possible, every possibility is a guess, and none is counted twice.
   claim every guess: Guess { result.guesses.has(guess) == is_possible(guess, sight) }
-  claim result.guesses.all_distinct(guess => line_up_of(guess, sight.team))
+  claim result.guesses.all_distinct(guess => line_up_of(guess, sight))
   claim result.team == sight.team
 
   sent_back = sight.sent_back_before(Int.max_value())
@@ -60,7 +60,7 @@ pub fn Estimate.new(sight: Sight) -> Estimate {
     invariant every guess: Guess {
       guesses.has(guess)
         == (fits(guess, sight, sent_back)
-          and any tried in candidates[..at] { tried == line_up_of(guess, sight.team) })
+          and any tried in candidates[..at] { tried == line_up_of(guess, sight) })
     }
 
     if try_out(sight, line_up, sent_back) is some(guess) { guesses.push(guess) }
@@ -69,15 +69,15 @@ pub fn Estimate.new(sight: Sight) -> Estimate {
   prove every guess: Guess {
     is_possible(guess, sight)
       == (fits(guess, sight, sent_back)
-        and is_line_up(line_up_of(guess, sight.team), blankets(sight), sight))
+        and is_line_up(line_up_of(guess, sight), blankets(sight), sight))
   } by {
     possible_if_line_up_fits(guess, sight, sent_back)
   }
 
   prove every guess: Guess {
-    if is_possible(guess, sight) { candidates.has(line_up_of(guess, sight.team)) }
+    if is_possible(guess, sight) { candidates.has(line_up_of(guess, sight)) }
   } by {
-    line_up_is_short(guess, sight.team)
+    line_up_is_short(guess, sight)
   }
 
   Estimate { team: sight.team, guesses }
@@ -92,7 +92,7 @@ pub proof fn truth_is_guessed(picnic: Picnic, team: Team) {
   }
 
   sight = Sight(picnic.round, team)
-  hidden = children(all_secrets(picnic.round.planks, team))
+  hidden = children(all_secrets(picnic.round.planks, sight))
   in_hand = sight.sent_back_before(Int.max_value()).filter(child => not hidden.has(child))
   truth = Guess { planks: picnic.round.planks, in_hand }
   truth_is_possible(picnic.round, sight, truth)
@@ -103,14 +103,13 @@ pub proof fn truth_is_guessed(picnic: Picnic, team: Team) {
 fn try_out(sight: Sight, line_up: [Child], sent_back: [Child]) -> Guess? {
   proved require line_up.size == blankets(sight).size
   claim every guess: Guess {
-    (result == guess)
-      == (fits(guess, sight, sent_back) and line_up_of(guess, sight.team) == line_up)
+    (result == guess) == (fits(guess, sight, sent_back) and line_up_of(guess, sight) == line_up)
   }
 
   first = sight.planks[0].riders.count(rider => rider.child is none)
   second = first + sight.planks[1].riders.count(rider => rider.child is none)
   prove every guess: Guess {
-    if fits(guess, sight, sent_back) and line_up_of(guess, sight.team) == line_up {
+    if fits(guess, sight, sent_back) and line_up_of(guess, sight) == line_up {
       is_filled(guess.planks[0], sight, 0, line_up[..first])
         and is_filled(guess.planks[1], sight, 1, line_up[first..second])
         and is_filled(guess.planks[2], sight, 2, line_up[second..])
@@ -145,7 +144,7 @@ fn fill(sight: Sight, at: PlankIndex, hidden: [Child]) -> Plank? {
     invariant filled.uncle == seen.uncle and filled.riders.size == place
     invariant used == seen.riders[..place].count(other => other.child is none)
     invariant every done, other in filled.riders { could_be(seen.riders[done], other) }
-    invariant children(secrets(filled.riders, seen.outcome, sight.team)) == hidden[..used]
+    invariant children(secrets(filled.riders, seen.is_in_play(), sight.team)) == hidden[..used]
     invariant every plank: Plank {
       if is_filled(plank, sight, at, hidden) { plank.riders[..place] == filled.riders }
     }

@@ -1,6 +1,10 @@
+import random
 import test_tabs { BrowserTab, css, wait }
-import ./rounds { hide, show }
-import ./tabs { hand_of, open_after, prompt_of }
+import ./diary { Diary }
+import ./picnic { Course, Picnic, Step }
+import ./round { Move }
+import ./rounds { any_move, hide, show }
+import ./tabs { hand_of, open_after, open_diary, prompt_of }
 
 with test_tabs
 
@@ -59,9 +63,10 @@ test "a round ends when both hands are empty, and its open planks score nothing"
   ])
   wait(1m)
 
-  // Poppy has more lift on Raj's plank, where Tess stays hidden, and you have more on Gus's.
-  expect tab.texts(css(".standing")) == ["You won him!", "Less than 36 to go", "14 to go"]
-  expect prompt_of(tab) == "Lunch is over. You scored 40, and Poppy scored 0."
+  // Poppy has more lift on Raj's plank, where Tess was hidden, and you have more on Gus's.
+  expect tab.texts(css(".standing")) == ["You won him!", "Nobody lifted him.", "Nobody lifted him."]
+  expect prompt_of(tab)
+    == "Lunch is over: both teams are out of children. You scored 40, and Poppy scored 0."
   expect tab.texts(css(".holding")) == ["0 children, 1 blanket"] and tab.count(css(".move")) == 12
   expect tab.count(css(".seat-button[disabled]")) == 15 and tab.is_disabled("Ask Grandma")
   expect tab.count(css(".finale")) == 0
@@ -72,4 +77,81 @@ test "a round ends when both hands are empty, and its open planks score nothing"
   expect tab.texts(css(".holding")) == ["6 children, 2 blankets"]
     and tab.count(css(".child-card")) == 6
   expect prompt_of(tab) == "Poppy is thinking…"
+}
+
+// Your hand is then empty, and Poppy has just Kit.
+fn all_but_kit() -> List<Move> {
+  [
+    show(:dot, 0, 4), show(:dex, 0, 3), show(:kay, 0, 2), hide(:tess, 0, 1), show(:theo, 1, 1),
+    show(:bea, 1, 4), show(:remy, 1, 2), hide(:otto, 1, 3), show(:hana, 2, 1), show(:mina, 2, 4),
+    hide(:hugo, 2, 2),
+  ]
+}
+
+test "one empty hand uncovers nobody" {
+  tab = open_after(all_but_kit())
+  expect hand_of(tab) == "" and tab.texts(css(".holding")) == ["1 child, 0 blankets"]
+  expect tab.count(css(".blanket:not(.off)")) == 3
+  expect tab.texts(css(".standing")) == ["Less than 25 to go", "Less than 21 to go", "24 to go"]
+  expect tab.count(css(".hunch")) == 1 and tab.count(css(".boast")) == 1
+  expect not tab.screen().contains("hid Tess")
+}
+
+test "the blankets come off when both hands are empty, and stay off after a reload" {
+  tab = open_after(all_but_kit() + [show(:kit, 2, 3)])
+  for _ in 0..2 {
+    expect tab.count(css(".blanket:not(.off), .hunch, .boast")) == 0
+    expect tab.count(css(".rider .body")) == 12 and tab.count(css(".gone, .risen")) == 0
+    expect tab.texts(css(".rider .tag")).join(" ") == "9 8 3 4 9 12 15 8 8 16 12 12"
+    expect tab.texts(css(".standing")) == List.filled(3, "Nobody lifted him.")
+    expect tab.texts(css(".lifts .team-you")) == ["You 12", "You 21", "You 24"]
+    expect tab.texts(css(".lifts .team-rival")) == ["Poppy 12", "Poppy 23", "Poppy 24"]
+    expect tab.texts(css(".move")).has("Poppy hid Tess on Ned's plank: 9×1=9.")
+    expect tab.texts(css(".average")) == ["6 unseen cards, averaging 5.0"]
+    expect tab.texts(css(".deck .team-rival")).join("") == "123459"
+    expect prompt_of(tab)
+      == "Lunch is over: both teams are out of children. You scored 0, and Poppy scored 0."
+    tab.reload()
+  }
+}
+
+test "the blankets come off as the rival plays its last child" {
+  tab = open_after(all_but_kit())
+  wait(1m)
+  expect tab.count(css(".move")) == 12 and tab.count(css(".blanket:not(.off), .hunch")) == 0
+}
+
+// A random picnic up to the end of this course, in which a blanket is left on an open plank.
+fn run_out_at(course: Course) -> Diary {
+  var rng = random.new(1)
+  loop {
+    seed = rng.below(1_000_000)
+    var picnic = Picnic(seed), steps = List<Step>()
+    while picnic.course != course or picnic.round.mover() is not none {
+      step = any_move(picnic.round, edit rng).map(move => Step.play(move)) else Step.deal_again
+      steps.push(step)
+      picnic = picnic.after(step)
+    }
+
+    open = picnic.round.planks.filter(plank => plank.outcome == :open)
+    if open.any(plank => plank.riders.any(rider => rider.is_hidden)) {
+      return Diary { seed, captain: :felix, steps }
+    }
+  }
+}
+
+test "tea's summary says why it ended, but supper still ends with the verdict" {
+  set_time_limit(120s)
+  course = each(Course.tea, Course.supper)
+  diary = run_out_at(course)
+  picnic = diary.picnic()
+  scores = "You scored {picnic.round.score(:you)}, and Felix scored {picnic.round.score(:rival)}."
+  tab = open_diary(diary)
+  expect tab.count(css(".blanket:not(.off), .hunch")) == 0
+  expect tab.texts(css(".standing")).has("Nobody lifted him.")
+  if course == :tea {
+    expect prompt_of(tab) == "Tea is over: both teams are out of children. {scores}"
+  } else {
+    expect prompt_of(tab) == words.verdict(picnic, :felix)
+  }
 }

@@ -37,7 +37,7 @@ pub view Help(on.close) {
       </li>
       <li>
         <b>"The higher score after three rounds wins."</b>
-        " There's no passing. A round ends when the planks are all settled, or both hands are empty."
+        " There's no passing. A round ends when the planks are all settled, or both hands are empty. Then every blanket comes off."
       </li>
     </ol>
     <p>

@@ -64,7 +64,7 @@ fn mood_on(plank: PlankSight) -> Mood {
 
 // A child who has been sent back leaves a faint outline, so that the sum can still be checked.
 view Sitter(rider: Spotted, plank: PlankSight) {
-  is_covered = rider.is_hidden and plank.outcome == :open
+  is_covered = rider.is_hidden and plank.is_in_play()
   uncovered = if is_covered { none } else { rider.child }
   top = uncovered.map(child => height_of(child)) else blanket_height
 

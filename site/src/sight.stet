@@ -9,7 +9,12 @@ pub data Spotted { child: Child?, team: Team, seat: Seat, is_hidden: Bool, turn:
 
 pub fn Spotted.lift(self) -> Int? { @child.map(child => child.weight * @seat) }
 
-pub data PlankSight { uncle: Uncle, outcome: Outcome, riders: List<Spotted> }
+pub data PlankSight { uncle: Uncle, outcome: Outcome, is_round_over: Bool, riders: List<Spotted> }
+
+// The blankets come off when a plank is settled, or the round ends with it still open.
+pub fn PlankSight.is_in_play(self) -> Bool {
+  @outcome == :open and not @is_round_over
+}
 
 pub type Sight {
   pub readonly team: Team,
@@ -21,7 +26,7 @@ pub type Sight {
   claim @planks.size == plank_count
   claim every plank in @planks {
     every rider in plank.riders {
-      (rider.child is none) == (rider.is_hidden and rider.team != @team and plank.outcome == :open)
+      (rider.child is none) == (rider.is_hidden and rider.team != @team and plank.is_in_play())
     }
   }
 
@@ -32,48 +37,58 @@ pub fn Sight.new(round: Round, team: Team) -> Sight {
   claim result.team == team and identical(result.side, own)
   claim result.other_hand_size == other.hand.size and result.other_blankets == other.blankets
   claim every at in 0..plank_count { looks_like(round.planks[at], result.planks[at], team) }
+  claim every plank in result.planks { plank.is_round_over == (round.mover() is none) }
 
+  // Once the round is over, nobody is under a blanket.
+  claim if round.mover() is none {
+    every plank in result.planks {
+      every rider in plank.riders { rider.child is not none }
+    }
+  }
+
+  is_round_over = round.mover() is none
   Sight {
     team,
     side: round.side(team),
     other_hand_size: round.side(team.other()).hand.size,
     other_blankets: round.side(team.other()).blankets,
-    planks: round.planks.map(plank => look_at(plank, team)),
+    planks: round.planks.map(plank => look_at(plank, team, is_round_over)),
   }
 }
 
-// The blankets come off when a plank is settled.
-pub fn look_at(plank: Plank, viewer: Team) -> PlankSight {
-  claim looks_like(plank, result, viewer)
+pub fn look_at(plank: Plank, viewer: Team, is_round_over: Bool = false) -> PlankSight {
+  claim looks_like(plank, result, viewer) and result.is_round_over == is_round_over
 
-  riders = plank.riders.map(rider => spot(rider, viewer, plank.outcome == :open))
-  PlankSight { uncle: plank.uncle, outcome: plank.outcome, riders }
+  is_in_play = plank.outcome == :open and not is_round_over
+  riders = plank.riders.map(rider => spot(rider, viewer, is_in_play))
+  PlankSight { uncle: plank.uncle, outcome: plank.outcome, is_round_over, riders }
 }
 
-fn spot(rider: Rider, viewer: Team, is_open: Bool) -> Spotted {
+fn spot(rider: Rider, viewer: Team, is_in_play: Bool) -> Spotted {
   Rider { child, team, seat, is_hidden, turn } = rider
-  is_covered = is_hidden and is_open and team != viewer
+  is_covered = is_hidden and is_in_play and team != viewer
   Spotted { child: if is_covered { none } else { child }, team, seat, is_hidden, turn }
 }
 
-// A team sees its own children, those who are face up, and everyone on a settled plank. Of any
-// other rider, it sees all but who it is.
+// A team sees its own children, those who are face up, and everyone on a plank that's out of play.
+// Of any other rider, it sees all but who it is.
 pub spec fn looks_like(plank: Plank, seen: PlankSight, viewer: Team) -> Bool {
   seen.uncle == plank.uncle
     and seen.outcome == plank.outcome
     and seen.riders.size == plank.riders.size
     and every at, rider in plank.riders {
       spotted = seen.riders[at]
-      is_in_view = rider.team == viewer or not rider.is_hidden or plank.outcome != :open
+      is_in_view = rider.team == viewer or not rider.is_hidden or not seen.is_in_play()
       (if is_in_view { spotted.child == rider.child } else { spotted.child is none })
         and (spotted.team, spotted.seat) == (rider.team, rider.seat)
         and (spotted.is_hidden, spotted.turn) == (rider.is_hidden, rider.turn)
     }
 }
 
-// Swap the children in the other team's hand and under its blankets for any others, and a team
-// sees exactly the same.
+// Until the round is over, swap the children in the other team's hand and under its blankets for
+// any others, and a team sees exactly the same.
 pub proof fn no_peeking(round: Round, swapped: Round, team: Team) {
+  require round.mover() is not none
   require round.side(team) == swapped.side(team)
   require round.side(team.other()).hand.size == swapped.side(team.other()).hand.size
   require round.side(team.other()).blankets == swapped.side(team.other()).blankets
@@ -109,7 +124,7 @@ pub fn Sight.across_the_lawn(self) -> Sight {
 
 fn PlankSight.turned_from(self, team: Team) -> PlankSight {
   riders = @riders.filter(rider => rider.child is not none).map(rider => {
-    is_covered = rider.is_hidden and rider.team == team and @outcome == :open
+    is_covered = rider.is_hidden and rider.team == team and @is_in_play()
     Spotted { ..rider, child: if is_covered { none } else { rider.child } }
   })
 

@@ -21,7 +21,9 @@ pub fn seat_label(plank: PlankSight, seat: Int, captain: Captain) -> Text {
 
 pub fn round_summary(picnic: Picnic, captain: Captain) -> Text {
   (yours, rivals) = (picnic.round.score(:you), picnic.round.score(:rival))
-  "{picnic.course.title} is over. You scored {yours}, and {captain.title} scored {rivals}."
+  has_run_out = picnic.round.planks.any(plank => plank.outcome == :open)
+  reason = if has_run_out { ": both teams are out of children" } else { "" }
+  "{picnic.course.title} is over{reason}. You scored {yours}, and {captain.title} scored {rivals}."
 }
 
 pub fn lift(plank: PlankSight, team: Team, captain: Captain) -> Text {
@@ -32,6 +34,7 @@ pub fn lift(plank: PlankSight, team: Team, captain: Captain) -> Text {
 
 pub fn standing(plank: PlankSight, captain: Captain) -> Text {
   match plank.outcome {
+    :open if plank.is_round_over => "Nobody lifted him."
     :open if plank.has_secrets(:rival) => "Less than {plank.shortfall()} to go"
     :open => "{plank.shortfall()} to go"
     :won(team) => "{name_of(team, captain)} won him!"

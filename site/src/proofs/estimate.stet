@@ -5,7 +5,7 @@ part of estimate
 spec fn fits(guess: Guess, sight: Sight, sent_back: [Child]) -> Bool {
   opaque
   (every at in 0..plank_count { looks_like(guess.planks[at], sight.planks[at], sight.team) })
-    and guess.in_hand == sent_back.filter(child => not line_up_of(guess, sight.team).has(child))
+    and guess.in_hand == sent_back.filter(child => not line_up_of(guess, sight).has(child))
     and guess.in_hand.size <= sight.other_hand_size
 }
 
@@ -13,13 +13,13 @@ proof fn possible_if_line_up_fits(guess: Guess, sight: Sight, sent_back: [Child]
   require sent_back == sight.sent_back_before(Int.max_value())
   claim is_possible(guess, sight)
     == (fits(guess, sight, sent_back)
-      and is_line_up(line_up_of(guess, sight.team), blankets(sight), sight))
+      and is_line_up(line_up_of(guess, sight), blankets(sight), sight))
 
   if every at in 0..plank_count { looks_like(guess.planks[at], sight.planks[at], sight.team) } {
     secrets_match_blankets(guess.planks[0], sight, 0, guess.planks[0].riders.size)
     secrets_match_blankets(guess.planks[1], sight, 1, guess.planks[1].riders.size)
     secrets_match_blankets(guess.planks[2], sight, 2, guess.planks[2].riders.size)
-    hidden = all_secrets(guess.planks, sight.team)
+    hidden = all_secrets(guess.planks, sight)
     prove hidden.map(rider => rider.turn) == blankets(sight).map(rider => rider.turn)
     line_up_by_riders(hidden, blankets(sight), sight)
   }
@@ -33,8 +33,8 @@ proof fn line_up_by_riders(hidden: [Rider], covered: [Spotted], sight: Sight) {
 }
 
 // A proof's lists have no limit, so this shows that code could hold this one.
-proof fn line_up_is_short(guess: Guess, viewer: Team) {
-  claim line_up_of(guess, viewer).size <= plank_count * seat_count
+proof fn line_up_is_short(guess: Guess, sight: Sight) {
+  claim line_up_of(guess, sight).size <= plank_count * seat_count
 
   prove every plank in guess.planks { plank.riders.size <= seat_count } by {
     pigeonhole_in_range(plank.riders, rider => Int(rider.seat), 1, seat_count + 1)
@@ -47,24 +47,24 @@ proof fn line_up_splits(guess: Guess, sight: Sight, line_up: [Child], first: Int
   require first == sight.planks[0].riders.count(rider => rider.child is none)
   require second == first + sight.planks[1].riders.count(rider => rider.child is none)
   require second <= line_up.size
-  claim (line_up_of(guess, sight.team) == line_up)
+  claim (line_up_of(guess, sight) == line_up)
     == (is_filled(guess.planks[0], sight, 0, line_up[..first])
       and is_filled(guess.planks[1], sight, 1, line_up[first..second])
       and is_filled(guess.planks[2], sight, 2, line_up[second..]))
 
   secrets_match_blankets(guess.planks[0], sight, 0, guess.planks[0].riders.size)
   secrets_match_blankets(guess.planks[1], sight, 1, guess.planks[1].riders.size)
-  top = children(secrets(guess.planks[0].riders, guess.planks[0].outcome, sight.team))
-  middle = children(secrets(guess.planks[1].riders, guess.planks[1].outcome, sight.team))
-  bottom = children(secrets(guess.planks[2].riders, guess.planks[2].outcome, sight.team))
+  top = children(secrets(guess.planks[0].riders, sight.planks[0].is_in_play(), sight.team))
+  middle = children(secrets(guess.planks[1].riders, sight.planks[1].is_in_play(), sight.team))
+  bottom = children(secrets(guess.planks[2].riders, sight.planks[2].is_in_play(), sight.team))
   prove top.size == first and middle.size == second - first
-  prove line_up_of(guess, sight.team) == top + middle + bottom
+  prove line_up_of(guess, sight) == top + middle + bottom
   prove line_up == line_up[..first] + line_up[first..second] + line_up[second..]
 }
 
 spec fn is_filled(plank: Plank, sight: Sight, at: PlankIndex, hidden: [Child]) -> Bool {
   looks_like(plank, sight.planks[at], sight.team)
-    and children(secrets(plank.riders, plank.outcome, sight.team)) == hidden
+    and children(secrets(plank.riders, sight.planks[at].is_in_play(), sight.team)) == hidden
 }
 
 spec fn could_be(spotted: Spotted, rider: Rider) -> Bool {
@@ -85,21 +85,22 @@ proof fn secret_is_next(plank: Plank, sight: Sight, at: PlankIndex, place: Int) 
   require looks_like(plank, sight.planks[at], sight.team) and 0 <= place < plank.riders.size
 
   spec used = sight.planks[at].riders[..place].count(rider => rider.child is none)
-  spec hidden = secrets(plank.riders, plank.outcome, sight.team)
+  spec hidden = secrets(plank.riders, sight.planks[at].is_in_play(), sight.team)
   claim if sight.planks[at].riders[place].child is none {
     used < hidden.size and hidden[used] == plank.riders[place]
   }
 
   prove plank.riders == plank.riders[..place] + [plank.riders[place]] + plank.riders[place + 1..]
   prove hidden
-    == secrets(plank.riders[..place], plank.outcome, sight.team)
-      + secrets([plank.riders[place]], plank.outcome, sight.team)
-      + secrets(plank.riders[place + 1..], plank.outcome, sight.team)
+    == secrets(plank.riders[..place], sight.planks[at].is_in_play(), sight.team)
+      + secrets([plank.riders[place]], sight.planks[at].is_in_play(), sight.team)
+      + secrets(plank.riders[place + 1..], sight.planks[at].is_in_play(), sight.team)
 }
 
 proof fn secrets_match_blankets(plank: Plank, sight: Sight, at: PlankIndex, place: Int) {
   require looks_like(plank, sight.planks[at], sight.team) and 0 <= place <= plank.riders.size
-  claim secrets(plank.riders[..place], plank.outcome, sight.team).map(rider => rider.turn)
+  claim secrets(plank.riders[..place], sight.planks[at].is_in_play(), sight.team)
+      .map(rider => rider.turn)
     == sight.planks[at].riders[..place]
       .filter(rider => rider.child is none)
       .map(rider => rider.turn)
@@ -118,13 +119,13 @@ spec fn is_sight_of(round: Round, sight: Sight) -> Bool {
 proof fn truth_is_possible(round: Round, sight: Sight, truth: Guess) {
   require is_sight_of(round, sight) and truth.planks == round.planks
   require truth.in_hand == sight.sent_back_before(Int.max_value())
-    .filter(child => not children(all_secrets(round.planks, sight.team)).has(child))
+    .filter(child => not children(all_secrets(round.planks, sight)).has(child))
   claim is_possible(truth, sight)
   claim every child in truth.in_hand { round.side(sight.team.other()).hand.has(child) }
 
-  secrets_differ(round, sight.team)
+  secrets_differ(round, sight)
   prove every at in 0..plank_count {
-    every rider in secrets(round.planks[at].riders, round.planks[at].outcome, sight.team) {
+    every rider in secrets(round.planks[at].riders, sight.planks[at].is_in_play(), sight.team) {
       is_suspect(sight, rider.child, rider.turn)
     }
   } by {
@@ -138,31 +139,32 @@ proof fn truth_is_possible(round: Round, sight: Sight, truth: Guess) {
   pigeonhole(truth.in_hand, child => child, round.side(sight.team.other()).hand)
 }
 
-proof fn secrets_differ(round: Round, viewer: Team) {
-  require has_no_doubles(round)
-  claim all_secrets(round.planks, viewer).all_distinct(rider => rider.child)
+proof fn secrets_differ(round: Round, sight: Sight) {
+  require is_sight_of(round, sight)
+  claim all_secrets(round.planks, sight).all_distinct(rider => rider.child)
 
-  hidden = all_secrets(round.planks, viewer)
+  hidden = all_secrets(round.planks, sight)
   prove every child: Child { hidden.count(rider => rider.child == child) <= 1 } by {
-    is_hidden_once(round, viewer, child)
+    is_hidden_once(round, sight, child)
   }
 
   singles_differ(hidden)
 }
 
-proof fn is_hidden_once(round: Round, viewer: Team, child: Child) {
+proof fn is_hidden_once(round: Round, sight: Sight, child: Child) {
   require copies(round, :you, child) + copies(round, :rival, child) <= 1
-  claim all_secrets(round.planks, viewer).count(rider => rider.child == child) <= 1
+  require every at in 0..plank_count { sight.planks[at].outcome == round.planks[at].outcome }
+  claim all_secrets(round.planks, sight).count(rider => rider.child == child) <= 1
 
-  secrets_are_seated(round.planks[0].riders, round.planks[0].outcome, viewer, child)
-  secrets_are_seated(round.planks[1].riders, round.planks[1].outcome, viewer, child)
-  secrets_are_seated(round.planks[2].riders, round.planks[2].outcome, viewer, child)
-  prove copies(round, viewer.other(), child) <= 1
+  secrets_are_seated(round.planks[0].riders, sight.planks[0].is_in_play(), sight.team, child)
+  secrets_are_seated(round.planks[1].riders, sight.planks[1].is_in_play(), sight.team, child)
+  secrets_are_seated(round.planks[2].riders, sight.planks[2].is_in_play(), sight.team, child)
+  prove copies(round, sight.team.other(), child) <= 1
 }
 
-proof fn secrets_are_seated(riders: [Rider], outcome: Outcome, viewer: Team, child: Child) {
-  claim secrets(riders, outcome, viewer).count(rider => rider.child == child)
-    <= if outcome == :open {
+proof fn secrets_are_seated(riders: [Rider], is_in_play: Bool, viewer: Team, child: Child) {
+  claim secrets(riders, is_in_play, viewer).count(rider => rider.child == child)
+    <= if is_in_play {
       riders.count(rider => rider.team == viewer.other() and rider.child == child)
     } else {
       0
@@ -178,7 +180,7 @@ proof fn singles_differ(riders: [Rider]) {
 
 proof fn secret_is_suspected(round: Round, sight: Sight, at: PlankIndex, rider: Rider) {
   require is_sight_of(round, sight)
-  require round.planks[at].outcome == :open and round.planks[at].riders.has(rider)
+  require sight.planks[at].is_in_play() and round.planks[at].riders.has(rider)
   require rider.is_hidden and rider.team != sight.team
   claim is_suspect(sight, rider.child, rider.turn)
 
@@ -206,7 +208,7 @@ proof fn was_seen_earlier(
   place: Int,
 ) {
   require is_sight_of(round, sight)
-  require round.planks[at].outcome == :open and round.planks[at].riders.has(rider)
+  require sight.planks[at].is_in_play() and round.planks[at].riders.has(rider)
   require rider.is_hidden and rider.team != sight.team
   require 0 <= place < sight.planks[other].riders.size
     and sight.planks[other].riders[place].child == rider.child
@@ -223,13 +225,13 @@ proof fn was_seen_earlier(
 
 proof fn sent_back_is_held_or_hidden(round: Round, sight: Sight, child: Child) {
   require is_sight_of(round, sight) and was_sent_back(sight, child, Int.max_value())
-  require not children(all_secrets(round.planks, sight.team)).has(child)
+  require not children(all_secrets(round.planks, sight)).has(child)
   claim round.side(sight.team.other()).hand.has(child)
 
   owner = sight.team.other()
   prove copies(round, owner, child) >= 1
   prove every at in 0..plank_count {
-    every rider in secrets(round.planks[at].riders, round.planks[at].outcome, sight.team) {
+    every rider in secrets(round.planks[at].riders, sight.planks[at].is_in_play(), sight.team) {
       rider.child != child
     }
   }
