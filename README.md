@@ -99,6 +99,10 @@ tag into view.
   would look just as they do, and the others who were sent back fit in the hand.
 - In any picnic that can be reached, the truth is among the guesses.
 - A hidden child's estimated weight is its average over the guesses, to the nearest whole number.
+- A move has a tag for each ending that some guess allows, in order, and for no other. A tag is sure
+  just if no guess ends another way or leaves the plank open.
+- In any picnic that can be reached, a sure tag comes true, and your move never settles a plank in a
+  way that it had no tag for. That a sure tag is the one without "may" is only tested.
 
 ### Where the proofs stop
 
@@ -111,15 +115,14 @@ tag into view.
   back is only tested.
 - `is_possible` is this program's own definition. That each guess which meets it could come from a
   real deal is only tested, by dealing and playing every game that would have looked the same.
-- The guesses are taken as equally likely, which they aren't. A player chooses whom to hide, and is
+- The rival takes the guesses as equally likely, which they aren't. A player chooses whom to hide, and is
   sure to have held a child who was sent back, while an unseen one may not have been dealt.
 - The rival's bubble is made from your sight alone. That its guesses include the children whom you
   really hid is only tested.
 
 ## What's only tested
 
-- What a move would do under each guess, against those same games, and the chances that are counted
-  from that, against cases worked out by hand.
+- How often a move would end each way, against those same games, and the words on the tags.
 - That the rival draws evenly on its guesses, and imagines rounds that look like the real one. That
   the rivals make legal moves, and that each usually beats the one before.
 - That the deck has two children of each weight, that each child is dealt to each team about as

@@ -1,7 +1,7 @@
 // Card counting: what a team can work out about the children under the other team's blankets.
 import ./family { Child, Team }
 import ./picnic { Picnic }
-import ./plank { Outcome, Plank, Rider, seat_count }
+import ./plank { Outcome, Plank, Rider, ends_as_foretold, seat_count }
 import ./round {
   Move, PlankIndex, Round, copies, has_no_doubles, has_true_record, is_held_unless_seated,
   plank_count, sits_in_one_place,
@@ -192,10 +192,30 @@ spec fn weight_at(plank: Plank, seat: Int) -> Int {
 
 // What this move would do to its plank, under each guess. It's empty if the seat isn't free.
 pub fn Estimate.outcomes(self, move: Move) -> List<Outcome> {
-  @guesses.filter_map(guess => {
-    var plank = copy guess.planks[move.plank]
-    if not plank.is_free(move.seat) { return none }
-    plank.seat(move.rider(@team, 0))
-    plank.outcome
-  })
+  claim every ending: Outcome { result.has(ending) == could_end(self, move, ending) }
+
+  @guesses.filter_map(guess => guess.planks[move.plank].outcome_with(move.rider(@team, 0)))
+}
+
+// Under some guess, the move would leave its plank like this.
+pub spec fn could_end(estimate: Estimate, move: Move, ending: Outcome) -> Bool {
+  any guess in estimate.guesses {
+    guess.planks[move.plank].outcome_with(move.rider(estimate.team, 0)) == ending
+  }
+}
+
+// What a move really does is among the endings that were foreseen, in any picnic.
+pub proof fn ending_is_foreseen(picnic: Picnic, team: Team, move: Move) {
+  require picnic.round.allows(team, move)
+
+  spec ending = picnic.round.after(team, move).planks[move.plank].outcome
+  claim could_end(Estimate(Sight(picnic.round, team)), move, ending)
+
+  truth_is_guessed(picnic, team)
+  ends_as_foretold(
+    picnic.round.planks[move.plank],
+    picnic.round.after(team, move).planks[move.plank],
+    move.rider(team, 0),
+    picnic.round.moves_made,
+  )
 }

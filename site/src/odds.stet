@@ -1,6 +1,7 @@
 // What the page takes from the two teams' estimates.
-import ./estimate { Estimate }
+import ./estimate { Estimate, could_end, ending_is_foreseen }
 import ./family { Uncle }
+import ./picnic { Picnic }
 import ./plank { Outcome, Seat }
 import ./round { Move }
 import ./sight { Sight }
@@ -12,10 +13,37 @@ const endings: List<Outcome> = [:won(:you), :won(:rival), :tied, :stuck]
 
 // Each way in which this move might settle its plank.
 pub fn chances(estimate: Estimate, move: Move) -> List<Chance> {
+  // There's a tag for each ending that the cards allow, in this order, and none for staying open.
+  spec order = [Outcome.won(:you), :won(:rival), :tied, :stuck]
+  claim result.map(chance => chance.outcome)
+    == order.filter(ending => could_end(estimate, move, ending))
+
+  // It's sure just if the cards allow nothing else, not even staying open.
+  claim every chance in result {
+    chance.is_sure == every other: Outcome {
+      other == chance.outcome or not could_end(estimate, move, other)
+    }
+  }
+
   outcomes = estimate.outcomes(move)
   endings
     .filter(outcome => outcomes.has(outcome))
     .map(outcome => Chance { outcome, is_sure: outcomes.all(other => other == outcome) })
+}
+
+// A sure tag always comes true, and a move never settles a plank in a way that it had no tag for.
+pub proof fn tags_never_mislead(picnic: Picnic, move: Move) {
+  require picnic.round.allows(:you, move)
+
+  spec tags = chances(Estimate(Sight(picnic.round, :you)), move)
+  spec ending = picnic.round.after(:you, move).planks[move.plank].outcome
+  claim every tag in tags {
+    if tag.is_sure { tag.outcome == ending }
+  }
+
+  claim ending == :open or any tag in tags { tag.outcome == ending }
+
+  ending_is_foreseen(picnic, :you, move)
 }
 
 // What the rival says that one of your hidden children weighs.

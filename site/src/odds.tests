@@ -1,7 +1,6 @@
 import random
 import test_tabs { css }
 import ./family { Child }
-import ./picnic { Picnic }
 import ./rounds { after, any_move, hide, show }
 import ./tabs { open_after }
 import ./words

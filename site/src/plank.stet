@@ -72,6 +72,21 @@ pub fn Plank.seat(edit self, rider: Rider) {
   @outcome = judge(@uncle, team_lift(@riders, :you), team_lift(@riders, :rival), is_full(@riders))
 }
 
+// What would become of the plank if this rider sat down, or none if the seat isn't free.
+pub fn Plank.outcome_with(self, rider: Rider) -> Outcome? {
+  if not @is_free(rider.seat) { return none }
+  var plank = copy self
+  plank.seat(rider)
+  plank.outcome
+}
+
+// That's what does become of it, on whichever turn the rider sits down.
+pub proof fn ends_as_foretold(before: Plank, after: Plank, rider: Rider, turn: Int) {
+  require before.is_free(rider.seat)
+  require after.uncle == before.uncle and after.riders == before.riders + [Rider { ..rider, turn }]
+  claim before.outcome_with(rider) == after.outcome
+}
+
 fn judge(uncle: Uncle, your_lift: Int, rival_lift: Int, is_full: Bool) -> Outcome {
   if your_lift + rival_lift < uncle.load {
     return if is_full { :stuck } else { :open }

@@ -12,9 +12,7 @@ pub fn Spotted.lift(self) -> Int? { @child.map(child => child.weight * @seat) }
 pub data PlankSight { uncle: Uncle, outcome: Outcome, is_round_over: Bool, riders: List<Spotted> }
 
 // The blankets come off when a plank is settled, or the round ends with it still open.
-pub fn PlankSight.is_in_play(self) -> Bool {
-  @outcome == :open and not @is_round_over
-}
+pub fn PlankSight.is_in_play(self) -> Bool { @outcome == :open and not @is_round_over }
 
 pub type Sight {
   pub readonly team: Team,
