@@ -38,7 +38,8 @@ tried in Chromium.
 - A picnic that you abandon isn't counted in your record.
 - **If the saved game can't be read,** you get a new one, with no record of wins. The page says so,
   without covering a seat or the hand, until you dismiss that, move or start a new game. The old
-  text is left alone until you move or start a new game, and is then kept under `diary.unread`.
+  text is left alone until you move or start a new game, and is then kept under `diary.unread`. So a
+  reload before then deals again, and says so again, even if you'd dismissed it.
 
 The rival lists every way that your blankets could be filled, from the cards that it hasn't seen and
 those that it saw you take back. It drops any that would have raised an uncle who's still down, and
@@ -128,8 +129,9 @@ tag into view.
 - That the deck has two children of each weight, that each child is dealt to each team about as
   often, and which loads each course has.
 - That the whole page is the same whichever secret cards the rival has.
-- What the page shows: the signs, the chances, the notebook, a skipped turn, a round that runs out of
-  children, a win, a loss and a draw, and its fit in windows from 320 to 1920 pixels wide.
+- What the page shows: the signs, the tags, the notebook, a skipped turn, the blankets coming off when
+  a round runs out of children, a win, a loss and a draw, and the notice of a lost save.
+- Its fit in windows from 320 to 1920 pixels wide, and that every tag can be seen on a phone.
 - Clicks, keys, where Tab goes, dragging by mouse and finger, reloading, two tabs at once, a tab
   that's out of date, and storage that's full or damaged.
 
@@ -144,7 +146,7 @@ It's all in site/src.
 | family, plank, round, picnic | The rules |
 | sight, suspects, estimate, odds, rival | What a team knows, and how the rival chooses |
 | diary, game | The saved game, and the page's state |
-| app, sky, lawn, sign, hand, notebook, help, new_game, finale | The views |
+| app, sky, lawn, sign, hand, notebook, help, new_game, finale, lost_save | The views |
 | seesaw, child_figure, uncle_figure | The drawings |
 | carrying, keys, words, tunes, sound | Dragging, shortcuts, sentences and sounds |
 | proofs/round, proofs/estimate | Lemmas, which are never built into the page |
@@ -152,4 +154,5 @@ It's all in site/src.
 It uses Stet's look, icons, dialog, toasts, tooltips and shortcuts, and the dragging from
 extra/sortable. It leaves out that package's lists, since a seat holds one child and nothing is
 reordered. It leaves out extra/data_table too, since the result is a line-up of uncles and the page
-has no table.
+has no table. The notice of a lost save isn't a toast, since a toast floats over the page, where it
+would cover a phone's toolbar, and its seats after a scroll.

@@ -1,11 +1,13 @@
 .picnic {
   /* The three seesaws share the height that the sky and the cloth leave. */
   --card-height: clamp(84px, 14dvh, 150px);
-  --seesaw-width: max(430px, 100dvh - var(--card-height) - 140px);
+  --notice-height: 0px;
+  --seesaw-width: max(430px, 100dvh - var(--card-height) - var(--notice-height) - 140px);
   display: grid; grid-template: auto 1fr auto / minmax(0, 1fr); min-height: 100dvh; overflow-x: clip;
   background: var(--grass); color: var(--ink);
 }
 
+.with-notice { --notice-height: 40px }
 main { display: flex; justify-content: center; gap: 2rem; padding: 0 1rem }
 button { border: 2px solid var(--ink); background: var(--paper); color: var(--ink); font-weight: 700 }
 button:disabled { opacity: 1; color: #a3948a }

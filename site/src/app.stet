@@ -10,6 +10,7 @@ import ./hand { Hand }
 import ./help { Help }
 import ./keys { Shortcut }
 import ./lawn { Lawn }
+import ./lost_save { LostSave }
 import ./new_game { NewGame }
 import ./notebook { Notebook }
 import ./sky { Sky }
@@ -49,9 +50,10 @@ view Page() {
 
   <div
     class="picnic light"
+    class.with-notice={game.shows_lost_save}
     on.keydown={if @listener.press(event, keys.commands()) is some(shortcut) { run(shortcut) }}
   >
-    <Sky><Tools/></Sky>
+    <div><Sky><Tools/></Sky><LostSave/></div>
     <main>
       <Lawn/>
       <Notebook sight={game.sight} captain={game.captain} hunches={game.hunches}/>

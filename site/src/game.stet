@@ -20,7 +20,11 @@ const thinking_time = 1100ms
 pub const settling_time = 2600ms
 
 var first_seed = fresh_seed()
-live diary = storage.slot("diary", Diary { seed: @first_seed })
+live diary =
+  storage.slot("diary", Diary { seed: @first_seed }, on.outside_change: @shows_lost_save = false)
+
+// Whether to say that this game was dealt because the saved one couldn't be read.
+pub var shows_lost_save = false
 
 pub live captain = @diary.value.captain
 pub live picnic = @diary.value.picnic()
@@ -52,7 +56,13 @@ fn fresh_seed() -> Int { Random.below(1_000_000_000) }
 
 // A save that can't be read is left alone until you move, since a newer page may have written it.
 task keep_first_deal {
+  @shows_lost_save = @diary.is_unreadable
   if @diary.found is none and not @diary.is_unreadable { @diary.set(@diary.value) }
+}
+
+pub fn dismiss_lost_save() {
+  @shows_lost_save = false
+  Window.focus("hand")
 }
 
 pub fn start(opponent: Captain) {
@@ -92,6 +102,7 @@ pub fn deal_again() {
 fn start_turn_afresh() {
   @picked = none
   @wants_blanket = false
+  @shows_lost_save = false
   Window.focus("hand")
 }
 

@@ -35,7 +35,7 @@
 @media (max-width: 640px) {
   .plank { flex-direction: column; align-items: stretch; gap: 0 }
   .lawn, .ride { width: 100% }
-  .lawn { gap: 0.5rem; min-height: calc(100svh - var(--card-height) - 145px) }
+  .lawn { gap: 0.5rem; min-height: calc(100svh - var(--card-height) - var(--notice-height) - 145px) }
 
   /* The tags hang under the marker, and push it up if they need to, so they stay in their seat's button. */
   .seat-button { display: flex; flex-direction: column; justify-content: end; align-items: center; gap: 0 }
@@ -51,9 +51,15 @@
 @media (max-width: 440px) {
   .lawn {
     --room: calc(100svh - var(--sky-height) - var(--cloth-height));
-    gap: 0; min-height: var(--room); margin-bottom: 1rem;
+    gap: 0; min-height: calc(var(--room) - var(--notice-height)); margin-bottom: 1rem;
   }
 
   /* A seesaw is 3.05 times as wide as it's high, and needs 345 pixels for its tags. */
-  .ride { align-self: center; width: min(100%, max(345px, (var(--room) / 3 - var(--sign-height)) * 3.05)) }
+  .ride {
+    --fitted: max(345px, (var(--room) / 3 - var(--sign-height)) * 3.05);
+    align-self: center; width: min(100%, var(--fitted) - var(--notice-height) / 3 * 3.05);
+  }
+
+  /* The notice leaves less than that. But nobody has moved yet, so just one seat can have a tag. */
+  :global(.with-notice) .chances { min-width: 37px }
 }
