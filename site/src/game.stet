@@ -20,6 +20,7 @@ const thinking_time = 1100ms
 pub const settling_time = 2600ms
 
 var first_seed = fresh_seed()
+
 live diary =
   storage.slot("diary", Diary { seed: @first_seed }, on.outside_change: @shows_lost_save = false)
 
