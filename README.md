@@ -116,8 +116,8 @@ tag into view.
   back is only tested.
 - `is_possible` is this program's own definition. That each guess which meets it could come from a
   real deal is only tested, by dealing and playing every game that would have looked the same.
-- The rival takes the guesses as equally likely, which they aren't. A player chooses whom to hide, and is
-  sure to have held a child who was sent back, while an unseen one may not have been dealt.
+- The rival takes the guesses as equally likely, which they aren't. A player chooses whom to hide,
+  and is sure to have held a child who was sent back, while an unseen one may not have been dealt.
 - The rival's bubble is made from your sight alone. That its guesses include the children whom you
   really hid is only tested.
 
@@ -129,8 +129,8 @@ tag into view.
 - That the deck has two children of each weight, that each child is dealt to each team about as
   often, and which loads each course has.
 - That the whole page is the same whichever secret cards the rival has.
-- What the page shows: the signs, the tags, the notebook, a skipped turn, the blankets coming off when
-  a round runs out of children, a win, a loss and a draw, and the notice of a lost save.
+- What the page shows: the signs, the tags, the notebook, a skipped turn, the blankets coming off
+  when a round runs out of children, a win, a loss and a draw, and the notice of a lost save.
 - Its fit in windows from 320 to 1920 pixels wide, and that every tag can be seen on a phone.
 - Clicks, keys, where Tab goes, dragging by mouse and finger, reloading, two tabs at once, a tab
   that's out of date, and storage that's full or damaged.
