@@ -57,6 +57,44 @@ On an upright phone, from 375×667 to 430×932, all three planks and every tag a
 clear of the prompt, the hand, the signs and each other. In a smaller window, scrolling brings each
 tag into view.
 
+### Two players
+
+Two people can pass one device between them. The rules are the same. Red is dealt what you'd be
+dealt, and leads when you would. The page never moves for anyone, and shows nobody's guesses. Names
+replace "You" and the rival's name, and either player's wins get the happy tune and the confetti.
+
+These must always hold:
+
+- Nothing that the shared view shows or sounds gives away either player's secret children, and
+  nothing in a player's own view gives away the other's.
+- For either player, a tag without "may" always comes true, and a move never settles a plank in a
+  way that its seat had no tag for.
+- A finished picnic is counted once, and only for those who played it.
+
+And this is how it goes:
+
+- **A name** has up to 12 characters, and loses any spaces at its ends. A blank one becomes "Red" or
+  "Blue". Names that match, ignoring case, start nothing. New game offers the last pair's names with
+  their colors swapped, even if they didn't finish or a rival has been played since.
+- **The shared view** comes before each turn, and is what an onlooker would know. Every blanket says
+  "?", the deck marks only the children whom both have seen this round, and the notebook says how
+  many children and blankets each player holds. Nobody can be picked, and Grandma can't be asked.
+- **A player's own view** opens only by the button with their name, as in "I'm Ben". It's what you'd
+  see against a rival, from their side and in their color. "Win" means that they win, and Grandma
+  sees only what they do.
+- **A move brings the shared view back at once,** and nothing that was picked or advised carries
+  over. But if the other hand is then empty and the round isn't over, the view stays, and the prompt
+  says why whenever no child is picked.
+- A reload, a new tab or another tab's move always gives the shared view. A double click or a held
+  key, on a seat or on a button that deals, never opens a hand.
+- Every hidden child lands with the same sound, even one who settles a plank.
+- A finished round stays in the shared view, with the blankets off. Children who never left a hand
+  stay unseen.
+- **Each pair of names has its own record,** whatever their case or colors. It never counts against
+  Poppy, Felix or Vera, and leaves out a picnic that was abandoned.
+- What's promised for a phone holds in both views. A long name may be cut short with "…", but never
+  a number.
+
 ## What's proved
 
 **A plank** (plank.stet)
