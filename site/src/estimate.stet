@@ -15,7 +15,7 @@ part proofs/estimate
 pub data Guess { planks: [Plank; plank_count], in_hand: List<Child> }
 
 // Every guess that fits what the team has seen. They're taken to be equally likely.
-pub type Estimate { team: Team, pub readonly guesses: List<Guess> }
+pub type Estimate { pub readonly team: Team, pub readonly guesses: List<Guess> }
 
 // The planks would look just as they do. Each blanket covers a different child, who's unseen or was
 // sent back before it went down. The others who were sent back are in the hand, and fit there.

@@ -60,15 +60,17 @@ view Marker(at: PlankIndex, seat: Seat) {
 
 // The tags aren't part of the marker, which grows when it's aimed at.
 view Chances(at: PlankIndex, seat: Seat) {
+  team = game.estimate.team
+
   <span id="chances-{at}-{seat}" class="chances">
     if game.chosen is some(child) {
       for i, chance in odds.chances(game.estimate, Move { child, plank: at, seat }) key i {
         <span
           class="chance"
-          class.good={chance.outcome == :won(:you)}
-          class.bad={chance.outcome == :won(:rival)}
+          class.good={chance.outcome == :won(team)}
+          class.bad={chance.outcome == :won(team.other())}
         >
-          {words.forecast(chance)}
+          {words.forecast(chance, team)}
         </span>
       }
     }

@@ -1,6 +1,6 @@
 // What the page takes from the two teams' estimates.
 import ./estimate { Estimate, could_end, ending_is_foreseen }
-import ./family { Uncle }
+import ./family { Team, Uncle }
 import ./picnic { Picnic }
 import ./plank { Outcome, Seat }
 import ./round { Move }
@@ -9,12 +9,12 @@ import ./sight { Sight }
 // A seat's tag. It's sure if the move ends this way whoever could be under the blankets.
 pub data Chance { outcome: Outcome, is_sure: Bool }
 
-const endings: List<Outcome> = [:won(:you), :won(:rival), :tied, :stuck]
+fn endings(team: Team) -> List<Outcome> { [:won(team), :won(team.other()), :tied, :stuck] }
 
 // Each way in which this move might settle its plank.
 pub fn chances(estimate: Estimate, move: Move) -> List<Chance> {
   // There's a tag for each ending that the cards allow, in this order, and none for staying open.
-  spec order = [Outcome.won(:you), :won(:rival), :tied, :stuck]
+  spec order = [Outcome.won(estimate.team), :won(estimate.team.other()), :tied, :stuck]
   claim result.map(chance => chance.outcome)
     == order.filter(ending => could_end(estimate, move, ending))
 
@@ -26,24 +26,25 @@ pub fn chances(estimate: Estimate, move: Move) -> List<Chance> {
   }
 
   outcomes = estimate.outcomes(move)
-  endings
+  endings(estimate.team)
     .filter(outcome => outcomes.has(outcome))
     .map(outcome => Chance { outcome, is_sure: outcomes.all(other => other == outcome) })
 }
 
-// A sure tag always comes true, and a move never settles a plank in a way that it had no tag for.
-pub proof fn tags_never_mislead(picnic: Picnic, move: Move) {
-  require picnic.round.allows(:you, move)
+// For either team, a sure tag always comes true, and a move never settles a plank in a way that it
+// had no tag for.
+pub proof fn tags_never_mislead(picnic: Picnic, team: Team, move: Move) {
+  require picnic.round.allows(team, move)
 
-  spec tags = chances(Estimate(Sight(picnic.round, :you)), move)
-  spec ending = picnic.round.after(:you, move).planks[move.plank].outcome
+  spec tags = chances(Estimate(Sight(picnic.round, team)), move)
+  spec ending = picnic.round.after(team, move).planks[move.plank].outcome
   claim every tag in tags {
     if tag.is_sure { tag.outcome == ending }
   }
 
   claim ending == :open or any tag in tags { tag.outcome == ending }
 
-  ending_is_foreseen(picnic, :you, move)
+  ending_is_foreseen(picnic, team, move)
 }
 
 // What the rival says that one of your hidden children weighs.

@@ -1,7 +1,8 @@
 import random
 import test_tabs { css }
 import ./family { Child }
-import ./rounds { after, any_move, hide, show }
+import ./round { Round }
+import ./rounds { after, any_move, hide, round_of, show }
 import ./tabs { open_after }
 import ./words
 
@@ -61,30 +62,39 @@ test "a tag beside a blanket has no “may” if it holds whoever is hidden" {
   expect tab.texts(css("#seat-0-4 .chance")) == ["may win"]
 }
 
-test "in a random round, the tags foretell each of your moves" (seed: u32) {
+test "in a random round, the tags foretell each move, from the mover's side" (seed: u32) {
   var round = copy Picnic(seed).round, rng = random.new(seed)
-  while any_move(round, edit rng) is some(move) {
+  while round.mover() is some(team) and any_move(round, edit rng) is some(move) {
     played = after(round, [move])
-    if round.mover() == :you {
-      tags = chances(Estimate(Sight(round, :you)), move).map(chance => words.forecast(chance))
-      (sure, unsure) = tags_for(played.planks[move.plank].outcome)
-      if tags.any(tag => not tag.starts_with("may ")) {
-        expect tags == [sure]
-      } else {
-        expect played.planks[move.plank].outcome == :open or tags.has(unsure)
-      }
+    tags = tags_of(round, team, move)
+    (sure, unsure) = tags_for(played.planks[move.plank].outcome, team)
+    if tags.any(tag => not tag.starts_with("may ")) {
+      expect tags == [sure]
+    } else {
+      expect played.planks[move.plank].outcome == :open or tags.has(unsure)
     }
 
     round = played
   }
 }
 
-table tags_for(outcome: Outcome) -> (Text, Text) {
-  :won(:you)   => ("win", "may win")
-  :won(:rival) => ("lose", "may lose")
-  :tied        => ("tie", "may tie")
-  :stuck       => ("full", "may fill")
-  :open        => ("", "")
+test "blue's tags come in the same order as red's" {
+  start = round_of([:dex, :bea, :tess], [:dot, :kay, :remy], leader: :rival)
+  round = after(start, [show(:dot, 2, 1), show(:dex, 2, 3), show(:kay, 2, 2), hide(:bea, 2, 5)])
+  expect tags_of(round, :rival, show(:remy, 2, 4)) == ["may win", "may lose", "may tie", "may fill"]
+}
+
+fn tags_of(round: Round, team: Team, move: Move) -> List<Text> {
+  chances(Estimate(Sight(round, team)), move).map(chance => words.forecast(chance, team))
+}
+
+table tags_for(outcome: Outcome, mover: Team) -> (Text, Text) {
+  :won(:you)   | :you   => ("win", "may win")
+  :won(:rival) | :rival => ("win", "may win")
+  :won(_)      | _      => ("lose", "may lose")
+  :tied        | _      => ("tie", "may tie")
+  :stuck       | _      => ("full", "may fill")
+  :open        | _      => ("", "")
 }
 
 test "the rival says what it makes of your hidden children" {

@@ -67,16 +67,17 @@ pub fn ending(plank: PlankSight, captain: Captain) -> Text {
   "{verdict} {name_of(loser, captain)} got {returned.with_noun("child", "children")} back."
 }
 
-table short_name(outcome: Outcome) -> Str {
-  :won(:you)   => "win"
-  :won(:rival) => "lose"
-  :tied        => "tie"
-  :stuck       => "full"
-  :open        => "open"
+fn short_name(outcome: Outcome, viewer: Team) -> Str {
+  match outcome {
+    :won(winner) => if winner == viewer { "win" } else { "lose" }
+    :tied => "tie"
+    :stuck => "full"
+    :open => "open"
+  }
 }
 
-pub fn forecast(chance: Chance) -> Text {
-  name = short_name(chance.outcome)
+pub fn forecast(chance: Chance, viewer: Team) -> Text {
+  name = short_name(chance.outcome, viewer)
   if chance.is_sure { return name }
   if chance.outcome == :stuck { "may fill" } else { "may {name}" }
 }
