@@ -34,7 +34,7 @@ task announce_result {
 
 fn run(shortcut: Shortcut) {
   match shortcut {
-    :pick(weight) => game.pick(game.sight.side.hand.first_where(child => child.weight == weight))
+    :pick(weight) => game.pick(game.scene.hand.first_where(child => child.weight == weight))
     :sit(plank, seat) => game.seat_chosen(plank, seat)
     :face_down => game.toggle_blanket()
     :help => @popup = :help
@@ -56,7 +56,7 @@ view Page() {
     <div><Sky><Tools/></Sky><LostSave/></div>
     <main>
       <Lawn/>
-      <Notebook sight={game.sight} captain={game.captain} hunches={game.hunches}/>
+      <Notebook scene={game.scene} captain={game.captain} hunches={game.hunches}/>
     </main>
     <Hand on.again={@popup = :new_game}/>
     <Popups/>

@@ -129,13 +129,17 @@ test "the guesses are just the games that could have looked like this one" (
   }
 }
 
+fn riders_in_turn(sight: Sight) -> List<Spotted> {
+  sight.planks.flat_map(plank => plank.riders).sorted_by(rider => rider.turn)
+}
+
 // These moves, with any child at all under each blanket that the team can't see beneath.
 fn retellings(moves: [Move], sight: Sight) -> List<List<Move>> {
   var found: List<List<Move>> = [moves]
-  for seen in sight.moves().filter(seen => seen.rider.child is none) {
+  for seen in riders_in_turn(sight).filter(seen => seen.child is none) {
     found = found.flat_map(told => Child.all.map(child => {
       var changed = copy told
-      changed[seen.rider.turn].child = child
+      changed[seen.turn].child = child
       changed
     }))
   }
@@ -147,7 +151,7 @@ fn retellings(moves: [Move], sight: Sight) -> List<List<Move>> {
 // Returns none if there's no such deal, a move is refused, or the team would see something else.
 // This knows nothing of how an Estimate counts cards, and has to stay that way.
 fn act_out(moves: [Move], own_hand: [Child], sight: Sight) -> Guess? {
-  movers = sight.moves().map(seen => seen.rider.team)
+  movers = riders_in_turn(sight).map(seen => seen.team)
   var played = List<Child>()
   for turn, move in moves {
     if movers[turn] != sight.team and not played.has(move.child) { played.push(move.child) }

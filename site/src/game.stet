@@ -10,6 +10,7 @@ import ./picnic { Step }
 import ./plank { Seat }
 import ./rival { Captain }
 import ./round { Move, PlankIndex }
+import ./scene { Scene }
 import ./sight { Sight }
 import ./sound
 import ./tunes
@@ -33,17 +34,19 @@ pub live results = @diary.value.results
 pub live is_over = @picnic.is_over()
 pub live is_under_way = not @diary.value.steps.is_empty() and not @is_over
 pub live mover = @picnic.round.mover()
-pub live sight = Sight(@picnic.round, :you)
+pub live scene = Scene(@picnic.round, :you)
+live sight = Sight(@picnic.round, :you)
 pub live estimate = Estimate(@sight)
 pub live hunches = odds.hunches(@sight)
+pub live blankets = @scene.viewer.map(team => @scene.holding(team).blankets) else 0
 live bookmark = @diary.value.bookmark()
 
 var picked: Child? = none
 var wants_blanket = false
 
 // The hand can change under these choices, so they only count while they can be acted on.
-pub live chosen = @sight.side.hand.first_where(child => child == @picked)
-pub live is_hiding = @wants_blanket and @sight.side.blankets > 0
+pub live chosen = @scene.hand.first_where(child => child == @picked)
+pub live is_hiding = @wants_blanket and @blankets > 0
 
 // Grandma's advice lasts for one turn, and shows while the child that she named is chosen.
 var advice: (Bookmark, Move)? = none
@@ -74,12 +77,12 @@ pub fn start(opponent: Captain) {
 
 pub fn pick(child: Child?) { @picked = child }
 
-pub fn toggle_blanket() { @wants_blanket = not @is_hiding and @sight.side.blankets > 0 }
+pub fn toggle_blanket() { @wants_blanket = not @is_hiding and @blankets > 0 }
 
 pub fn seat_chosen(plank: PlankIndex, seat: Seat) {
   if @mover != :you { return }
   child = @chosen else return nudge("Pick a child from your hand first.")
-  if not @sight.planks[plank].is_free(seat) { return nudge("That seat isn't free.") }
+  if not @scene.planks[plank].is_free(seat) { return nudge("That seat isn't free.") }
   sound.wake()
   take_step(:play(Move { child, plank, seat, is_hidden: @is_hiding }))
   start_turn_afresh()
@@ -110,14 +113,14 @@ fn start_turn_afresh() {
 fn take_step(step: Step) {
   now = @bookmark
   @diary.change(it => it.record(step, now))
-  if @sight.moves().last() is some(move) { sound.play(tunes.tune_for(move)) }
+  if @scene.moves().last() is some(move) { sound.play(tunes.tune_for(move)) }
 }
 
 task play_for_rival {
   run while @mover == :rival
   restart on @bookmark
 
-  await sleep(if @sight.has_just_settled() { settling_time } else { thinking_time })
+  await sleep(if @scene.has_just_settled() { settling_time } else { thinking_time })
   take_step(:play(think_for(:rival, @captain)))
 }
 

@@ -16,7 +16,7 @@ pub view Hand(on.again) {
           <button class="primary onward" on.click={on.again()}>"Another picnic"</button>
         }
       } else {
-        for child in game.sight.side.hand.sorted_by(child => Int(child)) key child {
+        for child in game.scene.hand.sorted_by(child => Int(child)) key child {
           <Card child={child}/>
         }
         <BlanketButton/>
@@ -29,13 +29,13 @@ pub view Hand(on.again) {
 fn prompt() -> Text {
   if game.is_over { return words.verdict(game.picnic, game.captain) }
   mover = game.mover else return words.round_summary(game.picnic, game.captain)
-  if game.sight.side.hand.is_empty() {
+  if game.scene.hand.is_empty() {
     return "You have nobody left, so {game.captain.title} plays on."
   }
 
   if mover == :rival { return "{game.captain.title} is thinking…" }
   if game.hint is some(move) {
-    return words.advice(move, game.sight.planks[move.plank].uncle)
+    return words.advice(move, game.scene.planks[move.plank].uncle)
   }
 
   child = game.chosen else return words.invitation(is_first_move: not game.is_under_way)
@@ -61,7 +61,7 @@ view Card(child: Child) {
 }
 
 view BlanketButton() {
-  left = game.sight.side.blankets
+  left = game.blankets
 
   <button
     class="plain blanket-button"

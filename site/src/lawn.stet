@@ -11,7 +11,7 @@ import ./words
 
 pub view Lawn() {
   <div class="lawn">
-    for at, plank in game.sight.planks key plank.uncle {
+    for at, plank in game.scene.planks key plank.uncle {
       <section class="plank" id="plank-{at}" aria-label="Uncle {plank.uncle.title}'s seesaw">
         <Sign plank={plank} captain={game.captain}/>
         <div class="ride">

@@ -3,34 +3,34 @@ import ./child_figure { CaptainPortrait }
 import ./family { Child, Team }
 import ./odds { Hunch }
 import ./rival { Captain }
-import ./sight { Sight }
+import ./scene { Holding, Scene }
 import ./words
 
-pub view Notebook(sight: Sight, captain: Captain, hunches: [Hunch]) {
+pub view Notebook(scene: Scene, captain: Captain, hunches: [Hunch]) {
   <aside aria-label="Notebook">
-    <RivalHand sight={sight} captain={captain} hunches={hunches}/>
-    <Deck sight={sight} captain={captain}/>
-    <Story sight={sight} captain={captain}/>
+    <RivalHand holding={scene.holding(:rival)} captain={captain} hunches={hunches}/>
+    <Deck scene={scene} captain={captain}/>
+    <Story scene={scene} captain={captain}/>
   </aside>
 }
 
-view RivalHand(sight: Sight, captain: Captain, hunches: [Hunch]) {
-  children = sight.other_hand_size.with_noun("child", "children")
+view RivalHand(holding: Holding, captain: Captain, hunches: [Hunch]) {
+  children = holding.children.with_noun("child", "children")
 
   <section class="rival">
     <CaptainPortrait captain={captain}/>
     <div>
       <h2>"Cousin {captain.title}"</h2>
       <div class="backs">
-        for _ in 0..sight.other_hand_size { <span></span> }
+        for _ in 0..holding.children { <span></span> }
       </div>
-      <p class="holding">"{children}, {sight.other_blankets.with_noun("blanket", "blankets")}"</p>
+      <p class="holding">"{children}, {holding.blankets.with_noun("blanket", "blankets")}"</p>
     </div>
     for at, hunch in hunches key at { <p class="boast">{words.boast(hunch)}</p> }
   </section>
 }
 
-view Deck(sight: Sight, captain: Captain) {
+view Deck(scene: Scene, captain: Captain) {
   // The deck is one stop for Tab, and the arrows move within it.
   var current = Child.dot
 
@@ -40,7 +40,7 @@ view Deck(sight: Sight, captain: Captain) {
   }
 
   // Six cards are never dealt, so there are always some that are unseen.
-  unseen = sight.unseen()
+  unseen = scene.unseen()
   average = F64(unseen.sum(child => Int(child.weight))) / F64(unseen.size)
 
   <section>
@@ -55,7 +55,7 @@ view Deck(sight: Sight, captain: Captain) {
       for child in Child.all {
         <Chip
           child={child}
-          owner={sight.owner_of(child)}
+          owner={scene.owner_of(child)}
           captain={captain}
           id="chip-{child.name}"
           tabindex={if child == @current { 0 } else { -1 }}
@@ -89,8 +89,8 @@ view Chip(child: Child, owner: Team?, captain: Captain, ...span) {
   </span>
 }
 
-view Story(sight: Sight, captain: Captain) {
-  moves = sight.moves()
+view Story(scene: Scene, captain: Captain) {
+  moves = scene.moves()
 
   <section class="story">
     <h2>

@@ -6,7 +6,7 @@ import ./family { Child }
 import ./picnic { Picnic, Step }
 import ./round { Move }
 import ./rounds { after, any_move }
-import ./sight { Sight }
+import ./scene { Scene }
 import ./tabs { open_diary }
 
 // These all deal you the same hand, and deal the rival different ones.
@@ -31,7 +31,7 @@ test "two games that differ only in the rival's secrets give the same page" with
     }
 
     real = Diary { seed, steps: moves.map(move => Step.play(move)) }
-    other = look_alike(moves, Sight(round, :you), edit rng)
+    other = look_alike(moves, Scene(round, :you), edit rng)
     if other == real { continue }
     picked = if round.mover() is none { none } else { rng.choice(round.yours.hand) }
     expect page_of(other, picked) == page_of(real, picked)
@@ -40,16 +40,16 @@ test "two games that differ only in the rival's secrets give the same page" with
 }
 
 // Any game that you couldn't tell from this one. It may be the same game.
-fn look_alike(moves: [Move], sight: Sight, edit rng: random.Rng) -> Diary {
+fn look_alike(moves: [Move], scene: Scene, edit rng: random.Rng) -> Diary {
   loop {
     var diary = Diary { seed: look_alike_seeds[rng.below(look_alike_seeds.size)] }
     dealt = diary.picnic().round.rivals.hand
-    for turn, seen in sight.moves() {
+    for turn, seen in scene.moves() {
       child = seen.rider.child else dealt[rng.below(dealt.size)]
       diary.steps.push(:play(Move { ..moves[turn], child }))
     }
 
-    if Sight(diary.picnic().round, :you).planks == sight.planks { return diary }
+    if Scene(diary.picnic().round, :you).planks == scene.planks { return diary }
   }
 }
 

@@ -1,10 +1,10 @@
-// What one team can see of a round. The rival thinks from a Sight, and the planks are drawn from
-// one, so neither can give away what's under a blanket.
+// What one team can see of a round. The rival and Grandma think from a Sight, and the tags are made
+// from one, so none of them can give away what's under a blanket.
 import ./family { Child, Team, Uncle }
 import ./plank { Outcome, Plank, Rider, Seat }
 import ./round { Round, Side, plank_count }
 
-// `child` is none while it's under the other team's blanket.
+// `child` is none while it's under a blanket that isn't the viewer's.
 pub data Spotted { child: Child?, team: Team, seat: Seat, is_hidden: Bool, turn: Int }
 
 pub fn Spotted.lift(self) -> Int? { @child.map(child => child.weight * @seat) }
@@ -54,7 +54,8 @@ pub fn Sight.new(round: Round, team: Team) -> Sight {
   }
 }
 
-pub fn look_at(plank: Plank, viewer: Team, is_round_over: Bool = false) -> PlankSight {
+// `viewer` is none for an onlooker, who's on neither team.
+pub fn look_at(plank: Plank, viewer: Team?, is_round_over: Bool = false) -> PlankSight {
   claim looks_like(plank, result, viewer) and result.is_round_over == is_round_over
 
   is_in_play = plank.outcome == :open and not is_round_over
@@ -62,7 +63,7 @@ pub fn look_at(plank: Plank, viewer: Team, is_round_over: Bool = false) -> Plank
   PlankSight { uncle: plank.uncle, outcome: plank.outcome, is_round_over, riders }
 }
 
-fn spot(rider: Rider, viewer: Team, is_in_play: Bool) -> Spotted {
+fn spot(rider: Rider, viewer: Team?, is_in_play: Bool) -> Spotted {
   Rider { child, team, seat, is_hidden, turn } = rider
   is_covered = is_hidden and is_in_play and team != viewer
   Spotted { child: if is_covered { none } else { child }, team, seat, is_hidden, turn }
@@ -70,7 +71,7 @@ fn spot(rider: Rider, viewer: Team, is_in_play: Bool) -> Spotted {
 
 // A team sees its own children, those who are face up, and everyone on a plank that's out of play.
 // Of any other rider, it sees all but who it is.
-pub spec fn looks_like(plank: Plank, seen: PlankSight, viewer: Team) -> Bool {
+pub spec fn looks_like(plank: Plank, seen: PlankSight, viewer: Team?) -> Bool {
   seen.uncle == plank.uncle
     and seen.outcome == plank.outcome
     and seen.riders.size == plank.riders.size
@@ -91,18 +92,19 @@ pub proof fn no_peeking(round: Round, swapped: Round, team: Team) {
   require round.side(team.other()).hand.size == swapped.side(team.other()).hand.size
   require round.side(team.other()).blankets == swapped.side(team.other()).blankets
   require every at in 0..plank_count {
-    differ_only_under_blankets(round.planks[at], swapped.planks[at], team.other())
+    differ_only_under_blankets(round.planks[at], swapped.planks[at], team)
   }
 
   claim Sight(round, team) == Sight(swapped, team)
 }
 
-spec fn differ_only_under_blankets(a: Plank, b: Plank, owner: Team) -> Bool {
+// The planks are alike, but for who's under the blankets that aren't the viewer's.
+pub spec fn differ_only_under_blankets(a: Plank, b: Plank, viewer: Team?) -> Bool {
   a.uncle == b.uncle
     and a.outcome == b.outcome
     and a.riders.size == b.riders.size
     and every at, rider in a.riders {
-      is_secret = rider.team == owner and rider.is_hidden and a.outcome == :open
+      is_secret = rider.team != viewer and rider.is_hidden and a.outcome == :open
       b.riders[at]
         == Rider { ..rider, child: if is_secret { b.riders[at].child } else { rider.child } }
     }
@@ -156,8 +158,12 @@ pub fn Sight.owner_of(self, child: Child) -> Team? {
     if @side.hand.has(child) { owner == @team } else { is_seen_with(self, child, owner) }
   }
 
-  if @side.hand.has(child) { return @team }
-  for plank in @planks {
+  if @side.hand.has(child) { @team } else { seated_owner(@planks, child) }
+}
+
+// The team that a child has been seen to sit for, if any.
+pub fn seated_owner(planks: [PlankSight], child: Child) -> Team? {
+  for plank in planks {
     if plank.riders.first_where(rider => rider.child == child) is some(rider) { return rider.team }
   }
 
@@ -207,23 +213,3 @@ pub spec fn was_sent_back(sight: Sight, child: Child, turn: Int) -> Bool {
     }
   }
 }
-
-// A move as this team saw it. `settles` is true if it was the one that settled its plank.
-pub data SeenMove { rider: Spotted, plank: PlankSight, settles: Bool }
-
-pub fn Sight.moves(self) -> List<SeenMove> {
-  var moves = List<SeenMove>()
-  for plank in @planks {
-    for at, rider in plank.riders {
-      moves.push(SeenMove {
-        rider,
-        plank,
-        settles: plank.outcome != :open and at == plank.riders.size - 1,
-      })
-    }
-  }
-
-  moves.sorted_by(move => move.rider.turn)
-}
-
-pub fn Sight.has_just_settled(self) -> Bool { @moves().last()?.settles else false }

@@ -1,6 +1,6 @@
 // The sound of each move.
 import ./plank { Outcome }
-import ./sight { SeenMove }
+import ./scene { SeenMove }
 
 // A note slides from one pitch to another. Times are in seconds, and pitches in hertz.
 pub data Note { start: F64, length: F64, from: F64, to: F64 }

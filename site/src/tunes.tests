@@ -1,9 +1,9 @@
 import ./round { Move }
 import ./rounds { after, hide, round_of, show }
-import ./sight { Sight }
+import ./scene { Scene }
 
 fn heard(move: Move) -> List<Note> {
-  tune_for(Sight(after(round_of([], [:dot, :tess]), [move]), :you).moves()[0])
+  tune_for(Scene(after(round_of([], [:dot, :tess]), [move]), :you).moves()[0])
 }
 
 test "you can hear a child's weight, but not through a blanket" {

@@ -5,7 +5,8 @@ import ./picnic { Picnic }
 import ./plank { Outcome }
 import ./rival { Captain }
 import ./round { Move }
-import ./sight { PlankSight, SeenMove, Spotted }
+import ./scene { SeenMove }
+import ./sight { PlankSight, Spotted }
 
 pub fn name_of(team: Team, captain: Captain) -> Text {
   if team == :you { "You" } else { captain.title }

@@ -1,0 +1,28 @@
+import ./rounds { after, hide, round_of, show }
+
+// Dot and Dex are hidden, Kay is face up, and Tess was uncovered as she raised Ned.
+fn midway() -> Round {
+  start = round_of([:dot, :kay, :theo], [:dex, :tess, :bea, :mina])
+  after(start, [hide(:dot, 2, 1), hide(:dex, 2, 2), show(:kay, 1, 1), hide(:tess, 0, 5)])
+}
+
+fn seen_with(scene: Scene, team: Team) -> List<Child> {
+  Child.all.filter(child => scene.owner_of(child) == team)
+}
+
+test "an onlooker sees no hand, and nobody who's under a blanket" {
+  scene = Scene(midway(), none)
+  expect scene.hand == []
+  expect scene.moves().map(move => move.rider.child) == [none, none, :kay, :tess]
+  expect seen_with(scene, :you) == [:kay] and seen_with(scene, :rival) == [:tess]
+  expect scene.unseen().size == 16
+  expect scene.holding(:you) == Holding { children: 1, blankets: 1 }
+  expect scene.holding(:rival) == Holding { children: 2, blankets: 0 }
+}
+
+test "a player also sees their own hand, and under their own blankets" {
+  (red, blue) = (Scene(midway(), :you), Scene(midway(), :rival))
+  expect red.hand == [:theo] and blue.hand == [:bea, :mina]
+  expect seen_with(red, :you) == [:dot, :kay, :theo] and seen_with(red, :rival) == [:tess]
+  expect seen_with(blue, :you) == [:kay] and seen_with(blue, :rival) == [:dex, :bea, :mina, :tess]
+}
