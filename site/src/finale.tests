@@ -42,7 +42,7 @@ fn play_picnic(tab: BrowserTab, captain: Captain) -> (List<Int>, List<Int>) {
 test "a whole picnic ends with the right uncles, totals and winner, and is counted once" {
   set_time_limit(120s)
   captain = Captain.all[each(0..3)]
-  tab = open_diary(Diary { seed: 3, captain })
+  tab = open_diary(Diary { seed: 3, players: :against(captain) })
   (yours, rivals) = play_picnic(tab, captain)
   expect tab.texts(css(".finale .team-you .load")) == yours.map(load => "{load}")
   expect tab.texts(css(".finale .team-rival .load")) == rivals.map(load => "{load}")

@@ -28,7 +28,7 @@ live diary =
 // Whether to say that this game was dealt because the saved one couldn't be read.
 pub var shows_lost_save = false
 
-pub live captain = @diary.value.captain
+pub live captain = if @diary.value.players is :against(rival_captain) { rival_captain } else { Captain.poppy }
 pub live picnic = @diary.value.picnic()
 pub live results = @diary.value.results
 pub live is_over = @picnic.is_over()
@@ -71,7 +71,7 @@ pub fn dismiss_lost_save() {
 
 pub fn start(opponent: Captain) {
   seed = fresh_seed()
-  @diary.change(it => it.start(seed, opponent))
+  @diary.change(it => it.start(seed, :against(opponent)))
   start_turn_afresh()
 }
 

@@ -6,7 +6,7 @@ import ./tabs { diary_after, hand_of, open_diary, prompt_of }
 with test_tabs
 
 fn reply_to(move: Move, opponent: Captain) -> Text {
-  tab = open_diary(Diary { ..diary_after([move]), captain: opponent })
+  tab = open_diary(Diary { ..diary_after([move]), players: :against(opponent) })
   wait(2s)
   reply = tab.texts(css(".move.team-rival"))[0]
   tab.close()

@@ -135,7 +135,7 @@ fn run_out_at(course: Course) -> Diary {
 
     open = picnic.round.planks.filter(plank => plank.outcome == :open)
     if open.any(plank => plank.riders.any(rider => rider.is_hidden)) {
-      return Diary { seed, captain: :felix, steps }
+      return Diary { seed, players: :against(:felix), steps }
     }
   }
 }

@@ -5,6 +5,7 @@ import ./family { Team }
 import ./rival { Captain }
 
 pub type Players = against(Captain) | between(Pair)
+pub Players is Json
 
 const longest_name = 12
 
