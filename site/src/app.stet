@@ -56,7 +56,7 @@ view Page() {
     <div><Sky><Tools/></Sky><LostSave/></div>
     <main>
       <Lawn/>
-      <Notebook scene={game.scene} captain={game.captain} hunches={game.hunches}/>
+      <Notebook scene={game.scene} players={game.players} hunches={game.hunches}/>
     </main>
     <Hand on.again={@popup = :new_game}/>
     <Popups/>
@@ -66,7 +66,7 @@ view Page() {
 }
 
 view Tools() {
-  <Tool label="Ask Grandma" disabled={game.mover != :you} on.click={game.ask_grandma()}>
+  <Tool label="Ask Grandma" disabled={not game.can_move} on.click={game.ask_grandma()}>
     <Icon name={icons.glasses}/>
   </Tool>
   <Tool label="Rules" on.click={@popup = :help}><Icon name={icons.book_open}/></Tool>
@@ -91,7 +91,7 @@ view Popups() {
     :new_game => <NewGame on.close={@popup = none}/>
     :finale => <Finale
       picnic={game.picnic}
-      captain={game.captain}
+      players={game.players}
       on.again={@popup = :new_game}
       on.close={@popup = none}
     />

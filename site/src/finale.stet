@@ -2,17 +2,17 @@
 import widgets/dialog
 import ./family { Team }
 import ./picnic { Picnic }
-import ./rival { Captain }
+import ./players { Players }
 import ./uncle_figure { UncleFigure }
 import ./words
 
-pub view Finale(picnic: Picnic, captain: Captain, on.again, on.close) {
+pub view Finale(picnic: Picnic, players: Players, on.again, on.close) {
   <dialog.Dialog class="finale" aria-label="The result" on.close={on.close()}>
     if picnic.ahead() == :you { <Confetti/> }
-    <h2>{words.verdict(picnic, captain)}</h2>
+    <h2>{words.verdict(picnic, players)}</h2>
     for team in Team.all {
       <section class="team-{team.name}">
-        <h3>"{words.name_of(team, captain)} " <strong>"{picnic.score(team)}"</strong></h3>
+        <h3>"{words.name_of(team, players)} " <strong>"{picnic.score(team)}"</strong></h3>
         <div class="line-up">
           if picnic.uncles_won(team).is_empty() { <p>"Not a single uncle."</p> }
           for uncle in picnic.uncles_won(team) key uncle {

@@ -5,6 +5,7 @@ import ./picnic { Step }
 import ./rounds { show }
 import ./sight { Sight }
 import ./tabs { hand_of, open_after, open_diary, prompt_of }
+import ./rival { Captain }
 
 with test_tabs
 

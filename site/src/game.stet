@@ -5,7 +5,7 @@ import widgets/toasts
 import ./diary { Bookmark, Diary }
 import ./estimate { Estimate }
 import ./family { Child, Team }
-import ./odds
+import ./odds { Hunch }
 import ./picnic { Step }
 import ./plank { Seat }
 import ./rival { Captain }
@@ -28,18 +28,26 @@ live diary =
 // Whether to say that this game was dealt because the saved one couldn't be read.
 pub var shows_lost_save = false
 
-pub live captain = if @diary.value.players is :against(rival_captain) { rival_captain } else { Captain.poppy }
+pub live players = @diary.value.players
 pub live picnic = @diary.value.picnic()
 pub live results = @diary.value.results
 pub live is_over = @picnic.is_over()
 pub live is_under_way = not @diary.value.steps.is_empty() and not @is_over
 pub live mover = @picnic.round.mover()
-pub live scene = Scene(@picnic.round, :you)
-live sight = Sight(@picnic.round, :you)
-pub live estimate = Estimate(@sight)
-pub live hunches = odds.hunches(@sight)
-pub live blankets = @scene.viewer.map(team => @scene.holding(team).blankets) else 0
 live bookmark = @diary.value.bookmark()
+
+// Whose side the page shows. It's none for the view that two players share.
+pub live viewer: Team? = if @players is :against(_) { :you } else { none }
+pub live can_move = @viewer is not none and @viewer == @mover
+pub live scene = Scene(@picnic.round, @viewer)
+pub live blankets = @viewer.map(team => @scene.holding(team).blankets) else 0
+pub live estimate = @viewer.map(team => Estimate(Sight(@picnic.round, team)))
+
+pub live hunches: List<Hunch> = if @players is :against(_) {
+  odds.hunches(Sight(@picnic.round, :you))
+} else {
+  []
+}
 
 var picked: Child? = none
 var wants_blanket = false
@@ -80,7 +88,7 @@ pub fn pick(child: Child?) { @picked = child }
 pub fn toggle_blanket() { @wants_blanket = not @is_hiding and @blankets > 0 }
 
 pub fn seat_chosen(plank: PlankIndex, seat: Seat) {
-  if @mover != :you { return }
+  if not @can_move { return }
   child = @chosen else return nudge("Pick a child from your hand first.")
   if not @scene.planks[plank].is_free(seat) { return nudge("That seat isn't free.") }
   sound.wake()
@@ -89,7 +97,7 @@ pub fn seat_chosen(plank: PlankIndex, seat: Seat) {
 }
 
 pub fn ask_grandma() {
-  if @mover != :you { return }
+  if not @can_move { return }
   move = think_for(:you, :vera)
   @advice = (@bookmark, move)
   @picked = move.child
@@ -120,8 +128,9 @@ task play_for_rival {
   run while @mover == :rival
   restart on @bookmark
 
+  :against(captain) = @players else return
   await sleep(if @scene.has_just_settled() { settling_time } else { thinking_time })
-  take_step(:play(think_for(:rival, @captain)))
+  take_step(:play(think_for(:rival, captain)))
 }
 
 // The luck in a choice comes from the seed, so reloading or asking again doesn't change it. The

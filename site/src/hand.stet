@@ -15,7 +15,7 @@ pub view Hand(on.again) {
         } else {
           <button class="primary onward" on.click={on.again()}>"Another picnic"</button>
         }
-      } else {
+      } else if game.viewer is not none {
         for child in game.scene.hand.sorted_by(child => Int(child)) key child {
           <Card child={child}/>
         }
@@ -27,13 +27,12 @@ pub view Hand(on.again) {
 }
 
 fn prompt() -> Text {
-  if game.is_over { return words.verdict(game.picnic, game.captain) }
-  mover = game.mover else return words.round_summary(game.picnic, game.captain)
-  if game.scene.hand.is_empty() {
-    return "You have nobody left, so {game.captain.title} plays on."
-  }
-
-  if mover == :rival { return "{game.captain.title} is thinking…" }
+  if game.is_over { return words.verdict(game.picnic, game.players) }
+  mover = game.mover else return words.round_summary(game.picnic, game.players)
+  name = words.name_of(mover, game.players)
+  if game.viewer is none { return "Pass to {name}." }
+  if game.scene.hand.is_empty() { return "You have nobody left, so {name} plays on." }
+  if not game.can_move { return "{name} is thinking…" }
   if game.hint is some(move) {
     return words.advice(move, game.scene.planks[move.plank].uncle)
   }

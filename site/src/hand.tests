@@ -152,6 +152,6 @@ test "tea's summary says why it ended, but supper still ends with the verdict" {
   if course == :tea {
     expect prompt_of(tab) == "Tea is over: both teams are out of children. {scores}"
   } else {
-    expect prompt_of(tab) == words.verdict(picnic, :felix)
+    expect prompt_of(tab) == words.verdict(picnic, :against(:felix))
   }
 }

@@ -13,7 +13,7 @@ pub view Lawn() {
   <div class="lawn">
     for at, plank in game.scene.planks key plank.uncle {
       <section class="plank" id="plank-{at}" aria-label="Uncle {plank.uncle.title}'s seesaw">
-        <Sign plank={plank} captain={game.captain}/>
+        <Sign plank={plank} players={game.players}/>
         <div class="ride">
           <Seesaw plank={plank} hunches={game.hunches}/>
           for seat in 1..=seat_count { <SeatButton plank={plank} at={at} seat={seat}/> }
@@ -31,9 +31,9 @@ view SeatButton(plank: PlankSight, at: PlankIndex, seat: Seat) {
     style.left="{percent_across(seesaw.pivot_x + seat * seesaw.seat_spacing)}%"
     style.width="{percent_across(seesaw.seat_spacing)}%"
     style.--rise="{37 + 4 * seat}%"
-    aria-label={words.seat_label(plank, seat, game.captain)}
+    aria-label={words.seat_label(plank, seat, game.players)}
     aria-describedby="marker-{at}-{seat} chances-{at}-{seat}"
-    disabled={game.mover != :you or not plank.is_free(seat)}
+    disabled={not game.can_move or not plank.is_free(seat)}
     on.click={game.seat_chosen(at, seat)}
   >
     if plank.is_free(seat) {
@@ -45,7 +45,7 @@ view SeatButton(plank: PlankSight, at: PlankIndex, seat: Seat) {
 
 // A free seat shows its multiplier, or what the chosen child would lift there.
 view Marker(at: PlankIndex, seat: Seat) {
-  is_ready = game.chosen is not none and game.mover == :you
+  is_ready = game.chosen is not none and game.can_move
 
   <span
     id="marker-{at}-{seat}"
@@ -60,11 +60,10 @@ view Marker(at: PlankIndex, seat: Seat) {
 
 // The tags aren't part of the marker, which grows when it's aimed at.
 view Chances(at: PlankIndex, seat: Seat) {
-  team = game.estimate.team
-
   <span id="chances-{at}-{seat}" class="chances">
-    if game.chosen is some(child) {
-      for i, chance in odds.chances(game.estimate, Move { child, plank: at, seat }) key i {
+    if game.chosen is some(child) and game.estimate is some(estimate) {
+      team = estimate.team
+      for i, chance in odds.chances(estimate, Move { child, plank: at, seat }) key i {
         <span
           class="chance"
           class.good={chance.outcome == :won(team)}

@@ -13,7 +13,7 @@ pub view NewGame(on.close) {
         <button
           class="plain captain"
           id="play-{captain.name}"
-          autofocus={captain == game.captain}
+          autofocus={game.players == :against(captain)}
           on.click={
             game.start(captain)
             on.close()

@@ -15,8 +15,9 @@ p { font-size: 0.88rem; line-height: 1.35 }
 .backs { display: flex; gap: 4px; height: 28px; margin: 0.2rem 0 }
 .backs span {
   width: 21px; border: 1.5px solid var(--ink); border-radius: 4px; animation: pop 0.4s;
-  background: repeating-linear-gradient(45deg, var(--rival) 0 4px, #6f99de 0 6px);
+  background: repeating-linear-gradient(45deg, var(--team) 0 4px, var(--stripe, #6f99de) 0 6px);
 }
+.team-you .backs { --stripe: #e5837b }
 
 .deck { display: grid; grid-auto-flow: column; grid-template: 1fr 1fr / repeat(9, 1fr); gap: 3px }
 .deck span {

@@ -1,26 +1,31 @@
-// What a careful player would jot down: the rival's hand, the unseen cards and the moves so far.
+// What a careful player would jot down: the closed hands, the unseen cards and the moves so far.
 import ./child_figure { CaptainPortrait }
 import ./family { Child, Team }
 import ./odds { Hunch }
-import ./rival { Captain }
+import ./players { Players }
 import ./scene { Holding, Scene }
 import ./words
 
-pub view Notebook(scene: Scene, captain: Captain, hunches: [Hunch]) {
+pub view Notebook(scene: Scene, players: Players, hunches: [Hunch]) {
   <aside aria-label="Notebook">
-    <RivalHand holding={scene.holding(:rival)} captain={captain} hunches={hunches}/>
-    <Deck scene={scene} captain={captain}/>
-    <Story scene={scene} captain={captain}/>
+    for team in Team.all.filter(team => team != scene.viewer) {
+      <ClosedHand team={team} holding={scene.holding(team)} players={players} hunches={hunches}/>
+    }
+    <Deck scene={scene} players={players}/>
+    <Story scene={scene} players={players}/>
   </aside>
 }
 
-view RivalHand(holding: Holding, captain: Captain, hunches: [Hunch]) {
+view ClosedHand(team: Team, holding: Holding, players: Players, hunches: [Hunch]) {
   children = holding.children.with_noun("child", "children")
 
-  <section class="rival">
-    <CaptainPortrait captain={captain}/>
+  <section class="team-{team.name}" class.rival={players is :against(_)}>
+    if players is :against(captain) { <CaptainPortrait captain={captain}/> }
     <div>
-      <h2>"Cousin {captain.title}"</h2>
+      <h2>
+        if players is :against(_) { "Cousin " }
+        {words.name_of(team, players)}
+      </h2>
       <div class="backs">
         for _ in 0..holding.children { <span></span> }
       </div>
@@ -30,7 +35,7 @@ view RivalHand(holding: Holding, captain: Captain, hunches: [Hunch]) {
   </section>
 }
 
-view Deck(scene: Scene, captain: Captain) {
+view Deck(scene: Scene, players: Players) {
   // The deck is one stop for Tab, and the arrows move within it.
   var current = Child.dot
 
@@ -56,7 +61,7 @@ view Deck(scene: Scene, captain: Captain) {
         <Chip
           child={child}
           owner={scene.owner_of(child)}
-          captain={captain}
+          players={players}
           id="chip-{child.name}"
           tabindex={if child == @current { 0 } else { -1 }}
           on.focus={@current = child}
@@ -67,14 +72,8 @@ view Deck(scene: Scene, captain: Captain) {
   </section>
 }
 
-view Chip(child: Child, owner: Team?, captain: Captain, ...span) {
-  whose = match owner {
-    some(:you) => "yours"
-    some(:rival) => "{captain.title}'s"
-    none => "unseen"
-  }
-
-  label = "{child.title} ({child.weight}) is {whose}"
+view Chip(child: Child, owner: Team?, players: Players, ...span) {
+  label = words.card_label(child, owner, players)
 
   <span
     class.unseen={owner is none}
@@ -89,7 +88,7 @@ view Chip(child: Child, owner: Team?, captain: Captain, ...span) {
   </span>
 }
 
-view Story(scene: Scene, captain: Captain) {
+view Story(scene: Scene, players: Players) {
   moves = scene.moves()
 
   <section class="story">
@@ -108,8 +107,8 @@ view Story(scene: Scene, captain: Captain) {
       }
       for move in moves.reversed() key move.rider.turn {
         <p class="move team-{move.rider.team.name}">
-          {words.seating(move, captain)}
-          if move.settles { " " <b>{words.ending(move.plank, captain)}</b> }
+          {words.seating(move, players)}
+          if move.settles { " " <b>{words.ending(move.plank, players)}</b> }
         </p>
       }
     </div>

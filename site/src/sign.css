@@ -18,6 +18,7 @@ h2 { color: var(--ink); font-size: 1.15rem }
 .meter { display: flex; height: 13px; overflow: hidden; border: 2px solid var(--ink); border-radius: 7px; background: white }
 .meter span { background: var(--team); transition: width 0.5s 0.25s }
 .meter .unknown { flex: 1; background: linear-gradient(90deg, #2b5fb888, transparent 80%) }
+.meter .unknown.red { background: linear-gradient(90deg, #c9352b88, transparent 80%) }
 
 .settled { background: color-mix(in srgb, var(--team, gray) 10%, var(--paper)); transition: background 0.4s var(--tip-delay) }
 .settled .standing { animation: pop 0.4s calc(var(--tip-delay) + 0.3s) backwards }

@@ -1,10 +1,10 @@
 // The board beside a seesaw, which adds up its lift and says how it ended.
 import ./family { Team }
-import ./rival { Captain }
+import ./players { Players }
 import ./sight { PlankSight }
 import ./words
 
-pub view Sign(plank: PlankSight, captain: Captain) {
+pub view Sign(plank: PlankSight, players: Players) {
   // The meter is full at the load, and makes room for any lift beyond that.
   scale = plank.uncle.load - min(plank.shortfall(), 0)
 
@@ -15,16 +15,18 @@ pub view Sign(plank: PlankSight, captain: Captain) {
     class.team-rival={plank.outcome == :won(:rival)}
   >
     <h2>"Uncle {plank.uncle.title}"</h2>
-    <p class="standing">{words.standing(plank, captain)}</p>
+    <p class="standing">{words.standing(plank, players)}</p>
     <div class="meter">
       for team in Team.all {
         <span class="team-{team.name}" style.width="{100 * plank.known_lift(team) / scale}%"></span>
       }
-      if plank.has_secrets(:rival) { <span class="unknown"></span> }
+      for team in Team.all.filter(team => plank.has_secrets(team)) {
+        <span class="unknown" class.red={team == :you}></span>
+      }
     </div>
     <p class="lifts">
       for team in Team.all {
-        <span class="team-{team.name}">{words.lift(plank, team, captain)}</span>
+        <span class="team-{team.name}">{words.lift(plank, team, players)}</span>
       }
     </p>
   </div>

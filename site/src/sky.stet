@@ -23,7 +23,7 @@ pub view Sky(children: view()) {
 
 view Score(team: Team) {
   <div class="score team-{team.name}">
-    <p>"{words.name_of(team, game.captain)} " <strong>"{game.picnic.score(team)}"</strong></p>
+    <p>"{words.name_of(team, game.players)} " <strong>"{game.picnic.score(team)}"</strong></p>
     <div class="trophies">
       for uncle in game.picnic.uncles_won(team) key uncle { <Trophy uncle={uncle}/> }
     </div>

@@ -3,6 +3,7 @@ import json
 import test_tabs { BrowserTab, css, open_blank_tab }
 import ./diary { Diary }
 import ./picnic { Step }
+import ./players { pair_of }
 import ./round { Move }
 
 // With this seed, you're dealt Dot 1, Kay 4, Remy 6, Hana 8, Hugo 8 and Theo 9.
@@ -19,6 +20,20 @@ pub fn open_diary(diary: Diary) -> BrowserTab {
 }
 
 pub fn open_after(moves: [Move]) -> BrowserTab { open_diary(diary_after(moves)) }
+
+// Ann is red, and is dealt what you'd be. Ben is blue.
+pub fn for_two(diary: Diary, red: Str = "Ann", blue: Str = "Ben") -> Diary {
+  Diary { ..diary, players: :between(pair_of(red, blue)), last_pair: pair_of(red, blue) }
+}
+
+pub fn open_for_two(moves: [Move]) -> BrowserTab { open_diary(for_two(diary_after(moves))) }
+
+// A plank's sign: how it stands, and then each team's lift.
+pub fn sign_of(tab: BrowserTab, plank: Int) -> List<Text> {
+  tab.texts(css("#plank-{plank} .standing, #plank-{plank} .lifts > *"))
+}
+
+pub fn deck_of(tab: BrowserTab) -> Text { tab.texts(css(".average")).join("") }
 
 pub fn hand_of(tab: BrowserTab) -> Text { tab.texts(css(".child-card .name")).join(" ") }
 

@@ -1,59 +1,76 @@
 // The sentences that the page says about the game.
-import ./family { Team, Uncle }
+import ./family { Child, Team, Uncle }
 import ./odds { Chance, Hunch }
 import ./picnic { Picnic }
 import ./plank { Outcome }
-import ./rival { Captain }
+import ./players { Players }
 import ./round { Move }
 import ./scene { SeenMove }
 import ./sight { PlankSight, Spotted }
 
-pub fn name_of(team: Team, captain: Captain) -> Text {
-  if team == :you { "You" } else { captain.title }
+pub fn name_of(team: Team, players: Players) -> Text {
+  match players {
+    :against(captain) => if team == :you { "You" } else { captain.title }
+    :between(pair) => pair.name_of(team)
+  }
 }
 
-pub fn seat_label(plank: PlankSight, seat: Int, captain: Captain) -> Text {
+// Whether the page calls this team "you". Two players both go by their names.
+fn is_addressed(team: Team, players: Players) -> Bool { team == :you and players is :against(_) }
+
+// As in "your Kay" or "Poppy's Dex".
+fn whose(team: Team, players: Players) -> Text {
+  if is_addressed(team, players) { "your" } else { "{name_of(team, players)}'s" }
+}
+
+pub fn card_label(child: Child, owner: Team?, players: Players) -> Text {
+  card = "{child.title} ({child.weight})"
+  team = owner else return "{card} is unseen"
+  if is_addressed(team, players) { "{card} is yours" } else { "{card} is {whose(team, players)}" }
+}
+
+pub fn seat_label(plank: PlankSight, seat: Int, players: Players) -> Text {
   place = "Uncle {plank.uncle.title}, seat {seat}"
   rider = plank.rider_in(seat) else return place
-  whose = if rider.team == :you { "your" } else { "{captain.title}'s" }
-  child = rider.child else return "{place}: {whose} hidden child"
-  "{place}: {whose} {child.title}, weight {child.weight}"
+  owner = whose(rider.team, players)
+  child = rider.child else return "{place}: {owner} hidden child"
+  "{place}: {owner} {child.title}, weight {child.weight}"
 }
 
-pub fn round_summary(picnic: Picnic, captain: Captain) -> Text {
-  (yours, rivals) = (picnic.round.score(:you), picnic.round.score(:rival))
+pub fn round_summary(picnic: Picnic, players: Players) -> Text {
+  scores = Team.all.map(team => "{name_of(team, players)} scored {picnic.round.score(team)}")
   has_run_out = picnic.round.planks.any(plank => plank.outcome == :open)
   reason = if has_run_out { ": both teams are out of children" } else { "" }
-  "{picnic.course.title} is over{reason}. You scored {yours}, and {captain.title} scored {rivals}."
+  "{picnic.course.title} is over{reason}. {scores.join(", and ")}."
 }
 
-pub fn lift(plank: PlankSight, team: Team, captain: Captain) -> Text {
-  (name, known) = (name_of(team, captain), plank.known_lift(team))
+pub fn lift(plank: PlankSight, team: Team, players: Players) -> Text {
+  (name, known) = (name_of(team, players), plank.known_lift(team))
   if not plank.has_secrets(team) { return "{name} {known}" }
   if known == 0 { "{name} ?" } else { "{name} {known} + ?" }
 }
 
-pub fn standing(plank: PlankSight, captain: Captain) -> Text {
+pub fn standing(plank: PlankSight, players: Players) -> Text {
   match plank.outcome {
     :open if plank.is_round_over => "Nobody lifted him."
-    :open if plank.has_secrets(:rival) => "Less than {plank.shortfall()} to go"
+    :open if Team.all.any(team => plank.has_secrets(team)) => "Less than {plank.shortfall()} to go"
     :open => "{plank.shortfall()} to go"
-    :won(team) => "{name_of(team, captain)} won him!"
+    :won(team) => "{name_of(team, players)} won him!"
     :tied => "A tie. Nobody wins."
     :stuck => "He won't budge."
   }
 }
 
-pub fn seating(move: SeenMove, captain: Captain) -> Text {
+pub fn seating(move: SeenMove, players: Players) -> Text {
   Spotted { team, seat, is_hidden, .. } = move.rider
-  who = "{name_of(team, captain)} {if is_hidden { "hid" } else { "sat" }}"
+  who = "{name_of(team, players)} {if is_hidden { "hid" } else { "sat" }}"
   place = "on {move.plank.uncle.title}'s plank"
   child = move.rider.child else return "{who} someone {place}, in seat {seat}."
   "{who} {child.title} {place}: {child.weight}×{seat}={child.weight * seat}."
 }
 
 // How a settled plank ended.
-pub fn ending(plank: PlankSight, captain: Captain) -> Text {
+pub fn ending(plank: PlankSight, players: Players) -> Text {
   uncle = plank.uncle.title
   if plank.outcome == :stuck {
     return "It's full, and {uncle} won't budge. Everyone goes back."
@@ -62,10 +79,10 @@ pub fn ending(plank: PlankSight, captain: Captain) -> Text {
   :won(winner) = plank.outcome else return "{uncle} rose on a tie. Everyone goes back."
   loser = winner.other()
   margin = "{plank.known_lift(winner)} to {plank.known_lift(loser)}"
-  verdict = "{name_of(winner, captain)} won {uncle}, {margin}."
+  verdict = "{name_of(winner, players)} won {uncle}, {margin}."
   returned = plank.riders.count(rider => rider.team == loser)
   if returned == 0 { return verdict }
-  "{verdict} {name_of(loser, captain)} got {returned.with_noun("child", "children")} back."
+  "{verdict} {name_of(loser, players)} got {returned.with_noun("child", "children")} back."
 }
 
 fn short_name(outcome: Outcome, viewer: Team) -> Str {
@@ -87,10 +104,10 @@ pub fn boast(hunch: Hunch) -> Text {
   "“Seat {hunch.seat} on {hunch.uncle.title}'s plank? About {hunch.weight}, I'd say.”"
 }
 
-pub fn verdict(picnic: Picnic, captain: Captain) -> Text {
+pub fn verdict(picnic: Picnic, players: Players) -> Text {
   match picnic.ahead() {
-    some(:you) => "You win the picnic!"
-    some(:rival) => "{captain.title} wins the picnic."
+    some(team) if is_addressed(team, players) => "You win the picnic!"
+    some(team) => "{name_of(team, players)} wins the picnic."
     none => "The picnic is a draw."
   }
 }
