@@ -75,7 +75,7 @@ fn is_over(selector: Str, point: dragging.Point) -> Bool {
 }
 
 pub view CarriedChild() {
-  if @drag.is_lifted and game.chosen is some(child) {
+  if @drag.is_lifted and game.chosen is some(child) and game.viewer is some(team) {
     <svg
       class="carried"
       viewBox="-40 -82 80 110"
@@ -83,7 +83,7 @@ pub view CarriedChild() {
       style.top="{@drag.pointer.y}px"
       aria-hidden="true"
     >
-      <CardFigure child={child} is_hidden={game.is_hiding}/>
+      <CardFigure child={child} team={team} is_hidden={game.is_hiding}/>
     </svg>
   }
 }

@@ -129,11 +129,11 @@ pub view BlanketFigure(team: Team, weight: Weight?) {
   </g>
 }
 
-// One of your own children, as they'd be played.
-pub view CardFigure(child: Child, is_hidden: Bool) {
+// A child in the viewer's hand, as they'd be played.
+pub view CardFigure(child: Child, team: Team, is_hidden: Bool) {
   if is_hidden {
-    <BlanketFigure team={:you} weight={child.weight}/>
+    <BlanketFigure team={team} weight={child.weight}/>
   } else {
-    <ChildFigure child={child} team={:you}/>
+    <ChildFigure child={child} team={team}/>
   }
 }

@@ -6,6 +6,7 @@ import ./diary { Bookmark, Diary }
 import ./estimate { Estimate }
 import ./family { Child, Team }
 import ./odds { Hunch }
+import ./passing { Opening }
 import ./picnic { Step }
 import ./plank { Seat }
 import ./rival { Captain }
@@ -22,8 +23,7 @@ pub const settling_time = 2600ms
 
 var first_seed = fresh_seed()
 
-live diary =
-  storage.slot("diary", Diary { seed: @first_seed }, on.outside_change: @shows_lost_save = false)
+live diary = storage.slot("diary", Diary { seed: @first_seed }, on.outside_change: catch_up())
 
 // Whether to say that this game was dealt because the saved one couldn't be read.
 pub var shows_lost_save = false
@@ -36,8 +36,10 @@ pub live is_under_way = not @diary.value.steps.is_empty() and not @is_over
 pub live mover = @picnic.round.mover()
 live bookmark = @diary.value.bookmark()
 
-// Whose side the page shows. It's none for the view that two players share.
-pub live viewer: Team? = if @players is :against(_) { :you } else { none }
+// This is never saved, so a reload or a new tab gives the view that two players share.
+var opened: Opening? = none
+
+pub live viewer = passing.viewer(@diary.value, @opened)
 pub live can_move = @viewer is not none and @viewer == @mover
 pub live scene = Scene(@picnic.round, @viewer)
 pub live blankets = @viewer.map(team => @scene.holding(team).blankets) else 0
@@ -72,6 +74,12 @@ task keep_first_deal {
   if @diary.found is none and not @diary.is_unreadable { @diary.set(@diary.value) }
 }
 
+// Another tab has changed the game.
+fn catch_up() {
+  @shows_lost_save = false
+  @opened = none
+}
+
 pub fn dismiss_lost_save() {
   @shows_lost_save = false
   Window.focus("hand")
@@ -80,6 +88,11 @@ pub fn dismiss_lost_save() {
 pub fn start(opponent: Captain) {
   seed = fresh_seed()
   @diary.change(it => it.start(seed, :against(opponent)))
+  start_turn_afresh()
+}
+
+pub fn open_view(team: Team) {
+  @opened = Opening { team, at: @bookmark }
   start_turn_afresh()
 }
 
@@ -92,13 +105,18 @@ pub fn seat_chosen(plank: PlankIndex, seat: Seat) {
   child = @chosen else return nudge("Pick a child from your hand first.")
   if not @scene.planks[plank].is_free(seat) { return nudge("That seat isn't free.") }
   sound.wake()
-  take_step(:play(Move { child, plank, seat, is_hidden: @is_hiding }))
+  move = Move { child, plank, seat, is_hidden: @is_hiding }
+
+  // This comes first, so that a move which finds that another tab got there leaves the view closed.
+  @opened = @opened.map(opening => opening.after_move())
+  take_step(:play(move))
   start_turn_afresh()
 }
 
 pub fn ask_grandma() {
+  team = @viewer else return
   if not @can_move { return }
-  move = think_for(:you, :vera)
+  move = think_for(team, :vera)
   @advice = (@bookmark, move)
   @picked = move.child
   @wants_blanket = move.is_hidden

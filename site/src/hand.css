@@ -29,13 +29,14 @@
 }
 
 svg { flex: 1; width: 100%; min-height: 0 }
-.corner { position: absolute; top: 1px; left: 5px; color: var(--you); font-size: 1.4em; font-weight: 800 }
+.corner { position: absolute; top: 1px; left: 5px; color: var(--team); font-size: 1.4em; font-weight: 800 }
 .child-card { position: relative; animation: deal 0.35s; cursor: grab; touch-action: none }
 .blanket-button { flex-basis: var(--card-height); margin-left: clamp(2px, 2vw, 24px); background: var(--paper) }
 .blanket-button:disabled { opacity: 1; filter: grayscale(1); color: var(--faint-ink); box-shadow: none }
 .blanket-button small { font-weight: 400; color: inherit }
 .cards [aria-pressed="true"] { --arms: -150deg; translate: 0 -7px; background: var(--sun) }
-.onward { height: auto; padding: 0.8rem 2rem; border: 2px solid var(--ink); box-shadow: 0 3px 0 var(--ink); font-size: 1.2rem; font-weight: 700 }
+.onward, .open { height: auto; padding: 0.8rem 2rem; border: 2px solid var(--ink); box-shadow: 0 3px 0 var(--ink); font-size: 1.2rem; font-weight: 700 }
+.open { background: var(--team); color: white }
 
 @media (hover: hover) {
   .child-card:hover { translate: 0 -7px }

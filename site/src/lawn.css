@@ -1,4 +1,5 @@
-.lawn { display: grid; align-content: space-evenly; min-width: 0; max-width: 100% }
+.lawn { --own: var(--you); --other: var(--rival); display: grid; align-content: space-evenly; min-width: 0; max-width: 100% }
+.blue-side { --own: var(--rival); --other: var(--you) }
 .plank { display: flex; align-items: center; justify-content: center; gap: 1.5rem; min-width: 0 }
 .ride { position: relative; width: var(--seesaw-width); container-type: inline-size }
 
@@ -14,7 +15,7 @@
   font-size: max(3.1cqw, 13px); font-weight: 800; transition: scale 0.12s, background 0.12s;
 }
 
-.marker.ready { border: 2px solid var(--you); background: var(--paper); color: var(--you) }
+.marker.ready { border: 2px solid var(--own); background: var(--paper); color: var(--own) }
 .marker.ready.aimed { scale: 1.25; background: var(--sun) }
 .marker.advised { background: var(--sun); box-shadow: 0 0 0 5px var(--paper) }
 .seat-button:focus-visible .marker { outline: 3px solid var(--ink); outline-offset: 2px }
@@ -26,7 +27,7 @@
   font-size: max(2.05cqw, 9px); font-weight: 800; line-height: 1.3; text-align: center; white-space: normal;
 }
 .good { background: var(--sun) }
-.bad { background: var(--rival); color: white }
+.bad { background: var(--other); color: white }
 
 @media (hover: hover) {
   .seat-button:enabled:hover .marker { scale: 1.18; background: var(--sun) }

@@ -38,3 +38,11 @@ pub fn deck_of(tab: BrowserTab) -> Text { tab.texts(css(".average")).join("") }
 pub fn hand_of(tab: BrowserTab) -> Text { tab.texts(css(".child-card .name")).join(" ") }
 
 pub fn prompt_of(tab: BrowserTab) -> Text { tab.texts(css(".prompt")).join("") }
+
+// The mover opens their view, unless it's open, and makes this move by keyboard.
+pub fn take_turn(tab: BrowserTab, move: Move) {
+  if tab.count(css(".open")) == 1 { tab.press_in(css(".open"), "enter") }
+  if move.is_hidden { tab.press("f") }
+  tab.press_in("{move.child.title}, weight {move.child.weight}", "enter")
+  tab.press_in(css("#seat-{move.plank}-{move.seat}"), "enter")
+}

@@ -117,10 +117,21 @@ pub fn advice(move: Move, uncle: Uncle) -> Text {
   "Grandma would {verb} {move.child.title} in seat {move.seat} of {uncle.title}'s plank."
 }
 
-pub fn invitation(is_first_move: Bool = false) -> Text {
+pub fn hand_label(viewer: Team?, players: Players) -> Text {
+  team = viewer else return "The picnic cloth"
+  if is_addressed(team, players) { "Your hand" } else { "{whose(team, players)} hand" }
+}
+
+pub fn playing_on(mover: Team, players: Players) -> Text {
+  verb = if is_addressed(mover.other(), players) { "have" } else { "has" }
+  "{name_of(mover.other(), players)} {verb} nobody left, so {name_of(mover, players)} plays on."
+}
+
+pub fn invitation(mover: Team, players: Players, is_first_move: Bool = false) -> Text {
   if is_first_move {
     return "Pick a child, and then a seat. Weight × seat lifts the uncle."
   }
 
-  "Your turn. Pick a child, and then a seat."
+  turn = if is_addressed(mover, players) { "Your turn" } else { "{whose(mover, players)} turn" }
+  "{turn}. Pick a child, and then a seat."
 }
