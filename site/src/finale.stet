@@ -8,7 +8,7 @@ import ./words
 
 pub view Finale(picnic: Picnic, players: Players, on.again, on.close) {
   <dialog.Dialog class="finale" aria-label="The result" on.close={on.close()}>
-    if picnic.ahead() == :you { <Confetti/> }
+    if picnic.ahead() is some(winner) and players.cheer_for(winner) { <Confetti/> }
     <h2>{words.verdict(picnic, players)}</h2>
     for team in Team.all {
       <section class="team-{team.name}">

@@ -2,9 +2,10 @@ import random
 import test_tabs { BrowserTab, css, open_tab, wait }
 import ./diary { Diary }
 import ./picnic { Step }
+import ./round { Move }
 import ./rounds { show }
 import ./sight { Sight }
-import ./tabs { hand_of, open_after, open_diary, prompt_of }
+import ./tabs { for_two, hand_of, open_after, open_diary, prompt_of }
 import ./rival { Captain }
 
 with test_tabs
@@ -124,6 +125,26 @@ test "level scores are a draw, which counts as played but not won" {
   tab.reload()
   tab.click("Another picnic")
   expect tab.texts(css("#play-poppy .record")) == ["You've won 0 of 1"]
+}
+
+fn ended_by(moves: [Move]) -> Diary {
+  var diary = one_move_from_a_draw()
+  for move in moves { diary.record(:play(move), diary.bookmark()) }
+  diary
+}
+
+test "either player's win gets confetti, but a draw and a rival's win get none" {
+  set_time_limit(120s)
+  blue_wins = ended_by([show(:mina, 1, 1), show(:remy, 1, 3)])
+  (diary, verdict, confetti) = [
+    (for_two(well_played()), "Ann wins the picnic.", 1),
+    (for_two(blue_wins), "Ben wins the picnic.", 1),
+    (blue_wins, "Poppy wins the picnic.", 0),
+    (for_two(ended_by([show(:kay, 1, 3)])), "The picnic is a draw.", 0),
+  ][each(0..4)]
+  tab = open_diary(diary)
+  wait(3s)
+  expect tab.texts(css(".finale h2")) == [verdict] and tab.count(css(".confetti")) == confetti
 }
 
 test "a new picnic in another tab takes the result away, and keeps the record" {

@@ -139,7 +139,7 @@ fn start_turn_afresh() {
 fn take_step(step: Step) {
   now = @bookmark
   @diary.change(it => it.record(step, now))
-  if @scene.moves().last() is some(move) { sound.play(tunes.tune_for(move)) }
+  if @scene.moves().last() is some(move) { sound.play(tunes.tune_for(move, @players)) }
 }
 
 task play_for_rival {

@@ -1,7 +1,6 @@
 import json
 import test_tabs { BrowserTab, css, open_tab, wait }
-import ./round { Move }
-import ./rounds { hide, show }
+import ./rounds { hide, show, until_ann_runs_out }
 import ./tabs {
   deck_of, diary_after, for_two, hand_of, open_for_two, prompt_of, sign_of, take_turn,
 }
@@ -82,15 +81,6 @@ test "Grandma advises whoever's view is open, and her advice goes with it" {
   tab.click("Ask Grandma")
   expect tab.has_text(css(".prompt"), tab.texts(css("[aria-pressed='true'] .name"))[0])
   expect tab.count(css(".advised")) == 1
-}
-
-// Ann has played her last child, and Ben holds Dex, Bea, Kit, Otto and Tess.
-pub fn until_ann_runs_out() -> List<Move> {
-  [
-    show(:dot, 2, 1), show(:dex, 2, 2), show(:theo, 2, 3), show(:bea, 2, 5), show(:hana, 2, 4),
-    show(:dex, 0, 1), show(:kay, 0, 2), show(:bea, 0, 3), show(:remy, 0, 5), show(:mina, 1, 1),
-    show(:hugo, 1, 2),
-  ]
 }
 
 test "a view stays while the other hand is empty, and goes when the round ends" {

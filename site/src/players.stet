@@ -7,6 +7,9 @@ import ./rival { Captain }
 pub type Players = against(Captain) | between(Pair)
 pub Players is Json
 
+// Whether a team's wins get the happy tune and the confetti.
+pub fn Players.cheer_for(self, team: Team) -> Bool { team == :you or self is :between(_) }
+
 const longest_name = 12
 
 // Red has the team that's yours against a rival, and blue has the rival's.
