@@ -9,6 +9,7 @@ import ./odds { Hunch }
 import ./passing { Opening }
 import ./picnic { Step }
 import ./plank { Seat }
+import ./players { Players }
 import ./rival { Captain }
 import ./round { Move, PlankIndex }
 import ./scene { Scene }
@@ -31,6 +32,8 @@ pub var shows_lost_save = false
 pub live players = @diary.value.players
 pub live picnic = @diary.value.picnic()
 pub live results = @diary.value.results
+pub live pair_results = @diary.value.pair_results
+pub live last_pair = @diary.value.last_pair
 pub live is_over = @picnic.is_over()
 pub live is_under_way = not @diary.value.steps.is_empty() and not @is_over
 pub live mover = @picnic.round.mover()
@@ -85,9 +88,9 @@ pub fn dismiss_lost_save() {
   Window.focus("hand")
 }
 
-pub fn start(opponent: Captain) {
+pub fn start(chosen_players: Players) {
   seed = fresh_seed()
-  @diary.change(it => it.start(seed, :against(opponent)))
+  @diary.change(it => it.start(seed, chosen_players))
   start_turn_afresh()
 }
 

@@ -1,7 +1,8 @@
-// The dialog that starts a picnic against the captain of your choice.
+// The dialog that starts a picnic against the captain of your choice, or between two players.
 import widgets/dialog
 import ./child_figure { CaptainPortrait }
 import ./game
+import ./players { Pair, cut_to_fit }
 import ./rival { Captain }
 
 pub view NewGame(on.close) {
@@ -15,7 +16,7 @@ pub view NewGame(on.close) {
           id="play-{captain.name}"
           autofocus={game.players == :against(captain)}
           on.click={
-            game.start(captain)
+            game.start(:against(captain))
             on.close()
           }
         >
@@ -27,9 +28,50 @@ pub view NewGame(on.close) {
           </span>
         </button>
       }
+      <TwoPlayers on.start={on.close()}/>
     </div>
     <footer><button on.click={on.close()}>"Cancel"</button></footer>
   </dialog.Dialog>
+}
+
+view TwoPlayers(on.start) {
+  // Red leads, so the last pair swap colors.
+  var red: Text = game.last_pair?.blue else ""
+  var blue: Text = game.last_pair?.red else ""
+  live pair = Pair.from_typed(@red, @blue)
+
+  fn start() {
+    game.start(:between(@pair else return))
+    on.start()
+  }
+
+  <form class="pair" aria-label="Two players" on.submit={start()}>
+    <strong>"Two players"</strong>
+    <NameField color="Red" name={edit @red} class="team-you"/>
+    <NameField color="Blue" name={edit @blue} class="team-rival"/>
+    <small class="tally" class.refusal={@pair is none} role="status">
+      if @pair is some(pair) { {record_of(pair)} } else { "Give the two players different names." }
+    </small>
+    <button class="primary" id="play-pair" autofocus={game.players is :between(_)}>"Start"</button>
+  </form>
+}
+
+view NameField(color: Str, edit name: Text, ...label) {
+  <label ...>
+    {color}
+    <input
+      value={@name}
+      placeholder={color}
+      autocomplete="off"
+      on.input={@name = cut_to_fit(value)}
+    />
+  </label>
+}
+
+fn record_of(pair: Pair) -> Text {
+  tally = pair.tally(game.pair_results)
+  if tally.red_wins + tally.blue_wins + tally.draws == 0 { return "Not played yet" }
+  "{pair.red} {tally.red_wins}, {pair.blue} {tally.blue_wins}, drawn {tally.draws}"
 }
 
 fn record_against(captain: Captain) -> Text {

@@ -25,8 +25,16 @@ pub fn Pair.from_typed(red: Str, blue: Str) -> Pair? {
   Pair { red: red_name, blue: blue_name }
 }
 
+// What a name's field keeps of this. The spaces at a name's ends don't count toward its length.
+pub fn cut_to_fit(typed: Str) -> Text {
+  name = unicode.trim(typed)
+  if unicode.grapheme_count(name) <= longest_name { return typed }
+  unicode.first_graphemes(name, longest_name)
+}
+
 fn tidy(typed: Str, if_blank: Str) -> Text {
-  name = unicode.trim(unicode.first_graphemes(unicode.trim(typed), longest_name))
+  kept = cut_to_fit(typed)
+  name = unicode.trim(kept)
   if name.is_empty() { if_blank } else { name }
 }
 

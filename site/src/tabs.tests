@@ -1,6 +1,6 @@
 // Helpers for page tests.
 import json
-import test_tabs { BrowserTab, css, open_blank_tab }
+import test_tabs { BrowserTab, css, open_blank_tab, role }
 import ./diary { Diary }
 import ./picnic { Step }
 import ./players { pair_of }
@@ -45,4 +45,9 @@ pub fn take_turn(tab: BrowserTab, move: Move) {
   if move.is_hidden { tab.press("f") }
   tab.press_in("{move.child.title}, weight {move.child.weight}", "enter")
   tab.press_in(css("#seat-{move.plank}-{move.seat}"), "enter")
+}
+
+pub fn type_names(tab: BrowserTab, red: Str, blue: Str) {
+  tab.type(role(:field, "Red"), red)
+  tab.type(role(:field, "Blue"), blue)
 }

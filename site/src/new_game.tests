@@ -1,0 +1,117 @@
+import json
+import random
+import test_tabs { BrowserTab, css, open_blank_tab, role, wait }
+import ./diary { Diary }
+import ./family { Team }
+import ./picnic { Step }
+import ./rounds { any_move, show }
+import ./tabs { hand_of, open_after, prompt_of, take_turn, type_names }
+
+with test_tabs
+
+fn names_of(tab: BrowserTab) -> List<Text> {
+  [tab.value(role(:field, "Red")), tab.value(role(:field, "Blue"))]
+}
+
+fn tally_of(tab: BrowserTab) -> Text { tab.texts(css(".tally")).join("") }
+
+test "names that match start nothing, and two blanks are Red and Blue" {
+  tab = open_after([show(:dot, 0, 1), show(:dex, 0, 2)])
+  under_way = tab.stored(:local, "diary")
+  tab.click("New game")
+  expect names_of(tab) == ["", ""] and tally_of(tab) == "Not played yet"
+  for (red, blue) in [(" ann ", "ANN"), ("blue", "")] {
+    type_names(tab, red, blue)
+    tab.click("Start")
+    expect tally_of(tab) == "Give the two players different names."
+    expect tab.stored(:local, "diary") == under_way and hand_of(tab) == "Kay Remy Hana Hugo Theo"
+  }
+
+  type_names(tab, "", " ")
+  tab.click("Start")
+  expect prompt_of(tab) == "Pass to Red." and tab.texts(css(".score p")) == ["Red 0", "Blue 0"]
+  expect tab.count(css("dialog, .rider, .child-card")) == 0
+}
+
+test "a field takes 12 characters, besides the spaces at its ends, and the names are saved" {
+  tab = open_after([])
+  tab.click("New game")
+  type_names(tab, "  Christabella", "Christopher Robin")
+  expect names_of(tab) == ["  Christabella", "Christopher "]
+  tab.press("enter")
+  tab.reload()
+  expect tab.texts(css(".score p")) == ["Christabella 0", "Christopher 0"]
+}
+
+fn saved_in(tab: BrowserTab) -> Diary { json.decode<Diary>(tab.stored(:local, "diary") else "") }
+
+// Plays the saved picnic so that this team wins. Just the last move is made on the page.
+fn win_for(tab: BrowserTab, winner: Team) {
+  saved = saved_in(tab)
+  var rng = random.new(1)
+  loop {
+    var picnic = saved.picnic(), steps = List<Step>()
+    while not picnic.is_over() {
+      step = any_move(picnic.round, edit rng).map(move => Step.play(move)) else Step.deal_again
+      steps.push(step)
+      picnic = picnic.after(step)
+    }
+
+    if picnic.ahead() == winner and steps.pop() is some(:play(last)) {
+      tab.store(:local, "diary", json.encode(Diary { ..saved, steps }))
+      wait(1s)
+      take_turn(tab, last)
+      return wait(3s)
+    }
+  }
+}
+
+// This is as the page wrote it before two people could play.
+const tea_with_felix = `{"seed":3,"captain":"felix","steps":[`
+  + `{"play":{"child":"hana","plank":1,"seat":4,"is_hidden":false}},`
+  + `{"play":{"child":"tess","plank":2,"seat":5,"is_hidden":false}},`
+  + `{"play":{"child":"theo","plank":2,"seat":4,"is_hidden":false}},`
+  + `{"play":{"child":"kit","plank":1,"seat":5,"is_hidden":false}},`
+  + `{"play":{"child":"hugo","plank":0,"seat":5,"is_hidden":false}},"deal_again",`
+  + `{"play":{"child":"hugo","plank":1,"seat":2,"is_hidden":false}}],`
+  + `"results":[{"captain":"poppy","winner":"you"}]}`
+
+test "an old save opens where it was, and a pair's record is kept apart from its rivals'" {
+  set_time_limit(120s)
+  tab = open_blank_tab()
+  tab.store(:local, "diary", tea_with_felix)
+  tab.visit("/")
+  expect tab.is_visible("Tea, round 2 of 3")
+    and tab.texts(css(".score p")) == ["You 90", "Felix 60"]
+  expect tab.texts(css(".move")) == ["Felix sat Hugo on Kofi's plank: 8×2=16."]
+
+  tab.click("New game")
+  type_names(tab, "Ann", "Ben")
+  tab.click("Start")
+  win_for(tab, :you)
+  tab.click("Play again")
+  expect names_of(tab) == ["Ben", "Ann"] and tally_of(tab) == "Ben 0, Ann 1, drawn 0"
+
+  tab.type(role(:field, "Red"), "BEN")
+  tab.click("Start")
+  win_for(tab, :you)
+  expect tab.texts(css(".finale h2")) == ["BEN wins the picnic."]
+  expect tab.count(css(".confetti")) == 1
+
+  tab.click("Play again")
+  tab.click("Start")
+  expect prompt_of(tab) == "Pass to Ann."
+  take_turn(tab, show(saved_in(tab).picnic().round.yours.hand[0], 2, 1))
+  tab.click("New game")
+  tab.click(css("#play-vera"))
+  expect tab.texts(css(".score p")) == ["You 0", "Vera 0"] and tab.count(css(".child-card")) == 6
+
+  tab.reload()
+  tab.click("New game")
+  expect names_of(tab) == ["BEN", "Ann"]
+  type_names(tab, "Ann", "Ben")
+  expect tally_of(tab) == "Ann 1, Ben 1, drawn 0"
+  type_names(tab, "Ann", "Cal")
+  expect tally_of(tab) == "Not played yet"
+  expect tab.texts(css(".record")) == ["You've won 1 of 1", "Not played yet", "Not played yet"]
+}
