@@ -1,0 +1,82 @@
+// A press that was meant for a seat, or for a button that deals, never opens a hand. Stet
+// drops the rest of a double press, and a held key's repeats, and these tests hold it to that.
+import test_tabs { BrowserTab, css, wait }
+import ./rounds { show, until_ann_runs_out }
+import ./tabs { hand_of, open_for_two, prompt_of }
+
+with test_tabs
+
+type Haste = double_click | double_tap | held_enter | held_space
+
+fn press_hastily(tab: BrowserTab, target: Str, haste: Haste) {
+  match haste {
+    :double_click => tab.double_click(target)
+    :double_tap => tap_twice(tab, target)
+    :held_enter => hold(tab, target, "enter")
+    :held_space => hold(tab, target, "space")
+  }
+
+  wait(1s)
+}
+
+// The second tap lands in the same place, on whatever is there by then.
+fn tap_twice(tab: BrowserTab, target: Str) {
+  box = tab.bounding_box(target)
+  tab.tap(target)
+  wait(150ms)
+  page = tab.bounding_box(css("body"))
+  tab.finger_down(css("body"), box.x + box.width / 2.0, box.y + box.height / 2.0 - page.y)
+  tab.finger_up()
+}
+
+fn hold(tab: BrowserTab, target: Str, key: Str) {
+  tab.focus(target)
+  tab.key_down(key)
+  for _ in 0..4 {
+    wait(500ms)
+    tab.key_repeat(key)
+  }
+
+  tab.key_up(key)
+}
+
+fn after_lunch() -> BrowserTab {
+  open_for_two(until_ann_runs_out() + [show(:dex, 1, 3), show(:tess, 1, 4)])
+}
+
+test "a hasty press on the button that deals leaves the hand closed, until it's asked for" {
+  set_time_limit(120s)
+  haste = Haste.all[each(0..4)]
+  tab = after_lunch()
+  press_hastily(tab, "On to tea", haste)
+  expect tab.is_visible("Tea, round 2 of 3")
+  expect prompt_of(tab) == "Pass to Ben." and hand_of(tab) == ""
+
+  if haste == :double_tap { tab.tap("I'm Ben") } else { tab.click("I'm Ben") }
+  expect tab.count(css(".child-card")) == 6
+}
+
+test "a hasty press on a seat makes one move, and leaves the next hand closed" {
+  set_time_limit(120s)
+  tab = open_for_two([])
+  tab.resize(375, 667)
+  tab.press_in("I'm Ann", "enter")
+  tab.press("9")
+  press_hastily(tab, "Uncle Gus, seat 1", Haste.all[each(0..4)])
+  expect tab.count(css(".rider")) == 1 and prompt_of(tab) == "Pass to Ben." and hand_of(tab) == ""
+}
+
+test "a hasty press on Start deals once, and leaves the hand closed" {
+  set_time_limit(120s)
+  tab = open_for_two([])
+  tab.press_in("New game", "enter")
+  press_hastily(tab, "Start", Haste.all[each(0..4)])
+  expect tab.count(css("dialog")) == 0 and prompt_of(tab) == "Pass to Ben." and hand_of(tab) == ""
+}
+
+test "a key that's held as a dialog gives the focus back doesn't open a hand" {
+  tab = open_for_two([])
+  tab.press_in("I'm Ann", "?")
+  hold(tab, "Got it", "enter")
+  expect tab.is_focused("I'm Ann") and hand_of(tab) == ""
+}
