@@ -18,6 +18,7 @@
 .marker.ready { border: 2px solid var(--own); background: var(--paper); color: var(--own) }
 .marker.ready.aimed { scale: 1.25; background: var(--sun) }
 .marker.advised { background: var(--sun); box-shadow: 0 0 0 5px var(--paper) }
+.seat-button:disabled .marker { transition: none }
 .seat-button:focus-visible .marker { outline: 3px solid var(--ink); outline-offset: 2px }
 
 /* A tag is as wide as its seat, and wraps if it has to, so it never meets the next seat's. */

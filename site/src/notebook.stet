@@ -11,7 +11,7 @@ pub view Notebook(scene: Scene, players: Players, hunches: [Hunch]) {
     for team in Team.all.filter(team => team != scene.viewer) {
       <ClosedHand team={team} holding={scene.holding(team)} players={players} hunches={hunches}/>
     }
-    <Deck scene={scene} players={players}/>
+    <Deck key={scene.viewer} scene={scene} players={players}/>
     <Story scene={scene} players={players}/>
   </aside>
 }

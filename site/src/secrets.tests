@@ -1,13 +1,13 @@
-// Whatever is on the page, it tells you nothing more about the rival's cards than the rules do.
+// Whatever is on the page, it tells nobody more about another's cards than the rules do.
 import random
-import test_tabs
+import test_tabs { css, role, wait }
 import ./diary { Diary }
-import ./family { Child }
+import ./family { Child, Team }
 import ./picnic { Picnic, Step }
 import ./round { Move }
-import ./rounds { after, any_move }
+import ./rounds { after, any_move, hide, show }
 import ./scene { Scene }
-import ./tabs { open_diary }
+import ./tabs { for_two, open_diary, open_for_two, take_turn }
 
 // These all deal you the same hand, and deal the rival different ones.
 const look_alike_seeds = [3, 40_850, 107_794, 171_251, 272_248, 273_474]
@@ -63,4 +63,100 @@ fn page_of(diary: Diary, picked: Child?) -> Text {
   screen = tab.screen()
   tab.close()
   screen
+}
+
+test "the shared view is the same whichever child has just been hidden" with test_tabs {
+  screens = [Child.theo, Child.dot].map(child => {
+    tab = open_for_two([])
+    take_turn(tab, hide(child, 2, 4))
+    wait(1m)
+    screen = tab.screen()
+    tab.close()
+    screen
+  })
+
+  expect screens[0] == screens[1] and screens[0].contains("Ann hid someone")
+}
+
+test "neither the shared view nor a player's own gives away another's secrets" with test_tabs {
+  set_time_limit(4m)
+  viewer: Team? = each(none, Team.you, Team.rival)
+  var rng = random.new(2), compared = 0
+  while compared < 10 {
+    seed = rng.below(1000)
+    var round = copy Picnic(seed).round, moves = List<Move>()
+    for _ in 0..rng.between(2, 12) {
+      move = any_move(round, edit rng) else break
+      moves.push(move)
+      round = after(round, [move])
+    }
+
+    if viewer is not none and round.mover() != viewer { continue }
+    real = Diary { seed, steps: moves.map(move => Step.play(move)) }
+    other = with_other_secrets(real, viewer, edit rng) else continue
+    expect page_for(other, viewer) == page_for(real, viewer)
+    compared += 1
+  }
+}
+
+// The same deal and seats, with other children under some blankets that the viewer can't see under.
+// Which children those are comes from the round itself, and not from what the page draws.
+fn with_other_secrets(real: Diary, viewer: Team?, edit rng: random.Rng) -> Diary? {
+  round = real.picnic().round
+  var other = copy real
+  for plank in round.planks.filter(plank => plank.outcome == :open and round.mover() is not none) {
+    for rider in plank.riders.filter(rider => rider.is_hidden and rider.team != viewer) {
+      :play(move) = real.steps[rider.turn] else panic("a rider comes from a move")
+      child = try rng.choice(round.side(rider.team).hand)
+      other.steps[rider.turn] = :play(Move { ..move, child })
+    }
+  }
+
+  swapped = other.picnic().round
+  ends_alike =
+    swapped.planks.map(plank => plank.outcome) == round.planks.map(plank => plank.outcome)
+  if other != real and swapped.moves_made == round.moves_made and ends_alike { other } else { none }
+}
+
+// The page, its faces and its meters. A player opens their view, and takes Grandma's advice.
+fn page_for(diary: Diary, viewer: Team?) -> Text {
+  tab = open_diary(for_two(diary))
+  if viewer is not none {
+    tab.press_in(css(".open"), "enter")
+    tab.press_in("Ask Grandma", "enter")
+  }
+
+  var page = tab.screen()
+  for at in 0..3 {
+    page.add(
+      "{tab.texts(css("#plank-{at} .ride")).join("")} {tab.count(css("#plank-{at} .worried"))}"
+    )
+    for team in Team.all {
+      page.add(tab.attribute(css("#plank-{at} .meter .team-{team.name}"), "style") else "")
+    }
+  }
+
+  tab.close()
+  page
+}
+
+// A test's browser skips to the end of a slide, so this can only see that it's turned off.
+test "a meter doesn't slide back from a hidden lift as the shared view returns" with test_tabs {
+  tab = open_for_two([hide(:theo, 2, 4), show(:dex, 0, 1)])
+  take_turn(tab, show(:dot, 1, 1))
+  expect tab.count(css(".meter.steady")) == 3
+  expect tab.attribute(css("#plank-2 .meter .team-you"), "style")?.contains(" 0%") == true
+}
+
+test "the deck doesn't remember which card a player was looking at" with test_tabs {
+  tab = open_for_two([])
+  tab.click("I'm Ann")
+  tab.focus(css("#chip-theo"))
+  tab.hover(css("#chip-theo"))
+  wait(1s)
+  expect tab.texts(role(:tooltip)) == ["Theo (9) is Ann's"]
+  for key in ["9", "f", "c", "4"] { tab.press(key) }
+  expect tab.count(css(".blanket")) == 1
+  expect not tab.texts(role(:tooltip)).has("Theo (9) is Ann's")
+  expect tab.attribute(css("#chip-theo"), "tabindex") == "-1"
 }

@@ -17,6 +17,9 @@ h2 { color: var(--ink); font-size: 1.15rem }
 
 .meter { display: flex; height: 13px; overflow: hidden; border: 2px solid var(--ink); border-radius: 7px; background: white }
 .meter span { background: var(--team); transition: width 0.5s 0.25s }
+
+/* As a player's own view closed, a meter that slid would still be showing their hidden lift. */
+.meter.steady span { transition: none }
 .meter .unknown { flex: 1; background: linear-gradient(90deg, #2b5fb888, transparent 80%) }
 .meter .unknown.red { background: linear-gradient(90deg, #c9352b88, transparent 80%) }
 

@@ -16,7 +16,7 @@ pub view Sign(plank: PlankSight, players: Players) {
   >
     <h2>"Uncle {plank.uncle.title}"</h2>
     <p class="standing">{words.standing(plank, players)}</p>
-    <div class="meter">
+    <div class="meter" class.steady={players is :between(_)}>
       for team in Team.all {
         <span class="team-{team.name}" style.width="{100 * plank.known_lift(team) / scale}%"></span>
       }
