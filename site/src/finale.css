@@ -1,5 +1,5 @@
 .finale { width: 42rem; max-width: calc(100vw - 1.5rem) }
-h2 { font-size: clamp(1.4rem, 5vw, 2rem); text-align: center }
+h2 { font-size: clamp(1.4rem, 5vw, 2rem); text-align: center; overflow-wrap: anywhere }
 
 section {
   display: flex; align-items: center; gap: 0.6rem; margin-top: 0.8rem; padding: 0.6rem 0.8rem;
@@ -7,6 +7,7 @@ section {
 }
 
 h3 { flex: none; width: 4.2rem; margin: 0; color: var(--team); font-family: var(--font-sans); text-align: center }
+h3 bdi { display: block; overflow-x: clip; text-overflow: ellipsis; white-space: nowrap }
 h3 strong { display: block; font-size: 2rem; font-weight: 800; line-height: 1.1 }
 .line-up { display: flex; flex: 1; flex-wrap: wrap; justify-content: center }
 figure { flex: 1 1 3.3rem; max-width: clamp(3.4rem, 15vw, 6rem); margin: 0 }

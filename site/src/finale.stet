@@ -12,7 +12,9 @@ pub view Finale(picnic: Picnic, players: Players, on.again, on.close) {
     <h2>{words.verdict(picnic, players)}</h2>
     for team in Team.all {
       <section class="team-{team.name}">
-        <h3>"{words.name_of(team, players)} " <strong>"{picnic.score(team)}"</strong></h3>
+        <h3>
+          <bdi>{words.name_of(team, players)}</bdi> " " <strong>"{picnic.score(team)}"</strong>
+        </h3>
         <div class="line-up">
           if picnic.uncles_won(team).is_empty() { <p>"Not a single uncle."</p> }
           for uncle in picnic.uncles_won(team) key uncle {

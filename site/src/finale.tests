@@ -191,7 +191,7 @@ test "with the scores at their widest, no words spill over at any width" {
   var too_narrow = List<Int>()
   for width in 321..1921 by 20 {
     tab.resize(width, 700)
-    if tab.overflows_horizontally(css("html, h1, .course, .score p, .tools, .sign p, aside")) {
+    if tab.overflows_horizontally(css("html, h1, .course, .score p, .tools, .sign p, bdi, aside")) {
       too_narrow.push(width)
     }
   }

@@ -12,7 +12,7 @@
 .prompt {
   margin: -1.1rem 0 0.75rem; padding: 0.35rem 1.1rem; border-radius: 1.1rem;
   background: var(--ink); color: var(--paper); font-size: 1rem; font-weight: 700; line-height: 1.35;
-  text-align: center;
+  text-align: center; overflow-wrap: anywhere;
 }
 
 .cards {
@@ -36,7 +36,7 @@ svg { flex: 1; width: 100%; min-height: 0 }
 .blanket-button small { font-weight: 400; color: inherit }
 .cards [aria-pressed="true"] { --arms: -150deg; translate: 0 -7px; background: var(--sun) }
 .onward, .open { height: auto; padding: 0.8rem 2rem; border: 2px solid var(--ink); box-shadow: 0 3px 0 var(--ink); font-size: 1.2rem; font-weight: 700 }
-.open { background: var(--team); color: white }
+.open { display: block; min-width: 0; flex: 0 1 auto; overflow: hidden; text-overflow: ellipsis; background: var(--team); color: white }
 
 @media (hover: hover) {
   .child-card:hover { translate: 0 -7px }
@@ -49,7 +49,9 @@ svg { flex: 1; width: 100%; min-height: 0 }
 }
 
 @media (max-width: 440px) {
-  .cloth { padding-bottom: 0.4rem }
+  /* If long names take the prompt past two lines, the hand gives up the room, and not the planks. */
+  .cloth { grid-template-rows: auto minmax(0, auto); max-height: calc(var(--card-height) + 42px); padding-bottom: 0.4rem }
+  .cards { max-height: 100% }
   .prompt { margin-bottom: 0.55rem; padding: 0.3rem 0.8rem; line-height: 1.2 }
 }
 

@@ -11,6 +11,10 @@ p { font-size: 0.88rem; line-height: 1.35 }
 .holding, .average { color: var(--faint-ink) }
 
 .rival { display: grid; grid-template-columns: 4.2rem 1fr; align-items: center; gap: 0.3rem 0.8rem }
+.player > div { display: grid; grid-template-columns: minmax(0, 1fr) auto; align-items: center; gap: 0 0.5rem }
+.player h2 { overflow-x: clip; text-overflow: ellipsis; white-space: nowrap }
+.player .backs { margin: 0 }
+.player .holding { grid-column: 1 / -1 }
 .boast { grid-column: 1 / -1; color: var(--rival); font-size: 0.82rem; font-style: italic }
 .backs { display: flex; gap: 4px; height: 28px; margin: 0.2rem 0 }
 .backs span {

@@ -19,7 +19,11 @@ pub view Notebook(scene: Scene, players: Players, hunches: [Hunch]) {
 view ClosedHand(team: Team, holding: Holding, players: Players, hunches: [Hunch]) {
   children = holding.children.with_noun("child", "children")
 
-  <section class="team-{team.name}" class.rival={players is :against(_)}>
+  <section
+    class="team-{team.name}"
+    class.rival={players is :against(_)}
+    class.player={players is :between(_)}
+  >
     if players is :against(captain) { <CaptainPortrait captain={captain}/> }
     <div>
       <h2>

@@ -3,13 +3,14 @@ import random
 import test_tabs { BoundingBox, BrowserTab, css, wait }
 import ./diary { Diary }
 import ./estimate { Estimate }
-import ./family { Child }
+import ./family { Child, Team }
 import ./odds
 import ./picnic { Picnic, Step }
 import ./round { Move }
 import ./rounds { any_move, hide, show }
+import ./scene { Scene }
 import ./sight { Sight }
-import ./tabs { diary_after, open_diary }
+import ./tabs { diary_after, for_two, open_diary, prompt_of }
 
 with test_tabs
 
@@ -144,5 +145,92 @@ test "in any other window, the tags are apart and scrolling brings each into vie
       tag = tab.bounding_boxes(css(".chance"))[at]
       expect is_within(tag, width, 0.0, tab.bounding_box(css(".prompt")).y)
     }
+  }
+}
+
+// The first moment in some random picnics, between the widest names, that's like this.
+fn first_moment(is_wanted: fn(Picnic) -> Bool) -> Diary {
+  var rng = random.new(1)
+  loop {
+    seed = rng.below(1_000_000)
+    var picnic = Picnic(seed), steps = List<Step>()
+    while not picnic.is_over() {
+      has_long_scores = Team.all.all(team => picnic.score(team) >= 100)
+      if has_long_scores and is_wanted(picnic) {
+        return for_two(Diary { seed, steps }, "W".repeat(12), "M".repeat(12))
+      }
+
+      step = any_move(picnic.round, edit rng).map(move => Step.play(move)) else Step.deal_again
+      steps.push(step)
+      picnic = picnic.after(step)
+    }
+  }
+}
+
+// One plank is won, and on another both teams have ten or more in view, and a blanket.
+fn has_full_signs(picnic: Picnic) -> Bool {
+  planks = Scene(picnic.round, none).planks
+  planks.any(plank => plank.outcome is :won(_))
+    and planks.any(
+      plank => Team.all.all(team => plank.known_lift(team) >= 10 and plank.has_secrets(team))
+    )
+}
+
+// What follows a name is whole, and inside its score or its sign.
+fn expect_numbers_whole(tab: BrowserTab, width: Int) {
+  expect not tab.overflows_horizontally(
+    css("html, h1, .course, .score p, .sign, .named, .fact, aside")
+  )
+  boxes = tab.bounding_boxes(css("h1, .course, .tools, .score p, .sign h2, .standing, .lifts > *"))
+  for at, box in boxes {
+    expect box.x >= 0.0 and box.x + box.width <= F64(width)
+    expect not boxes[..at].any(other => other.overlaps(box))
+  }
+}
+
+fn expect_fit_on_phones(tab: BrowserTab) {
+  for (width, height) in upright_phones {
+    expect_all_in_view(tab, width, height)
+    expect_numbers_whole(tab, width)
+  }
+}
+
+test "with the widest names, a phone shows every plank, tag and number, in both views" {
+  set_time_limit(4m)
+  diary = first_moment(has_full_signs)
+  tab = open_diary(diary)
+  tab.set_reduced_motion(true)
+  expect_fit_on_phones(tab)
+  tab.click(css(".open"))
+  expect_fit_on_phones(tab)
+  tab.click(css(".child-card:nth-last-child(2)"))
+  expect tab.count(css(".chance")) > 0
+  expect_fit_on_phones(tab)
+}
+
+test "the widest names don't push the longest prompts over a plank" {
+  set_time_limit(4m)
+  has_run_out = each(true, false)
+  tab = open_diary(first_moment(picnic => {
+    is_open = picnic.round.planks.any(plank => plank.outcome == :open)
+    last_mover = Scene(picnic.round, none).moves().last()?.rider.team
+    is_open
+      and picnic.round.mover() == (if has_run_out { none } else { last_mover else Team.you })
+      and last_mover is not none
+  }))
+
+  tab.set_reduced_motion(true)
+  if not has_run_out { tab.click(css(".open")) }
+  expect prompt_of(tab).contains(if has_run_out { "out of children" } else { "plays on" })
+  expect_fit_on_phones(tab)
+}
+
+test "with the widest names, no number is cut off at any width" {
+  set_time_limit(4m)
+  tab = open_diary(first_moment(has_full_signs))
+  tab.set_reduced_motion(true)
+  for width in [321, 361, 441, 641, 801, 1001, 1021, 1261, 1401, 1920] {
+    tab.resize(width, 700)
+    expect_numbers_whole(tab, width)
   }
 }

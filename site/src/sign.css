@@ -1,5 +1,6 @@
 .sign {
-  position: relative; display: grid; gap: 0.35rem; flex: none; width: 12.5rem; padding: 0.6rem 0.8rem;
+  position: relative; display: grid; grid-template-columns: minmax(0, 1fr); gap: 0.35rem;
+  flex: none; width: 12.5rem; padding: 0.6rem 0.8rem;
   border: 2px solid var(--ink); border-radius: 10px; background: var(--paper); rotate: -1deg;
 }
 
@@ -12,7 +13,10 @@
 h2, p { margin: 0; line-height: 1.2 }
 h2 { color: var(--ink); font-size: 1.15rem }
 .standing { color: var(--team, var(--ink)); font-size: 0.95rem; font-weight: 700 }
-.lifts { display: flex; justify-content: space-between; gap: 0.6rem; font-size: 0.88rem; font-weight: 700; white-space: nowrap }
+.lifts {
+  display: grid; grid-template-columns: repeat(2, minmax(0, auto)); justify-content: space-between; gap: 0.6rem;
+  font-size: 0.88rem; font-weight: 700;
+}
 .lifts span { color: var(--team) }
 
 .meter { display: flex; height: 13px; overflow: hidden; border: 2px solid var(--ink); border-radius: 7px; background: white }
@@ -27,10 +31,10 @@ h2 { color: var(--ink); font-size: 1.15rem }
 .settled .standing { animation: pop 0.4s calc(var(--tip-delay) + 0.3s) backwards }
 
 @media (max-width: 640px) {
-  .sign { grid-template-columns: 1fr auto; align-items: center; gap: 0 0.7rem; width: auto; padding: 0.15rem 0.6rem; rotate: none }
+  .sign { grid-template-columns: 1fr minmax(0, auto); align-items: center; gap: 0 0.7rem; width: auto; padding: 0.15rem 0.6rem; rotate: none }
   .sign::after { content: none }
-  h2 { font-size: 0.9rem }
-  .standing, .lifts { font-size: 0.78rem; justify-self: end }
+  h2 { font-size: 0.9rem; white-space: nowrap }
+  .standing, .lifts { max-width: 100%; font-size: 0.78rem; justify-self: end }
   .meter { height: 10px }
 }
 

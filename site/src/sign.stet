@@ -1,5 +1,6 @@
 // The board beside a seesaw, which adds up its lift and says how it ended.
 import ./family { Team }
+import ./named { Named }
 import ./players { Players }
 import ./sight { PlankSight }
 import ./words
@@ -15,7 +16,13 @@ pub view Sign(plank: PlankSight, players: Players) {
     class.team-rival={plank.outcome == :won(:rival)}
   >
     <h2>"Uncle {plank.uncle.title}"</h2>
-    <p class="standing">{words.standing(plank, players)}</p>
+    <p class="standing">
+      if plank.outcome is :won(team) {
+        <Named team={team} players={players}>{words.standing(plank)}</Named>
+      } else {
+        {words.standing(plank)}
+      }
+    </p>
     <div class="meter" class.steady={players is :between(_)}>
       for team in Team.all {
         <span class="team-{team.name}" style.width="{100 * plank.known_lift(team) / scale}%"></span>
@@ -26,7 +33,9 @@ pub view Sign(plank: PlankSight, players: Players) {
     </div>
     <p class="lifts">
       for team in Team.all {
-        <span class="team-{team.name}">{words.lift(plank, team, players)}</span>
+        <span class="team-{team.name}">
+          <Named team={team} players={players}>{words.lift(plank, team)}</Named>
+        </span>
       }
     </p>
   </div>

@@ -1,6 +1,7 @@
 .sky {
   position: relative; isolation: isolate;
-  display: grid; grid-template-columns: 1fr auto 1fr; align-items: center; gap: 0 1rem;
+  display: grid; grid-template-columns: minmax(max-content, 1fr) minmax(0, auto) minmax(max-content, 1fr);
+  align-items: center; gap: 0 1rem;
   min-height: 90px; padding: 14px 1.5rem 8px; background-color: #b7e4f7;
   background-image: linear-gradient(transparent, #fff6d8cc); transition: background-color 2s;
 }
@@ -27,11 +28,11 @@ hgroup { display: block }
 h1 { font-size: 1.7rem; font-weight: 800 }
 .course { font-size: 0.9rem; font-weight: 700 }
 
-.scores { display: grid; grid-template-columns: 1fr 1fr; gap: 0.5rem }
+.scores { --name-width: 7em; display: grid; grid-template-columns: repeat(2, minmax(0, 1fr)); gap: 0.5rem }
 .score, .trophies { display: flex; align-items: center }
 .score.team-you { flex-direction: row-reverse }
 .score p {
-  padding: 0.25rem 0.9rem; border: 2px solid var(--ink); border-radius: 12px;
+  min-width: 0; padding: 0.25rem 0.9rem; border: 2px solid var(--ink); border-radius: 12px;
   background: var(--team); color: white; box-shadow: 0 3px 0 var(--ink); font-weight: 700;
 }
 .score strong { margin-left: 0.2rem; font-size: 1.6rem; font-weight: 800 }
@@ -45,13 +46,19 @@ h1 { font-size: 1.7rem; font-weight: 800 }
 }
 
 @media (max-width: 800px) {
-  .sky { grid-template-columns: 1fr auto; gap: 0.2rem 0; padding: 18px 0.6rem 10px }
+  .sky { grid-template-columns: max-content minmax(0, 1fr) max-content; gap: 0.2rem 0; padding: 18px 0.6rem 10px }
   hgroup { display: contents }
-  h1 { font-size: min(5.2vw, 1.5rem) }
+  h1 { grid-column: 1 / 3; font-size: min(5.2vw, 1.5rem) }
   .course, .scores { grid-row: 2 }
-  .course { font-size: 0.8rem }
+  .course { grid-column: 1; margin-right: clamp(0px, 100vw - 340px, 0.3rem); font-size: 0.8rem }
   .tools { gap: 0.25rem }
-  .scores { display: flex; justify-self: end; gap: 0.3rem }
+
+  /* Long names may take all that the course leaves of its row. */
+  .scores {
+    grid-column: 2 / -1; grid-template-columns: repeat(2, minmax(0, auto)); justify-self: end; gap: 0.3rem;
+    max-width: 100%;
+  }
+
   .score p { padding: 0.1rem 0.5rem; border-radius: 9px; box-shadow: none; font-size: 0.8rem }
   .score strong { font-size: 1.05rem }
 }

@@ -1,9 +1,9 @@
 // The top of the page: the title, the score, and a sky that darkens as the day goes on.
 import ./family { Team, Uncle }
 import ./game
+import ./named { Named }
 import ./picnic { Course }
 import ./uncle_figure { UncleHead }
-import ./words
 
 pub view Sky(children: view()) {
   course = game.picnic.course
@@ -23,7 +23,9 @@ pub view Sky(children: view()) {
 
 view Score(team: Team) {
   <div class="score team-{team.name}">
-    <p>"{words.name_of(team, game.players)} " <strong>"{game.picnic.score(team)}"</strong></p>
+    <p>
+      <Named team={team} players={game.players}><strong>"{game.picnic.score(team)}"</strong></Named>
+    </p>
     <div class="trophies">
       for uncle in game.picnic.uncles_won(team) key uncle { <Trophy uncle={uncle}/> }
     </div>

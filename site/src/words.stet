@@ -44,18 +44,19 @@ pub fn round_summary(picnic: Picnic, players: Players) -> Text {
   "{picnic.course.title} is over{reason}. {scores.join(", and ")}."
 }
 
-pub fn lift(plank: PlankSight, team: Team, players: Players) -> Text {
-  (name, known) = (name_of(team, players), plank.known_lift(team))
-  if not plank.has_secrets(team) { return "{name} {known}" }
-  if known == 0 { "{name} ?" } else { "{name} {known} + ?" }
+pub fn lift(plank: PlankSight, team: Team) -> Text {
+  known = plank.known_lift(team)
+  if not plank.has_secrets(team) { return "{known}" }
+  if known == 0 { "?" } else { "{known} + ?" }
 }
 
-pub fn standing(plank: PlankSight, players: Players) -> Text {
+// If the uncle has been won, the winner's name goes before this.
+pub fn standing(plank: PlankSight) -> Text {
   match plank.outcome {
     :open if plank.is_round_over => "Nobody lifted him."
     :open if Team.all.any(team => plank.has_secrets(team)) => "Less than {plank.shortfall()} to go"
     :open => "{plank.shortfall()} to go"
-    :won(team) => "{name_of(team, players)} won him!"
+    :won(_) => "won him!"
     :tied => "A tie. Nobody wins."
     :stuck => "He won't budge."
   }
