@@ -11,8 +11,8 @@ goes. The team that supplied more scores his load, and the other gets its childr
 Pick a child and then a seat, or drag one to the other. **Face down** hides the next child under a
 blanket. On a keyboard, `7` picks a child of weight 7, `F` hides them, and `A` then `5` takes the
 top plank's fifth seat, if you type the two without a pause. Tab reaches everything too, and the
-arrows move through the deck. **Ask Grandma** suggests a move, and **New game** offers three rivals.
-The game is saved in the browser as you play.
+arrows move through the deck. **Ask Grandma** suggests a move, and **New game** offers three rivals,
+or [two players](#two-players) on one device. The game is saved in the browser as you play.
 
 The page is HTML and SVG, written in Stet. Stet's pages are experimental, and this one has only been
 tried in Chromium.

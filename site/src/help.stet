@@ -45,6 +45,12 @@ pub view Help(on.close) {
       " A tag with “may” depends on who's under your rival's blanket, and doesn't say how likely it is."
       " One without “may” always comes true."
     </p>
+    <p>
+      <b>"Two players"</b>
+      " can share one device: choose that in New game, and give red and blue a name each."
+      " Between turns, the page shows only what you both know. Pass it over, look away, and let the next player press the button with their name to see their hand."
+      " Their move hides it again, unless the other hand is empty. The rules are the same, but the page makes no moves and no guesses."
+    </p>
     <details>
       <summary>"Keyboard"</summary>
       <shortcuts.Sheet commands={keys.examples()}/>

@@ -54,3 +54,14 @@ test "a round that runs out of children takes both teams' blankets off" {
   expect prompt_of(tab)
     == "Lunch is over: both teams are out of children. Ann scored 0, and Ben scored 0."
 }
+
+test "the rules explain two players" {
+  tab = open_for_two([])
+  tab.click("Rules")
+  expect tab.has_text(css(".help"), "Two players can share one device")
+}
+
+test "clicking at random breaks nothing" {
+  set_time_limit(120s)
+  open_for_two([]).run_random_steps(100)
+}
