@@ -2,7 +2,7 @@
 // drops the rest of a double press, and a held key's repeats, and these tests hold it to that.
 import test_tabs { BrowserTab, css, wait }
 import ./rounds { show, until_ann_runs_out }
-import ./tabs { hand_of, open_for_two, prompt_of }
+import ./tabs { hand_of, open_for_two, prompt_of, type_names }
 
 with test_tabs
 
@@ -69,9 +69,19 @@ test "a hasty press on a seat makes one move, and leaves the next hand closed" {
 test "a hasty press on Start deals once, and leaves the hand closed" {
   set_time_limit(120s)
   tab = open_for_two([])
+  tab.resize(375, 620)
   tab.press_in("New game", "enter")
+
+  // In this window, a long name brings its button under the middle of Start.
+  name = "W".repeat(12)
+  type_names(tab, name, "Ben")
+  wait(1s)
+  start = tab.bounding_box("Start")
   press_hastily(tab, "Start", Haste.all[each(0..4)])
-  expect tab.count(css("dialog")) == 0 and prompt_of(tab) == "Pass to Ben." and hand_of(tab) == ""
+  expect tab.count(css("dialog")) == 0
+    and prompt_of(tab) == "Pass to {name}."
+    and hand_of(tab) == ""
+  expect tab.bounding_box(css(".open")).overlaps(start)
 }
 
 test "a key that's held as a dialog gives the focus back doesn't open a hand" {
