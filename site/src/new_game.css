@@ -16,5 +16,5 @@ strong { font-family: var(--font-heading); font-size: 1.1rem }
 .pair label { gap: 0.1rem; margin: 0; color: var(--team); font-weight: 700 }
 .pair input { width: 100%; min-width: 0; border: 2px solid var(--team) }
 .pair button { justify-self: end }
-.tally { overflow-wrap: anywhere }
+.pair .tally { margin: 0; overflow-wrap: anywhere }
 .refusal { color: var(--you); font-weight: 700 }

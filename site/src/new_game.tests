@@ -43,6 +43,16 @@ test "a field takes 12 characters, besides the spaces at its ends, and the names
   expect tab.texts(css(".score p")) == ["Christabella 0", "Christopher 0"]
 }
 
+test "the dialog's words stay clear of its fields on a phone" {
+  tab = open_after([])
+  tab.resize(375, 667)
+  tab.click("New game")
+  type_names(tab, "ann", "ANN")
+  refusal = tab.bounding_box(css(".tally"))
+  expect not tab.bounding_boxes(css(".pair input, .pair button")).any(box => box.overlaps(refusal))
+  expect not tab.overflows_horizontally(css("dialog"))
+}
+
 fn saved_in(tab: BrowserTab) -> Diary { json.decode<Diary>(tab.stored(:local, "diary") else "") }
 
 // Plays the saved picnic so that this team wins. Just the last move is made on the page.
