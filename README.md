@@ -75,10 +75,12 @@ And this is how it goes:
 
 - **A name** has up to 12 characters, and loses any spaces at its ends. A blank one becomes "Red" or
   "Blue". Names that match, ignoring case, start nothing. New game offers the last pair's names with
-  their colors swapped, even if they didn't finish or a rival has been played since.
+  their colors swapped, even if they didn't finish or a rival has been played since. A field takes
+  no thirteenth character, and a letter with its accents, or an emoji, counts as one.
 - **The shared view** comes before each turn, and is what an onlooker would know. Every blanket says
   "?", the deck marks only the children whom both have seen this round, and the notebook says how
   many children and blankets each player holds. Nobody can be picked, and Grandma can't be asked.
+  The signs' meters don't slide, since one that did would still be showing a hidden lift.
 - **A player's own view** opens only by the button with their name, as in "I'm Ben". It's what you'd
   see against a rival, from their side and in their color. "Win" means that they win, and Grandma
   sees only what they do.
@@ -94,6 +96,8 @@ And this is how it goes:
   Poppy, Felix or Vera, and leaves out a picnic that was abandoned.
 - What's promised for a phone holds in both views. A long name may be cut short with "…", but never
   a number.
+- The game is saved with its names, and older saves still open. An older page can't read the new
+  save, so it can't take a pair's picnic for one against a rival.
 
 ## What's proved
 
@@ -124,7 +128,8 @@ And this is how it goes:
 - A score is the sum of the loads that a team has won, and never falls. The higher one wins.
 - The diary writes down a step just when the rules allow it and the game hasn't moved on since it
   was chosen. It then reads back as the same picnic, one step on. The step that ends a picnic adds
-  its result, once, and a new game keeps the results.
+  its result, once, for the rival or the pair who played it and nobody else. A new game keeps the
+  results.
 
 **What a team knows** (sight.stet, suspects.stet, estimate.stet, odds.stet)
 
@@ -140,8 +145,23 @@ And this is how it goes:
 - A hidden child's estimated weight is its average over the guesses, to the nearest whole number.
 - A move has a tag for each ending that some guess allows, in order, and for no other. A tag is sure
   just if no guess ends another way or leaves the plank open.
-- In any picnic that can be reached, a sure tag comes true, and your move never settles a plank in a
-  way that it had no tag for. That a sure tag is the one without "may" is only tested.
+- In any picnic that can be reached, a sure tag comes true, and a move never settles a plank in a
+  way that it had no tag for. That holds for either team. That a sure tag is the one without "may",
+  and that "win" means the viewer's win, are only tested.
+
+**Two players** (scene.stet, passing.stet, players.stet, tunes.stet)
+
+- The scene that the page draws from has the viewer's hand, how many children and blankets each team
+  holds, and the planks as the viewer sees them. An onlooker has no hand, and sees under no blanket
+  that's still on.
+- A scene is the same whichever children are in any hand but the viewer's. Until the round is over,
+  it's also the same whoever is under any blanket but the viewer's.
+- A player is the viewer just if it's their turn, and their view was opened for that moment of that
+  game. What opens it, and what carries it over to a second move in a row, are only tested.
+- Between two players, a hidden child's move has the same notes whoever the child is, if it does the
+  same to its plank.
+- A pair's two names differ by more than case. Their record counts each result of those two names
+  once, whatever their case or colors, and no other. Each win goes to the name that won it.
 
 ### Where the proofs stop
 
@@ -166,14 +186,20 @@ And this is how it goes:
   the rivals make legal moves, and that each usually beats the one before.
 - That the deck has two children of each weight, that each child is dealt to each team about as
   often, and which loads each course has.
-- That the whole page is the same whichever secret cards the rival has.
+- That the whole page is the same whichever secret cards the rival has. That the shared view, and a
+  player's own with Grandma's advice, are the same whoever is under the blankets that they hide.
+- How names are trimmed and cut, what New game offers, and that an older save opens as it was.
+- Passing the device: the button, a view that stays, nothing carrying over, other tabs, double
+  clicks, double taps and held keys. It's Stet that drops the rest of a double press.
 - What the page shows: the signs, the tags, the notebook, a skipped turn, the blankets coming off
   when a round runs out of children, a win, a loss and a draw, and the notice of a lost save.
-- Its fit in windows from 320 to 1920 pixels wide, and that every tag can be seen on a phone.
+- Its fit in windows from 320 to 1920 pixels wide, and that every tag can be seen on a phone, with
+  the widest names too.
 - Clicks, keys, where Tab goes, dragging by mouse and finger, reloading, two tabs at once, a tab
   that's out of date, and storage that's full or damaged.
 
 The notes of the tunes are tested, but how they sound isn't, and nor is the timing of the animations.
+So it was only seen by hand that no animation goes on showing a secret once a player's view closes.
 
 ## The code
 
@@ -183,8 +209,9 @@ It's all in site/src.
 |-|-|
 | family, plank, round, picnic | The rules |
 | sight, suspects, estimate, odds, rival | What a team knows, and how the rival chooses |
+| players, scene, passing | Who is playing, what the page may show, and to whom |
 | diary, game | The saved game, and the page's state |
-| app, sky, lawn, sign, hand, notebook, help, new_game, finale, lost_save | The views |
+| app, sky, lawn, sign, hand, notebook, help, new_game, finale, lost_save, named | The views |
 | seesaw, child_figure, uncle_figure | The drawings |
 | carrying, keys, words, tunes, sound | Dragging, shortcuts, sentences and sounds |
 | proofs/round, proofs/estimate | Lemmas, which are never built into the page |

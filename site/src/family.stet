@@ -1,6 +1,7 @@
 // Everyone who came to the picnic.
 import json { Json }
 
+// Between two players, `you` is red and `rival` is blue.
 pub type Team = you | rival
 pub Team is Json
 

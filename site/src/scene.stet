@@ -1,5 +1,5 @@
-// What the page draws of a round, for a player or for an onlooker. The views have nothing else to
-// go on, so they can't give away a hand, or what's under a blanket.
+// What the page draws of a round, for a player or for an onlooker. What's drawn from a Scene can't
+// give away a hand, or what's under a blanket.
 import ./family { Child, Team }
 import ./round { Round, Side, plank_count }
 import ./sight {
