@@ -3,7 +3,7 @@ import ./family { Child }
 import ./plank { Outcome }
 import ./players { Players }
 import ./scene { SeenMove }
-import ./sight { Spotted }
+import ./sight { PlankSight, Spotted }
 
 // A note slides from one pitch to another. Times are in seconds, and pitches in hertz.
 pub data Note { start: F64, length: F64, from: F64, to: F64 }
@@ -27,10 +27,20 @@ pub fn tune_for(move: SeenMove, players: Players) -> List<Note> {
 }
 
 // Between two players, a hidden child sounds the same whoever they are, and whoever can see them.
-pub proof fn blankets_sound_alike(move: SeenMove, players: Players, other: Child?) {
+pub proof fn blankets_sound_alike(
+  move: SeenMove,
+  players: Players,
+  other: Child?,
+  riders: List<Spotted>,
+) {
   require move.rider.is_hidden and players is :between(_)
 
-  spec swapped = SeenMove { ..move, rider: Spotted { ..move.rider, child: other } }
+  spec swapped = SeenMove {
+    ..move,
+    rider: Spotted { ..move.rider, child: other },
+    plank: PlankSight { ..move.plank, riders },
+  }
+
   claim identical(tune_for(move, players), tune_for(swapped, players))
 }
 
