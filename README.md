@@ -53,6 +53,17 @@ lose", "may tie", "may fill". Staying open has no tag. So a tag without "may" al
 a move never settles a plank in a way that its seat had no tag for. **"May" tells you nothing of how
 likely an ending is,** since the rival chooses whom to hide.
 
+**The notebook remembers who came back.** In each hand that it lists, the children who are known to
+be there, because a plank sent them back this round, are face up and named under "Got back". They
+come first, in the deck's order, and stay until they're seated again or the next round is dealt. A
+child who's face up is always in that hand, and a row always has a card for each child in the hand.
+
+**A blanket turns over everyone who could be under it,** whoever really is, since to take away just
+the hidden child would give them away. That's each of its team's children who came back before it
+went down, unless they'd have raised the uncle from that seat. This goes by the lift that the viewer
+can see, with any other blanket on that plank taken to hide a 1. When the blanket comes off, those
+who stayed in the hand are face up again.
+
 On an upright phone, from 375×667 to 430×932, all three planks and every tag are in view at once,
 clear of the prompt, the hand, the signs and each other. In a smaller window, scrolling brings each
 tag into view.
