@@ -149,7 +149,7 @@ pub fn PlankSight.has_secrets(self, team: Team) -> Bool {
 // How far the lift that can be seen is from the load.
 pub fn PlankSight.shortfall(self) -> Int { @uncle.load - @known_lift(:you) - @known_lift(:rival) }
 
-fn PlankSight.shows(self, child: Child) -> Bool { @riders.any(rider => rider.child == child) }
+pub fn PlankSight.shows(self, child: Child) -> Bool { @riders.any(rider => rider.child == child) }
 
 // The team that a child is known to belong to this round, or none if the card hasn't been seen.
 pub fn Sight.owner_of(self, child: Child) -> Team? {
