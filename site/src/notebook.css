@@ -8,18 +8,22 @@ section + section { border-top: 2px dashed #3b2a2230 }
 h2, p { margin: 0 }
 h2 { color: var(--ink); font-size: 1rem }
 p { font-size: 0.88rem; line-height: 1.35 }
-.holding, .average { color: var(--faint-ink) }
+.holding, .got-back, .average { color: var(--faint-ink) }
 
 .rival { display: grid; grid-template-columns: 4.2rem 1fr; align-items: center; gap: 0.3rem 0.8rem }
 .player > div { display: grid; grid-template-columns: minmax(0, 1fr) auto; align-items: center; gap: 0 0.5rem }
 .player h2 { overflow-x: clip; text-overflow: ellipsis; white-space: nowrap }
 .player .backs { margin: 0 }
-.player .holding { grid-column: 1 / -1 }
+.player .holding, .player .got-back { grid-column: 1 / -1 }
 .boast { grid-column: 1 / -1; color: var(--rival); font-size: 0.82rem; font-style: italic }
 .backs { display: flex; gap: 4px; height: 28px; margin: 0.2rem 0 }
 .backs span {
   width: 21px; border: 1.5px solid var(--ink); border-radius: 4px; animation: pop 0.4s;
   background: repeating-linear-gradient(45deg, var(--team) 0 4px, var(--stripe, #6f99de) 0 6px);
+}
+.backs .face-up {
+  display: grid; place-content: center; background: white; color: var(--team);
+  font-size: 0.95rem; font-weight: 800; line-height: 1;
 }
 .team-you .backs { --stripe: #e5837b }
 

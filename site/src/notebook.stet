@@ -1,22 +1,25 @@
 // What a careful player would jot down: the closed hands, the unseen cards and the moves so far.
 import ./child_figure { CaptainPortrait }
 import ./family { Child, Team }
+import ./got_back { known_in_hand, row_of }
 import ./odds { Hunch }
 import ./players { Players }
-import ./scene { Holding, Scene }
+import ./scene { Scene }
 import ./words
 
 pub view Notebook(scene: Scene, players: Players, hunches: [Hunch]) {
   <aside aria-label="Notebook">
     for team in Team.all.filter(team => team != scene.viewer) {
-      <ClosedHand team={team} holding={scene.holding(team)} players={players} hunches={hunches}/>
+      <ClosedHand team={team} scene={scene} players={players} hunches={hunches}/>
     }
     <Deck key={scene.viewer} scene={scene} players={players}/>
     <Story scene={scene} players={players}/>
   </aside>
 }
 
-view ClosedHand(team: Team, holding: Holding, players: Players, hunches: [Hunch]) {
+view ClosedHand(team: Team, scene: Scene, players: Players, hunches: [Hunch]) {
+  holding = scene.holding(team)
+  known = known_in_hand(scene, team)
   children = holding.children.with_noun("child", "children")
 
   <section
@@ -30,10 +33,17 @@ view ClosedHand(team: Team, holding: Holding, players: Players, hunches: [Hunch]
         if players is :against(_) { "Cousin " }
         {words.name_of(team, players)}
       </h2>
-      <div class="backs">
-        for _ in 0..holding.children { <span></span> }
+      <div class="backs" aria-hidden="true">
+        // A card turns over in place. One that popped in as a player's view closed would show that
+        // they had known more.
+        for at, card in row_of(scene, team) key at {
+          <span class.face-up={card is not none}>
+            if card is some(child) { "{child.weight}" }
+          </span>
+        }
       </div>
       <p class="holding">"{children}, {holding.blankets.with_noun("blanket", "blankets")}"</p>
+      if not known.is_empty() { <p class="got-back">{words.got_back(known)}</p> }
     </div>
     for at, hunch in hunches key at { <p class="boast">{words.boast(hunch)}</p> }
   </section>

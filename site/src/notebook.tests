@@ -1,6 +1,6 @@
-import test_tabs { css, role, wait }
-import ./rounds { hide, show }
-import ./tabs { open_after }
+import test_tabs { BrowserTab, css, open_tab, role, wait }
+import ./rounds { hide, show, until_ann_runs_out }
+import ./tabs { open_after, open_for_two, prompt_of, take_turn }
 
 with test_tabs
 
@@ -47,4 +47,84 @@ test "the arrows move through the deck as it's laid out, and stop at its edge" {
 
   tab.press("left")
   expect tab.is_focused(css("#chip-dot"))
+}
+
+// A hand's row, with a # for each back, and then its "Got back" line if it has one.
+fn noted(tab: BrowserTab, team: Team) -> List<Text> {
+  section = "aside section.team-{team.name}"
+  cards = tab.texts(css("{section} .backs span"))
+  expect tab.texts(css("{section} .face-up")) == cards.filter(card => card != "")
+  row: List<Text> = [cards.map(card => if card == "" { "#" } else { card }).join("")]
+  row + tab.texts(css("{section} .got-back"))
+}
+
+test "the rival's children turn face up as they come back" {
+  tab = open_after(until_ann_runs_out()[..4])
+  expect noted(tab, :rival) == ["####"]
+  take_turn(tab, show(:hana, 2, 4))
+  expect noted(tab, :rival) == ["12####", "Got back: Dex 1, Bea 2"]
+  expect tab.texts(css(".holding, .holding + p"))
+    == ["6 children, 2 blankets", "Got back: Dex 1, Bea 2"]
+}
+
+test "a child who's seated again leaves the row, in the shared view and in a player's own" {
+  tab = open_for_two(until_ann_runs_out()[..5])
+  expect noted(tab, :rival) == ["12####", "Got back: Dex 1, Bea 2"] and noted(tab, :you) == ["###"]
+  take_turn(tab, show(:dex, 0, 1))
+  expect noted(tab, :rival) == ["2####", "Got back: Bea 2"]
+  tab.click("I'm Ann")
+  expect noted(tab, :rival) == ["2####", "Got back: Bea 2"]
+}
+
+test "a child who comes back twice is shown once, in another tab and after a reload too" {
+  tab = open_for_two(until_ann_runs_out()[..6])
+  other = open_tab("/")
+  for move in [show(:kay, 0, 2), show(:bea, 0, 3)] { take_turn(tab, move) }
+  expect noted(tab, :rival) == ["####"]
+  take_turn(tab, show(:remy, 0, 5))
+  expect noted(tab, :rival) == ["12####", "Got back: Dex 1, Bea 2"]
+  wait(1s)
+  expect noted(other, :rival) == ["12####", "Got back: Dex 1, Bea 2"]
+  tab.reload()
+  expect noted(tab, :rival) == ["12####", "Got back: Dex 1, Bea 2"]
+}
+
+test "the cards stay when a round ends, and the next deal clears them" {
+  tab = open_for_two(until_ann_runs_out() + [show(:dex, 1, 3)])
+  take_turn(tab, show(:tess, 1, 4))
+  expect prompt_of(tab).starts_with("Lunch is over.")
+  expect noted(tab, :you) == ["8", "Got back: Hugo 8"]
+  expect noted(tab, :rival) == ["2##", "Got back: Bea 2"]
+  tab.click("On to tea")
+  expect noted(tab, :you) == ["######"] and noted(tab, :rival) == ["######"]
+}
+
+test "a full plank turns both teams' children face up, in the deck's order" {
+  tab = open_for_two([
+    show(:remy, 2, 1), show(:bea, 2, 2), show(:kay, 2, 3), show(:dex, 2, 4), show(:dot, 2, 5),
+  ])
+  expect noted(tab, :you) == ["146###", "Got back: Dot 1, Kay 4, Remy 6"]
+  expect noted(tab, :rival) == ["12####", "Got back: Dex 1, Bea 2"]
+}
+
+test "a tie turns both teams' children face up" {
+  tab = open_for_two([show(:kay, 0, 5), show(:otto, 0, 4)])
+  expect noted(tab, :you) == ["4#####", "Got back: Kay 4"]
+  expect noted(tab, :rival) == ["5#####", "Got back: Otto 5"]
+}
+
+test "twins who come back have a card each" {
+  tab = open_for_two([show(:hugo, 2, 1), show(:tess, 2, 5), show(:hana, 2, 2)])
+  expect noted(tab, :you) == ["88####", "Got back: Hana 8, Hugo 8"]
+  expect noted(tab, :rival) == ["#####"]
+}
+
+test "a blanket turns the cards over until it comes off, whoever is under it" {
+  (hidden, afterward) =
+    each((Child.dex, "Got back: Dex 1, Bea 2"), (Child.kit, "Got back: Dex 1, Bea 2, Kit 4"))
+  tab = open_for_two(until_ann_runs_out()[..5])
+  take_turn(tab, hide(hidden, 0, 1))
+  expect noted(tab, :rival) == ["#####"]
+  take_turn(tab, show(:hugo, 0, 5))
+  expect noted(tab, :rival)[1] == afterward
 }

@@ -29,6 +29,10 @@ pub fn card_label(child: Child, owner: Team?, players: Players) -> Text {
   if is_addressed(team, players) { "{card} is yours" } else { "{card} is {whose(team, players)}" }
 }
 
+pub fn got_back(children: [Child]) -> Text {
+  "Got back: {children.map(child => "{child.title} {child.weight}").join(", ")}"
+}
+
 pub fn seat_label(plank: PlankSight, seat: Int, players: Players) -> Text {
   place = "Uncle {plank.uncle.title}, seat {seat}"
   rider = plank.rider_in(seat) else return place
