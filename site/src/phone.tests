@@ -234,3 +234,24 @@ test "with the widest names, no number is cut off at any width" {
     expect_numbers_whole(tab, width)
   }
 }
+
+test "with the widest names, scrolling down a phone shows both hands' rows and lines whole" {
+  set_time_limit(120s)
+  moves = [
+    show(:remy, 2, 1), show(:bea, 2, 2), show(:kay, 2, 3), show(:dex, 2, 4), show(:dot, 2, 5),
+  ]
+  tab = open_diary(for_two(diary_after(moves), "W".repeat(12), "M".repeat(12)))
+  tab.set_reduced_motion(true)
+  expect_fit_on_phones(tab)
+
+  tab.resize(375, 667)
+  tab.scroll_by(css("body"), 0.0, tab.bounding_box(css("aside")).y - 10.0)
+  boxes = tab.bounding_boxes(css(".player h2, .backs span, .holding, .got-back"))
+  expect boxes.size == 2 * (1 + 6 + 2)
+  for at, box in boxes {
+    expect is_within(box, 375, 0.0, tab.bounding_box(css(".prompt")).y)
+    expect not boxes[..at].any(other => other.overlaps(box))
+  }
+
+  expect not tab.overflows_horizontally(css("html, .backs, .face-up, .got-back"))
+}

@@ -5,9 +5,9 @@ import ./diary { Diary }
 import ./family { Child, Team }
 import ./picnic { Picnic, Step }
 import ./round { Move }
-import ./rounds { after, any_move, hide, show }
+import ./rounds { after, any_move, hide, show, until_ann_runs_out }
 import ./scene { Scene }
-import ./tabs { for_two, open_diary, open_for_two, take_turn }
+import ./tabs { diary_after, for_two, open_diary, open_for_two, take_turn }
 
 // These all deal you the same hand, and deal the rival different ones.
 const look_alike_seeds = [3, 40_850, 107_794, 171_251, 272_248, 273_474]
@@ -76,6 +76,15 @@ test "the shared view is the same whichever child has just been hidden" with tes
   })
 
   expect screens[0] == screens[1] and screens[0].contains("Ann hid someone")
+}
+
+test "a hand's row doesn't say whether a child who came back has been hidden again" with test_tabs {
+  viewer: Team? = each(none, Team.you)
+  pages = [Child.dex, Child.bea, Child.otto].map(
+    child => page_for(diary_after(until_ann_runs_out()[..5] + [hide(child, 0, 1)]), viewer)
+  )
+
+  expect pages[0] == pages[1] and pages[0] == pages[2] and pages[0].contains("Ben hid someone")
 }
 
 test "neither the shared view nor a player's own gives away another's secrets" with test_tabs {
@@ -159,4 +168,16 @@ test "the deck doesn't remember which card a player was looking at" with test_ta
   expect tab.count(css(".blanket")) == 1
   expect not tab.texts(role(:tooltip)).has("Theo (9) is Ann's")
   expect tab.attribute(css("#chip-theo"), "tabindex") == "-1"
+}
+
+// Only Ann knows that Hana is on Ned's plank, where Tess would then have raised him.
+test "what a player worked out from their own blanket goes with their view" with test_tabs {
+  tab = open_for_two([
+    show(:dot, 2, 3), show(:dex, 2, 2), show(:kay, 2, 4), show(:tess, 2, 1), show(:remy, 2, 5),
+    hide(:mina, 0, 3), hide(:hana, 0, 2), show(:bea, 1, 1),
+  ])
+  tab.click("I'm Ann")
+  expect tab.texts(css(".face-up, .got-back")) == ["9", "Got back: Tess 9"]
+  take_turn(tab, show(:theo, 1, 2))
+  expect tab.count(css(".face-up, .got-back")) == 0
 }
