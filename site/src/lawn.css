@@ -65,3 +65,8 @@
   /* The notice leaves less than that. But nobody has moved yet, so just one seat can have a tag. */
   :global(.with-notice) .chances { min-width: 37px }
 }
+
+/* A notebook that's taller than the window mustn't spread the planks down under the cloth. */
+@media (min-width: 1001px) {
+  .lawn { max-height: var(--seesaw-width) }
+}
