@@ -46,6 +46,11 @@ pub view Help(on.close) {
       " One without “may” always comes true."
     </p>
     <p>
+      <b>"The notebook"</b>
+      " turns face up the children who are known to be in a hand because they came back from a plank this round."
+      " Any who could be under a blanket turn back over until it comes off."
+    </p>
+    <p>
       <b>"Two players"</b>
       " can share one device: choose that in New game, and give red and blue a name each."
       " Between turns, the page shows only what you both know. Pass it over, look away, and let the next player press the button with their name to see their hand."

@@ -128,3 +128,9 @@ test "a blanket turns the cards over until it comes off, whoever is under it" {
   take_turn(tab, show(:hugo, 0, 5))
   expect noted(tab, :rival)[1] == afterward
 }
+
+test "the rules explain the cards that are face up" {
+  tab = open_after([])
+  tab.click("Rules")
+  expect tab.has_text(css(".help"), "The notebook turns face up the children")
+}
