@@ -1,11 +1,23 @@
 // Who is known to be in a hand, because a plank sent them back. It's worked out from a Scene, so it
 // can't give away who's under a blanket.
 import ./family { Child, Team }
+import ./picnic { Picnic }
+import ./plank { Plank, Rider }
+import ./round {
+  PlankIndex, Round, copies, has_no_doubles, has_true_record, held_was_sent_back,
+  is_held_unless_seated, plank_count, sits_in_one_place,
+}
 import ./scene { Scene }
-import ./sight { PlankSight, Spotted }
+import ./sight { PlankSight, looks_like }
+
+part proofs/got_back
 
 // They come in the deck's order.
 pub fn known_in_hand(scene: Scene, team: Team) -> List<Child> {
+  claim every later in 0..result.size {
+    every earlier in 0..later { Int(result[earlier]) < Int(result[later]) }
+  }
+
   Child.all.filter(
     child => came_back(scene, team, child) and not could_be_hidden(scene, team, child)
   )
@@ -15,6 +27,44 @@ pub fn known_in_hand(scene: Scene, team: Team) -> List<Child> {
 pub fn row_of(scene: Scene, team: Team) -> List<Child?> {
   known = known_in_hand(scene, team)
   List.filled_by(scene.holding(team).children, at => known.get(at))
+}
+
+// In any picnic that can be reached, a row has a card for each child in the hand. It starts with
+// all who are known, and each of those is in that hand, having sat on a plank that sent them back.
+pub proof fn row_is_true(picnic: Picnic, viewer: Team?, team: Team) {
+  spec hand = picnic.round.side(team).hand
+  spec known = known_in_hand(Scene(picnic.round, viewer), team)
+  spec row = row_of(Scene(picnic.round, viewer), team)
+  claim row.size == hand.size and known.size <= row.size
+  claim every at, card in row {
+    if at < known.size { card == known[at] } else { card is none }
+  }
+
+  claim every child in known { hand.has(child) and was_returned(picnic.round, team, child) }
+
+  scene = Scene(picnic.round, viewer)
+  prove every child in known { hand.has(child) and was_returned(picnic.round, team, child) } by {
+    known_is_held(picnic.round, scene, team, child)
+  }
+
+  pigeonhole(known, child => child, hand)
+}
+
+// If the viewer can see all of a team's riders, everyone who came back and is in its hand is known.
+pub proof fn nobody_is_forgotten(picnic: Picnic, viewer: Team?, team: Team, child: Child) {
+  require picnic.round.side(team).hand.has(child) and was_returned(picnic.round, team, child)
+  require every plank in Scene(picnic.round, viewer).planks { not plank.has_secrets(team) }
+  claim known_in_hand(Scene(picnic.round, viewer), team).has(child)
+
+  held_came_back(picnic.round, Scene(picnic.round, viewer), team, child)
+}
+
+// The child sat for this team on a plank that was lost, tied or full.
+spec fn was_returned(round: Round, team: Team, child: Child) -> Bool {
+  any plank in round.planks {
+    (plank.outcome is :tied | :stuck or plank.outcome == :won(team.other()))
+      and any rider in plank.riders { rider.child == child and rider.team == team }
+  }
 }
 
 // The child has been seen to sit for this team, and only on planks that sent them back.

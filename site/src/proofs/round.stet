@@ -39,6 +39,18 @@ pub proof fn is_held_unless_seated(round: Round, team: Team, child: Child) {
   claim round.side(team).hand.has(child)
 }
 
+// Wherever a child who's in a hand has sat, it was for that team, and they were sent back.
+pub proof fn held_was_sent_back(round: Round, team: Team, at: PlankIndex, rider: Rider) {
+  require has_no_doubles(round) and has_true_record(round)
+  require round.side(team).hand.has(rider.child) and round.planks[at].riders.has(rider)
+  claim rider.team == team and round.planks[at].outcome.sends_back(team)
+
+  prove copies(round, rider.team, rider.child) >= 1
+  prove copies(round, :you, rider.child) + copies(round, :rival, rider.child) <= 1
+  prove in_hand(round, team, rider.child) >= 1
+  prove seated(round.planks[at], rider.team, rider.child) >= 1
+}
+
 proof fn move_keeps_record(before: Round, after: Round, plank: PlankIndex, newcomer: Rider) {
   require after.planks[plank].riders == before.planks[plank].riders + [newcomer]
   require every at in 0..plank_count {
