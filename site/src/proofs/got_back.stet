@@ -37,7 +37,8 @@ proof fn hidden_is_suspected(round: Round, scene: Scene, team: Team, at: PlankIn
 
   rider = round.planks[at].riders[place]
   sits_in_one_place(round, at, rider)
-  prove copies(round, rider.team, rider.child) >= 1
+
+  // No child is on both teams, so the blanket is this team's.
   prove rider.team == team
   prove every other in 0..plank_count {
     every spot, seen in scene.planks[other].riders {
