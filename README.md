@@ -174,6 +174,15 @@ And this is how it goes:
 - A pair's two names differ by more than case. Their record counts each result of those two names
   once, whatever their case or colors, and no other. Each win goes to the name that won it.
 
+**Who came back** (got_back.stet)
+
+- In any picnic that can be reached, and for any viewer, a child who's face up in a row is in that
+  hand, and sat on a plank that was lost, tied or full this round.
+- A row has as many cards as its hand has children. Those who are face up come first, once each and
+  in the deck's order. It's made from the scene alone, so it keeps the same secrets.
+- If the viewer can see all of a team's riders, everyone who came back and is in its hand is face
+  up. That a blanket turns over no more than it has to is only tested.
+
 ### Where the proofs stop
 
 - They're about the rules' values. None covers game.stet or a view, so it's only tested that a click
@@ -199,6 +208,9 @@ And this is how it goes:
   often, and which loads each course has.
 - That the whole page is the same whichever secret cards the rival has. That the shared view, and a
   player's own with Grandma's advice, are the same whoever is under the blankets that they hide.
+- That the row which a player sees has just the children whom every guess leaves in that hand, if no
+  two blankets that they can't see under share a plank. If two do, it may leave out a child whom a
+  finer count would be sure of. That case, and an onlooker's row, are tested by examples.
 - How names are trimmed and cut, what New game offers, and that an older save opens as it was.
 - Passing the device: the button, a view that stays, nothing carrying over, other tabs, double
   clicks, double taps and held keys. It's Stet that drops the rest of a double press.
@@ -211,6 +223,7 @@ And this is how it goes:
 
 The notes of the tunes are tested, but how they sound isn't, and nor is the timing of the animations.
 So it was only seen by hand that no animation goes on showing a secret once a player's view closes.
+The notebook's cards turn over without an animation for that reason, and no test sees that either.
 
 ## The code
 
@@ -220,12 +233,12 @@ It's all in site/src.
 |-|-|
 | family, plank, round, picnic | The rules |
 | sight, suspects, estimate, odds, rival | What a team knows, and how the rival chooses |
-| players, scene, passing | Who is playing, what the page may show, and to whom |
+| players, scene, got_back, passing | Who is playing, what the page may show, and to whom |
 | diary, game | The saved game, and the page's state |
 | app, sky, lawn, sign, hand, notebook, help, new_game, finale, lost_save, named | The views |
 | seesaw, child_figure, uncle_figure | The drawings |
 | carrying, keys, words, tunes, sound | Dragging, shortcuts, sentences and sounds |
-| proofs/round, proofs/estimate | Lemmas, which are never built into the page |
+| proofs/round, proofs/estimate, proofs/got_back | Lemmas, which are never built into the page |
 
 It uses Stet's look, icons, dialog, toasts, tooltips and shortcuts, and the dragging from
 extra/sortable. It leaves out that package's lists, since a seat holds one child and nothing is
