@@ -137,10 +137,10 @@ And this is how it goes:
   blankets, brings the next course's uncles and keeps the scores. The rival leads only if it's
   behind.
 - A score is the sum of the loads that a team has won, and never falls. The higher one wins.
-- The diary writes down a step just when the rules allow it and the game hasn't moved on since it
-  was chosen. It then reads back as the same picnic, one step on. The step that ends a picnic adds
-  its result, once, for the rival or the pair who played it and nobody else. A new game keeps the
-  results.
+- A move or a deal is added to the saved game just when the rules allow it, and the save that this
+  tab has read hasn't moved on since it was chosen. Replaying the save gives the game as played.
+- The move that ends a picnic adds its result, once, for the rival or the pair who played it and
+  nobody else. A new game keeps the results.
 
 **What a team knows** (sight.stet, suspects.stet, estimate.stet, odds.stet)
 
@@ -148,12 +148,15 @@ And this is how it goes:
   It also sees where the other team's hidden children sit, and how many children and blankets that
   team holds. Once the round is over, it sees everyone who's on a plank.
 - Until then, what it sees is the same whichever children are in the other team's hand or under its
-  blankets.
-- An estimate has every possible guess once, and no others. A guess is possible if each blanket
-  covers a different child, who's unseen or was sent back before that blanket went down, the planks
-  would look just as they do, and the others who were sent back fit in the hand.
-- In any picnic that can be reached, the truth is among the guesses.
-- A hidden child's estimated weight is its average over the guesses, to the nearest whole number.
+  blankets, so long as the same uncles rise.
+- A guess is one way to fill the other team's blankets. A team counts every possible guess once, and
+  no others. A guess is possible if:
+  - each blanket covers a different child, who's unseen or was sent back before it went down,
+  - the planks would look just as they do, and
+  - the others who were sent back fit in the hand.
+- In any picnic that can be reached, the truth is among a team's guesses.
+- The weight that the rival says aloud is an average over some guesses, to the nearest whole number.
+  Only that averaging is proved, and [not which guesses go into it](#where-the-proofs-stop).
 - A move has a tag for each ending that some guess allows, in order, and for no other. A tag is sure
   just if no guess ends another way or leaves the plank open.
 - In any picnic that can be reached, a sure tag comes true, and a move never settles a plank in a
@@ -162,13 +165,12 @@ And this is how it goes:
 
 **Two players** (scene.stet, passing.stet, players.stet, tunes.stet)
 
-- The scene that the page draws from has the viewer's hand, how many children and blankets each team
-  holds, and the planks as the viewer sees them. An onlooker has no hand, and sees under no blanket
-  that's still on.
-- A scene is the same whichever children are in any hand but the viewer's. Until the round is over,
-  it's also the same whoever is under any blanket but the viewer's.
-- A player is the viewer just if it's their turn, and their view was opened for that moment of that
-  game. What opens it, and what carries it over to a second move in a row, are only tested.
+- A player's own view is given their hand, how many children and blankets each team holds, and the
+  planks as that player sees them. The shared view is given no hand, and no hidden child.
+- What a view is given is the same whichever children are in the hands that it can't see. Until the
+  round is over, that goes for the blankets that it can't see under too, if the same uncles rise.
+- A player's own view shows just if it's their turn, and it was opened for that moment of that game.
+  What opens it, and what carries it over to a second move in a row, are only tested.
 - Between two players, a hidden child's move has the same notes whoever the child is, if it does the
   same to its plank.
 - A pair's two names differ by more than case. Their record counts each result of those two names
@@ -176,28 +178,29 @@ And this is how it goes:
 
 **Who came back** (got_back.stet)
 
-- In any picnic that can be reached, and for any viewer, a child who's face up in a row is in that
-  hand, and sat on a plank that was lost, tied or full this round.
+- In any picnic that can be reached, and in any view, a child who's face up in a notebook's row is
+  in that hand, and sat on a plank that was lost, tied or full this round.
 - A row has as many cards as its hand has children. Those who are face up come first, once each and
-  in the deck's order. It's made from the scene alone, so it keeps the same secrets.
-- If the viewer can see all of a team's riders, everyone who came back and is in its hand is face
-  up. That a blanket turns over no more than it has to is only tested.
+  in the deck's order. It's made only from what the view is given, so it keeps the same secrets.
+- While none of a team's blankets hides anyone from a view, everyone who came back and is in that
+  team's hand is face up there. While one does, it's only tested that anyone stays face up.
 
 ### Where the proofs stop
 
-- They're about the rules' values. None covers game.stet or a view, so it's only tested that a click
-  becomes the right step, that each team's estimate is made from its own view, and that the page
-  shows what the rules worked out.
-- They cover calls that return, and don't rule out a panic. Indexes and sums that the compiler
-  couldn't prove safe are checked at run time, as is each plain `require`.
-- The diary's claims start from its seed and steps. Writing those to the browser and reading them
-  back is only tested.
-- `is_possible` is this program's own definition. That each guess which meets it could come from a
-  real deal is only tested, by dealing and playing every game that would have looked the same.
+- They cover the rules, and not the page that uses them. So it's only tested that a click becomes
+  the right move, that each team guesses from its own side, and that the page shows what the rules
+  worked out.
+- They don't rule out a crash. What the compiler couldn't prove safe is checked as the page runs.
+- Writing the saved game to the browser and reading it back is only tested. No proof stops one tab
+  from saving over another's move, and [REVIEWS.md](REVIEWS.md) has a case where it does.
+- That every guess which is called possible above could come from a real deal is only tested, by
+  dealing and playing every game that would have looked the same. So it isn't proved that every
+  ending with a "may" tag could really happen.
 - The rival takes the guesses as equally likely, which they aren't. A player chooses whom to hide,
   and is sure to have held a child who was sent back, while an unseen one may not have been dealt.
-- The rival's bubble is made from your sight alone. That its guesses include the children whom you
-  really hid is only tested.
+- The weight that the rival says aloud is made only from what you see, so it gives nothing away. But
+  its guesses leave out the rival's own blankets, so it can be a weight that would have raised the
+  uncle, as REVIEWS.md shows. That they include the children whom you really hid is only tested.
 
 ## What's only tested
 
