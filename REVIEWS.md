@@ -53,3 +53,46 @@ input method), other window sizes, and which animations run as a player's view c
   For two players with seed 3: Dot at Gus 3, Dex at Gus 2, Kay at Gus 4, Tess at Gus 1, Remy at
   Gus 5, Mina hidden at Raj 5, Hana hidden at Raj 3 and Dex at Ned 1. Both 1s are in view, so Tess
   can't be under Ben's blanket, but the shared view has no "Got back" line. It shows nothing false.
+
+## 2027-01-08, second review, at c8ce97d
+
+**I found no new bug.** The code hasn't changed since the review above, and I didn't retry its two.
+
+I drove the built page in Chromium, where that review hadn't:
+
+- About 3,600 random clicks, taps, keys and drags, mixed with dialogs and Grandma, through 24
+  finished picnics. Nothing threw an error, and at 173 stops the planks, scores, notebook and hand
+  matched a fresh load of the same save.
+- Caps Lock, the number pad, French and Russian keys, and half-typed seats. A key, a second finger,
+  the rules or the end of the round in the middle of a drag. A deck's tip as a player's view closes.
+- A tab that's frozen, or left and reached by Back, while another tab moves. Storage that's refused,
+  cleared, full and then freed, or full over an unreadable save. Two unreadable saves in a row.
+- 20,000 results in each record, names with broken or invisible characters, and Grandma on a CPU
+  slowed six times (0.7 s for an opening move).
+- Dark mode, high contrast, larger text, four locales, tablets, and a phone on its side.
+- The notes that reach the browser's audio, for hidden children, wins, a loss and with the sound
+  off. I didn't listen to them, or try another browser or a real phone.
+
+### For the owner to decide
+
+- **New game can end a picnic before its warning is read,** and nothing brings that picnic back.
+  - Press Enter or Space twice on **New game**, 0.1 s apart, and the second press starts a new
+    picnic. Holding Enter doesn't.
+  - In a game for two at 360×640 or 375×600, the dialog opens scrolled past "This ends the picnic
+    that you're playing." At 375×553, Felix is then where **New game** was, and a second tap after
+    0.5 s started a game against him. One after 0.35 s didn't.
+- **A second game with no names has "Blue" playing red.** Start with both fields blank, and then
+  start again with what New game offers. The red team is now "Blue", with a red "I'm Blue" button,
+  and the blue team is "Red". That's the swap that README.md gives, applied to the stand-in names.
+- **Following Grandma's "hide" by hand plays the child face up.** She has already turned **Face
+  down** on, so pressing it turns it off, while the prompt still says "Grandma would hide Hugo in
+  seat 5 of Raj's plank." and her seat stays marked. The card does lose its blanket.
+- **Larger text breaks the phone's fit.** At 375×667 with the browser's font at 24 px, the rival's
+  score is off the right edge, where no scroll reaches it, and the prompt covers some tags. At 20 px
+  both are in view.
+- **In high contrast, the deck's seen and unseen cards differ only by bold type,** and nothing shows
+  which team has one but its tip.
+- **Names can look alike or blank.** "Ann  Lee" with two spaces can play "Ann Lee", and a pasted
+  zero-width space is taken as a name, where a blank would have become "Red".
+- **The notice that the game couldn't be saved covers the whole hand** at 375×667, until it's
+  dismissed. It didn't come back for the next move that wasn't saved.
