@@ -5,7 +5,7 @@ import ./diary { Diary }
 import ./family { Team }
 import ./picnic { Step }
 import ./rounds { any_move, show }
-import ./tabs { hand_of, open_after, prompt_of, take_turn, type_names }
+import ./tabs { hand_of, open_after, prompt_of, saved_in, take_turn, type_names }
 
 with test_tabs
 
@@ -52,8 +52,6 @@ test "the dialog's words stay clear of its fields on a phone" {
   expect not tab.bounding_boxes(css(".pair input, .pair button")).any(box => box.overlaps(refusal))
   expect not tab.overflows_horizontally(css("dialog"))
 }
-
-fn saved_in(tab: BrowserTab) -> Diary { json.decode<Diary>(tab.stored(:local, "diary") else "") }
 
 // Plays the saved picnic so that this team wins. Just the last move is made on the page.
 fn win_for(tab: BrowserTab, winner: Team) {
