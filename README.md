@@ -6,7 +6,7 @@ goes. The team that supplied more scores his load, and the other gets its childr
 
     stet run --watch    # serves the page at http://127.0.0.1:8080
     stet prove          # proves the claims
-    stet test           # needs Node 22.15 or later, and Chromium
+    stet test --scripts # needs Node 22.15 or later, and Chromium
 
 Pick a child and then a seat, or drag one to the other. **Face down** hides the next child under a
 blanket. On a keyboard, `7` picks a child of weight 7, `F` hides them, and `A` then `5` takes the
@@ -40,6 +40,12 @@ tried in Chromium.
   without covering a seat or the hand, until you dismiss that, move or start a new game. The old
   text is left alone until you move or start a new game, and is then kept under `diary.unread`. So a
   reload before then deals again, and says so again, even if you'd dismissed it.
+- **A window that nobody touches never undoes a move, a deal or a new game,** however many are open.
+  The rival answers each move once, in whichever window is ready first, even if the move's own has
+  been closed. **If someone presses in two windows at the same instant, one press may be lost.**
+  Each press is also saved under `last_press`, which nothing else writes, and a save that a slow
+  window lands on a newer game is put right from there. A window that's still running an older
+  version of the page doesn't keep to this until it's reloaded.
 
 The rival lists every way that your blankets could be filled, from the cards that it hasn't seen and
 those that it saw you take back. It drops any that would have raised an uncle who's still down, and
@@ -128,7 +134,7 @@ And this is how it goes:
 - When a move settles a plank, every child of a team that didn't win it returns to that team's hand.
   No move loses a child, doubles one, or gives one to the other team.
 
-**A picnic** (picnic.stet, diary.stet)
+**A picnic** (picnic.stet, diary.stet, late_saves.stet)
 
 - In any picnic that can be reached, even from a save that's been edited, each team has six
   children, and no child is in two places.
@@ -141,6 +147,8 @@ And this is how it goes:
   tab has read hasn't moved on since it was chosen. Replaying the save gives the game as played.
 - The move that ends a picnic adds its result, once, for the rival or the pair who played it and
   nobody else. A new game keeps the results.
+- Given a save that a window made by itself before it had heard of the last press, the game to go on
+  with has that press's deal, and at least as many steps. A save that a press made always stands.
 
 **What a team knows** (sight.stet, suspects.stet, estimate.stet, odds.stet)
 
@@ -191,8 +199,8 @@ And this is how it goes:
   the right move, that each team guesses from its own side, and that the page shows what the rules
   worked out.
 - They don't rule out a crash. What the compiler couldn't prove safe is checked as the page runs.
-- Writing the saved game to the browser and reading it back is only tested. No proof stops one tab
-  from saving over another's move, and [REVIEWS.md](REVIEWS.md) has a case where it does.
+- Writing the saved game to the browser and reading it back is only tested. So is that every window
+  marks the saves that it makes by itself, and puts a late one right.
 - That every guess which is called possible above could come from a real deal is only tested, by
   dealing and playing every game that would have looked the same. So it isn't proved that every
   ending with a "may" tag could really happen.
@@ -223,6 +231,8 @@ And this is how it goes:
   the widest names too.
 - Clicks, keys, where Tab goes, dragging by mouse and finger, reloading, two tabs at once, a tab
   that's out of date, and storage that's full or damaged.
+- That an untouched window's saves undo nothing, whenever they land. test/two_windows.mjs also plays
+  in two real windows, one of them slowed.
 
 The notes of the tunes are tested, but how they sound isn't, and nor is the timing of the animations.
 So it was only seen by hand that no animation goes on showing a secret once a player's view closes.
@@ -237,7 +247,7 @@ It's all in site/src.
 | family, plank, round, picnic | The rules |
 | sight, suspects, estimate, odds, rival | What a team knows, and how the rival chooses |
 | players, scene, got_back, passing | Who is playing, what the page may show, and to whom |
-| diary, game | The saved game, and the page's state |
+| diary, late_saves, game | The saved game, and the page's state |
 | app, sky, lawn, sign, hand, notebook, help, new_game, finale, lost_save, named | The views |
 | seesaw, child_figure, uncle_figure | The drawings |
 | carrying, keys, words, tunes, sound | Dragging, shortcuts, sentences and sounds |

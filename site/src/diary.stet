@@ -16,6 +16,8 @@ pub data Diary {
   results: List<Result> = [],
   pair_results: List<PairResult> = [],
   last_pair: Pair? = none,
+  // If a window saved this by itself, the number of the last press that it had heard of.
+  after_press: Size? = none,
 }
 
 // An older page that's still open can't read this version, so it won't play blue's team as a rival.

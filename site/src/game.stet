@@ -5,6 +5,7 @@ import widgets/toasts
 import ./diary { Bookmark, Diary }
 import ./estimate { Estimate }
 import ./family { Child, Team }
+import ./late_saves { LastPress, newest }
 import ./odds { Hunch }
 import ./passing { Opening }
 import ./picnic { Step }
@@ -19,30 +20,39 @@ import ./tunes
 
 const thinking_time = 1100ms
 
+// Long enough for a window to hear what the others saved while it was busy.
+const listening_time = 50ms
+
 // How long the drawing takes to show a plank being settled.
 pub const settling_time = 2600ms
 
 var first_seed = fresh_seed()
 
-live diary = storage.slot("diary", Diary { seed: @first_seed }, on.outside_change: catch_up())
+live saved = storage.slot("diary", Diary { seed: @first_seed }, on.outside_change: catch_up())
+
+live last_press =
+  storage.slot("last_press", LastPress {}, shows_notice: false, on.outside_change: catch_up())
+
+// The game that this window shows. That's the saved one, unless a late save has landed on it.
+var diary = newest(@saved.value, @last_press.value, @saved.value)
 
 // Whether to say that this game was dealt because the saved one couldn't be read.
 pub var shows_lost_save = false
 
-pub live players = @diary.value.players
-pub live picnic = @diary.value.picnic()
-pub live results = @diary.value.results
-pub live pair_results = @diary.value.pair_results
-pub live last_pair = @diary.value.last_pair
+pub live players = @diary.players
+pub live picnic = @diary.picnic()
+pub live results = @diary.results
+pub live pair_results = @diary.pair_results
+pub live last_pair = @diary.last_pair
 pub live is_over = @picnic.is_over()
-pub live is_under_way = not @diary.value.steps.is_empty() and not @is_over
+pub live is_under_way = not @diary.steps.is_empty() and not @is_over
 pub live mover = @picnic.round.mover()
-live bookmark = @diary.value.bookmark()
+live bookmark = @diary.bookmark()
 
 // This is never saved, so a reload or a new tab gives the view that two players share.
 var opened: Opening? = none
 
-pub live viewer = passing.viewer(@diary.value, @opened)
+pub live viewer = passing.viewer(@diary, @opened)
 pub live can_move = @viewer is not none and @viewer == @mover
 pub live scene = Scene(@picnic.round, @viewer)
 pub live blankets = @viewer.map(team => @scene.holding(team).blankets) else 0
@@ -73,14 +83,42 @@ fn fresh_seed() -> Int { Random.below(1_000_000_000) }
 
 // A save that can't be read is left alone until you move, since a newer page may have written it.
 task keep_first_deal {
-  @shows_lost_save = @diary.is_unreadable
-  if @diary.found is none and not @diary.is_unreadable { @diary.set(@diary.value) }
+  @shows_lost_save = @saved.is_unreadable
+  if @saved.found is none and not @saved.is_unreadable {
+    @saved.set(Diary { ..@diary, after_press: @last_press.value.number })
+  }
+
+  mend_late_save()
 }
 
 // Another tab has changed the game.
 fn catch_up() {
   @shows_lost_save = false
   @opened = none
+  mend_late_save()
+}
+
+fn mend_late_save() {
+  @diary = newest(@saved.value, @last_press.value, @diary)
+  if @diary != @saved.value { @saved.set(@diary) }
+}
+
+// A change that isn't a press is marked, so that any window can tell if it lands late.
+fn save(make_change: pure fn(edit Diary), is_press: Bool) {
+  (press, shown) = (copy @last_press.value, copy @diary)
+  @saved.change(it => {
+    before = newest(it, press, shown)
+    it = before
+    make_change(edit it)
+    if it != before {
+      it.after_press = if is_press { none } else { press.number }
+    }
+  })
+
+  @diary = @saved.value
+  if is_press {
+    @last_press.set(LastPress { number: press.number + 1, diary: @diary })
+  }
 }
 
 pub fn dismiss_lost_save() {
@@ -90,7 +128,7 @@ pub fn dismiss_lost_save() {
 
 pub fn start(chosen_players: Players) {
   seed = fresh_seed()
-  @diary.change(it => it.start(seed, chosen_players))
+  save(it => it.start(seed, chosen_players), is_press: true)
   start_turn_afresh()
 }
 
@@ -139,9 +177,9 @@ fn start_turn_afresh() {
   Window.focus("hand")
 }
 
-fn take_step(step: Step) {
+fn take_step(step: Step, is_press: Bool = true) {
   now = @bookmark
-  @diary.change(it => it.record(step, now))
+  save(it => it.record(step, now), is_press)
   if @scene.moves().last() is some(move) { sound.play(tunes.tune_for(move, @players)) }
 }
 
@@ -150,8 +188,13 @@ task play_for_rival {
   restart on @bookmark
 
   :against(captain) = @players else return
-  await sleep(if @scene.has_just_settled() { settling_time } else { thinking_time })
-  take_step(:play(think_for(:rival, captain)))
+  pause = if @scene.has_just_settled() { settling_time } else { thinking_time }
+  await sleep(pause - listening_time)
+  move = think_for(:rival, captain)
+
+  // Another window has often answered meanwhile, and hearing of that stops this task.
+  await sleep(listening_time)
+  take_step(:play(move), is_press: false)
 }
 
 // The luck in a choice comes from the seed, so reloading or asking again doesn't change it. The

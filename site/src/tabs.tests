@@ -28,7 +28,9 @@ pub fn for_two(diary: Diary, red: Str = "Ann", blue: Str = "Ben") -> Diary {
 
 pub fn open_for_two(moves: [Move]) -> BrowserTab { open_diary(for_two(diary_after(moves))) }
 
-pub fn saved_in(tab: BrowserTab) -> Diary { json.decode<Diary>(tab.stored(:local, "diary") else "") }
+pub fn saved_in(tab: BrowserTab) -> Diary {
+  json.decode<Diary>(tab.stored(:local, "diary") else "")
+}
 
 // A plank's sign: how it stands, and then each team's lift.
 pub fn sign_of(tab: BrowserTab, plank: Int) -> List<Text> {
