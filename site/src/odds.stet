@@ -4,7 +4,7 @@ import ./family { Team, Uncle }
 import ./picnic { Picnic }
 import ./plank { Outcome, Seat }
 import ./round { Move }
-import ./sight { Sight }
+import ./sight { PlankSight, Sight }
 
 // A seat's tag. It's sure if the move ends this way whoever could be under the blankets.
 pub data Chance { outcome: Outcome, is_sure: Bool }
@@ -53,6 +53,11 @@ pub data Hunch { uncle: Uncle, seat: Seat, weight: Int }
 // These are made from your sight. If the rival counted its own secret cards aloud, you could work
 // them out from what it said.
 pub fn hunches(yours: Sight) -> List<Hunch> {
+  // It never says a weight that would have raised the uncle, with a 1 under any other blanket.
+  claim every hunch in result {
+    any plank in yours.planks { plank.uncle == hunch.uncle and leaves_down(plank, hunch) }
+  }
+
   sight = yours.across_the_lawn()
   estimate = Estimate(sight)
   var found = List<Hunch>()
@@ -67,4 +72,16 @@ pub fn hunches(yours: Sight) -> List<Hunch> {
   }
 
   found
+}
+
+spec fn leaves_down(plank: PlankSight, hunch: Hunch) -> Bool {
+  plank.uncle.load > plank.riders.sum(
+    rider => rider.seat * if not rider.is_hidden {
+      rider.child?.weight else 1
+    } else if rider.seat == hunch.seat {
+      hunch.weight
+    } else {
+      1
+    }
+  )
 }
