@@ -49,8 +49,14 @@ tried in Chromium.
 
 The rival lists every way that your blankets could be filled, from the cards that it hasn't seen and
 those that it saw you take back. It drops any that would have raised an uncle who's still down, and
-takes the rest as equally likely. The rounded average that it says aloud, beside your blanket, is
-made from what both teams see, so that it gives nothing away. Grandma sees only what you do.
+takes the rest as equally likely. Grandma sees only what you do.
+
+**The weight that the rival says aloud is an onlooker's count,** so that it gives nothing away. It
+takes every way to fill both teams' blankets with different children, each either unseen by an
+onlooker, or sent back to that team before the blanket went down and not seen since. It drops any
+way that would have raised an uncle who's still down, or that leaves more sent-back children in a
+hand than it holds. It says the average of the rest, to the nearest whole number, with a half going
+up.
 
 **A seat's tags** say what the cards allow the child that you've picked to do there. If the move
 settles the plank the same way whoever could be under the blankets, the tag is "win", "lose", "tie"
@@ -150,7 +156,7 @@ And this is how it goes:
 - Given a save that a window made by itself before it had heard of the last press, the game to go on
   with has that press's deal, and at least as many steps. A save that a press made always stands.
 
-**What a team knows** (sight.stet, suspects.stet, estimate.stet, odds.stet)
+**What a team knows** (sight.stet, suspects.stet, estimate.stet, odds.stet, hunches.stet)
 
 - A team sees its own children, those who are face up and all those on a settled plank, as they are.
   It also sees where the other team's hidden children sit, and how many children and blankets that
@@ -163,8 +169,10 @@ And this is how it goes:
   - the planks would look just as they do, and
   - the others who were sent back fit in the hand.
 - In any picnic that can be reached, the truth is among a team's guesses.
-- The weight that the rival says aloud is an average over some guesses, to the nearest whole number.
-  Only that averaging is proved, and [not which guesses go into it](#where-the-proofs-stop).
+- The rival never says a weight that would have raised the uncle, with a 1 under any other blanket
+  on his plank. Until the round is over, it says the same whichever children are in the hands or
+  under the blankets, if the same uncles rise. Its average is rounded to the nearest whole number,
+  but [which ways go into it](#where-the-proofs-stop) is only tested.
 - A move has a tag for each ending that some guess allows, in order, and for no other. A tag is sure
   just if no guess ends another way or leaves the plank open.
 - In any picnic that can be reached, a sure tag comes true, and a move never settles a plank in a
@@ -206,9 +214,9 @@ And this is how it goes:
   ending with a "may" tag could really happen.
 - The rival takes the guesses as equally likely, which they aren't. A player chooses whom to hide,
   and is sure to have held a child who was sent back, while an unseen one may not have been dealt.
-- The weight that the rival says aloud is made only from what you see, so it gives nothing away. But
-  its guesses leave out the rival's own blankets, so it can be a weight that would have raised the
-  uncle, as REVIEWS.md shows. That they include the children whom you really hid is only tested.
+- That the rival speaks of each of your blankets, and averages just the ways that an onlooker would
+  count, is only tested, against a slow model. So is that the truth is among them, and that the
+  weight is possible even where another blanket is known to hide more than a 1.
 
 ## What's only tested
 
@@ -245,13 +253,13 @@ It's all in site/src.
 | Files | What they have |
 |-|-|
 | family, plank, round, picnic | The rules |
-| sight, suspects, estimate, odds, rival | What a team knows, and how the rival chooses |
+| sight, suspects, estimate, odds, rival, hunches | What a team knows, and what the rival plays and says |
 | players, scene, got_back, passing | Who is playing, what the page may show, and to whom |
 | diary, late_saves, game | The saved game, and the page's state |
 | app, sky, lawn, sign, hand, notebook, help, new_game, finale, lost_save, named | The views |
 | seesaw, child_figure, uncle_figure | The drawings |
 | carrying, keys, words, tunes, sound | Dragging, shortcuts, sentences and sounds |
-| proofs/round, proofs/estimate, proofs/got_back | Lemmas, which are never built into the page |
+| proofs/round, proofs/estimate, proofs/got_back, proofs/hunches | Lemmas, which are never built into the page |
 
 It uses Stet's look, icons, dialog, toasts, tooltips and shortcuts, and the dragging from
 extra/sortable. It leaves out that package's lists, since a seat holds one child and nothing is

@@ -84,7 +84,7 @@ pub fn Estimate.new(sight: Sight) -> Estimate {
 }
 
 // Card counting never rules out what's really so, in any picnic that can be reached. So there's
-// always a guess for the rival to draw from, and to take an average over.
+// always a guess for the rival to draw from.
 pub proof fn truth_is_guessed(picnic: Picnic, team: Team) {
   claim any guess in Estimate(Sight(picnic.round, team)).guesses {
     guess.planks == picnic.round.planks
@@ -169,25 +169,6 @@ fn fill(sight: Sight, at: PlankIndex, hidden: [Child]) -> Plank? {
 
   if filled.outcome != seen.outcome { return none }
   filled
-}
-
-// The average weight of the child in this seat over all the guesses, to the nearest whole number.
-pub fn Estimate.weight_in(self, plank: PlankIndex, seat: Int) -> Int {
-  // It's within half of the average, and a half rounds up.
-  spec weights = @guesses.sum(guess => weight_at(guess.planks[plank], seat))
-  claim (2 * result - 1) * @guesses.size <= 2 * weights < (2 * result + 1) * @guesses.size
-
-  total = @guesses.sum(guess => guess.planks[plank].riders.sum(rider => if rider.seat == seat {
-    rider.child.weight
-  } else {
-    0
-  }))
-
-  (2 * total + @guesses.size) / (2 * @guesses.size)
-}
-
-spec fn weight_at(plank: Plank, seat: Int) -> Int {
-  plank.riders.filter(rider => rider.seat == seat).sum(rider => Int(rider.child.weight))
 }
 
 // What this move would do to its plank, under each guess. It's empty if the seat isn't free.

@@ -8,16 +8,22 @@ fn rival_suspects(round: Round, plank: PlankIndex, seat: Int) -> List<Child> {
   Child.all.filter(child => riders.any(rider => rider.seat == seat and rider.child == child))
 }
 
+fn weight_in(estimate: Estimate, plank: PlankIndex, seat: Int) -> F64 {
+  riders = estimate.guesses.flat_map(guess => guess.planks[plank].riders)
+  total = riders.filter(rider => rider.seat == seat).sum(rider => Int(rider.child.weight))
+  (F64(total) / F64(estimate.guesses.size)).round()
+}
+
 test "a hidden child is put at the average of the unseen cards, whoever it really is" {
   child = each(Child.kay, Child.rosa)
 
   // The deck weighs 90. Without these six it's 42 over 12 cards, which rounds up to 4.
   heavy = after(round_of([child], [:tess, :theo, :hana, :hugo, :juno, :jude]), [hide(child, 2, 1)])
-  expect Estimate(Sight(heavy, :rival)).weight_in(2, 1) == 4
+  expect weight_in(Estimate(Sight(heavy, :rival)), 2, 1) == 4.0
 
   // Without these it's 76 over 12, which rounds down to 6.
   light = after(round_of([child], [:dot, :dex, :bea, :bo, :mina, :opal]), [hide(child, 2, 1)])
-  expect Estimate(Sight(light, :rival)).weight_in(2, 1) == 6
+  expect weight_in(Estimate(Sight(light, :rival)), 2, 1) == 6.0
 }
 
 test "a child who would have raised the uncle isn't suspected, nor one who's in view" {
@@ -76,16 +82,6 @@ test "the truth is always among the guesses" (seed: u32, team: Team) {
   }
 }
 
-test "a guess that's made aloud never rules out the children that you hid" (seed: u32) {
-  var round = copy Picnic(seed).round, rng = random.new(seed)
-  while any_move(round, edit rng) is some(move) {
-    round = after(round, [move])
-    yours = round.planks.map(plank => plank.children_of(:you))
-    expect Estimate(Sight(round, :you).across_the_lawn()).guesses
-      .any(guess => guess.planks.map(plank => plank.children_of(:you)) == yours)
-  }
-}
-
 fn children_on(planks: [Plank]) -> List<Child> {
   planks.flat_map(plank => plank.riders.map(rider => rider.child))
 }
@@ -113,7 +109,7 @@ test "the guesses are just the games that could have looked like this one" (
     for at, plank in sight.planks {
       for place, rider in plank.riders {
         total = games.sum(game => Int(game.planks[at].riders[place].child.weight))
-        expect F64(estimate.weight_in(at, rider.seat)) == (F64(total) / F64(games.size)).round()
+        expect weight_in(estimate, at, rider.seat) == (F64(total) / F64(games.size)).round()
       }
     }
 

@@ -5,8 +5,8 @@ import widgets/toasts
 import ./diary { Bookmark, Diary }
 import ./estimate { Estimate }
 import ./family { Child, Team }
+import ./hunches { Hunch, said_aloud }
 import ./late_saves { LastPress, newest }
-import ./odds { Hunch }
 import ./passing { Opening }
 import ./picnic { Step }
 import ./plank { Seat }
@@ -58,11 +58,7 @@ pub live scene = Scene(@picnic.round, @viewer)
 pub live blankets = @viewer.map(team => @scene.holding(team).blankets) else 0
 pub live estimate = @viewer.map(team => Estimate(Sight(@picnic.round, team)))
 
-pub live hunches: List<Hunch> = if @players is :against(_) {
-  odds.hunches(Sight(@picnic.round, :you))
-} else {
-  []
-}
+pub live hunches: List<Hunch> = if @players is :against(_) { said_aloud(@picnic.round) } else { [] }
 
 var picked: Child? = none
 var wants_blanket = false

@@ -8,7 +8,7 @@ import ./round {
   is_held_unless_seated, plank_count, sits_in_one_place,
 }
 import ./scene { Scene }
-import ./sight { PlankSight, looks_like }
+import ./sight { PlankSight, Spotted, looks_like }
 
 part proofs/got_back
 
@@ -56,7 +56,13 @@ pub proof fn nobody_is_forgotten(picnic: Picnic, viewer: Team?, team: Team, chil
   require every plank in Scene(picnic.round, viewer).planks { not plank.has_secrets(team) }
   claim known_in_hand(Scene(picnic.round, viewer), team).has(child)
 
-  held_came_back(picnic.round, Scene(picnic.round, viewer), team, child)
+  scene = Scene(picnic.round, viewer)
+  held_came_back(picnic.round, scene, team, child)
+  prove every plank in scene.planks {
+    every rider in plank.riders { not (rider.child is none and rider.team == team) }
+  }
+
+  prove not could_be_hidden(scene, team, child)
 }
 
 // The child sat for this team on a plank that was lost, tied or full.
@@ -68,7 +74,7 @@ spec fn was_returned(round: Round, team: Team, child: Child) -> Bool {
 }
 
 // The child has been seen to sit for this team, and only on planks that sent them back.
-fn came_back(scene: Scene, team: Team, child: Child) -> Bool {
+pub fn came_back(scene: Scene, team: Team, child: Child) -> Bool {
   sight.seated_owner(scene.planks, child) == team
     and scene.planks.all(plank => not plank.shows(child) or plank.outcome.sends_back(team))
 }
@@ -78,10 +84,15 @@ fn could_be_hidden(scene: Scene, team: Team, child: Child) -> Bool {
     plank => plank.riders.any(
       rider => rider.child is none
         and rider.team == team
-        and was_back_before(scene, child, rider.turn)
-        and least_lift(plank, rider.seat, child) < plank.uncle.load
+        and could_be_under(scene, plank, rider, child)
     )
   )
+}
+
+// The child hasn't been seen since this blanket went down, and is light enough to be under it.
+pub fn could_be_under(scene: Scene, plank: PlankSight, blanket: Spotted, child: Child) -> Bool {
+  was_back_before(scene, child, blanket.turn)
+    and least_lift(plank, blanket.seat, child) < plank.uncle.load
 }
 
 fn was_back_before(scene: Scene, child: Child, turn: Int) -> Bool {

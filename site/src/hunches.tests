@@ -1,13 +1,10 @@
 import random
 import test_tabs { css, wait }
 import ./diary { Diary }
-import ./family { Child, Team }
-import ./odds { Hunch, hunches }
 import ./picnic { Picnic }
 import ./plank { Rider }
-import ./round { Move, Round }
+import ./round { Move }
 import ./rounds { after, any_move, hide, show }
-import ./sight { Sight }
 import ./tabs { open_after, open_diary, take_turn }
 
 test "the rival allows for its own blanket, and doesn't say a weight that would have raised Raj"
@@ -44,20 +41,23 @@ test "with no blanket of the rival's, the guess goes by the children in view" wi
   expect open_after([hide(:kay, 0, 5), show(:tess, 2, 1)]).texts(css(".hunch")) == ["4?"]
 }
 
-fn said_of(round: Round) -> List<Hunch> { hunches(Sight(round, :you)) }
-
 type Turn = Int where 0 <= it <= 10
 
 test "the spoken weight is an onlooker's count, which never rules out the truth" (
   seed: u32,
   first_blanket: Turn,
+  favorite: PlankIndex,
 ) {
   set_time_limit(4m)
   var round = copy Picnic(seed).round, rng = random.new(seed)
   while any_move(round, edit rng) is some(drawn) {
     // Left to chance, the blankets would mostly be gone before anyone had been sent back.
     is_hidden = drawn.is_hidden and round.moves_made >= first_blanket
-    round = after(round, [Move { ..drawn, is_hidden }])
+    move = Move { ..drawn, is_hidden }
+
+    // Nor would both teams' blankets often share a plank.
+    is_crowding = rng.chance(0.6) and round.planks[favorite].is_free(move.seat)
+    round = after(round, [if is_crowding { Move { ..move, plank: favorite } } else { move }])
     (covered, ways) = (covered_riders(round), ways_to_fill(round))
     expect ways.has(covered.map(((_, rider)) => rider.child))
 
@@ -72,7 +72,7 @@ test "the spoken weight is an onlooker's count, which never rules out the truth"
       expect ways.any(way => way[place].weight >= weight)
     }
 
-    expect said_of(round) == expected
+    expect said_aloud(round) == expected
   }
 }
 

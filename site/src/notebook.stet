@@ -2,7 +2,7 @@
 import ./child_figure { CaptainPortrait }
 import ./family { Child, Team }
 import ./got_back { known_in_hand, row_of }
-import ./odds { Hunch }
+import ./hunches { Hunch }
 import ./players { Players }
 import ./scene { Scene }
 import ./words

@@ -1,10 +1,10 @@
-// What the page takes from the two teams' estimates.
+// The tags on a seat, which the page takes from a team's estimate.
 import ./estimate { Estimate, could_end, ending_is_foreseen }
-import ./family { Team, Uncle }
+import ./family { Team }
 import ./picnic { Picnic }
-import ./plank { Outcome, Seat }
+import ./plank { Outcome }
 import ./round { Move }
-import ./sight { PlankSight, Sight }
+import ./sight { Sight }
 
 // A seat's tag. It's sure if the move ends this way whoever could be under the blankets.
 pub data Chance { outcome: Outcome, is_sure: Bool }
@@ -45,43 +45,4 @@ pub proof fn tags_never_mislead(picnic: Picnic, team: Team, move: Move) {
   claim ending == :open or any tag in tags { tag.outcome == ending }
 
   ending_is_foreseen(picnic, team, move)
-}
-
-// What the rival says that one of your hidden children weighs.
-pub data Hunch { uncle: Uncle, seat: Seat, weight: Int }
-
-// These are made from your sight. If the rival counted its own secret cards aloud, you could work
-// them out from what it said.
-pub fn hunches(yours: Sight) -> List<Hunch> {
-  // It never says a weight that would have raised the uncle, with a 1 under any other blanket.
-  claim every hunch in result {
-    any plank in yours.planks { plank.uncle == hunch.uncle and leaves_down(plank, hunch) }
-  }
-
-  sight = yours.across_the_lawn()
-  estimate = Estimate(sight)
-  var found = List<Hunch>()
-  for at, plank in sight.planks {
-    for rider in plank.riders.filter(rider => rider.child is none) {
-      found.push(Hunch {
-        uncle: plank.uncle,
-        seat: rider.seat,
-        weight: estimate.weight_in(at, rider.seat),
-      })
-    }
-  }
-
-  found
-}
-
-spec fn leaves_down(plank: PlankSight, hunch: Hunch) -> Bool {
-  plank.uncle.load > plank.riders.sum(
-    rider => rider.seat * if not rider.is_hidden {
-      rider.child?.weight else 1
-    } else if rider.seat == hunch.seat {
-      hunch.weight
-    } else {
-      1
-    }
-  )
 }

@@ -1,6 +1,6 @@
 // The drawing of one plank, with its uncle and its riders.
 import ./child_figure { BlanketFigure, ChildFigure, blanket_height, height_of }
-import ./odds { Hunch }
+import ./hunches { Hunch }
 import ./plank { seat_count }
 import ./sight { PlankSight, Spotted }
 import ./uncle_figure { Mood, UncleFigure }

@@ -110,27 +110,6 @@ pub spec fn differ_only_under_blankets(a: Plank, b: Plank, viewer: Team?) -> Boo
     }
 }
 
-// What this team knows that the other can see. That's the other's sight, without its hand or the
-// children under its blankets.
-pub fn Sight.across_the_lawn(self) -> Sight {
-  Sight {
-    team: @team.other(),
-    side: Side { hand: [], blankets: @other_blankets },
-    other_hand_size: @side.hand.size,
-    other_blankets: @side.blankets,
-    planks: @planks.map(plank => plank.turned_from(@team)),
-  }
-}
-
-fn PlankSight.turned_from(self, team: Team) -> PlankSight {
-  riders = @riders.filter(rider => rider.child is not none).map(rider => {
-    is_covered = rider.is_hidden and rider.team == team and @is_in_play()
-    Spotted { ..rider, child: if is_covered { none } else { rider.child } }
-  })
-
-  PlankSight { ..self, riders }
-}
-
 pub fn PlankSight.rider_in(self, seat: Int) -> Spotted? {
   @riders.first_where(rider => rider.seat == seat)
 }

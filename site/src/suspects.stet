@@ -48,7 +48,7 @@ pub fn line_ups(sight: Sight) -> List<List<Child>> {
 }
 
 // Each way to add one of the suspects to one of these line-ups that doesn't have them yet.
-fn lengthen(found: [List<Child>], suspects: [Child]) -> List<List<Child>> {
+pub fn lengthen(found: [List<Child>], suspects: [Child]) -> List<List<Child>> {
   proved require found.all_distinct(line_up => line_up) and suspects.all_distinct(child => child)
   claim every line_up: List<Child> {
     result.has(line_up) == is_one_longer(line_up, found, suspects)

@@ -1,6 +1,7 @@
 // The sentences that the page says about the game.
 import ./family { Child, Team, Uncle }
-import ./odds { Chance, Hunch }
+import ./hunches { Hunch }
+import ./odds { Chance }
 import ./picnic { Picnic }
 import ./plank { Outcome }
 import ./players { Players }

@@ -1,0 +1,180 @@
+// What the rival says of your hidden children. It counts as an onlooker would, since if it counted
+// its own secret cards aloud, you could work them out from what it said.
+import ./family { Child, Team, Uncle }
+import ./got_back { came_back, could_be_under }
+import ./plank { Plank, Rider, Seat }
+import ./round { PlankIndex, Round, plank_count }
+import ./scene { Scene, keeps_secrets }
+import ./sight { PlankSight, Spotted, differ_only_under_blankets, looks_like }
+import ./suspects { lengthen }
+
+part proofs/hunches
+
+pub data Hunch { uncle: Uncle, seat: Seat, weight: Int }
+
+pub fn said_aloud(round: Round) -> List<Hunch> {
+  // It never says a weight that would have raised the uncle, with a 1 under any other blanket.
+  claim every hunch in result {
+    any plank in round.planks { plank.uncle == hunch.uncle and leaves_down(plank, hunch) }
+  }
+
+  scene = Scene(round, none)
+  found = count_aloud(scene)
+  prove every hunch in found {
+    every at in 0..plank_count {
+      if scene.planks[at].is_in_play() and could_weigh(scene.planks[at], hunch.seat, hunch.weight) {
+        leaves_down(round.planks[at], hunch)
+      }
+    }
+  } by {
+    lighter_leaves_down(round.planks[at], scene.planks[at], hunch)
+  }
+
+  found
+}
+
+spec fn leaves_down(plank: Plank, hunch: Hunch) -> Bool {
+  lift_with(plank.riders, hunch) < plank.uncle.load
+}
+
+spec fn lift_with(riders: [Rider], hunch: Hunch) -> Int {
+  riders.sum(rider => if not rider.is_hidden {
+    rider.child.weight * rider.seat
+  } else if rider.seat == hunch.seat {
+    hunch.weight * rider.seat
+  } else {
+    rider.seat
+  })
+}
+
+// Swap the children in either hand, or under any blankets, and the rival says just the same.
+pub proof fn gives_nothing_away(round: Round, swapped: Round) {
+  require round.mover() is not none
+  require every team: Team {
+    round.side(team).hand.size == swapped.side(team).hand.size
+      and round.side(team).blankets == swapped.side(team).blankets
+  }
+
+  require every at in 0..plank_count {
+    differ_only_under_blankets(round.planks[at], swapped.planks[at], none)
+  }
+
+  claim said_aloud(round) == said_aloud(swapped)
+
+  keeps_secrets(round, swapped, none)
+}
+
+data Blanket { at: PlankIndex, plank: PlankSight, rider: Spotted }
+
+// One way to fill one team's blankets. `cards` has a bit for each of its children, and `lifts` has
+// what it adds to each plank.
+data Filling { children: List<Child>, cards: u32, lifts: [Int; plank_count] }
+
+// A way to fill your blankets, and how many ways to fill the rival's go with it.
+data Ways { yours: List<Child>, count: Size }
+
+// Four blankets can be filled in 73,440 ways, but one team's in only 306. So each team's fillings
+// are listed, and their pairs are only counted.
+fn count_aloud(scene: Scene) -> List<Hunch> {
+  claim every hunch in result { is_sensible(scene, hunch) }
+
+  yours = blankets_of(scene, :you)
+  rivals = fillings(scene, :rival, blankets_of(scene, :rival))
+  all_ways = fillings(scene, :you, yours)
+    .map(filling => Ways { yours: filling.children, count: count_beside(filling, rivals, scene) })
+
+  var found = List<Hunch>()
+  for place, blanket in yours {
+    invariant every hunch in found { is_sensible(scene, hunch) }
+
+    weight = average_weight(all_ways, place)
+    prove could_weigh(blanket.plank, blanket.rider.seat, weight)
+    found.push(Hunch { uncle: blanket.plank.uncle, seat: blanket.rider.seat, weight })
+  }
+
+  found
+}
+
+fn blankets_of(scene: Scene, team: Team) -> List<Blanket> {
+  claim every blanket in result {
+    scene.planks.get(blanket.at) == blanket.plank and has_blanket(blanket.plank)
+  }
+
+  var found = List<Blanket>()
+  for at, plank in scene.planks {
+    for rider in plank.riders {
+      if rider.child is none and rider.team == team { found.push(Blanket { at, plank, rider }) }
+    }
+  }
+
+  found
+}
+
+// Each blanket covers a different child, and the others who were sent back fit in the hand.
+fn fillings(scene: Scene, team: Team, blankets: [Blanket]) -> List<Filling> {
+  claim every filling in result { are_light_enough(blankets, filling.children) }
+
+  var line_ups: List<List<Child>> = [[]]
+  for done, blanket in blankets {
+    invariant every line_up in line_ups { are_light_enough(blankets[..done], line_up) }
+
+    line_ups = lengthen(line_ups, suspects_under(scene, blanket))
+  }
+
+  sent_back = Child.all.filter(child => came_back(scene, team, child))
+  hand_size = scene.holding(team).children
+  line_ups
+    .filter(line_up => sent_back.count(child => not line_up.has(child)) <= hand_size)
+    .map(line_up => filling_of(line_up, blankets))
+}
+
+fn suspects_under(scene: Scene, blanket: Blanket) -> List<Child> {
+  claim result.all_distinct(child => child)
+  claim every child in result { is_light_enough(blanket, child) }
+
+  Child.all.filter(
+    child => (scene.owner_of(child) is none or came_back(scene, blanket.rider.team, child))
+      and could_be_under(scene, blanket.plank, blanket.rider, child)
+  )
+}
+
+fn filling_of(children: [Child], blankets: [Blanket]) -> Filling {
+  claim result.children == children
+
+  var filling = Filling { children, cards: 0, lifts: [0; plank_count] }
+  for place, child in children {
+    filling.cards |= u32(1) << Int(child)
+    filling.lifts[blankets[place].at] += child.weight * blankets[place].rider.seat
+  }
+
+  filling
+}
+
+// How many of the rival's fillings share no child with yours, and would raise no uncle who's down.
+fn count_beside(yours: Filling, rivals: [Filling], scene: Scene) -> Size {
+  // An uncle who has risen has no shortfall, and no blankets to add to his plank.
+  room = List.filled_by(plank_count, at => max(scene.planks[at].shortfall(), 1) - yours.lifts[at])
+  rivals.count(
+    other => (other.cards & yours.cards) == 0
+      and other.lifts[0] < room[0]
+      and other.lifts[1] < room[1]
+      and other.lifts[2] < room[2]
+  )
+}
+
+// The average weight under one of your blankets, to the nearest whole number.
+fn average_weight(all_ways: [Ways], place: Int) -> Int {
+  require every ways in all_ways { 0 <= place < ways.yours.size }
+
+  // It's within half of the average, and a half rounds up.
+  spec size = all_ways.sum(ways => Int(ways.count))
+  spec weights = all_ways.sum(ways => ways.count * ways.yours[place].weight)
+  claim (2 * result - 1) * size <= 2 * weights < (2 * result + 1) * size
+  claim any ways in all_ways { ways.yours[place].weight >= result }
+
+  count = all_ways.sum(ways => Int(ways.count))
+  total = all_ways.sum(ways => ways.count * ways.yours[place].weight)
+  average = (2 * total + count) / (2 * count)
+  proof total_is_bounded(all_ways, place, average - 1)
+  average
+}

@@ -1,0 +1,66 @@
+// The lemmas which show that the weight that the rival says would leave the uncle down.
+part of hunches
+
+// The plank's lift with this weight under the blanket in this seat, and a 1 under any other.
+spec fn seen_lift(plank: PlankSight, seat: Int, weight: Int) -> Int {
+  plank.riders.sum(rider => if rider.child is some(child) {
+    child.weight * rider.seat
+  } else if rider.seat == seat {
+    weight * seat
+  } else {
+    rider.seat
+  })
+}
+
+// Some child who's at least this heavy could sit in that seat, and leave the uncle down.
+spec fn could_weigh(plank: PlankSight, seat: Int, weight: Int) -> Bool {
+  any child: Child {
+    child.weight >= weight and seen_lift(plank, seat, child.weight) < plank.uncle.load
+  }
+}
+
+spec fn is_light_enough(blanket: Blanket, child: Child) -> Bool {
+  opaque
+  seen_lift(blanket.plank, blanket.rider.seat, child.weight) < blanket.plank.uncle.load
+}
+
+spec fn are_light_enough(blankets: [Blanket], line_up: [Child]) -> Bool {
+  line_up.size == blankets.size
+    and every place, blanket in blankets { is_light_enough(blanket, line_up[place]) }
+}
+
+spec fn has_blanket(plank: PlankSight) -> Bool {
+  any rider in plank.riders { rider.child is none }
+}
+
+spec fn is_sensible(scene: Scene, hunch: Hunch) -> Bool {
+  any at in 0..plank_count {
+    plank = scene.planks[at]
+    plank.uncle == hunch.uncle
+      and has_blanket(plank)
+      and could_weigh(plank, hunch.seat, hunch.weight)
+  }
+}
+
+proof fn lighter_leaves_down(plank: Plank, seen: PlankSight, hunch: Hunch) {
+  require looks_like(plank, seen, none)
+  claim if seen.is_in_play() and could_weigh(seen, hunch.seat, hunch.weight) {
+    leaves_down(plank, hunch)
+  }
+
+  prove every child: Child {
+    if seen.is_in_play() and child.weight >= hunch.weight {
+      lift_with(plank.riders, hunch) <= seen_lift(seen, hunch.seat, child.weight)
+    }
+  }
+}
+
+proof fn total_is_bounded(all_ways: [Ways], place: Int, most: Int) {
+  require every ways in all_ways { 0 <= place < ways.yours.size }
+  claim if every ways in all_ways { ways.yours[place].weight <= most } {
+    all_ways.sum(ways => ways.count * ways.yours[place].weight)
+      <= most * all_ways.sum(ways => Int(ways.count))
+  }
+
+  if all_ways.size > 0 { total_is_bounded(all_ways[..all_ways.size - 1], place, most) }
+}
