@@ -1,6 +1,6 @@
 // A press that was meant for a seat, or for a button that deals, never opens a hand. Stet
 // drops the rest of a double press, and a held key's repeats, and these tests hold it to that.
-import test_tabs { BrowserTab, css, wait }
+import test_tabs { BoundingBox, BrowserTab, css, wait }
 import ./rounds { show, until_ann_runs_out }
 import ./tabs { hand_of, open_for_two, prompt_of, type_names }
 
@@ -24,6 +24,10 @@ fn tap_twice(tab: BrowserTab, target: Str) {
   box = tab.bounding_box(target)
   tab.tap(target)
   wait(150ms)
+  tap_at(tab, box)
+}
+
+fn tap_at(tab: BrowserTab, box: BoundingBox) {
   page = tab.bounding_box(css("body"))
   tab.finger_down(css("body"), box.x + box.width / 2.0, box.y + box.height / 2.0 - page.y)
   tab.finger_up()
@@ -53,6 +57,24 @@ test "a hasty press on the button that deals leaves the hand closed, until it's 
   expect prompt_of(tab) == "Pass to Ben." and hand_of(tab) == ""
 
   if haste == :double_tap { tab.tap("I'm Ben") } else { tab.click("I'm Ben") }
+  expect tab.count(css(".child-card")) == 6
+}
+
+test "a slow second tap and a third leave the hand closed, and a later one opens it" {
+  set_time_limit(120s)
+  tab = after_lunch()
+  tab.resize(375, 667)
+  box = tab.bounding_box("On to tea")
+  tab.tap("On to tea")
+  for _ in 0..2 {
+    wait(400ms)
+    tap_at(tab, box)
+  }
+
+  expect tab.is_visible("Tea, round 2 of 3")
+  expect prompt_of(tab) == "Pass to Ben." and hand_of(tab) == ""
+  wait(2s)
+  tab.tap("I'm Ben")
   expect tab.count(css(".child-card")) == 6
 }
 
