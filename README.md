@@ -110,8 +110,10 @@ And this is how it goes:
 - **A move brings the shared view back at once,** and nothing that was picked or advised carries
   over. But if the other hand is then empty and the round isn't over, the view stays, and the prompt
   says why whenever no child is picked.
-- A reload, a new tab or another tab's move always gives the shared view. A double click or a held
-  key, on a seat or on a button that deals, never opens a hand.
+- A reload, a new tab or another tab's move always gives the shared view.
+- **For a second after a press on a seat or on a button that deals,** no further press in that place
+  opens a hand, by mouse, finger or key, and a held key never does. The place is that seat or button
+  and 24 pixels round it. After that second, or from anywhere else, the first press works.
 - Every hidden child lands with the same sound, even one who settles a plank.
 - A finished round stays in the shared view, with the blankets off. Children who never left a hand
   stay unseen.
@@ -231,8 +233,8 @@ And this is how it goes:
   two blankets that they can't see under share a plank. If two do, it may leave out a child whom a
   finer count would be sure of. That case, and an onlooker's row, are tested by examples.
 - How names are trimmed and cut, what New game offers, and that an older save opens as it was.
-- Passing the device: the button, a view that stays, nothing carrying over, other tabs, double
-  clicks, double taps and held keys. It's Stet that drops the rest of a double press.
+- Passing the device: the button, a view that stays, nothing carrying over, other tabs, repeated
+  presses and held keys.
 - What the page shows: the signs, the tags, the notebook, a skipped turn, the blankets coming off
   when a round runs out of children, a win, a loss and a draw, and the notice of a lost save.
 - Its fit in windows from 320 to 1920 pixels wide, and that every tag can be seen on a phone, with
@@ -258,7 +260,7 @@ It's all in site/src.
 | diary, late_saves, game | The saved game, and the page's state |
 | app, sky, lawn, sign, hand, notebook, help, new_game, finale, lost_save, named | The views |
 | seesaw, child_figure, uncle_figure | The drawings |
-| carrying, keys, words, tunes, sound | Dragging, shortcuts, sentences and sounds |
+| carrying, repeats, keys, words, tunes, sound | Dragging, repeated presses, shortcuts, sentences and sounds |
 | proofs/round, proofs/estimate, proofs/got_back, proofs/hunches | Lemmas, which are never built into the page |
 
 It uses Stet's look, icons, dialog, toasts, tooltips and shortcuts, and the dragging from

@@ -13,6 +13,7 @@ import ./lawn { Lawn }
 import ./lost_save { LostSave }
 import ./new_game { NewGame }
 import ./notebook { Notebook }
+import ./repeats
 import ./sky { Sky }
 import ./sound
 
@@ -51,6 +52,7 @@ view Page() {
   <div
     class="picnic light"
     class.with-notice={game.shows_lost_save}
+    on.pointerdown={repeats.note_pointer_down(event)}
     on.keydown={if @listener.press(event, keys.commands()) is some(shortcut) { run(shortcut) }}
   >
     <div><Sky><Tools/></Sky><LostSave/></div>

@@ -3,6 +3,7 @@ import ./carrying { CarriedChild }
 import ./child_figure { BlanketFigure, CardFigure }
 import ./family { Child, Team }
 import ./game
+import ./repeats
 import ./words
 
 pub view Hand(on.again) {
@@ -16,7 +17,15 @@ pub view Hand(on.again) {
     <div class="cards">
       if game.mover is none {
         if game.picnic.course.next() is some(course) {
-          <button class="primary onward" on.click={game.deal_again()}>"On to {course.name}"</button>
+          <button
+            class="primary onward"
+            on.click={
+              repeats.watch(event)
+              game.deal_again()
+            }
+          >
+            "On to {course.name}"
+          </button>
         } else {
           <button class="primary onward" on.click={on.again()}>"Another picnic"</button>
         }
@@ -58,7 +67,7 @@ fn invitation(mover: Team) -> Text {
 
 // It opens a player's own view.
 view OpenButton(team: Team) {
-  <button class="open team-{team.name}" on.click={game.open_view(team)}>
+  <button class="open team-{team.name}" on.click={if not repeats.is_repeat(event) { game.open_view(team) }}>
     "I'm {words.name_of(team, game.players)}"
   </button>
 }

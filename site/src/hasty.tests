@@ -1,5 +1,4 @@
-// A press that was meant for a seat, or for a button that deals, never opens a hand. Stet
-// drops the rest of a double press, and a held key's repeats, and these tests hold it to that.
+// A press that was meant for a seat, or for a button that deals, never opens a hand.
 import test_tabs { BrowserTab, css, wait }
 import ./presses { Means, press_at, press_by }
 import ./rounds { show, until_ann_runs_out }

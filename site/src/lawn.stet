@@ -3,6 +3,7 @@ import ./carrying
 import ./game
 import ./odds
 import ./plank { Seat, seat_count }
+import ./repeats
 import ./round { Move, PlankIndex }
 import ./seesaw { Seesaw }
 import ./sight { PlankSight }
@@ -34,7 +35,10 @@ view SeatButton(plank: PlankSight, at: PlankIndex, seat: Seat) {
     aria-label={words.seat_label(plank, seat, game.players)}
     aria-describedby="marker-{at}-{seat} chances-{at}-{seat}"
     disabled={not game.can_move or not plank.is_free(seat)}
-    on.click={game.seat_chosen(at, seat)}
+    on.click={
+      repeats.watch(event)
+      game.seat_chosen(at, seat)
+    }
   >
     if plank.is_free(seat) {
       <Marker at={at} seat={seat}/>

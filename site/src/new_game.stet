@@ -3,6 +3,7 @@ import widgets/dialog
 import ./child_figure { CaptainPortrait }
 import ./game
 import ./players { Pair, cut_to_fit }
+import ./repeats
 import ./rival { Captain }
 
 pub view NewGame(on.close) {
@@ -52,7 +53,14 @@ view TwoPlayers(on.start) {
     <small class="tally" class.refusal={@pair is none} role="status">
       if @pair is some(pair) { {record_of(pair)} } else { "Give the two players different names." }
     </small>
-    <button class="primary" id="play-pair" autofocus={game.players is :between(_)}>"Start"</button>
+    <button
+      class="primary"
+      id="play-pair"
+      autofocus={game.players is :between(_)}
+      on.click={repeats.watch(event)}
+    >
+      "Start"
+    </button>
   </form>
 }
 
