@@ -62,7 +62,7 @@ test "a whole picnic ends with the right uncles, totals and winner, and is count
 }
 
 // A finished picnic, in which Vera made your moves against Poppy.
-fn well_played() -> Diary {
+pub fn well_played() -> Diary {
   var diary = Diary { seed: 3 }, rng = random.new(1)
   while not diary.picnic().is_over() {
     round = diary.picnic().round

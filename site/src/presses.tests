@@ -13,17 +13,18 @@ pub fn press_by(tab: BrowserTab, target: Str, means: Means) {
 
 // Presses whatever is in the middle of this box by now. A key goes to whatever has the focus.
 pub fn press_at(tab: BrowserTab, box: BoundingBox, means: Means, held_for: Duration = 0s) {
-  page = tab.bounding_box(css("body"))
-  (x, y) = (box.x + box.width / 2.0, box.y + box.height / 2.0 - page.y)
+  front = css(if tab.count(css("dialog")) == 0 { "body" } else { "dialog" })
+  corner = tab.bounding_box(front)
+  (x, y) = (box.x + box.width / 2.0 - corner.x, box.y + box.height / 2.0 - corner.y)
   match means {
     :mouse => {
-      tab.point_at(css("body"), x, y)
+      tab.point_at(front, x, y)
       tab.pointer_down()
       wait(held_for)
       tab.pointer_up()
     }
     :finger => {
-      tab.finger_down(css("body"), x, y)
+      tab.finger_down(front, x, y)
       wait(held_for)
       tab.finger_up()
     }

@@ -1,8 +1,11 @@
 // New game ends a picnic only on purpose, and never before its warning could be read.
 import test_tabs { BrowserTab, css, wait }
-import ./presses { press_at }
+import ./diary { Diary }
+import ./finale { well_played }
+import ./presses { Means, press_at, press_by }
+import ./rival { Captain }
 import ./rounds { show }
-import ./tabs { open_after, open_for_two, prompt_of, saved_in }
+import ./tabs { diary_after, for_two, open_after, open_diary, open_for_two, prompt_of, saved_in }
 
 with test_tabs
 
@@ -51,4 +54,54 @@ test "in a short window the warning shows, a second tap starts nothing, and Star
   expect 0.0 <= start.y and start.y + start.height <= F64(height)
   tab.tap("Start")
   expect prompt_of(tab) == "Pass to Ben." and saved_in(tab).steps.is_empty()
+}
+
+const windows = [
+  (320, 568), (360, 640), (375, 553), (375, 667), (667, 320), (844, 390), (1280, 800),
+]
+
+test "the warning is in view as the dialog opens, whoever is playing and however short the window" {
+  set_time_limit(120s)
+  moves = [show(:dot, 2, 1), show(:tess, 2, 5)]
+  tab = match Captain.all.get(each(0..4)) {
+    some(captain) => open_diary(Diary { ..diary_after(moves), players: :against(captain) })
+    none => open_for_two(moves)
+  }
+
+  for (width, height) in windows {
+    tab.resize(width, height)
+    tab.press_in("New game", "enter")
+    expect is_warning_in_view(tab, height)
+    tab.press("escape")
+  }
+}
+
+// Each button that opens the dialog, on a page that has it.
+fn with_opener(opener: Int) -> (BrowserTab, Text) {
+  match opener {
+    0 => (open_after([]), "New game")
+    1 => (open_for_two([show(:dot, 2, 1)]), "New game")
+    2 => (open_diary(well_played()), "Play again")
+    else => (open_diary(for_two(well_played())), "Another picnic")
+  }
+}
+
+test "whatever opened the dialog, repeating that press within a second starts nothing" {
+  set_time_limit(4m)
+  (tab, target) = with_opener(each(0..4))
+  means = Means.all[each(0..4)]
+  before = tab.stored(:local, "diary")
+  for (width, height) in [(375, 553), (375, 667), (844, 390), (1280, 800)] {
+    tab.resize(width, height)
+    tab.reload()
+    if target == "Play again" { wait(3s) }
+    box = tab.bounding_box(target)
+    press_by(tab, target, means)
+    for delay in [550ms, 400ms] {
+      wait(delay)
+      press_at(tab, box, means)
+    }
+
+    expect tab.stored(:local, "diary") == before
+  }
 }
