@@ -36,6 +36,10 @@ tried in Chromium.
 - The higher score after three rounds wins, and level scores are a draw. The team that's behind
   leads a round, and you lead if the scores are level.
 - A picnic that you abandon isn't counted in your record.
+- **New game opens at its top,** so while a picnic is under way its warning is in view, in a short
+  window too. The focus starts on its heading, and Tab goes on to the rivals. For a second after the
+  press that opened it, the same key or a press in the same place starts nothing, and one that
+  misses the dialog leaves it open. That goes for **Another picnic** and **Play again** too.
 - **If the saved game can't be read,** you get a new one, with no record of wins. The page says so,
   without covering a seat or the hand, until you dismiss that, move or start a new game. The old
   text is left alone until you move or start a new game, and is then kept under `diary.unread`. So a
@@ -232,6 +236,7 @@ And this is how it goes:
 - That the row which a player sees has just the children whom every guess leaves in that hand, if no
   two blankets that they can't see under share a plank. If two do, it may leave out a child whom a
   finer count would be sure of. That case, and an onlooker's row, are tested by examples.
+- That New game opens with its warning in view, and that a repeated press starts nothing.
 - How names are trimmed and cut, what New game offers, and that an older save opens as it was.
 - Passing the device: the button, a view that stays, nothing carrying over, other tabs, repeated
   presses and held keys.

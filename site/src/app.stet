@@ -46,6 +46,11 @@ fn run(shortcut: Shortcut) {
   }
 }
 
+fn offer_new_game(click: PointerEvent) {
+  repeats.watch(click)
+  @popup = :new_game
+}
+
 view Page() {
   var listener = shortcuts.Listener()
 
@@ -60,7 +65,7 @@ view Page() {
       <Lawn/>
       <Notebook scene={game.scene} players={game.players} hunches={game.hunches}/>
     </main>
-    <Hand on.again={@popup = :new_game}/>
+    <Hand on.again={offer_new_game(value)}/>
     <Popups/>
     <toasts.ToastList/>
     <tooltips.Tooltips/>
@@ -72,7 +77,7 @@ view Tools() {
     <Icon name={icons.glasses}/>
   </Tool>
   <Tool label="Rules" on.click={@popup = :help}><Icon name={icons.book_open}/></Tool>
-  <Tool label="New game" on.click={@popup = :new_game}><Icon name={icons.rotate_ccw}/></Tool>
+  <Tool label="New game" on.click={offer_new_game(event)}><Icon name={icons.rotate_ccw}/></Tool>
   <button aria-label="Sound" aria-pressed={sound.is_on} data-tip="Sound" on.click={sound.toggle()}>
     <Icon name={if sound.is_on { icons.volume_2 } else { icons.volume_x }}/>
   </button>
@@ -94,7 +99,7 @@ view Popups() {
     :finale => <Finale
       picnic={game.picnic}
       players={game.players}
-      on.again={@popup = :new_game}
+      on.again={offer_new_game(value)}
       on.close={@popup = none}
     />
   }

@@ -6,7 +6,7 @@ import ./players { Players }
 import ./uncle_figure { UncleFigure }
 import ./words
 
-pub view Finale(picnic: Picnic, players: Players, on.again, on.close) {
+pub view Finale(picnic: Picnic, players: Players, on.again: PointerEvent, on.close) {
   <dialog.Dialog class="finale" aria-label="The result" on.close={on.close()}>
     if picnic.ahead() is some(winner) and players.cheer_for(winner) { <Confetti/> }
     <h2>{words.verdict(picnic, players)}</h2>
@@ -33,7 +33,7 @@ pub view Finale(picnic: Picnic, players: Players, on.again, on.close) {
     }
     <footer>
       <button on.click={on.close()}>"See the planks"</button>
-      <button class="primary" autofocus on.click={on.again()}>"Play again"</button>
+      <button class="primary" autofocus on.click={on.again(event)}>"Play again"</button>
     </footer>
   </dialog.Dialog>
 }

@@ -6,7 +6,7 @@ import ./game
 import ./repeats
 import ./words
 
-pub view Hand(on.again) {
+pub view Hand(on.again: PointerEvent) {
   <section
     class="cloth"
     id="hand"
@@ -27,7 +27,7 @@ pub view Hand(on.again) {
             "On to {course.name}"
           </button>
         } else {
-          <button class="primary onward" on.click={on.again()}>"Another picnic"</button>
+          <button class="primary onward" on.click={on.again(event)}>"Another picnic"</button>
         }
       } else if game.viewer is some(team) {
         for child in game.scene.hand.sorted_by(child => Int(child)) key child {
@@ -67,7 +67,10 @@ fn invitation(mover: Team) -> Text {
 
 // It opens a player's own view.
 view OpenButton(team: Team) {
-  <button class="open team-{team.name}" on.click={if not repeats.is_repeat(event) { game.open_view(team) }}>
+  <button
+    class="open team-{team.name}"
+    on.click={if not repeats.is_repeat(event) { game.open_view(team) }}
+  >
     "I'm {words.name_of(team, game.players)}"
   </button>
 }

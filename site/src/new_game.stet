@@ -7,16 +7,26 @@ import ./repeats
 import ./rival { Captain }
 
 pub view NewGame(on.close) {
-  <dialog.Dialog aria-label="Choose a rival" on.close={on.close()}>
-    <h2>"Whose team will you take on?"</h2>
+  // A repeated press that misses the dialog leaves it open, and Escape always closes it.
+  <dialog.Dialog
+    aria-label="Choose a rival"
+    on.pointerdown={repeats.note_pointer_down(event)}
+    on.close={if not repeats.is_pointer_repeating { on.close() }}
+    on.cancel={on.close()}
+  >
+    // With the focus here, the dialog opens at its warning, and a second Enter or Space does
+    // nothing.
+    <h2 tabindex="-1" autofocus on.keydown.space={event.prevent_default()}>
+      "Whose team will you take on?"
+    </h2>
     if game.is_under_way { <p>"This ends the picnic that you're playing."</p> }
     <div class="captains">
       for captain in Captain.all {
         <button
           class="plain captain"
           id="play-{captain.name}"
-          autofocus={game.players == :against(captain)}
           on.click={
+            if repeats.is_repeat(event) { return }
             game.start(:against(captain))
             on.close()
           }
@@ -46,6 +56,12 @@ view TwoPlayers(on.start) {
     on.start()
   }
 
+  // Enter in a name's field clicks Start too.
+  fn press_start(click: PointerEvent) {
+    if repeats.is_repeat(click) { return click.prevent_default() }
+    if @pair is not none { repeats.watch(click) }
+  }
+
   <form class="pair" aria-label="Two players" on.submit={start()}>
     <strong>"Two players"</strong>
     <NameField color="Red" name={edit @red} class="team-you"/>
@@ -53,14 +69,7 @@ view TwoPlayers(on.start) {
     <small class="tally" class.refusal={@pair is none} role="status">
       if @pair is some(pair) { {record_of(pair)} } else { "Give the two players different names." }
     </small>
-    <button
-      class="primary"
-      id="play-pair"
-      autofocus={game.players is :between(_)}
-      on.click={repeats.watch(event)}
-    >
-      "Start"
-    </button>
+    <button class="primary" id="play-pair" on.click={press_start(event)}>"Start"</button>
   </form>
 }
 

@@ -23,25 +23,29 @@ fn control_of(click: PointerEvent) -> Place {
   }
 }
 
-var watched: (Place, F64)? = none
-var pointer_down_at = 0.0
+fn point_of(event: PointerEvent) -> Place { Place { left: event.client_x, top: event.client_y } }
 
-// A click comes as the pointer lifts, so the page reports when it went down.
-pub fn note_pointer_down(event: PointerEvent) { @pointer_down_at = event.time_stamp }
+var watched: (Place, F64)? = none
+
+// Whether the pointer's latest press is a repeat. That's decided as it goes down, and not by its
+// click, which may come after the second is over.
+pub var is_pointer_repeating = false
 
 // For the next second, a press in this control's place is a repeat.
 pub fn watch(click: PointerEvent) { @watched = (control_of(click), click.time_stamp) }
 
+// A dialog keeps its presses from the page, so one that asks about repeats has to call this too.
+pub fn note_pointer_down(event: PointerEvent) {
+  @is_pointer_repeating = is_watched(point_of(event), event.time_stamp)
+}
+
+// A key's click has no count, and no point of its own.
 pub fn is_repeat(click: PointerEvent) -> Bool {
+  if click.click_count == 0 { return is_watched(control_of(click), click.time_stamp) }
+  @is_pointer_repeating or is_watched(point_of(click), click.time_stamp)
+}
+
+fn is_watched(place: Place, time: F64) -> Bool {
   (watched_place, since) = @watched else return false
-
-  // A key's click has no count, and no point of its own.
-  if click.click_count == 0 {
-    return click.time_stamp - since < wary_ms and control_of(click).is_near(watched_place)
-  }
-
-  // A screen reader may click without putting a pointer down.
-  began = if @pointer_down_at > since { @pointer_down_at } else { click.time_stamp }
-  point = Place { left: click.client_x, top: click.client_y }
-  began - since < wary_ms and point.is_near(watched_place)
+  time - since < wary_ms and place.is_near(watched_place)
 }

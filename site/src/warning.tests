@@ -45,9 +45,7 @@ test "in a short window the warning shows, a second tap starts nothing, and Star
   press_at(tab, box, :finger)
   expect tab.stored(:local, "diary") == under_way
 
-  // That tap may have missed the dialog, which closes it.
   wait(1s)
-  if tab.count(css("dialog")) == 0 { tab.tap("New game") }
   tab.scroll_by(css("dialog"), 0.0, 1000.0)
   wait(1s)
   start = tab.bounding_box("Start")
@@ -104,4 +102,17 @@ test "whatever opened the dialog, repeating that press within a second starts no
 
     expect tab.stored(:local, "diary") == before
   }
+}
+
+test "a repeat that misses the dialog leaves it open, but Escape or a later press there closes it" {
+  tab = open_after([])
+  box = tab.bounding_box("New game")
+  tab.click("New game")
+  wait(600ms)
+  press_at(tab, box, :mouse)
+  expect tab.count(css("dialog")) == 1
+
+  wait(600ms)
+  if each(true, false) { tab.press("escape") } else { press_at(tab, box, :mouse) }
+  expect tab.count(css("dialog")) == 0
 }
