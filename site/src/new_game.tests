@@ -4,6 +4,7 @@ import test_tabs { BrowserTab, css, open_blank_tab, role, wait }
 import ./diary { Diary }
 import ./family { Team }
 import ./picnic { Step }
+import ./players { pair_of }
 import ./rounds { any_move, show }
 import ./tabs { hand_of, open_after, prompt_of, saved_in, take_turn, type_names }
 
@@ -31,6 +32,35 @@ test "names that match start nothing, and two blanks are Red and Blue" {
   tab.click("Start")
   expect prompt_of(tab) == "Pass to Red." and tab.texts(css(".score p")) == ["Red 0", "Blue 0"]
   expect tab.count(css("dialog, .rider, .child-card")) == 0
+}
+
+test "New game swaps the last pair's colors, unless that would put Blue on red or Red on blue" {
+  set_time_limit(120s)
+  ((red, blue), offered) = each(
+    (("", ""), ("Red", "Blue")),
+    (("Ann", ""), ("Ann", "Blue")),
+    (("Blue", "Red"), ("Red", "Blue")),
+    (("Ann", "Ben"), ("Ben", "Ann")),
+  )
+  tab = open_after([])
+  tab.click("New game")
+  type_names(tab, red, blue)
+  tab.click("Start")
+  expect saved_in(tab).players == :between(pair_of(red, blue))
+  tab.click("New game")
+  expect names_of(tab) == [offered.0, offered.1]
+}
+
+test "two who gave no names keep their colors, and their record" {
+  set_time_limit(120s)
+  tab = open_after([])
+  tab.click("New game")
+  tab.click("Start")
+  win_for(tab, :rival)
+  tab.click("Play again")
+  expect names_of(tab) == ["Red", "Blue"] and tally_of(tab) == "Red 0, Blue 1, drawn 0"
+  tab.click("Start")
+  expect tab.texts(css(".open.team-you")) == ["I'm Red"]
 }
 
 test "a field takes 12 characters, besides the spaces at its ends, and the names are saved" {
