@@ -46,9 +46,8 @@ pub view NewGame(on.close) {
 }
 
 view TwoPlayers(on.start) {
-  // Red leads, so the last pair swap colors.
-  var red: Text = game.last_pair?.blue else ""
-  var blue: Text = game.last_pair?.red else ""
+  var red: Text = game.last_pair?.rematch().red else ""
+  var blue: Text = game.last_pair?.rematch().blue else ""
   live pair = Pair.from_typed(@red, @blue)
 
   fn start() {

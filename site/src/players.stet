@@ -42,6 +42,18 @@ pub fn Pair.name_of(self, team: Team) -> Str {
   if team == :you { @red } else { @blue }
 }
 
+// What New game offers after this pair has played. Red leads, so they swap colors.
+pub fn Pair.rematch(self) -> Pair {
+  // Nobody is offered a color that their name contradicts.
+  claim name_key(result.red) != name_key("Blue") and name_key(result.blue) != name_key("Red")
+
+  // They're the same two names, which stay as they were only if a swap would have done that.
+  spec would_clash = name_key(@blue) == name_key("Blue") or name_key(@red) == name_key("Red")
+  claim if would_clash { result == self } else { result.red == @blue and result.blue == @red }
+
+  Pair { red: @blue, blue: @red }
+}
+
 // `winner` is none for a draw.
 pub data PairResult { pair: Pair, winner: Team? }
 pub PairResult is Json
