@@ -102,8 +102,10 @@ And this is how it goes:
 
 - **A name** has up to 12 characters, and loses any spaces at its ends. A blank one becomes "Red" or
   "Blue". Names that match, ignoring case, start nothing. New game offers the last pair's names with
-  their colors swapped, even if they didn't finish or a rival has been played since. A field takes
-  no thirteenth character, and a letter with its accents, or an emoji, counts as one.
+  their colors swapped, even if they didn't finish or a rival has been played since. If that would
+  put "Blue" on red or "Red" on blue, ignoring case, it offers them as they were. Names that are
+  typed are taken as typed. A field takes no thirteenth character, and a letter with its accents, or
+  an emoji, counts as one.
 - **The shared view** comes before each turn, and is what an onlooker would know. Every blanket says
   "?", the deck marks only the children whom both have seen this round, and the notebook says how
   many children and blankets each player holds. Nobody can be picked, and Grandma can't be asked.
@@ -197,6 +199,8 @@ And this is how it goes:
   same to its plank.
 - A pair's two names differ by more than case. Their record counts each result of those two names
   once, whatever their case or colors, and no other. Each win goes to the name that won it.
+- A rematch never has "Blue" on red or "Red" on blue, ignoring case. It swaps the pair's colors
+  unless that would do so, and otherwise leaves them as they were.
 
 **Who came back** (got_back.stet)
 
@@ -237,7 +241,7 @@ And this is how it goes:
   two blankets that they can't see under share a plank. If two do, it may leave out a child whom a
   finer count would be sure of. That case, and an onlooker's row, are tested by examples.
 - That New game opens with its warning in view, and that a repeated press starts nothing.
-- How names are trimmed and cut, what New game offers, and that an older save opens as it was.
+- How names are trimmed and cut, that New game offers the rematch, and that an older save opens as it was.
 - Passing the device: the button, a view that stays, nothing carrying over, other tabs, repeated
   presses and held keys.
 - What the page shows: the signs, the tags, the notebook, a skipped turn, the blankets coming off

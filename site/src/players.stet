@@ -42,15 +42,19 @@ pub fn Pair.name_of(self, team: Team) -> Str {
   if team == :you { @red } else { @blue }
 }
 
-// What New game offers after this pair has played. Red leads, so they swap colors.
+const red_key = name_key("Red")
+const blue_key = name_key("Blue")
+
+// What New game offers after this pair has played. Red leads, so they usually swap colors.
 pub fn Pair.rematch(self) -> Pair {
   // Nobody is offered a color that their name contradicts.
-  claim name_key(result.red) != name_key("Blue") and name_key(result.blue) != name_key("Red")
+  claim name_key(result.red) != blue_key and name_key(result.blue) != red_key
 
   // They're the same two names, which stay as they were only if a swap would have done that.
-  spec would_clash = name_key(@blue) == name_key("Blue") or name_key(@red) == name_key("Red")
+  spec would_clash = name_key(@blue) == blue_key or name_key(@red) == red_key
   claim if would_clash { result == self } else { result.red == @blue and result.blue == @red }
 
+  if name_key(@blue) == blue_key or name_key(@red) == red_key { return self }
   Pair { red: @blue, blue: @red }
 }
 

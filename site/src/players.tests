@@ -27,6 +27,12 @@ test "names that match, ignoring case, aren't a pair" {
   expect Pair.from_typed(red, blue) is none
 }
 
+test "a name that's a color keeps that color, whatever its case" {
+  expect pair_of("RED", "Ben").rematch() == pair_of("RED", "Ben")
+  expect pair_of("Ann", "blue").rematch() == pair_of("Ann", "blue")
+  expect pair_of("blue", "Ann").rematch() == pair_of("Ann", "blue")
+}
+
 test "a pair's record follows their names, whatever their case or colors" {
   results = [
     PairResult { pair: pair_of("Ann", "Ben"), winner: :you },
