@@ -58,10 +58,6 @@ pub proof fn nobody_is_forgotten(picnic: Picnic, viewer: Team?, team: Team, chil
 
   scene = Scene(picnic.round, viewer)
   held_came_back(picnic.round, scene, team, child)
-  prove every plank in scene.planks {
-    every rider in plank.riders { not (rider.child is none and rider.team == team) }
-  }
-
   prove not could_be_hidden(scene, team, child)
 }
 

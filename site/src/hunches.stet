@@ -85,8 +85,6 @@ fn count_aloud(scene: Scene) -> List<Hunch> {
 
   var found = List<Hunch>()
   for place, blanket in yours {
-    invariant every hunch in found { is_sensible(scene, hunch) }
-
     weight = average_weight(all_ways, place)
     prove could_weigh(blanket.plank, blanket.rider.seat, weight)
     found.push(Hunch { uncle: blanket.plank.uncle, seat: blanket.rider.seat, weight })

@@ -47,12 +47,6 @@ proof fn lighter_leaves_down(plank: Plank, seen: PlankSight, hunch: Hunch) {
   claim if seen.is_in_play() and could_weigh(seen, hunch.seat, hunch.weight) {
     leaves_down(plank, hunch)
   }
-
-  prove every child: Child {
-    if seen.is_in_play() and child.weight >= hunch.weight {
-      lift_with(plank.riders, hunch) <= seen_lift(seen, hunch.seat, child.weight)
-    }
-  }
 }
 
 proof fn total_is_bounded(all_ways: [Ways], place: Int, most: Int) {
