@@ -146,7 +146,7 @@ pub fn seat_chosen(plank: PlankIndex, seat: Seat) {
 
   // This comes first, so that a move which finds that another tab got there leaves the view closed.
   @opened = @opened.map(opening => opening.after_move())
-  take_step(:play(move))
+  take_step(:play(move), @bookmark)
   start_turn_afresh()
 }
 
@@ -162,7 +162,7 @@ pub fn ask_grandma() {
 fn nudge(advice: Str) { toasts.show(advice, duration: 2500ms) }
 
 pub fn deal_again() {
-  take_step(:deal_again)
+  take_step(:deal_again, @bookmark)
   start_turn_afresh()
 }
 
@@ -173,9 +173,8 @@ fn start_turn_afresh() {
   Window.focus("hand")
 }
 
-fn take_step(step: Step, is_press: Bool = true) {
-  now = @bookmark
-  save(it => it.record(step, now), is_press)
+fn take_step(step: Step, chosen_at: Bookmark, is_press: Bool = true) {
+  save(it => it.record(step, chosen_at), is_press)
   if @scene.moves().last() is some(move) { sound.play(tunes.tune_for(move, @players)) }
 }
 
@@ -186,11 +185,11 @@ task play_for_rival {
   :against(captain) = @players else return
   pause = if @scene.has_just_settled() { settling_time } else { thinking_time }
   await sleep(pause - listening_time)
-  move = think_for(:rival, captain)
+  (move, chosen_at) = (think_for(:rival, captain), @bookmark)
 
   // Another window has often answered meanwhile, and hearing of that stops this task.
   await sleep(listening_time)
-  take_step(:play(move), is_press: false)
+  take_step(:play(move), chosen_at, is_press: false)
 }
 
 // The luck in a choice comes from the seed, so reloading or asking again doesn't change it. The
