@@ -3,14 +3,14 @@
 // A page test can't do this, since its tabs share one clock and never fall behind each other.
 import assert from "node:assert/strict"
 import { spawn } from "node:child_process"
+import { once } from "node:events"
 import { mkdtempSync, readFileSync, rmSync } from "node:fs"
 import { createServer } from "node:http"
 import { tmpdir } from "node:os"
 import { extname, join } from "node:path"
 import { setTimeout as sleep } from "node:timers/promises"
 
-const { SITE, PORT, CHROME_PATH = "chromium" } = process.env
-const address = `http://127.0.0.1:${PORT}/`
+const { SITE, CHROME_PATH = "chromium" } = process.env
 const types = { ".html": "text/html", ".js": "text/javascript", ".css": "text/css" }
 
 const server = createServer(({ url }, response) => {
@@ -20,7 +20,10 @@ const server = createServer(({ url }, response) => {
   } catch {
     response.writeHead(404).end()
   }
-}).listen(PORT, "127.0.0.1")
+}).listen(0, "127.0.0.1")
+
+await once(server, "listening")
+const address = `http://127.0.0.1:${server.address().port}/`
 
 const profile = mkdtempSync(join(tmpdir(), "two-windows-"))
 const flags = ["--headless", "--no-sandbox", "--remote-debugging-pipe", `--user-data-dir=${profile}`]
