@@ -241,7 +241,8 @@ And this is how it goes:
   two blankets that they can't see under share a plank. If two do, it may leave out a child whom a
   finer count would be sure of. That case, and an onlooker's row, are tested by examples.
 - That New game opens with its warning in view, and that a repeated press starts nothing.
-- How names are trimmed and cut, that New game offers the rematch, and that an older save opens as it was.
+- How names are trimmed and cut, that New game offers the rematch, and that an older save opens as
+  it was.
 - Passing the device: the button, a view that stays, nothing carrying over, other tabs, repeated
   presses and held keys.
 - What the page shows: the signs, the tags, the notebook, a skipped turn, the blankets coming off
