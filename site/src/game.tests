@@ -1,7 +1,7 @@
 import json
-import test_tabs { css, open_tab, wait }
+import test_tabs { css, open_blank_tab, open_tab, wait }
 import ./rounds { hide, show }
-import ./tabs { diary_after, hand_of, open_diary, prompt_of }
+import ./tabs { diary_after, hand_of, open_diary, prompt_of, saved_in, take_turn }
 
 with test_tabs
 
@@ -77,4 +77,36 @@ test "a tab that has missed some moves catches up, and doesn't play a move chose
   tab.click("Uncle Gus, seat 4")
   wait(1m)
   expect tab.stored(:local, "diary") == later and hand_of(tab) == "Kay Remy Hana Hugo Theo"
+}
+
+test "an older save's records stay, and the next save has the same words for the winners" {
+  set_time_limit(120s)
+  records = `"results":[{"captain":"poppy","winner":"you"},{"captain":"vera","winner":"rival"}]`
+  tab = open_blank_tab()
+  tab.store(:local, "diary", `{"seed":3,"captain":"felix",` + records + `}`)
+  tab.visit("/")
+  take_turn(tab, show(:dot, 2, 1))
+  wait(2s)
+  expect tab.stored(:local, "diary")
+    == `{"stet_version":2,"seed":3,"players":{"against":"felix"},`
+      + `"steps":[{"play":{"child":"dot","plank":2,"seat":1,"is_hidden":false}},`
+      + `{"play":{"child":"kit","plank":2,"seat":2,"is_hidden":true}}],`
+      + records
+      + `,"pair_results":[],"after_press":1}`
+  tab.click("New game")
+  expect tab.texts(css(".record")) == ["You've won 1 of 1", "Not played yet", "You've won 0 of 1"]
+}
+
+test "each rival has its own answer to Kay, and Grandma has hers to that" {
+  set_time_limit(120s)
+  (captain, answer, suggestion) = each(
+    (Captain.poppy, show(:otto, 0, 5), "Hana in seat 4"),
+    (Captain.felix, show(:kit, 0, 4), "Hugo in seat 3"),
+    (Captain.vera, hide(:otto, 0, 5), "Hugo in seat 4"),
+  )
+  tab = open_diary(Diary { ..diary_after([show(:kay, 1, 3)]), players: :against(captain) })
+  wait(2s)
+  expect saved_in(tab).steps[1..] == [:play(answer)]
+  tab.click("Ask Grandma")
+  expect prompt_of(tab) == "Grandma would put {suggestion} of Ned's plank."
 }

@@ -161,6 +161,7 @@ test "a press that begins within the second doesn't open a hand, though it ends 
 test "a press somewhere else opens the hand without waiting" {
   tab = about_to_sit()
   tab.tap("Uncle Gus, seat 3")
+  wait(each(0ms, 600ms))
   tab.tap("I'm Ben")
   expect tab.count(css(".child-card")) == 6
 }

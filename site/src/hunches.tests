@@ -41,6 +41,28 @@ test "with no blanket of the rival's, the guess goes by the children in view" wi
   expect open_after([hide(:kay, 0, 5), show(:tess, 2, 1)]).texts(css(".hunch")) == ["4?"]
 }
 
+test "children who came back count only under a blanket that went down afterward" with test_tabs {
+  gus_is_lost = [show(:hugo, 2, 1), show(:tess, 2, 5), show(:theo, 2, 2)].list()
+  (otto, kit) = (show(:otto, 1, 1), show(:kit, 1, 2))
+  (moves, ways, weight, bubble) = each(
+    (gus_is_lost + [otto, hide(:dot, 0, 1), kit], 15, 72, "5?"),
+    (gus_is_lost + [otto, hide(:theo, 0, 1), kit], 15, 72, "5?"),
+    ([hide(:dot, 0, 1), otto].list() + gus_is_lost + [kit], 13, 55, "4?"),
+  )
+  fitting = ways_to_fill(after(Picnic(3).round, moves))
+  expect fitting.size == ways and fitting.sum(way => Int(way[0].weight)) == weight
+  expect open_after(moves).texts(css(".hunch")) == [bubble]
+}
+
+test "a child who came back to a hand that's now empty is under the blanket" with test_tabs {
+  tab = open_after([
+    show(:kay, 1, 5), show(:dex, 0, 5), show(:remy, 2, 3), show(:kit, 1, 3), show(:theo, 0, 1),
+    show(:mina, 0, 2), show(:hana, 2, 1), show(:otto, 0, 3), show(:dot, 1, 4), show(:tess, 0, 4),
+    show(:hugo, 2, 4), show(:bea, 2, 5), hide(:theo, 1, 1),
+  ])
+  expect tab.texts(css(".hunch")) == ["9?"]
+}
+
 type Turn = Int where 0 <= it <= 10
 
 test "the spoken weight is an onlooker's count, which never rules out the truth" (

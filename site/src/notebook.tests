@@ -129,6 +129,16 @@ test "a blanket turns the cards over until it comes off, whoever is under it" {
   expect noted(tab, :rival)[1] == afterward
 }
 
+test "the shared view takes another blanket to hide a 1, though both 1s are in view" {
+  tab = open_for_two([
+    show(:dot, 2, 3), show(:dex, 2, 2), show(:kay, 2, 4), show(:tess, 2, 1), show(:remy, 2, 5),
+    hide(:mina, 1, 5), hide(:hana, 1, 3), show(:dex, 0, 1),
+  ])
+  expect tab.count(css(".got-back")) == 0
+  tab.click("I'm Ann")
+  expect tab.texts(css(".got-back")) == ["Got back: Tess 9"]
+}
+
 test "the rules explain the cards that are face up" {
   tab = open_after([])
   tab.click("Rules")

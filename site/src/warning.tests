@@ -105,7 +105,8 @@ test "whatever opened the dialog, repeating that press within a second starts no
 }
 
 test "a repeat that misses the dialog leaves it open, but Escape or a later press there closes it" {
-  tab = open_after([])
+  tab = open_after([show(:dot, 2, 1), show(:tess, 2, 5)])
+  tab.resize(1280, 800)
   box = tab.bounding_box("New game")
   tab.click("New game")
   wait(600ms)
@@ -114,5 +115,5 @@ test "a repeat that misses the dialog leaves it open, but Escape or a later pres
 
   wait(600ms)
   if each(true, false) { tab.press("escape") } else { press_at(tab, box, :mouse) }
-  expect tab.count(css("dialog")) == 0
+  expect tab.count(css("dialog")) == 0 and saved_in(tab).steps.size == 2
 }

@@ -7,7 +7,7 @@ import test_tabs { BrowserTab, css, open_blank_tab, open_tab, wait }
 import ./diary { Diary }
 import ./picnic { Step }
 import ./rounds { any_move, show }
-import ./tabs { open_diary, saved_in, take_turn }
+import ./tabs { open_after, open_diary, saved_in, take_turn }
 
 with test_tabs
 
@@ -57,6 +57,28 @@ test "the rival answers once in another window, if the move's own is closed" {
   first.close()
   wait(1m)
   expect second.count(css(".move")) == 2 and saved_in(second).steps.size == 2
+}
+
+test "if a late save lands while no window is open, the rival just plays its last answer again" {
+  set_time_limit(120s)
+  tab = open_after([])
+  take_turn(tab, show(:dot, 2, 1))
+  wait(2s)
+  expect tab.texts(css(".move"))[0] == "Poppy hid someone on Gus's plank, in seat 5."
+  late = tab.stored(:local, "diary")
+  take_turn(tab, show(:kay, 1, 1))
+  wait(2s)
+  moves = tab.texts(css(".move"))
+  expect moves[..2]
+    == ["Poppy sat Otto on Ned's plank: 5×1=5.", "You sat Kay on Raj's plank: 4×1=4."]
+  tab.close()
+
+  next = open_blank_tab()
+  next.store(:local, "diary", late)
+  next.visit("/")
+  expect next.texts(css(".move")) == moves[1..] and moves.size == 4
+  wait(2s)
+  expect next.texts(css(".move")) == moves
 }
 
 // Makes a move, deals or starts a new game, or else leaves the rival to think.
