@@ -11,8 +11,8 @@
   --paper: #fffaf0;
   --grass: #b3db82;
   --sun: #ffd957;
-  --you: #c9352b;
-  --rival: #2b5fb8;
+  --red: #c9352b;
+  --blue: #2b5fb8;
 
   /* How long after a child lands the plank begins to tip. */
   --tip-delay: 0.7s;
@@ -32,8 +32,8 @@ h2 { font-family: var(--font-heading) }
 /* The cloth sticks to the foot of the window, so whatever takes the focus has to scroll clear of it. */
 main :is(button, [tabindex]) { scroll-margin-bottom: calc(var(--card-height) + 5rem) }
 
-.team-you { --team: var(--you) }
-.team-rival { --team: var(--rival) }
+.team-red { --team: var(--red) }
+.team-blue { --team: var(--blue) }
 
 @media (prefers-reduced-motion: reduce) {
   *, ::before, ::after { animation: none !important; transition: none !important }

@@ -19,7 +19,7 @@ test "you seat a child, and the rival answers once" {
   expect prompt_of(tab) == "Poppy is thinking…" and tab.is_disabled("Uncle Ned, seat 1")
 
   wait(1m)
-  expect tab.count(css(".rider.team-rival")) == 1
+  expect tab.count(css(".rider.team-blue")) == 1
   expect tab.is_disabled("Uncle Gus, seat 3: your Kay, weight 4")
   expect prompt_of(tab) == "Your turn. Pick a child, and then a seat."
 }
@@ -39,7 +39,7 @@ test "a blanket covers one child, and there are only two" {
   tab.click("Kay, weight 4")
   expect prompt_of(tab) == "Where will Kay hide?"
   tab.click("Uncle Gus, seat 2")
-  expect tab.count(css(".rider.team-you .blanket")) == 2
+  expect tab.count(css(".rider.team-red .blanket")) == 2
   expect tab.is_disabled(css(".blanket-button")) and tab.is_visible("0 left")
 }
 

@@ -48,7 +48,7 @@ test "a finger seats a child, unless its touch is interrupted" {
   tab.finger_move("Kay, weight 4", 50.0, 50.0)
   tab.finger_move("Uncle Raj, seat 3", 20.0, 20.0)
   if is_interrupted { tab.cancel_touch() } else { tab.finger_up() }
-  expect tab.count(css(".rider.team-you")) == (if is_interrupted { 0 } else { 1 })
+  expect tab.count(css(".rider.team-red")) == (if is_interrupted { 0 } else { 1 })
   expect tab.count(css(".carried, .aimed")) == 0
 }
 

@@ -64,7 +64,7 @@ table portrait(captain: Captain) -> (Literal, Literal, Hairdo) {
 pub view CaptainPortrait(captain: Captain) {
   (skin, hair, hairdo) = portrait(captain)
 
-  <svg class="child team-rival" viewBox="-24 -22 48 48" aria-hidden="true">
+  <svg class="child team-blue" viewBox="-24 -22 48 48" aria-hidden="true">
     <path class="shirt" d="M-16 25q0-14 16-14t16 14z"/>
     <Head skin={skin} hair={hair} hairdo={hairdo}/>
     if captain == :vera {

@@ -66,6 +66,6 @@ test "a save from before two people could play reads as it did" {
     seed: 3,
     players: :against(:felix),
     steps: [:play(hide(:dot, 2, 1))],
-    results: [Result { captain: :poppy, winner: :you }],
+    results: [Result { captain: :poppy, winner: :red }],
   }
 }

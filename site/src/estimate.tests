@@ -4,7 +4,7 @@ import ./round { Round }
 import ./rounds { after, any_move, hide, round_of, show }
 
 fn rival_suspects(round: Round, plank: PlankIndex, seat: Int) -> List<Child> {
-  riders = Estimate(Sight(round, :rival)).guesses.flat_map(guess => guess.planks[plank].riders)
+  riders = Estimate(Sight(round, :blue)).guesses.flat_map(guess => guess.planks[plank].riders)
   Child.all.filter(child => riders.any(rider => rider.seat == seat and rider.child == child))
 }
 
@@ -19,11 +19,11 @@ test "a hidden child is put at the average of the unseen cards, whoever it reall
 
   // The deck weighs 90. Without these six it's 42 over 12 cards, which rounds up to 4.
   heavy = after(round_of([child], [:tess, :theo, :hana, :hugo, :juno, :jude]), [hide(child, 2, 1)])
-  expect weight_in(Estimate(Sight(heavy, :rival)), 2, 1) == 4.0
+  expect weight_in(Estimate(Sight(heavy, :blue)), 2, 1) == 4.0
 
   // Without these it's 76 over 12, which rounds down to 6.
   light = after(round_of([child], [:dot, :dex, :bea, :bo, :mina, :opal]), [hide(child, 2, 1)])
-  expect weight_in(Estimate(Sight(light, :rival)), 2, 1) == 6.0
+  expect weight_in(Estimate(Sight(light, :blue)), 2, 1) == 6.0
 }
 
 test "a child who would have raised the uncle isn't suspected, nor one who's in view" {
@@ -53,7 +53,7 @@ test "two blankets cover two different children, and each pair is counted once" 
   round = after(round_of([:dot, :kay], [:tess, :theo, :hana, :hugo, :juno, :jude]), [
     hide(:dot, 2, 1), show(:tess, 1, 1), hide(:kay, 2, 2),
   ])
-  pairs = Estimate(Sight(round, :rival)).guesses.map(guess => guess.planks[2].children_of(:you))
+  pairs = Estimate(Sight(round, :blue)).guesses.map(guess => guess.planks[2].children_of(:red))
 
   // There are 12 unseen cards, and no two of them would raise Gus from these seats.
   expect pairs.size == 12 * 11 and Set.of(pairs).size == 12 * 11
@@ -61,14 +61,14 @@ test "two blankets cover two different children, and each pair is counted once" 
 }
 
 test "a move's outcomes are counted over the cards that could be hidden" {
-  round = after(round_of([:rosa], [:dot], leader: :rival), [hide(:dot, 0, 4)])
-  outcomes = Estimate(Sight(round, :you)).outcomes(show(:rosa, 0, 5))
+  round = after(round_of([:rosa], [:dot], leader: :blue), [hide(:dot, 0, 4)])
+  outcomes = Estimate(Sight(round, :red)).outcomes(show(:rosa, 0, 5))
 
   // Rosa lifts 30. A hidden 1 or 2 leaves Ned down, and a hidden 8 or 9 beats her.
   expect outcomes.size == 17
   expect outcomes.count(outcome => outcome == :open) == 4
-  expect outcomes.count(outcome => outcome == :won(:rival)) == 4
-  expect outcomes.count(outcome => outcome == :won(:you)) == 9
+  expect outcomes.count(outcome => outcome == :won(:blue)) == 4
+  expect outcomes.count(outcome => outcome == :won(:red)) == 9
 }
 
 test "the truth is always among the guesses" (seed: u32, team: Team) {
@@ -118,7 +118,7 @@ test "the guesses are just the games that could have looked like this one" (
         game => after(Round { ..round, planks: game.planks }, [next]).planks[next.plank].outcome
       )
       outcomes = estimate.outcomes(next)
-      for ending in [Outcome.open, :won(:you), :won(:rival), :tied, :stuck] {
+      for ending in [Outcome.open, :won(:red), :won(:blue), :tied, :stuck] {
         expect outcomes.count(other => other == ending) == endings.count(other => other == ending)
       }
     }
@@ -156,7 +156,7 @@ fn act_out(moves: [Move], own_hand: [Child], sight: Sight) -> Guess? {
   if played.size > 6 or played.any(child => own_hand.has(child)) { return none }
   spare = Child.all.filter(child => not played.has(child) and not own_hand.has(child))
   other_hand = played + spare[..6 - played.size]
-  var round = if sight.team == :you {
+  var round = if sight.team == :red {
     round_of(own_hand, other_hand)
   } else {
     round_of(other_hand, own_hand)

@@ -1,13 +1,18 @@
 // Everyone who came to the picnic.
 import json { Json }
 
-// Between two players, `you` is red and `rival` is blue.
-pub type Team = you | rival
-pub Team is Json
+// Against a rival, you're red and the rival is blue.
+pub type Team = red | blue
+
+// Saves have these words from before two people could play.
+pub Team is Json {
+  red as "you"
+  blue as "rival"
+}
 
 pub table Team.other(self) -> Team {
-  :you   => :rival
-  :rival => :you
+  :red  => :blue
+  :blue => :red
 }
 
 claim every team: Team { team.other() != team }

@@ -15,7 +15,7 @@ figure svg { display: block; width: 100%; overflow: visible }
 figcaption { margin: 0; color: var(--ink); font-size: 0.85rem; font-weight: 700; text-align: center }
 
 .confetti { position: absolute; inset: 0; margin: 0; overflow: hidden; pointer-events: none }
-.confetti span { position: absolute; top: -20px; width: 8px; height: 14px; background: var(--you); animation: flutter 2.2s linear 2 }
+.confetti span { position: absolute; top: -20px; width: 8px; height: 14px; background: var(--red); animation: flutter 2.2s linear 2 }
 .confetti span:nth-child(3n) { background: var(--sun) }
 .confetti span:nth-child(3n + 1) { background: #4fb9a5 }
 

@@ -46,8 +46,8 @@ test "a whole picnic ends with the right uncles, totals and winner, and is count
   captain = Captain.all[each(0..3)]
   tab = open_diary(Diary { seed: 3, players: :against(captain) })
   (yours, rivals) = play_picnic(tab, captain)
-  expect tab.texts(css(".finale .team-you .load")) == yours.map(load => "{load}")
-  expect tab.texts(css(".finale .team-rival .load")) == rivals.map(load => "{load}")
+  expect tab.texts(css(".finale .team-red .load")) == yours.map(load => "{load}")
+  expect tab.texts(css(".finale .team-blue .load")) == rivals.map(load => "{load}")
   expect tab.texts(css(".finale strong")) == ["{yours.sum()}", "{rivals.sum()}"]
   has_won = yours.sum() > rivals.sum()
   expect tab.texts(css(".finale h2"))
@@ -67,7 +67,7 @@ pub fn well_played() -> Diary {
   while not diary.picnic().is_over() {
     round = diary.picnic().round
     if round.mover() is some(team) {
-      move = rival.choose(Sight(round, team), if team == :you { :vera } else { :poppy }, edit rng)
+      move = rival.choose(Sight(round, team), if team == :red { :vera } else { :poppy }, edit rng)
       diary.record(:play(move), diary.bookmark())
     } else {
       diary.record(:deal_again, diary.bookmark())
@@ -116,8 +116,8 @@ test "level scores are a draw, which counts as played but not won" {
   wait(3s)
   expect tab.texts(css(".finale h2")) == ["The picnic is a draw."]
   expect tab.texts(css(".finale h3")) == ["You 218", "Poppy 218"]
-  expect tab.texts(css(".finale .team-you figcaption")) == ["Ned", "Raj", "Sal", "Magnus"]
-  expect tab.texts(css(".finale .team-rival figcaption")) == ["Gus", "Lou", "Bruno", "Wen"]
+  expect tab.texts(css(".finale .team-red figcaption")) == ["Ned", "Raj", "Sal", "Magnus"]
+  expect tab.texts(css(".finale .team-blue figcaption")) == ["Gus", "Lou", "Bruno", "Wen"]
   expect tab.count(css(".confetti")) == 0
 
   tab.click("See the planks")

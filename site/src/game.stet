@@ -179,13 +179,13 @@ fn take_step(step: Step, chosen_at: Bookmark, is_press: Bool = true) {
 }
 
 task play_for_rival {
-  run while @mover == :rival
+  run while @mover == :blue
   restart on @bookmark
 
   :against(captain) = @players else return
   pause = if @scene.has_just_settled() { settling_time } else { thinking_time }
   await sleep(pause - listening_time)
-  (move, chosen_at) = (think_for(:rival, captain), @bookmark)
+  (move, chosen_at) = (think_for(:blue, captain), @bookmark)
 
   // Another window has often answered meanwhile, and hearing of that stops this task.
   await sleep(listening_time)

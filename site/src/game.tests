@@ -8,7 +8,7 @@ with test_tabs
 fn reply_to(move: Move, opponent: Captain) -> Text {
   tab = open_diary(Diary { ..diary_after([move]), players: :against(opponent) })
   wait(2s)
-  reply = tab.texts(css(".move.team-rival"))[0]
+  reply = tab.texts(css(".move.team-blue"))[0]
   tab.close()
   reply
 }

@@ -11,13 +11,13 @@ fn gus_is_lost() -> List<Move> {
 }
 
 fn blues_known(moves: [Move], viewer: Team? = none) -> List<Child> {
-  known_in_hand(Scene(after(Picnic(3).round, moves), viewer), :rival)
+  known_in_hand(Scene(after(Picnic(3).round, moves), viewer), :blue)
 }
 
 test "a row has the known children in the deck's order, and then the backs" {
   scene = Scene(after(Picnic(3).round, gus_is_lost()), none)
-  expect row_of(scene, :rival) == [:dex, :tess, none, none, none, none]
-  expect row_of(scene, :you) == [none, none, none]
+  expect row_of(scene, :blue) == [:dex, :tess, none, none, none, none]
+  expect row_of(scene, :red) == [none, none, none]
 }
 
 test "a blanket turns over everyone who could be under it, whoever is" {
@@ -38,7 +38,7 @@ test "a child who'd have raised the uncle from under the blanket stays known" {
 test "another blanket on the plank counts as a 1, except to the player who knows better" {
   before = gus_is_lost() + [hide(:mina, 0, 3)]
   expect blues_known(before + [hide(:hana, 0, 2)]) == []
-  expect blues_known(before + [hide(:hana, 0, 2)], viewer: :you) == [:tess]
+  expect blues_known(before + [hide(:hana, 0, 2)], viewer: :red) == [:tess]
 
   // Tess's 45 and Bea's 4 would be one short of Raj's 50, so any child in seat 1 rules her out.
   on_raj = gus_is_lost() + [hide(:mina, 1, 5)]

@@ -29,7 +29,7 @@ test "with an empty hand you're skipped, and the rival moves twice" {
     wait(1500ms)
   }
 
-  expect tab.count(css(".move.team-rival")) == 7 and tab.count(css(".move.team-you")) == 6
+  expect tab.count(css(".move.team-blue")) == 7 and tab.count(css(".move.team-red")) == 6
 }
 
 test "a rival with an empty hand is skipped, until it gets a child back" {
@@ -43,7 +43,7 @@ test "a rival with an empty hand is skipped, until it gets a child back" {
   wait(1m)
   expect tab.texts(css(".holding")) == ["0 children, 2 blankets"]
   expect prompt_of(tab) == "Your turn. Pick a child, and then a seat." and hand_of(tab) == "Kay"
-  expect tab.count(css(".move.team-rival")) == 6
+  expect tab.count(css(".move.team-blue")) == 6
 
   sit(tab, "Kay, weight 4", "Uncle Raj, seat 5")
   expect tab.texts(css(".holding")) == ["1 child, 2 blankets"]
@@ -104,11 +104,11 @@ test "the blankets come off when both hands are empty, and stay off after a relo
     expect tab.count(css(".rider .body")) == 12 and tab.count(css(".gone, .risen")) == 0
     expect tab.texts(css(".rider .tag")).join(" ") == "9 8 3 4 9 12 15 8 8 16 12 12"
     expect tab.texts(css(".standing")) == List.filled(3, "Nobody lifted him.")
-    expect tab.texts(css(".lifts .team-you")) == ["You 12", "You 21", "You 24"]
-    expect tab.texts(css(".lifts .team-rival")) == ["Poppy 12", "Poppy 23", "Poppy 24"]
+    expect tab.texts(css(".lifts .team-red")) == ["You 12", "You 21", "You 24"]
+    expect tab.texts(css(".lifts .team-blue")) == ["Poppy 12", "Poppy 23", "Poppy 24"]
     expect tab.texts(css(".move")).has("Poppy hid Tess on Ned's plank: 9×1=9.")
     expect tab.texts(css(".average")) == ["6 unseen cards, averaging 5.0"]
-    expect tab.texts(css(".deck .team-rival")).join("") == "123459"
+    expect tab.texts(css(".deck .team-blue")).join("") == "123459"
     expect prompt_of(tab)
       == "Lunch is over: both teams are out of children. You scored 0, and Poppy scored 0."
     tab.reload()
@@ -145,7 +145,7 @@ test "tea's summary says why it ended, but supper still ends with the verdict" {
   course = each(Course.tea, Course.supper)
   diary = run_out_at(course)
   picnic = diary.picnic()
-  scores = "You scored {picnic.round.score(:you)}, and Felix scored {picnic.round.score(:rival)}."
+  scores = "You scored {picnic.round.score(:red)}, and Felix scored {picnic.round.score(:blue)}."
   tab = open_diary(diary)
   expect tab.count(css(".blanket:not(.off), .hunch")) == 0
   expect tab.texts(css(".standing")).has("Nobody lifted him.")

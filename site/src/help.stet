@@ -8,9 +8,9 @@ import ./sight { PlankSight }
 
 fn example() -> PlankSight {
   var plank = Plank(:ned)
-  plank.seat(Rider { child: :opal, team: :you, seat: 5 })
-  plank.seat(Rider { child: :theo, team: :rival, seat: 2 })
-  sight.look_at(plank, :you)
+  plank.seat(Rider { child: :opal, team: :red, seat: 5 })
+  plank.seat(Rider { child: :theo, team: :blue, seat: 2 })
+  sight.look_at(plank, :red)
 }
 
 pub view Help(on.close) {

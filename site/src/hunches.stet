@@ -78,9 +78,9 @@ data Ways { yours: List<Child>, count: Size }
 fn count_aloud(scene: Scene) -> List<Hunch> {
   claim every hunch in result { is_sensible(scene, hunch) }
 
-  yours = blankets_of(scene, :you)
-  rivals = fillings(scene, :rival, blankets_of(scene, :rival))
-  all_ways = fillings(scene, :you, yours)
+  yours = blankets_of(scene, :red)
+  rivals = fillings(scene, :blue, blankets_of(scene, :blue))
+  all_ways = fillings(scene, :red, yours)
     .map(filling => Ways { yours: filling.children, count: count_beside(filling, rivals, scene) })
 
   var found = List<Hunch>()

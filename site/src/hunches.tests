@@ -16,7 +16,7 @@ test "the rival allows for its own blanket, and doesn't say a weight that would 
     wait(2s)
   }
 
-  expect tab.texts(css(".move.team-rival")) == [
+  expect tab.texts(css(".move.team-blue")) == [
     "Poppy sat Rosa on Raj's plank: 6×4=24.",
     "Poppy hid someone on Raj's plank, in seat 5.",
     "Poppy sat Kit on Gus's plank: 4×2=8.",
@@ -85,7 +85,7 @@ test "the spoken weight is an onlooker's count, which never rules out the truth"
 
     var expected = List<Hunch>()
     for place, (at, rider) in covered {
-      if rider.team == :rival { continue }
+      if rider.team == :blue { continue }
       average = F64(ways.sum(way => Int(way[place].weight))) / F64(ways.size)
       weight = (average + 0.5).floor().to_int() else panic("an average is a number")
       expected.push(Hunch { uncle: round.planks[at].uncle, seat: rider.seat, weight })

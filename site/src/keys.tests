@@ -26,7 +26,7 @@ test "the rules' picture agrees with its caption, and the game takes no keys beh
   tab = open_after([])
   tab.press("?")
   expect tab.texts(css(".help .risen .tag")) == ["18", "25"]
-  expect tab.texts(css(".help .cheering.team-you .tag")) == ["25"]
+  expect tab.texts(css(".help .cheering.team-red .tag")) == ["25"]
   for key in ["6", "a", "5"] { tab.press(key) }
   tab.click("Got it")
   expect tab.count(css(".rider")) == 0

@@ -1,5 +1,5 @@
-.lawn { --own: var(--you); --other: var(--rival); display: grid; align-content: space-evenly; min-width: 0; max-width: 100% }
-.blue-side { --own: var(--rival); --other: var(--you) }
+.lawn { --own: var(--red); --other: var(--blue); display: grid; align-content: space-evenly; min-width: 0; max-width: 100% }
+.blue-side { --own: var(--blue); --other: var(--red) }
 .plank { display: flex; align-items: center; justify-content: center; gap: 1.5rem; min-width: 0 }
 .ride { position: relative; width: var(--seesaw-width); container-type: inline-size }
 

@@ -11,7 +11,7 @@ import ./sign { Sign }
 import ./words
 
 pub view Lawn() {
-  <div class="lawn" class.blue-side={game.viewer == :rival}>
+  <div class="lawn" class.blue-side={game.viewer == :blue}>
     for at, plank in game.scene.planks key plank.uncle {
       <section class="plank" id="plank-{at}" aria-label="Uncle {plank.uncle.title}'s seesaw">
         <Sign plank={plank} players={game.players}/>

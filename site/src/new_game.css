@@ -17,4 +17,4 @@ strong { font-family: var(--font-heading); font-size: 1.1rem }
 .pair input { width: 100%; min-width: 0; border: 2px solid var(--team) }
 .pair button { justify-self: end }
 .pair .tally { margin: 0; overflow-wrap: anywhere }
-.refusal { color: var(--you); font-weight: 700 }
+.refusal { color: var(--red); font-weight: 700 }

@@ -63,8 +63,8 @@ view TwoPlayers(on.start) {
 
   <form class="pair" aria-label="Two players" on.submit={start()}>
     <strong>"Two players"</strong>
-    <NameField color="Red" name={edit @red} class="team-you"/>
-    <NameField color="Blue" name={edit @blue} class="team-rival"/>
+    <NameField color="Red" name={edit @red} class="team-red"/>
+    <NameField color="Blue" name={edit @blue} class="team-blue"/>
     <small class="tally" class.refusal={@pair is none} role="status">
       if @pair is some(pair) { {record_of(pair)} } else { "Give the two players different names." }
     </small>
@@ -93,5 +93,5 @@ fn record_of(pair: Pair) -> Text {
 fn record_against(captain: Captain) -> Text {
   played = game.results.filter(result => result.captain == captain)
   if played.is_empty() { return "Not played yet" }
-  "You've won {played.count(result => result.winner == :you)} of {played.size}"
+  "You've won {played.count(result => result.winner == :red)} of {played.size}"
 }

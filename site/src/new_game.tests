@@ -56,11 +56,11 @@ test "two who gave no names keep their colors, and their record" {
   tab = open_after([])
   tab.click("New game")
   tab.click("Start")
-  win_for(tab, :rival)
+  win_for(tab, :blue)
   tab.click("Play again")
   expect names_of(tab) == ["Red", "Blue"] and tally_of(tab) == "Red 0, Blue 1, drawn 0"
   tab.click("Start")
-  expect tab.texts(css(".open.team-you")) == ["I'm Red"]
+  expect tab.texts(css(".open.team-red")) == ["I'm Red"]
 }
 
 test "a field takes 12 characters, besides the spaces at its ends, and the names are saved" {
@@ -126,20 +126,20 @@ test "an old save opens where it was, and a pair's record is kept apart from its
   tab.click("New game")
   type_names(tab, "Ann", "Ben")
   tab.click("Start")
-  win_for(tab, :you)
+  win_for(tab, :red)
   tab.click("Play again")
   expect names_of(tab) == ["Ben", "Ann"] and tally_of(tab) == "Ben 0, Ann 1, drawn 0"
 
   tab.type(role(:field, "Red"), "BEN")
   tab.click("Start")
-  win_for(tab, :you)
+  win_for(tab, :red)
   expect tab.texts(css(".finale h2")) == ["BEN wins the picnic."]
   expect tab.count(css(".confetti")) == 1
 
   tab.click("Play again")
   tab.click("Start")
   expect prompt_of(tab) == "Pass to Ann."
-  take_turn(tab, show(saved_in(tab).picnic().round.yours.hand[0], 2, 1))
+  take_turn(tab, show(saved_in(tab).picnic().round.red.hand[0], 2, 1))
   tab.click("New game")
   tab.click(css("#play-vera"))
   expect tab.texts(css(".score p")) == ["You 0", "Vera 0"] and tab.count(css(".child-card")) == 6

@@ -15,7 +15,7 @@ p { font-size: 0.88rem; line-height: 1.35 }
 .player h2 { overflow-x: clip; text-overflow: ellipsis; white-space: nowrap }
 .player .backs { margin: 0 }
 .player .holding, .player .got-back { grid-column: 1 / -1 }
-.boast { grid-column: 1 / -1; color: var(--rival); font-size: 0.82rem; font-style: italic }
+.boast { grid-column: 1 / -1; color: var(--blue); font-size: 0.82rem; font-style: italic }
 .backs { display: flex; gap: 4px; height: 28px; margin: 0.2rem 0 }
 .backs span {
   width: 21px; border: 1.5px solid var(--ink); border-radius: 4px; animation: pop 0.4s;
@@ -25,7 +25,7 @@ p { font-size: 0.88rem; line-height: 1.35 }
   display: grid; place-content: center; background: white; color: var(--team);
   font-size: 0.95rem; font-weight: 800; line-height: 1;
 }
-.team-you .backs { --stripe: #e5837b }
+.team-red .backs { --stripe: #e5837b }
 
 .deck { display: grid; grid-auto-flow: column; grid-template: 1fr 1fr / repeat(9, 1fr); gap: 3px }
 .deck span {

@@ -91,8 +91,8 @@ view Chip(child: Child, owner: Team?, players: Players, ...span) {
 
   <span
     class.unseen={owner is none}
-    class.team-you={owner == :you}
-    class.team-rival={owner == :rival}
+    class.team-red={owner == :red}
+    class.team-blue={owner == :blue}
     role="img"
     aria-label={label}
     data-tip={label}

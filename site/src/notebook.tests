@@ -7,8 +7,8 @@ with test_tabs
 test "a card that the rival shows is crossed off, and one that it hides isn't" {
   tab = open_after([show(:dot, 0, 1), show(:tess, 1, 1), show(:kay, 0, 2), hide(:otto, 1, 2)])
   expect tab.texts(css(".deck .unseen")).join("") == "12233455677"
-  expect tab.texts(css(".deck .team-you")).join("") == "146889"
-  expect tab.texts(css(".deck .team-rival")) == ["9"]
+  expect tab.texts(css(".deck .team-red")).join("") == "146889"
+  expect tab.texts(css(".deck .team-blue")) == ["9"]
   expect tab.texts(css(".average")) == ["11 unseen cards, averaging 4.1"]
   expect tab.texts(css(".holding")) == ["4 children, 1 blanket"]
 }
@@ -60,63 +60,63 @@ fn noted(tab: BrowserTab, team: Team) -> List<Text> {
 
 test "the rival's children turn face up as they come back" {
   tab = open_after(until_ann_runs_out()[..4])
-  expect noted(tab, :rival) == ["####"]
+  expect noted(tab, :blue) == ["####"]
   take_turn(tab, show(:hana, 2, 4))
-  expect noted(tab, :rival) == ["12####", "Got back: Dex 1, Bea 2"]
+  expect noted(tab, :blue) == ["12####", "Got back: Dex 1, Bea 2"]
   expect tab.texts(css(".holding, .holding + p"))
     == ["6 children, 2 blankets", "Got back: Dex 1, Bea 2"]
 }
 
 test "a child who's seated again leaves the row, in the shared view and in a player's own" {
   tab = open_for_two(until_ann_runs_out()[..5])
-  expect noted(tab, :rival) == ["12####", "Got back: Dex 1, Bea 2"] and noted(tab, :you) == ["###"]
+  expect noted(tab, :blue) == ["12####", "Got back: Dex 1, Bea 2"] and noted(tab, :red) == ["###"]
   take_turn(tab, show(:dex, 0, 1))
-  expect noted(tab, :rival) == ["2####", "Got back: Bea 2"]
+  expect noted(tab, :blue) == ["2####", "Got back: Bea 2"]
   tab.click("I'm Ann")
-  expect noted(tab, :rival) == ["2####", "Got back: Bea 2"]
+  expect noted(tab, :blue) == ["2####", "Got back: Bea 2"]
 }
 
 test "a child who comes back twice is shown once, in another tab and after a reload too" {
   tab = open_for_two(until_ann_runs_out()[..6])
   other = open_tab("/")
   for move in [show(:kay, 0, 2), show(:bea, 0, 3)] { take_turn(tab, move) }
-  expect noted(tab, :rival) == ["####"]
+  expect noted(tab, :blue) == ["####"]
   take_turn(tab, show(:remy, 0, 5))
-  expect noted(tab, :rival) == ["12####", "Got back: Dex 1, Bea 2"]
+  expect noted(tab, :blue) == ["12####", "Got back: Dex 1, Bea 2"]
   wait(1s)
-  expect noted(other, :rival) == ["12####", "Got back: Dex 1, Bea 2"]
+  expect noted(other, :blue) == ["12####", "Got back: Dex 1, Bea 2"]
   tab.reload()
-  expect noted(tab, :rival) == ["12####", "Got back: Dex 1, Bea 2"]
+  expect noted(tab, :blue) == ["12####", "Got back: Dex 1, Bea 2"]
 }
 
 test "the cards stay when a round ends, and the next deal clears them" {
   tab = open_for_two(until_ann_runs_out() + [show(:dex, 1, 3)])
   take_turn(tab, show(:tess, 1, 4))
   expect prompt_of(tab).starts_with("Lunch is over.")
-  expect noted(tab, :you) == ["8", "Got back: Hugo 8"]
-  expect noted(tab, :rival) == ["2##", "Got back: Bea 2"]
+  expect noted(tab, :red) == ["8", "Got back: Hugo 8"]
+  expect noted(tab, :blue) == ["2##", "Got back: Bea 2"]
   tab.click("On to tea")
-  expect noted(tab, :you) == ["######"] and noted(tab, :rival) == ["######"]
+  expect noted(tab, :red) == ["######"] and noted(tab, :blue) == ["######"]
 }
 
 test "a full plank turns both teams' children face up, in the deck's order" {
   tab = open_for_two([
     show(:remy, 2, 1), show(:bea, 2, 2), show(:kay, 2, 3), show(:dex, 2, 4), show(:dot, 2, 5),
   ])
-  expect noted(tab, :you) == ["146###", "Got back: Dot 1, Kay 4, Remy 6"]
-  expect noted(tab, :rival) == ["12####", "Got back: Dex 1, Bea 2"]
+  expect noted(tab, :red) == ["146###", "Got back: Dot 1, Kay 4, Remy 6"]
+  expect noted(tab, :blue) == ["12####", "Got back: Dex 1, Bea 2"]
 }
 
 test "a tie turns both teams' children face up" {
   tab = open_for_two([show(:kay, 0, 5), show(:otto, 0, 4)])
-  expect noted(tab, :you) == ["4#####", "Got back: Kay 4"]
-  expect noted(tab, :rival) == ["5#####", "Got back: Otto 5"]
+  expect noted(tab, :red) == ["4#####", "Got back: Kay 4"]
+  expect noted(tab, :blue) == ["5#####", "Got back: Otto 5"]
 }
 
 test "twins who come back have a card each" {
   tab = open_for_two([show(:hugo, 2, 1), show(:tess, 2, 5), show(:hana, 2, 2)])
-  expect noted(tab, :you) == ["88####", "Got back: Hana 8, Hugo 8"]
-  expect noted(tab, :rival) == ["#####"]
+  expect noted(tab, :red) == ["88####", "Got back: Hana 8, Hugo 8"]
+  expect noted(tab, :blue) == ["#####"]
 }
 
 test "a blanket turns the cards over until it comes off, whoever is under it" {
@@ -124,9 +124,9 @@ test "a blanket turns the cards over until it comes off, whoever is under it" {
     each((Child.dex, "Got back: Dex 1, Bea 2"), (Child.kit, "Got back: Dex 1, Bea 2, Kit 4"))
   tab = open_for_two(until_ann_runs_out()[..5])
   take_turn(tab, hide(hidden, 0, 1))
-  expect noted(tab, :rival) == ["#####"]
+  expect noted(tab, :blue) == ["#####"]
   take_turn(tab, show(:hugo, 0, 5))
-  expect noted(tab, :rival)[1] == afterward
+  expect noted(tab, :blue)[1] == afterward
 }
 
 test "the shared view takes another blanket to hide a 1, though both 1s are in view" {

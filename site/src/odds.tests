@@ -79,9 +79,9 @@ test "in a random round, the tags foretell each move, from the mover's side" (se
 }
 
 test "blue's tags come in the same order as red's" {
-  start = round_of([:dex, :bea, :tess], [:dot, :kay, :remy], leader: :rival)
+  start = round_of([:dex, :bea, :tess], [:dot, :kay, :remy], leader: :blue)
   round = after(start, [show(:dot, 2, 1), show(:dex, 2, 3), show(:kay, 2, 2), hide(:bea, 2, 5)])
-  expect tags_of(round, :rival, show(:remy, 2, 4)) == ["may win", "may lose", "may tie", "may fill"]
+  expect tags_of(round, :blue, show(:remy, 2, 4)) == ["may win", "may lose", "may tie", "may fill"]
 }
 
 fn tags_of(round: Round, team: Team, move: Move) -> List<Text> {
@@ -89,12 +89,12 @@ fn tags_of(round: Round, team: Team, move: Move) -> List<Text> {
 }
 
 table tags_for(outcome: Outcome, mover: Team) -> (Text, Text) {
-  :won(:you)   | :you   => ("win", "may win")
-  :won(:rival) | :rival => ("win", "may win")
-  :won(_)      | _      => ("lose", "may lose")
-  :tied        | _      => ("tie", "may tie")
-  :stuck       | _      => ("full", "may fill")
-  :open        | _      => ("", "")
+  :won(:red)  | :red  => ("win", "may win")
+  :won(:blue) | :blue => ("win", "may win")
+  :won(_)     | _     => ("lose", "may lose")
+  :tied       | _     => ("tie", "may tie")
+  :stuck      | _     => ("full", "may fill")
+  :open       | _     => ("", "")
 }
 
 test "the rival says what it makes of your hidden children" {

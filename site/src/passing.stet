@@ -12,7 +12,7 @@ pub fn Opening.after_move(self) -> Opening {
 
 // Returns none for the view that two players share.
 pub fn viewer(diary: Diary, opened: Opening?) -> Team? {
-  claim if diary.players is :against(_) { result == :you }
+  claim if diary.players is :against(_) { result == :red }
 
   // A player's view shows just if it's their turn, and it was opened for them at this very moment.
   claim every team: Team {
@@ -23,7 +23,7 @@ pub fn viewer(diary: Diary, opened: Opening?) -> Team? {
     }
   }
 
-  if diary.players is :against(_) { return :you }
+  if diary.players is :against(_) { return :red }
   Opening { team, at } = try opened
   if at == diary.bookmark() and diary.picnic().round.mover() == team { team } else { none }
 }

@@ -40,7 +40,7 @@ test "a move brings back the shared view, and blue's own view is from blue's sid
   expect is_shared(tab, "Ben") and sign_of(tab, 2) == ["Less than 60 to go", "Ann ?", "Ben 0"]
 
   tab.click("I'm Ben")
-  expect hand_of(tab) == "Dex Bea Mina Kit Otto Tess" and tab.count(css("#hand .team-you")) == 0
+  expect hand_of(tab) == "Dex Bea Mina Kit Otto Tess" and tab.count(css("#hand .team-red")) == 0
   expect deck_of(tab) == "12 unseen cards, averaging 5.5"
   expect prompt_of(tab) == "Ben's turn. Pick a child, and then a seat."
   expect tab.count(css("#hand [aria-pressed='true'], .hunch, .boast")) == 0

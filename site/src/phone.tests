@@ -34,9 +34,9 @@ fn crowded_positions() -> List<Position> {
   for seed in 0..1000 {
     var picnic = Picnic(seed), steps = List<Step>()
     while not picnic.is_over() {
-      if picnic.round.mover() == :you {
-        estimate = Estimate(Sight(picnic.round, :you))
-        for move in picnic.round.yours.hand.flat_map(to_every_seat) {
+      if picnic.round.mover() == :red {
+        estimate = Estimate(Sight(picnic.round, :red))
+        for move in picnic.round.red.hand.flat_map(to_every_seat) {
           kind = (move.plank, move.seat, odds.chances(estimate, move).size)
           if kind.2 >= 3 and not found.has(kind) {
             found[kind] = Position { diary: Diary { seed, steps }, picked: move.child }
@@ -215,7 +215,7 @@ test "the widest names don't push the longest prompts over a plank" {
     is_open = picnic.round.planks.any(plank => plank.outcome == :open)
     last_mover = Scene(picnic.round, none).moves().last()?.rider.team
     is_open
-      and picnic.round.mover() == (if has_run_out { none } else { last_mover else Team.you })
+      and picnic.round.mover() == (if has_run_out { none } else { last_mover else Team.red })
       and last_mover is not none
   }))
 

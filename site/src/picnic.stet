@@ -32,9 +32,9 @@ pub type Picnic {
   claim @earlier.size == Int(@course) and every past in @earlier { past.mover() is none }
 
 pub fn Picnic.new(seed: Int) -> Picnic {
-  claim result.course == :lunch and is_fresh(result.round, Course.lunch.uncles, :you)
+  claim result.course == :lunch and is_fresh(result.round, Course.lunch.uncles, :red)
 
-  Picnic { seed, course: :lunch, round: deal(seed, :lunch, :you), earlier: [] }
+  Picnic { seed, course: :lunch, round: deal(seed, :lunch, :red), earlier: [] }
 }
 
 // A step that the rules refuse is passed over, so no list of steps can give an illegal game.
@@ -73,7 +73,7 @@ pub proof fn replay_goes_on(seed: Int, steps: [Step], longer: [Step], step: Step
 // A move is for the team whose turn it is. A new deal waits for the end of lunch or tea.
 pub spec fn is_allowed(picnic: Picnic, step: Step) -> Bool {
   match step {
-    :play(move) => picnic.round.allows(:you, move) or picnic.round.allows(:rival, move)
+    :play(move) => picnic.round.allows(:red, move) or picnic.round.allows(:blue, move)
     :deal_again => picnic.round.mover() is none and picnic.course != :supper
   }
 }
@@ -91,8 +91,8 @@ pub fn Picnic.apply(edit self, step: Step) -> Bool {
       and identical(@earlier, before.earlier)
   }
 
-  // A new deal starts the next course and keeps the scores. The rival leads only if it's behind.
-  spec leader = if points(before, :rival) < points(before, :you) { Team.rival } else { Team.you }
+  // A new deal starts the next course and keeps the scores. Blue leads only if it's behind.
+  spec leader = if points(before, :blue) < points(before, :red) { Team.blue } else { Team.red }
   claim if result and step == :deal_again {
     Int(@course) == Int(before.course) + 1
       and is_fresh(@round, @course.uncles, leader)
@@ -131,13 +131,12 @@ fn Picnic.deal_again(edit self) -> Bool {
 }
 
 fn deal(seed: Int, course: Course, leader: Team) -> Round {
-  claim result.yours.hand.size == hand_size and result.rivals.hand.size == hand_size
+  claim result.red.hand.size == hand_size and result.blue.hand.size == hand_size
   claim is_fresh(result, course.uncles, leader)
 
   // Nobody is dealt twice.
   claim every child: Child {
-    result.yours.hand.count(dealt => dealt == child)
-        + result.rivals.hand.count(dealt => dealt == child)
+    result.red.hand.count(dealt => dealt == child) + result.blue.hand.count(dealt => dealt == child)
       <= 1
   }
 
@@ -150,7 +149,7 @@ fn deal(seed: Int, course: Course, leader: Team) -> Round {
 
 // Moving first is an advantage, so it goes to the team that's behind.
 pub fn Picnic.next_leader(self) -> Team {
-  if @ahead() == :you { :rival } else { :you }
+  if @ahead() == :red { :blue } else { :red }
 }
 
 pub fn Picnic.is_over(self) -> Bool {
@@ -174,11 +173,11 @@ pub fn Picnic.score(self, team: Team) -> Int {
 }
 
 pub fn Picnic.ahead(self) -> Team? {
-  claim (result == :you) == (points(self, :you) > points(self, :rival))
-  claim (result == :rival) == (points(self, :rival) > points(self, :you))
+  claim (result == :red) == (points(self, :red) > points(self, :blue))
+  claim (result == :blue) == (points(self, :blue) > points(self, :red))
 
-  if @score(:you) == @score(:rival) { return none }
-  if @score(:you) > @score(:rival) { :you } else { :rival }
+  if @score(:red) == @score(:blue) { return none }
+  if @score(:red) > @score(:blue) { :red } else { :blue }
 }
 
 spec fn head_count(round: Round, team: Team) -> Int {

@@ -6,18 +6,18 @@ fn finish_round(edit picnic: Picnic, edit rng: random.Rng) {
 
 test "a picnic is three rounds, scored by the loads won, and the team behind leads" (seed: u32) {
   var picnic = Picnic(seed), rng = random.new(seed)
-  var yours = 0, rivals = 0
+  var red = 0, blue = 0
   for course in Course.all {
     expect picnic.course == course and not picnic.is_over()
-    expect picnic.round.mover() == (if yours > rivals { Team.rival } else { Team.you })
+    expect picnic.round.mover() == (if red > blue { Team.blue } else { Team.red })
     expect not picnic.apply(:deal_again)
     finish_round(edit picnic, edit rng)
     for plank in picnic.round.planks {
-      if plank.outcome == :won(:you) { yours += plank.uncle.load }
-      if plank.outcome == :won(:rival) { rivals += plank.uncle.load }
+      if plank.outcome == :won(:red) { red += plank.uncle.load }
+      if plank.outcome == :won(:blue) { blue += plank.uncle.load }
     }
 
-    expect (picnic.score(:you), picnic.score(:rival)) == (yours, rivals)
+    expect (picnic.score(:red), picnic.score(:blue)) == (red, blue)
     expect picnic.apply(:deal_again) == (course != :supper)
   }
 
@@ -26,11 +26,11 @@ test "a picnic is three rounds, scored by the loads won, and the team behind lea
 
 test "a seed always gives the same deal, and another seed gives another" {
   expect Picnic(7).round == Picnic(7).round
-  expect Picnic(7).round.yours != Picnic(8).round.yours
+  expect Picnic(7).round.red != Picnic(8).round.red
 }
 
 test "a replay passes over a step that's refused" {
-  move = Move { child: Picnic(7).round.yours.hand[0], plank: 2, seat: 1 }
+  move = Move { child: Picnic(7).round.red.hand[0], plank: 2, seat: 1 }
   expect Picnic.replay(7, [:deal_again, :play(move), :play(move)])
     == Picnic.replay(7, [:play(move)])
   expect Picnic.replay(7, [:play(move)]).round.moves_made == 1
@@ -43,7 +43,7 @@ test "each team gets each child a third of the time, whoever had them in the rou
     for team in Team.all {
       var last_hand = List<Child>()
       for course in Course.all {
-        round = deal(seed, course, :you)
+        round = deal(seed, course, :red)
         for child in round.side(team).hand {
           dealt.get_or_insert((course, team, child), 0) += 1
           if last_hand.has(child) { kept.get_or_insert((course, team), 0) += 1 }

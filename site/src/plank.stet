@@ -33,9 +33,9 @@ pub type Plank {
   claim (@outcome is :won(_) | :tied)
     == (@riders.sum(rider => rider.child.weight * rider.seat) >= @uncle.load)
   // He then goes to the team that supplies more lift, if there is one.
-  claim if @outcome == :won(:you) { supplied(@riders, :you) > supplied(@riders, :rival) }
-  claim if @outcome == :won(:rival) { supplied(@riders, :rival) > supplied(@riders, :you) }
-  claim if @outcome == :tied { supplied(@riders, :you) == supplied(@riders, :rival) }
+  claim if @outcome == :won(:red) { supplied(@riders, :red) > supplied(@riders, :blue) }
+  claim if @outcome == :won(:blue) { supplied(@riders, :blue) > supplied(@riders, :red) }
+  claim if @outcome == :tied { supplied(@riders, :red) == supplied(@riders, :blue) }
   // Nobody gives up on an uncle while there's a seat left, or waits for one when there isn't.
   claim if @outcome == :stuck { not has_room(@riders) }
   claim if @outcome == :open { has_room(@riders) }
@@ -69,7 +69,7 @@ pub fn Plank.seat(edit self, rider: Rider) {
   claim @riders == old @riders + [rider] and @uncle == old @uncle
 
   @riders.push(rider)
-  @outcome = judge(@uncle, team_lift(@riders, :you), team_lift(@riders, :rival), is_full(@riders))
+  @outcome = judge(@uncle, team_lift(@riders, :red), team_lift(@riders, :blue), is_full(@riders))
 }
 
 // What would become of the plank if this rider sat down, or none if the seat isn't free.
@@ -87,13 +87,13 @@ pub proof fn ends_as_foretold(before: Plank, after: Plank, rider: Rider, turn: I
   claim before.outcome_with(rider) == after.outcome
 }
 
-fn judge(uncle: Uncle, your_lift: Int, rival_lift: Int, is_full: Bool) -> Outcome {
-  if your_lift + rival_lift < uncle.load {
+fn judge(uncle: Uncle, red_lift: Int, blue_lift: Int, is_full: Bool) -> Outcome {
+  if red_lift + blue_lift < uncle.load {
     return if is_full { :stuck } else { :open }
   }
 
-  if your_lift == rival_lift { return :tied }
-  :won(if your_lift > rival_lift { :you } else { :rival })
+  if red_lift == blue_lift { return :tied }
+  :won(if red_lift > blue_lift { :red } else { :blue })
 }
 
 fn team_lift(riders: [Rider], team: Team) -> Int {

@@ -8,11 +8,10 @@ pub type Players = against(Captain) | between(Pair)
 pub Players is Json
 
 // Whether a team's wins get the happy tune and the confetti.
-pub fn Players.cheer_for(self, team: Team) -> Bool { team == :you or self is :between(_) }
+pub fn Players.cheer_for(self, team: Team) -> Bool { team == :red or self is :between(_) }
 
 const longest_name = 12
 
-// Red has the team that's yours against a rival, and blue has the rival's.
 pub type Pair { pub readonly red: Text, pub readonly blue: Text }
   claim name_key(@red) != name_key(@blue)
 
@@ -39,7 +38,7 @@ fn tidy(typed: Str, if_blank: Str) -> Text {
 }
 
 pub fn Pair.name_of(self, team: Team) -> Str {
-  if team == :you { @red } else { @blue }
+  if team == :red { @red } else { @blue }
 }
 
 const red_key = name_key("Red")
@@ -97,8 +96,8 @@ fn Pair.red_played_for(self, earlier: Pair) -> Team? {
 
 spec fn beat(past: PairResult, winner: Str, loser: Str) -> Bool {
   (red, blue) = (name_key(past.pair.red), name_key(past.pair.blue))
-  (past.winner == :you and red == name_key(winner) and blue == name_key(loser))
-    or (past.winner == :rival and blue == name_key(winner) and red == name_key(loser))
+  (past.winner == :red and red == name_key(winner) and blue == name_key(loser))
+    or (past.winner == :blue and blue == name_key(winner) and red == name_key(loser))
 }
 
 spec fn took_part(past: PairResult, name: Str) -> Bool {

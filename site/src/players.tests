@@ -35,10 +35,10 @@ test "a name that's a color keeps that color, whatever its case" {
 
 test "a pair's record follows their names, whatever their case or colors" {
   results = [
-    PairResult { pair: pair_of("Ann", "Ben"), winner: :you },
-    PairResult { pair: pair_of("BEN", "ann"), winner: :rival },
-    PairResult { pair: pair_of("Ben", "Ann"), winner: :you },
-    PairResult { pair: pair_of("Ann", "Cal"), winner: :you },
+    PairResult { pair: pair_of("Ann", "Ben"), winner: :red },
+    PairResult { pair: pair_of("BEN", "ann"), winner: :blue },
+    PairResult { pair: pair_of("Ben", "Ann"), winner: :red },
+    PairResult { pair: pair_of("Ann", "Cal"), winner: :red },
     PairResult { pair: pair_of("Cal", "Ben"), winner: none },
   ]
   expect pair_of("Ann", "Ben").tally(results) == Tally { red_wins: 2, blue_wins: 1, draws: 0 }

@@ -65,8 +65,8 @@ fn imagine(sight: Sight, estimate: Estimate, edit rng: Rng) -> Round {
     hand: guess.in_hand + rng.sample(spare, sight.other_hand_size - guess.in_hand.size),
   }
 
-  (yours, rivals) = if sight.team == :you { (sight.side, other) } else { (other, sight.side) }
-  Round { yours, rivals, planks: guess.planks, next: sight.team }
+  (red, blue) = if sight.team == :red { (sight.side, other) } else { (other, sight.side) }
+  Round { red, blue, planks: guess.planks, next: sight.team }
 }
 
 // Returns the team's lead at the end of the round.

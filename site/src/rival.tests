@@ -2,11 +2,11 @@ import ./picnic { Picnic }
 import ./rounds { after, any_move, hide, round_of, show }
 
 // Plays a whole picnic, in which every move has to be allowed, and returns the winner.
-fn contest(seed: Int, yours: Captain, rivals: Captain) -> Team? {
+fn contest(seed: Int, red: Captain, blue: Captain) -> Team? {
   var picnic = Picnic(seed), rng = random.new(seed)
   while not picnic.is_over() {
     if picnic.round.mover() is some(team) {
-      captain = if team == :you { yours } else { rivals }
+      captain = if team == :red { red } else { blue }
       expect picnic.apply(:play(choose(Sight(picnic.round, team), captain, edit rng)))
     } else {
       expect picnic.apply(:deal_again)
@@ -17,9 +17,7 @@ fn contest(seed: Int, yours: Captain, rivals: Captain) -> Team? {
 }
 
 fn wins(captain: Captain, opponent: Captain, picnics: Size) -> Int {
-  List
-    .filled_by(picnics, seed => contest(seed, opponent, captain))
-    .count(winner => winner == :rival)
+  List.filled_by(picnics, seed => contest(seed, opponent, captain)).count(winner => winner == :blue)
 }
 
 test "each captain usually beats the one before" {
@@ -31,7 +29,7 @@ test "each captain usually beats the one before" {
 test "Vera takes an uncle who would otherwise be lost" {
   start = round_of([:rosa, :opal, :juno], [:dot, :tess])
   var rng = random.new(each(0..5))
-  move = choose(Sight(after(start, [show(:rosa, 2, 5)]), :rival), :vera, edit rng)
+  move = choose(Sight(after(start, [show(:rosa, 2, 5)]), :blue), :vera, edit rng)
   expect move == show(:tess, 2, 4)
 }
 
@@ -49,14 +47,14 @@ test "an imagined round looks like the real one, and has no child twice" (seed: 
     seated = imagined.planks.flat_map(
       plank => plank.riders.filter(rider => not plank.outcome.sends_back(rider.team))
     )
-    everyone = imagined.yours.hand + imagined.rivals.hand + seated.map(rider => rider.child)
+    everyone = imagined.red.hand + imagined.blue.hand + seated.map(rider => rider.child)
     expect everyone.size == 12 and Set.of(everyone).size == 12
   }
 }
 
 test "the rival imagines each unseen child under your blanket about as often" {
   start = round_of([:dot], [:tess, :theo, :hana, :hugo, :juno, :jude])
-  sight = Sight(after(start, [hide(:dot, 2, 1)]), :rival)
+  sight = Sight(after(start, [hide(:dot, 2, 1)]), :blue)
   estimate = Estimate(sight)
   var rng = random.new(1), times = Map<Child, Int>()
   for _ in 0..12_000 {

@@ -22,8 +22,8 @@ pub fn Move.rider(self, team: Team, turn: Int) -> Rider {
 pub data Side { hand: List<Child>, blankets: Size = blankets_each }
 
 pub data Round {
-  yours: Side,
-  rivals: Side,
+  red: Side,
+  blue: Side,
   planks: [Plank; plank_count],
   next: Team,
   moves_made: Int = 0,
@@ -32,14 +32,14 @@ pub data Round {
 pub fn Round.deal(deck: [Child], uncles: [Uncle; plank_count], leader: Team) -> Round {
   require deck.size >= 2 * hand_size
   claim every child: Child {
-    in_hand(result, :you, child) + in_hand(result, :rival, child) <= held(deck, child)
+    in_hand(result, :red, child) + in_hand(result, :blue, child) <= held(deck, child)
   }
 
   claim is_fresh(result, uncles, leader)
 
   Round {
-    yours: Side { hand: deck[..hand_size] },
-    rivals: Side { hand: deck[hand_size..2 * hand_size] },
+    red: Side { hand: deck[..hand_size] },
+    blue: Side { hand: deck[hand_size..2 * hand_size] },
     planks: [Plank(uncles[0]), Plank(uncles[1]), Plank(uncles[2])],
     next: leader,
   }
@@ -56,24 +56,24 @@ pub spec fn is_fresh(round: Round, uncles: [Uncle; plank_count], leader: Team) -
 }
 
 pub fn Round.side(self, team: Team) -> read Side {
-  claim identical(result, if team == :you { @yours } else { @rivals })
+  claim identical(result, if team == :red { @red } else { @blue })
 
-  if team == :you { @yours } else { @rivals }
+  if team == :red { @red } else { @blue }
 }
 
 // The team whose turn it is, or none once the round is over. A team with an empty hand is skipped.
 pub fn Round.mover(self) -> Team? {
   claim (result is none)
     == ((every plank in @planks { plank.outcome != :open })
-      or (@yours.hand.is_empty() and @rivals.hand.is_empty()))
+      or (@red.hand.is_empty() and @blue.hand.is_empty()))
 
   // Nobody is asked to play from an empty hand, and nobody who has a child loses a turn.
-  claim if result == :you {
-    @yours.hand.size > 0 and (@next == :you or @rivals.hand.size == 0)
+  claim if result == :red {
+    @red.hand.size > 0 and (@next == :red or @blue.hand.size == 0)
   }
 
-  claim if result == :rival {
-    @rivals.hand.size > 0 and (@next == :rival or @yours.hand.size == 0)
+  claim if result == :blue {
+    @blue.hand.size > 0 and (@next == :blue or @red.hand.size == 0)
   }
 
   if @planks.all(plank => plank.outcome != :open) { return none }
@@ -85,7 +85,7 @@ pub fn Round.mover(self) -> Team? {
 pub fn Round.allows(self, team: Team, move: Move) -> Bool {
   // On its turn, a team may put any child that it holds in any empty seat of an open plank. To
   // hide the child, it needs a blanket. No other move is allowed.
-  spec own = if team == :you { @yours } else { @rivals }
+  spec own = if team == :red { @red } else { @blue }
   spec plank = @planks[move.plank]
   claim result
     == (@mover() == team
@@ -161,10 +161,10 @@ pub fn Round.play(edit self, team: Team, move: Move) -> Bool {
   }
 
   if not @allows(team, move) { return false }
-  if team == :you { @yours.give_up(move) } else { @rivals.give_up(move) }
+  if team == :red { @red.give_up(move) } else { @blue.give_up(move) }
   @planks[move.plank].seat(move.rider(team, @moves_made))
-  @yours.take_back(@planks[move.plank], :you)
-  @rivals.take_back(@planks[move.plank], :rival)
+  @red.take_back(@planks[move.plank], :red)
+  @blue.take_back(@planks[move.plank], :blue)
   @next = team.other()
   @moves_made += 1
   prove every owner: Team, child: Child {
@@ -237,7 +237,7 @@ pub spec fn copies(round: Round, team: Team, child: Child) -> Int {
 
 pub spec fn has_no_doubles(round: Round) -> Bool {
   every child: Child {
-    copies(round, :you, child) + copies(round, :rival, child) <= 1
+    copies(round, :red, child) + copies(round, :blue, child) <= 1
   }
 }
 

@@ -5,10 +5,10 @@ import ./plank { Plank, Seat }
 import ./round { Move, PlankIndex, Round, Side }
 
 // The loads are 40, 50 and 60.
-pub fn round_of(yours: [Child], rivals: [Child], leader: Team = :you) -> Round {
+pub fn round_of(red: [Child], blue: [Child], leader: Team = :red) -> Round {
   Round {
-    yours: Side { hand: yours },
-    rivals: Side { hand: rivals },
+    red: Side { hand: red },
+    blue: Side { hand: blue },
     planks: [Plank(:ned), Plank(:raj), Plank(:gus)],
     next: leader,
   }

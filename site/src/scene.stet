@@ -13,8 +13,8 @@ pub data Holding { children: Size, blankets: Size }
 pub type Scene {
   pub readonly viewer: Team?,
   pub readonly hand: List<Child>,
-  yours: Holding,
-  rivals: Holding,
+  red: Holding,
+  blue: Holding,
   pub readonly planks: List<PlankSight>,
 }
 
@@ -34,8 +34,8 @@ pub fn Scene.new(round: Round, viewer: Team?) -> Scene {
   Scene {
     viewer,
     hand: if viewer is some(team) { round.side(team).hand } else { [] },
-    yours: holding_of(round.yours),
-    rivals: holding_of(round.rivals),
+    red: holding_of(round.red),
+    blue: holding_of(round.blue),
     planks: round.planks.map(plank => look_at(plank, viewer, is_round_over)),
   }
 }
@@ -45,7 +45,7 @@ fn holding_of(side: Side) -> Holding {
 }
 
 pub fn Scene.holding(self, team: Team) -> Holding {
-  if team == :you { @yours } else { @rivals }
+  if team == :red { @red } else { @blue }
 }
 
 // Swap the children in any hand but the viewer's for any others, and the scene is exactly the same.

@@ -14,15 +14,15 @@ test "an onlooker sees no hand, and nobody who's under a blanket" {
   scene = Scene(midway(), none)
   expect scene.hand == []
   expect scene.moves().map(move => move.rider.child) == [none, none, :kay, :tess]
-  expect seen_with(scene, :you) == [:kay] and seen_with(scene, :rival) == [:tess]
+  expect seen_with(scene, :red) == [:kay] and seen_with(scene, :blue) == [:tess]
   expect scene.unseen().size == 16
-  expect scene.holding(:you) == Holding { children: 1, blankets: 1 }
-  expect scene.holding(:rival) == Holding { children: 2, blankets: 0 }
+  expect scene.holding(:red) == Holding { children: 1, blankets: 1 }
+  expect scene.holding(:blue) == Holding { children: 2, blankets: 0 }
 }
 
 test "a player also sees their own hand, and under their own blankets" {
-  (red, blue) = (Scene(midway(), :you), Scene(midway(), :rival))
+  (red, blue) = (Scene(midway(), :red), Scene(midway(), :blue))
   expect red.hand == [:theo] and blue.hand == [:bea, :mina]
-  expect seen_with(red, :you) == [:dot, :kay, :theo] and seen_with(red, :rival) == [:tess]
-  expect seen_with(blue, :you) == [:kay] and seen_with(blue, :rival) == [:dex, :bea, :mina, :tess]
+  expect seen_with(red, :red) == [:dot, :kay, :theo] and seen_with(red, :blue) == [:tess]
+  expect seen_with(blue, :red) == [:kay] and seen_with(blue, :blue) == [:dex, :bea, :mina, :tess]
 }

@@ -14,8 +14,8 @@ const look_alike_seeds = [3, 40_850, 107_794, 171_251, 272_248, 273_474]
 
 test "the look-alike deals differ only in the rival's hand" {
   rounds = look_alike_seeds.map(seed => Picnic(seed).round)
-  expect Set.of(rounds.map(round => round.yours.hand.sorted_by(child => Int(child)))).size == 1
-  expect Set.of(rounds.map(round => round.rivals.hand.sorted_by(child => Int(child)))).size == 6
+  expect Set.of(rounds.map(round => round.red.hand.sorted_by(child => Int(child)))).size == 1
+  expect Set.of(rounds.map(round => round.blue.hand.sorted_by(child => Int(child)))).size == 6
 }
 
 test "two games that differ only in the rival's secrets give the same page" with test_tabs {
@@ -31,9 +31,9 @@ test "two games that differ only in the rival's secrets give the same page" with
     }
 
     real = Diary { seed, steps: moves.map(move => Step.play(move)) }
-    other = look_alike(moves, Scene(round, :you), edit rng)
+    other = look_alike(moves, Scene(round, :red), edit rng)
     if other == real { continue }
-    picked = if round.mover() is none { none } else { rng.choice(round.yours.hand) }
+    picked = if round.mover() is none { none } else { rng.choice(round.red.hand) }
     expect page_of(other, picked) == page_of(real, picked)
     compared += 1
   }
@@ -43,13 +43,13 @@ test "two games that differ only in the rival's secrets give the same page" with
 fn look_alike(moves: [Move], scene: Scene, edit rng: random.Rng) -> Diary {
   loop {
     var diary = Diary { seed: look_alike_seeds[rng.below(look_alike_seeds.size)] }
-    dealt = diary.picnic().round.rivals.hand
+    dealt = diary.picnic().round.blue.hand
     for turn, seen in scene.moves() {
       child = seen.rider.child else dealt[rng.below(dealt.size)]
       diary.steps.push(:play(Move { ..moves[turn], child }))
     }
 
-    if Scene(diary.picnic().round, :you).planks == scene.planks { return diary }
+    if Scene(diary.picnic().round, :red).planks == scene.planks { return diary }
   }
 }
 
@@ -79,7 +79,7 @@ test "the shared view is the same whichever child has just been hidden" with tes
 }
 
 test "a hand's row doesn't say whether a child who came back has been hidden again" with test_tabs {
-  viewer: Team? = each(none, Team.you)
+  viewer: Team? = each(none, Team.red)
   pages = [Child.dex, Child.bea, Child.otto].map(
     child => page_for(diary_after(until_ann_runs_out()[..5] + [hide(child, 0, 1)]), viewer)
   )
@@ -89,7 +89,7 @@ test "a hand's row doesn't say whether a child who came back has been hidden aga
 
 test "neither the shared view nor a player's own gives away another's secrets" with test_tabs {
   set_time_limit(4m)
-  viewer: Team? = each(none, Team.you, Team.rival)
+  viewer: Team? = each(none, Team.red, Team.blue)
   var rng = random.new(2), compared = 0
   while compared < 10 {
     seed = rng.below(1000)
@@ -154,7 +154,7 @@ test "a meter doesn't slide back from a hidden lift as the shared view returns" 
   tab = open_for_two([hide(:theo, 2, 4), show(:dex, 0, 1)])
   take_turn(tab, show(:dot, 1, 1))
   expect tab.count(css(".meter.steady")) == 3
-  expect tab.attribute(css("#plank-2 .meter .team-you"), "style")?.contains(" 0%") == true
+  expect tab.attribute(css("#plank-2 .meter .team-red"), "style")?.contains(" 0%") == true
 }
 
 test "the deck doesn't remember which card a player was looking at" with test_tabs {

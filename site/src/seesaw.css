@@ -12,7 +12,7 @@ text { font-weight: 800; text-anchor: middle }
 .grass { fill: none; stroke: #5c9a3f; stroke-width: 2.5 }
 .tag rect { fill: var(--paper); stroke: var(--team); stroke-width: 2 }
 .tag text { fill: var(--team); font-size: 17px }
-.hunch circle { fill: var(--rival); stroke: var(--paper); stroke-width: 2 }
+.hunch circle { fill: var(--blue); stroke: var(--paper); stroke-width: 2 }
 .hunch text { fill: white; font-size: 15px }
 .hunch > * { animation: pop 0.4s 0.6s backwards }
 

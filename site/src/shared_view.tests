@@ -37,9 +37,9 @@ test "both teams' blankets are closed, and both go by their names" {
 
 test "the notebook says what each player holds" {
   tab = open_for_two([hide(:theo, 2, 4)])
-  expect tab.texts(css("aside .team-you h2, aside .team-you .holding"))
+  expect tab.texts(css("aside .team-red h2, aside .team-red .holding"))
     == ["Ann", "5 children, 1 blanket"]
-  expect tab.texts(css("aside .team-rival h2, aside .team-rival .holding"))
+  expect tab.texts(css("aside .team-blue h2, aside .team-blue .holding"))
     == ["Ben", "6 children, 2 blankets"]
 }
 

@@ -30,8 +30,8 @@ pub type Sight {
 
 pub fn Sight.new(round: Round, team: Team) -> Sight {
   // A team sees its own hand and blankets, how many the other team has, and each plank.
-  spec own = if team == :you { round.yours } else { round.rivals }
-  spec other = if team == :you { round.rivals } else { round.yours }
+  spec own = if team == :red { round.red } else { round.blue }
+  spec other = if team == :red { round.blue } else { round.red }
   claim result.team == team and identical(result.side, own)
   claim result.other_hand_size == other.hand.size and result.other_blankets == other.blankets
   claim every at in 0..plank_count { looks_like(round.planks[at], result.planks[at], team) }
@@ -126,7 +126,7 @@ pub fn PlankSight.has_secrets(self, team: Team) -> Bool {
 }
 
 // How far the lift that can be seen is from the load.
-pub fn PlankSight.shortfall(self) -> Int { @uncle.load - @known_lift(:you) - @known_lift(:rival) }
+pub fn PlankSight.shortfall(self) -> Int { @uncle.load - @known_lift(:red) - @known_lift(:blue) }
 
 pub fn PlankSight.shows(self, child: Child) -> Bool { @riders.any(rider => rider.child == child) }
 

@@ -24,7 +24,8 @@ h2 { color: var(--ink); font-size: 1.15rem }
 
 /* As a player's own view closed, a meter that slid would still be showing their hidden lift. */
 .meter.steady span { transition: none }
-.meter .unknown { flex: 1; background: linear-gradient(90deg, #2b5fb888, transparent 80%) }
+.meter .unknown { flex: 1 }
+.meter .unknown.blue { background: linear-gradient(90deg, #2b5fb888, transparent 80%) }
 .meter .unknown.red { background: linear-gradient(90deg, #c9352b88, transparent 80%) }
 
 .settled { background: color-mix(in srgb, var(--team, gray) 10%, var(--paper)); transition: background 0.4s var(--tip-delay) }

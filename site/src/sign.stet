@@ -12,8 +12,8 @@ pub view Sign(plank: PlankSight, players: Players) {
   <div
     class="sign"
     class.settled={plank.outcome != :open}
-    class.team-you={plank.outcome == :won(:you)}
-    class.team-rival={plank.outcome == :won(:rival)}
+    class.team-red={plank.outcome == :won(:red)}
+    class.team-blue={plank.outcome == :won(:blue)}
   >
     <h2>"Uncle {plank.uncle.title}"</h2>
     <p class="standing">
@@ -28,7 +28,7 @@ pub view Sign(plank: PlankSight, players: Players) {
         <span class="team-{team.name}" style.width="{100 * plank.known_lift(team) / scale}%"></span>
       }
       for team in Team.all.filter(team => plank.has_secrets(team)) {
-        <span class="unknown" class.red={team == :you}></span>
+        <span class="unknown {team.name}"></span>
       }
     </div>
     <p class="lifts">

@@ -10,10 +10,10 @@ test "a sign counts your hidden children, and marks the rival's as unknown" {
     show(:mina, 1, 1),
   ])
   expect tab.texts(css(".standing")) == ["20 to go", "Less than 35 to go", "57 to go"]
-  expect tab.texts(css(".lifts .team-you")) == ["You 12", "You 12", "You 3"]
-  expect tab.texts(css(".lifts .team-rival")) == ["Poppy 8", "Poppy 3 + ?", "Poppy 0"]
-  expect (tab.attribute(css("#plank-0 .meter .team-you"), "style") else "").contains("30%")
-  expect (tab.attribute(css("#plank-0 .meter .team-rival"), "style") else "").contains("20%")
+  expect tab.texts(css(".lifts .team-red")) == ["You 12", "You 12", "You 3"]
+  expect tab.texts(css(".lifts .team-blue")) == ["Poppy 8", "Poppy 3 + ?", "Poppy 0"]
+  expect (tab.attribute(css("#plank-0 .meter .team-red"), "style") else "").contains("30%")
+  expect (tab.attribute(css("#plank-0 .meter .team-blue"), "style") else "").contains("20%")
 }
 
 test "a tie and a full plank score nothing, and send everyone back" {
@@ -36,5 +36,5 @@ test "the score carries into the next round, which the team behind leads" {
   expect tab.is_visible("Tea, round 2 of 3") and prompt_of(tab) == "Poppy is thinking…"
   expect tab.texts(css(".standing")) == ["45 to go", "55 to go", "65 to go"]
   expect tab.texts(css(".score p")) == ["You 100", "Poppy 50"]
-  expect tab.name_of(css(".team-rival .trophy")) == "Uncle Raj, 50 points"
+  expect tab.name_of(css(".team-blue .trophy")) == "Uncle Raj, 50 points"
 }

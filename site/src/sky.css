@@ -30,7 +30,7 @@ h1 { font-size: 1.7rem; font-weight: 800 }
 
 .scores { --name-width: 7em; display: grid; grid-template-columns: repeat(2, minmax(0, 1fr)); gap: 0.5rem }
 .score, .trophies { display: flex; align-items: center }
-.score.team-you { flex-direction: row-reverse }
+.score.team-red { flex-direction: row-reverse }
 .score p {
   min-width: 0; padding: 0.25rem 0.9rem; border: 2px solid var(--ink); border-radius: 12px;
   background: var(--team); color: white; box-shadow: 0 3px 0 var(--ink); font-weight: 700;

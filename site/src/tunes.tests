@@ -6,7 +6,7 @@ import ./rounds { after, hide, round_of, show, until_ann_runs_out }
 import ./scene { Scene }
 
 fn heard(move: Move) -> List<Note> {
-  tune_for(Scene(after(round_of([], [:dot, :tess]), [move]), :you).moves()[0], :against(:poppy))
+  tune_for(Scene(after(round_of([], [:dot, :tess]), [move]), :red).moves()[0], :against(:poppy))
 }
 
 test "you can hear a child's weight, but not through a blanket" {
@@ -27,7 +27,7 @@ fn last_heard(moves: [Move], viewer: Team?, players: Players) -> List<Note> {
 fn two_players() -> Players { :between(pair_of("Ann", "Ben")) }
 
 test "between two players, every hidden child lands with the same sound, in any view" {
-  viewer: Team? = each(none, Team.you, Team.rival)
+  viewer: Team? = each(none, Team.red, Team.blue)
   thump = last_heard([hide(:theo, 2, 4)], viewer, two_players())
   expect last_heard([hide(:dot, 2, 4)], viewer, two_players()) == thump
   expect last_heard([show(:dot, 0, 1), hide(:tess, 2, 4)], viewer, two_players()) == thump
@@ -36,10 +36,10 @@ test "between two players, every hidden child lands with the same sound, in any 
 }
 
 test "either player's win gets the happy tune, which a rival's doesn't" {
-  happy = last_heard([show(:theo, 0, 5)], :you, :against(:poppy))
+  happy = last_heard([show(:theo, 0, 5)], :red, :against(:poppy))
   expect last_heard([show(:theo, 0, 5)], none, two_players()) == happy
 
   blue_wins = until_ann_runs_out() + [show(:dex, 1, 3), show(:tess, 1, 4)]
   expect last_heard(blue_wins, none, two_players()) == happy
-  expect last_heard(blue_wins, :you, :against(:poppy)) != happy
+  expect last_heard(blue_wins, :red, :against(:poppy)) != happy
 }

@@ -88,7 +88,7 @@ fn carry_on(tab: BrowserTab, edit rng: random.Rng) {
     tab.press_in("New game", "enter")
     tab.press_in(css("#play-poppy"), "enter")
   } else if any_move(picnic.round, edit rng) is some(move) {
-    if picnic.round.mover() == :you { take_turn(tab, move) }
+    if picnic.round.mover() == :red { take_turn(tab, move) }
   } else {
     tab.press_in(css(".onward"), "enter")
   }

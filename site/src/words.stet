@@ -11,13 +11,13 @@ import ./sight { PlankSight, Spotted }
 
 pub fn name_of(team: Team, players: Players) -> Text {
   match players {
-    :against(captain) => if team == :you { "You" } else { captain.title }
+    :against(captain) => if team == :red { "You" } else { captain.title }
     :between(pair) => pair.name_of(team)
   }
 }
 
 // Whether the page calls this team "you". Two players both go by their names.
-fn is_addressed(team: Team, players: Players) -> Bool { team == :you and players is :against(_) }
+fn is_addressed(team: Team, players: Players) -> Bool { team == :red and players is :against(_) }
 
 // As in "your Kay" or "Poppy's Dex".
 fn whose(team: Team, players: Players) -> Text {

@@ -152,7 +152,7 @@ proof fn secrets_differ(round: Round, sight: Sight) {
 }
 
 proof fn is_hidden_once(round: Round, sight: Sight, child: Child) {
-  require copies(round, :you, child) + copies(round, :rival, child) <= 1
+  require copies(round, :red, child) + copies(round, :blue, child) <= 1
   require every at in 0..plank_count { sight.planks[at].outcome == round.planks[at].outcome }
   claim all_secrets(round.planks, sight).count(rider => rider.child == child) <= 1
 

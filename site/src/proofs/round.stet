@@ -6,7 +6,7 @@ part of round
 pub proof fn sits_in_one_place(round: Round, at: PlankIndex, rider: Rider) {
   require has_no_doubles(round)
   require round.planks[at].outcome == :open and round.planks[at].riders.has(rider)
-  claim not round.yours.hand.has(rider.child) and not round.rivals.hand.has(rider.child)
+  claim not round.red.hand.has(rider.child) and not round.blue.hand.has(rider.child)
   claim every same in round.planks[at].riders {
     if same.child == rider.child { same == rider }
   }
@@ -19,7 +19,7 @@ pub proof fn sits_in_one_place(round: Round, at: PlankIndex, rider: Rider) {
     }
   }
 
-  prove copies(round, :you, rider.child) + copies(round, :rival, rider.child) <= 1
+  prove copies(round, :red, rider.child) + copies(round, :blue, rider.child) <= 1
   prove seated(round.planks[at], rider.team, rider.child) >= 1
   prove every other in 0..plank_count {
     every same in round.planks[other].riders {
@@ -46,7 +46,7 @@ pub proof fn held_was_sent_back(round: Round, team: Team, at: PlankIndex, rider:
   claim rider.team == team and round.planks[at].outcome.sends_back(team)
 
   prove copies(round, rider.team, rider.child) >= 1
-  prove copies(round, :you, rider.child) + copies(round, :rival, rider.child) <= 1
+  prove copies(round, :red, rider.child) + copies(round, :blue, rider.child) <= 1
   prove in_hand(round, team, rider.child) >= 1
   prove seated(round.planks[at], rider.team, rider.child) >= 1
 }
