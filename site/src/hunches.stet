@@ -85,7 +85,7 @@ fn count_aloud(scene: Scene) -> List<Hunch> {
 
   var found = List<Hunch>()
   for place, blanket in yours {
-    weight = average_weight(all_ways, place)
+    weight = average_under(all_ways, place)
     prove could_weigh(blanket.plank, blanket.rider.seat, weight)
     found.push(Hunch { uncle: blanket.plank.uncle, seat: blanket.rider.seat, weight })
   }
@@ -161,7 +161,7 @@ fn count_beside(yours: Filling, rivals: [Filling], scene: Scene) -> Size {
 }
 
 // The average weight under one of your blankets, to the nearest whole number.
-fn average_weight(all_ways: [Ways], place: Int) -> Int {
+fn average_under(all_ways: [Ways], place: Int) -> Int {
   require every ways in all_ways { 0 <= place < ways.yours.size }
 
   // It's within half of the average, and a half rounds up.

@@ -13,19 +13,19 @@ p { font-size: 0.88rem; line-height: 1.35 }
 .rival { display: grid; grid-template-columns: 4.2rem 1fr; align-items: center; gap: 0.3rem 0.8rem }
 .player > div { display: grid; grid-template-columns: minmax(0, 1fr) auto; align-items: center; gap: 0 0.5rem }
 .player h2 { overflow-x: clip; text-overflow: ellipsis; white-space: nowrap }
-.player .backs { margin: 0 }
+.player .card-row { margin: 0 }
 .player .holding, .player .got-back { grid-column: 1 / -1 }
 .boast { grid-column: 1 / -1; color: var(--blue); font-size: 0.82rem; font-style: italic }
-.backs { display: flex; gap: 4px; height: 28px; margin: 0.2rem 0 }
-.backs span {
+.card-row { display: flex; gap: 4px; height: 28px; margin: 0.2rem 0 }
+.card-row span {
   width: 21px; border: 1.5px solid var(--ink); border-radius: 4px; animation: pop 0.4s;
   background: repeating-linear-gradient(45deg, var(--team) 0 4px, var(--stripe, #6f99de) 0 6px);
 }
-.backs .face-up {
+.card-row .face-up {
   display: grid; place-content: center; background: white; color: var(--team);
   font-size: 0.95rem; font-weight: 800; line-height: 1;
 }
-.team-red .backs { --stripe: #e5837b }
+.team-red .card-row { --stripe: #e5837b }
 
 .deck { display: grid; grid-auto-flow: column; grid-template: 1fr 1fr / repeat(9, 1fr); gap: 3px }
 .deck span {

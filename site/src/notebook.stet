@@ -33,7 +33,7 @@ view ClosedHand(team: Team, scene: Scene, players: Players, hunches: [Hunch]) {
         if players is :against(_) { "Cousin " }
         {words.name_of(team, players)}
       </h2>
-      <div class="backs" aria-hidden="true">
+      <div class="card-row" aria-hidden="true">
         // A card turns over in place. One that popped in as a player's view closed would show that
         // they had known more.
         for at, card in row_of(scene, team) key at {

@@ -21,7 +21,7 @@ test "the moves are told newest first, and a hidden child is named once the plan
     "Poppy hid Tess on Ned's plank: 9×4=36.",
     "You sat Dot on Ned's plank: 1×1=1.",
   ]
-  expect tab.count(css(".backs span")) == 4
+  expect tab.count(css(".card-row span")) == 4
 }
 
 test "a tie and a full plank are told apart" {
@@ -52,7 +52,7 @@ test "the arrows move through the deck as it's laid out, and stop at its edge" {
 // A hand's row, with a # for each back, and then its "Got back" line if it has one.
 fn noted(tab: BrowserTab, team: Team) -> List<Text> {
   section = "aside section.team-{team.name}"
-  cards = tab.texts(css("{section} .backs span"))
+  cards = tab.texts(css("{section} .card-row span"))
   expect tab.texts(css("{section} .face-up")) == cards.filter(card => card != "")
   row: List<Text> = [cards.map(card => if card == "" { "#" } else { card }).join("")]
   row + tab.texts(css("{section} .got-back"))

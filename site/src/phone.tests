@@ -246,12 +246,12 @@ test "with the widest names, scrolling down a phone shows both hands' rows and l
 
   tab.resize(375, 667)
   tab.scroll_by(css("body"), 0.0, tab.bounding_box(css("aside")).y - 10.0)
-  boxes = tab.bounding_boxes(css(".player h2, .backs span, .holding, .got-back"))
+  boxes = tab.bounding_boxes(css(".player h2, .card-row span, .holding, .got-back"))
   expect boxes.size == 2 * (1 + 6 + 2)
   for at, box in boxes {
     expect is_within(box, 375, 0.0, tab.bounding_box(css(".prompt")).y)
     expect not boxes[..at].any(other => other.overlaps(box))
   }
 
-  expect not tab.overflows_horizontally(css("html, .backs, .face-up, .got-back"))
+  expect not tab.overflows_horizontally(css("html, .card-row, .face-up, .got-back"))
 }

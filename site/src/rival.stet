@@ -18,7 +18,7 @@ pub table Captain | title: Str | manner: Str                          | deals: I
 
 pub Captain is Json
 
-const average_weight = Child.all.sum(child => Int(child.weight)) / Child.all.size
+const deck_average = Child.all.sum(child => Int(child.weight)) / Child.all.size
 
 data Candidate { move: Move, total: Int = 0 }
 
@@ -116,6 +116,6 @@ fn best_seat(plank: Plank) -> Seat? {
 fn is_worth_hiding(sight: Sight, estimate: Estimate, move: Move, edit rng: Rng) -> Bool {
   outcomes = estimate.outcomes(move)
   stays_open = 2 * outcomes.count(outcome => outcome == :open) > outcomes.size
-  surprise = (move.child.weight - average_weight).abs() * move.seat
+  surprise = (move.child.weight - deck_average).abs() * move.seat
   sight.side.blankets > 0 and stays_open and rng.below(20) < surprise + 4
 }

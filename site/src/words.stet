@@ -91,19 +91,15 @@ pub fn ending(plank: PlankSight, players: Players) -> Text {
   "{verdict} {name_of(loser, players)} got {returned.with_noun("child", "children")} back."
 }
 
-fn short_name(outcome: Outcome, viewer: Team) -> Str {
-  match outcome {
-    :won(winner) => if winner == viewer { "win" } else { "lose" }
-    :tied => "tie"
-    :stuck => "full"
-    :open => "open"
-  }
-}
-
 pub fn forecast(chance: Chance, viewer: Team) -> Text {
-  name = short_name(chance.outcome, viewer)
-  if chance.is_sure { return name }
-  if chance.outcome == :stuck { "may fill" } else { "may {name}" }
+  (sure, unsure) = match chance.outcome {
+    :won(winner) => if winner == viewer { ("win", "may win") } else { ("lose", "may lose") }
+    :tied => ("tie", "may tie")
+    :stuck => ("full", "may fill")
+    :open => panic("staying open has no tag")
+  }
+
+  if chance.is_sure { sure } else { unsure }
 }
 
 pub fn boast(hunch: Hunch) -> Text {
