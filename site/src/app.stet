@@ -35,7 +35,7 @@ task announce_result {
 
 fn run(shortcut: Shortcut) {
   match shortcut {
-    :pick(weight) => game.pick(game.scene.hand.first_where(child => child.weight == weight))
+    :pick(weight) => game.pick(game.sight.hand.first_where(child => child.weight == weight))
     :sit(plank, seat) => game.seat_chosen(plank, seat)
     :face_down => game.toggle_blanket()
     :help => @popup = :help
@@ -63,7 +63,7 @@ view Page() {
     <div><Sky><Tools/></Sky><LostSave/></div>
     <main>
       <Lawn/>
-      <Notebook scene={game.scene} players={game.players} hunches={game.hunches}/>
+      <Notebook sight={game.sight} players={game.players} hunches={game.hunches}/>
     </main>
     <Hand on.again={offer_new_game(value)}/>
     <Popups/>

@@ -6,7 +6,7 @@ import ./round {
   Move, PlankIndex, Round, copies, has_no_doubles, has_true_record, is_held_unless_seated,
   plank_count, sits_in_one_place,
 }
-import ./sight { Sight, Spotted, looks_like, was_sent_back }
+import ./sight { Sight, Spotted, TeamSight, looks_like, was_sent_back }
 import ./suspects { blankets, is_line_up, is_suspect, line_ups }
 
 part proofs/estimate
@@ -19,39 +19,39 @@ pub type Estimate { pub readonly team: Team, pub readonly guesses: List<Guess> }
 
 // The planks would look just as they do. Each blanket covers a different child, who's unseen or was
 // sent back before it went down. The others who were sent back are in the hand, and fit there.
-pub spec fn is_possible(guess: Guess, sight: Sight) -> Bool {
+pub spec fn is_possible(guess: Guess, sight: TeamSight) -> Bool {
   hidden = all_secrets(guess.planks, sight)
-  (every at in 0..plank_count { looks_like(guess.planks[at], sight.planks[at], sight.team) })
+  (every at in 0..plank_count { looks_like(guess.planks[at], sight.planks[at], sight.viewer) })
     and hidden.all_distinct(rider => rider.child)
     and (every rider in hidden { is_suspect(sight, rider.child, rider.turn) })
     and guess.in_hand
       == sight.sent_back_before(Int.max_value()).filter(child => not children(hidden).has(child))
-    and guess.in_hand.size <= sight.other_hand_size
+    and guess.in_hand.size <= sight.holding(sight.team().other()).children
 }
 
 // The riders of one plank whom the viewer can't see.
-spec fn secrets(riders: [Rider], is_in_play: Bool, viewer: Team) -> [Rider] {
+spec fn secrets(riders: [Rider], is_in_play: Bool, viewer: Team?) -> [Rider] {
   riders.filter(rider => rider.is_hidden and rider.team != viewer and is_in_play)
 }
 
-spec fn all_secrets(planks: [Plank; plank_count], sight: Sight) -> [Rider] {
-  secrets(planks[0].riders, sight.planks[0].is_in_play(), sight.team)
-    + secrets(planks[1].riders, sight.planks[1].is_in_play(), sight.team)
-    + secrets(planks[2].riders, sight.planks[2].is_in_play(), sight.team)
+spec fn all_secrets(planks: [Plank; plank_count], sight: TeamSight) -> [Rider] {
+  secrets(planks[0].riders, sight.planks[0].is_in_play(), sight.viewer)
+    + secrets(planks[1].riders, sight.planks[1].is_in_play(), sight.viewer)
+    + secrets(planks[2].riders, sight.planks[2].is_in_play(), sight.viewer)
 }
 
 spec fn children(riders: [Rider]) -> [Child] { riders.map(rider => rider.child) }
 
-spec fn line_up_of(guess: Guess, sight: Sight) -> [Child] {
+spec fn line_up_of(guess: Guess, sight: TeamSight) -> [Child] {
   opaque
   children(all_secrets(guess.planks, sight))
 }
 
-pub fn Estimate.new(sight: Sight) -> Estimate {
+pub fn Estimate.new(sight: TeamSight) -> Estimate {
   // Every guess is possible, every possibility is a guess, and none is counted twice.
   claim every guess: Guess { result.guesses.has(guess) == is_possible(guess, sight) }
   claim result.guesses.all_distinct(guess => line_up_of(guess, sight))
-  claim result.team == sight.team
+  claim result.team == sight.team()
 
   sent_back = sight.sent_back_before(Int.max_value())
   candidates = line_ups(sight)
@@ -80,7 +80,7 @@ pub fn Estimate.new(sight: Sight) -> Estimate {
     line_up_is_short(guess, sight)
   }
 
-  Estimate { team: sight.team, guesses }
+  Estimate { team: sight.team(), guesses }
 }
 
 // Card counting never rules out what's really so, in any picnic that can be reached. So there's
@@ -100,7 +100,7 @@ pub proof fn truth_is_guessed(picnic: Picnic, team: Team) {
 }
 
 // Returns none if the line-up can't be right, as when it would have raised an uncle who's down.
-fn try_out(sight: Sight, line_up: [Child], sent_back: [Child]) -> Guess? {
+fn try_out(sight: TeamSight, line_up: [Child], sent_back: [Child]) -> Guess? {
   proved require line_up.size == blankets(sight).size
   claim every guess: Guess {
     (result == guess) == (fits(guess, sight, sent_back) and line_up_of(guess, sight) == line_up)
@@ -124,14 +124,14 @@ fn try_out(sight: Sight, line_up: [Child], sent_back: [Child]) -> Guess? {
     try fill(sight, 2, line_up[second..]),
   ]
   in_hand = sent_back.filter(child => not line_up.has(child))
-  if in_hand.size > sight.other_hand_size { return none }
+  if in_hand.size > sight.holding(sight.team().other()).children { return none }
   found = Guess { planks, in_hand }
   proof line_up_splits(found, sight, line_up, first, second)
   found
 }
 
 // One plank with these children under its blankets, or none if it wouldn't then look as it does.
-fn fill(sight: Sight, at: PlankIndex, hidden: [Child]) -> Plank? {
+fn fill(sight: TeamSight, at: PlankIndex, hidden: [Child]) -> Plank? {
   proved require hidden.size == sight.planks[at].riders.count(rider => rider.child is none)
   claim if result is some(plank) { is_filled(plank, sight, at, hidden) }
   claim every plank: Plank {
@@ -144,7 +144,7 @@ fn fill(sight: Sight, at: PlankIndex, hidden: [Child]) -> Plank? {
     invariant filled.uncle == seen.uncle and filled.riders.size == place
     invariant used == seen.riders[..place].count(other => other.child is none)
     invariant every done, other in filled.riders { could_be(seen.riders[done], other) }
-    invariant children(secrets(filled.riders, seen.is_in_play(), sight.team)) == hidden[..used]
+    invariant children(secrets(filled.riders, seen.is_in_play(), sight.viewer)) == hidden[..used]
     invariant every plank: Plank {
       if is_filled(plank, sight, at, hidden) { plank.riders[..place] == filled.riders }
     }

@@ -125,12 +125,12 @@ test "the guesses are just the games that could have looked like this one" (
   }
 }
 
-fn riders_in_turn(sight: Sight) -> List<Spotted> {
+fn riders_in_turn(sight: TeamSight) -> List<Spotted> {
   sight.planks.flat_map(plank => plank.riders).sorted_by(rider => rider.turn)
 }
 
 // These moves, with any child at all under each blanket that the team can't see beneath.
-fn retellings(moves: [Move], sight: Sight) -> List<List<Move>> {
+fn retellings(moves: [Move], sight: TeamSight) -> List<List<Move>> {
   var found: List<List<Move>> = [moves]
   for seen in riders_in_turn(sight).filter(seen => seen.child is none) {
     found = found.flat_map(told => Child.all.map(child => {
@@ -146,17 +146,17 @@ fn retellings(moves: [Move], sight: Sight) -> List<List<Move>> {
 // Deals the other team the children that it plays here, and plays the moves by the real rules.
 // Returns none if there's no such deal, a move is refused, or the team would see something else.
 // This knows nothing of how an Estimate counts cards, and has to stay that way.
-fn act_out(moves: [Move], own_hand: [Child], sight: Sight) -> Guess? {
+fn act_out(moves: [Move], own_hand: [Child], sight: TeamSight) -> Guess? {
   movers = riders_in_turn(sight).map(seen => seen.team)
   var played = List<Child>()
   for turn, move in moves {
-    if movers[turn] != sight.team and not played.has(move.child) { played.push(move.child) }
+    if movers[turn] != sight.team() and not played.has(move.child) { played.push(move.child) }
   }
 
   if played.size > 6 or played.any(child => own_hand.has(child)) { return none }
   spare = Child.all.filter(child => not played.has(child) and not own_hand.has(child))
   other_hand = played + spare[..6 - played.size]
-  var round = if sight.team == :red {
+  var round = if sight.team() == :red {
     round_of(own_hand, other_hand)
   } else {
     round_of(other_hand, own_hand)
@@ -166,8 +166,8 @@ fn act_out(moves: [Move], own_hand: [Child], sight: Sight) -> Guess? {
     if not round.play(movers[turn], move) { return none }
   }
 
-  if Sight(round, sight.team) != sight { return none }
-  in_hand = round.side(sight.team.other()).hand.filter(child => played.has(child))
+  if Sight(round, sight.team()) != sight { return none }
+  in_hand = round.side(sight.team().other()).hand.filter(child => played.has(child))
   Guess { planks: round.planks, in_hand }
 }
 

@@ -13,7 +13,6 @@ import ./plank { Seat }
 import ./players { Players }
 import ./rival { Captain }
 import ./round { Move, PlankIndex }
-import ./scene { Scene }
 import ./sight { Sight }
 import ./sound
 import ./tunes
@@ -54,9 +53,9 @@ var opened: Opening? = none
 
 pub live viewer = passing.viewer(@diary, @opened)
 pub live can_move = @viewer is not none and @viewer == @mover
-pub live scene = Scene(@picnic.round, @viewer)
-pub live blankets = @viewer.map(team => @scene.holding(team).blankets) else 0
-pub live estimate = @viewer.map(team => Estimate(Sight(@picnic.round, team)))
+pub live sight = Sight(@picnic.round, @viewer)
+pub live blankets = @viewer.map(team => @sight.holding(team).blankets) else 0
+pub live estimate = if @viewer is none { none } else { Estimate(@sight) }
 
 pub live hunches: List<Hunch> = if @players is :against(_) { said_aloud(@picnic.round) } else { [] }
 
@@ -64,7 +63,7 @@ var picked: Child? = none
 var wants_blanket = false
 
 // The hand can change under these choices, so they only count while they can be acted on.
-pub live chosen = @scene.hand.first_where(child => child == @picked)
+pub live chosen = @sight.hand.first_where(child => child == @picked)
 pub live is_hiding = @wants_blanket and @blankets > 0
 
 // Grandma's advice lasts for one turn, and shows while the child that she named is chosen.
@@ -140,7 +139,7 @@ pub fn toggle_blanket() { @wants_blanket = not @is_hiding and @blankets > 0 }
 pub fn seat_chosen(plank: PlankIndex, seat: Seat) {
   if not @can_move { return }
   child = @chosen else return nudge("Pick a child from your hand first.")
-  if not @scene.planks[plank].is_free(seat) { return nudge("That seat isn't free.") }
+  if not @sight.planks[plank].is_free(seat) { return nudge("That seat isn't free.") }
   sound.wake()
   move = Move { child, plank, seat, is_hidden: @is_hiding }
 
@@ -175,7 +174,7 @@ fn start_turn_afresh() {
 
 fn take_step(step: Step, chosen_at: Bookmark, is_press: Bool = true) {
   save(it => it.record(step, chosen_at), is_press)
-  if @scene.moves().last() is some(move) { sound.play(tunes.tune_for(move, @players)) }
+  if @sight.moves().last() is some(move) { sound.play(tunes.tune_for(move, @players)) }
 }
 
 task play_for_rival {
@@ -183,7 +182,7 @@ task play_for_rival {
   restart on @bookmark
 
   :against(captain) = @players else return
-  pause = if @scene.has_just_settled() { settling_time } else { thinking_time }
+  pause = if @sight.has_just_settled() { settling_time } else { thinking_time }
   await sleep(pause - listening_time)
   (move, chosen_at) = (think_for(:blue, captain), @bookmark)
 

@@ -1,4 +1,4 @@
-// Who is known to be in a hand, because a plank sent them back. It's worked out from a Scene, so it
+// Who is known to be in a hand, because a plank sent them back. It's worked out from a Sight, so it
 // can't give away who's under a blanket.
 import ./family { Child, Team }
 import ./picnic { Picnic }
@@ -7,34 +7,33 @@ import ./round {
   PlankIndex, Round, copies, has_no_doubles, has_true_record, held_was_sent_back,
   is_held_unless_seated, plank_count, sits_in_one_place,
 }
-import ./scene { Scene }
-import ./sight { PlankSight, Spotted, looks_like }
+import ./sight { PlankSight, Sight, Spotted, looks_like, seated_owner }
 
 part proofs/got_back
 
 // They come in the deck's order.
-pub fn known_in_hand(scene: Scene, team: Team) -> List<Child> {
+pub fn known_in_hand(sight: Sight, team: Team) -> List<Child> {
   claim every later in 0..result.size {
     every earlier in 0..later { Int(result[earlier]) < Int(result[later]) }
   }
 
   Child.all.filter(
-    child => came_back(scene, team, child) and not could_be_hidden(scene, team, child)
+    child => came_back(sight, team, child) and not could_be_hidden(sight, team, child)
   )
 }
 
 // A card for each child in the hand. Those that are known come first, and none is a card's back.
-pub fn row_of(scene: Scene, team: Team) -> List<Child?> {
-  known = known_in_hand(scene, team)
-  List.filled_by(scene.holding(team).children, at => known.get(at))
+pub fn row_of(sight: Sight, team: Team) -> List<Child?> {
+  known = known_in_hand(sight, team)
+  List.filled_by(sight.holding(team).children, at => known.get(at))
 }
 
 // In any picnic that can be reached, a row has a card for each child in the hand. It starts with
 // all who are known, and each of those is in that hand, having sat on a plank that sent them back.
 pub proof fn row_is_true(picnic: Picnic, viewer: Team?, team: Team) {
   spec hand = picnic.round.side(team).hand
-  spec known = known_in_hand(Scene(picnic.round, viewer), team)
-  spec row = row_of(Scene(picnic.round, viewer), team)
+  spec known = known_in_hand(Sight(picnic.round, viewer), team)
+  spec row = row_of(Sight(picnic.round, viewer), team)
   claim row.size == hand.size and known.size <= row.size
   claim every at, card in row {
     if at < known.size { card == known[at] } else { card is none }
@@ -42,9 +41,9 @@ pub proof fn row_is_true(picnic: Picnic, viewer: Team?, team: Team) {
 
   claim every child in known { hand.has(child) and was_returned(picnic.round, team, child) }
 
-  scene = Scene(picnic.round, viewer)
+  sight = Sight(picnic.round, viewer)
   prove every child in known { hand.has(child) and was_returned(picnic.round, team, child) } by {
-    known_is_held(picnic.round, scene, team, child)
+    known_is_held(picnic.round, sight, team, child)
   }
 
   pigeonhole(known, child => child, hand)
@@ -53,12 +52,12 @@ pub proof fn row_is_true(picnic: Picnic, viewer: Team?, team: Team) {
 // If the viewer can see all of a team's riders, everyone who came back and is in its hand is known.
 pub proof fn nobody_is_forgotten(picnic: Picnic, viewer: Team?, team: Team, child: Child) {
   require picnic.round.side(team).hand.has(child) and was_returned(picnic.round, team, child)
-  require every plank in Scene(picnic.round, viewer).planks { not plank.has_secrets(team) }
-  claim known_in_hand(Scene(picnic.round, viewer), team).has(child)
+  require every plank in Sight(picnic.round, viewer).planks { not plank.has_secrets(team) }
+  claim known_in_hand(Sight(picnic.round, viewer), team).has(child)
 
-  scene = Scene(picnic.round, viewer)
-  held_came_back(picnic.round, scene, team, child)
-  prove not could_be_hidden(scene, team, child)
+  sight = Sight(picnic.round, viewer)
+  held_came_back(picnic.round, sight, team, child)
+  prove not could_be_hidden(sight, team, child)
 }
 
 // The child sat for this team on a plank that was lost, tied or full.
@@ -70,29 +69,29 @@ spec fn was_returned(round: Round, team: Team, child: Child) -> Bool {
 }
 
 // The child has been seen to sit for this team, and only on planks that sent them back.
-pub fn came_back(scene: Scene, team: Team, child: Child) -> Bool {
-  sight.seated_owner(scene.planks, child) == team
-    and scene.planks.all(plank => not plank.shows(child) or plank.outcome.sends_back(team))
+pub fn came_back(sight: Sight, team: Team, child: Child) -> Bool {
+  seated_owner(sight.planks, child) == team
+    and sight.planks.all(plank => not plank.shows(child) or plank.outcome.sends_back(team))
 }
 
-fn could_be_hidden(scene: Scene, team: Team, child: Child) -> Bool {
-  scene.planks.any(
+fn could_be_hidden(sight: Sight, team: Team, child: Child) -> Bool {
+  sight.planks.any(
     plank => plank.riders.any(
       rider => rider.child is none
         and rider.team == team
-        and could_be_under(scene, plank, rider, child)
+        and could_be_under(sight, plank, rider, child)
     )
   )
 }
 
 // The child hasn't been seen since this blanket went down, and is light enough to be under it.
-pub fn could_be_under(scene: Scene, plank: PlankSight, blanket: Spotted, child: Child) -> Bool {
-  was_back_before(scene, child, blanket.turn)
+pub fn could_be_under(sight: Sight, plank: PlankSight, blanket: Spotted, child: Child) -> Bool {
+  was_back_before(sight, child, blanket.turn)
     and least_lift(plank, blanket.seat, child) < plank.uncle.load
 }
 
-fn was_back_before(scene: Scene, child: Child, turn: Int) -> Bool {
-  scene.planks.all(plank => not plank.shows(child) or plank.riders.all(rider => rider.turn < turn))
+fn was_back_before(sight: Sight, child: Child, turn: Int) -> Bool {
+  sight.planks.all(plank => not plank.shows(child) or plank.riders.all(rider => rider.turn < turn))
 }
 
 // The plank's lift with this child under the blanket in this seat, and a 1 under any other.

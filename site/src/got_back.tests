@@ -11,13 +11,13 @@ fn gus_is_lost() -> List<Move> {
 }
 
 fn blues_known(moves: [Move], viewer: Team? = none) -> List<Child> {
-  known_in_hand(Scene(after(Picnic(3).round, moves), viewer), :blue)
+  known_in_hand(Sight(after(Picnic(3).round, moves), viewer), :blue)
 }
 
 test "a row has the known children in the deck's order, and then the backs" {
-  scene = Scene(after(Picnic(3).round, gus_is_lost()), none)
-  expect row_of(scene, :blue) == [:dex, :tess, none, none, none, none]
-  expect row_of(scene, :red) == [none, none, none]
+  sight = Sight(after(Picnic(3).round, gus_is_lost()), none)
+  expect row_of(sight, :blue) == [:dex, :tess, none, none, none, none]
+  expect row_of(sight, :red) == [none, none, none]
 }
 
 test "a blanket turns over everyone who could be under it, whoever is" {
@@ -72,15 +72,15 @@ test "whoever is known came back and is in the hand, and only a blanket leaves o
   while next_move(round, edit rng) is some(move) {
     played.add(move.child)
     round = after(round, [move])
-    scene = Scene(round, viewer)
+    sight = Sight(round, viewer)
     for team in Team.all {
       hand = round.side(team).hand
       back = Child.all.filter(child => played.has(child) and hand.has(child))
-      known = known_in_hand(scene, team)
+      known = known_in_hand(sight, team)
       expect known.all(child => back.has(child))
-      if not scene.planks.any(plank => plank.has_secrets(team)) { expect known == back }
-      expect row_of(scene, team).size == hand.size
-      expect row_of(scene, team).filter_map(card => card) == known
+      if not sight.planks.any(plank => plank.has_secrets(team)) { expect known == back }
+      expect row_of(sight, team).size == hand.size
+      expect row_of(sight, team).filter_map(card => card) == known
     }
   }
 }
@@ -92,12 +92,12 @@ test "a player knows whoever every guess leaves in the hand, unless blankets sha
   var round = copy Picnic(seed).round, rng = random.new(seed)
   while next_move(round, edit rng) is some(move) {
     round = after(round, [move])
-    scene = Scene(round, viewer)
+    sight = Sight(round, viewer)
     guesses = Estimate(Sight(round, viewer)).guesses
     certain = Child.all.filter(child => guesses.all(guess => guess.in_hand.has(child)))
-    known = known_in_hand(scene, viewer.other())
+    known = known_in_hand(sight, viewer.other())
     expect known.all(child => certain.has(child))
-    if scene.planks.all(plank => plank.riders.count(rider => rider.child is none) <= 1) {
+    if sight.planks.all(plank => plank.riders.count(rider => rider.child is none) <= 1) {
       expect known == certain
     }
   }

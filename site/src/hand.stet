@@ -30,7 +30,7 @@ pub view Hand(on.again: PointerEvent) {
           <button class="primary onward" on.click={on.again(event)}>"Another picnic"</button>
         }
       } else if game.viewer is some(team) {
-        for child in game.scene.hand.sorted_by(child => Int(child)) key child {
+        for child in game.sight.hand.sorted_by(child => Int(child)) key child {
           <Card child={child} team={team}/>
         }
         <BlanketButton team={team}/>
@@ -47,10 +47,10 @@ fn prompt() -> Text {
   mover = game.mover else return words.round_summary(game.picnic, game.players)
   name = words.name_of(mover, game.players)
   if game.viewer is none { return "Pass to {name}." }
-  if game.scene.hand.is_empty() { return words.playing_on(mover, game.players) }
+  if game.sight.hand.is_empty() { return words.playing_on(mover, game.players) }
   if not game.can_move { return "{name} is thinking…" }
   if game.hint is some(move) {
-    return words.advice(move, game.scene.planks[move.plank].uncle)
+    return words.advice(move, game.sight.planks[move.plank].uncle)
   }
 
   child = game.chosen else return invitation(mover)
@@ -58,7 +58,7 @@ fn prompt() -> Text {
 }
 
 fn invitation(mover: Team) -> Text {
-  if game.players is :between(_) and game.scene.moves().last()?.rider.team == mover {
+  if game.players is :between(_) and game.sight.moves().last()?.rider.team == mover {
     return words.playing_on(mover, game.players)
   }
 

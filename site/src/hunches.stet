@@ -4,8 +4,7 @@ import ./family { Child, Team, Uncle }
 import ./got_back { came_back, could_be_under }
 import ./plank { Plank, Rider, Seat }
 import ./round { PlankIndex, Round, plank_count }
-import ./scene { Scene, keeps_secrets }
-import ./sight { PlankSight, Spotted, differ_only_under_blankets, looks_like }
+import ./sight { PlankSight, Sight, Spotted, differ_only_under_blankets, keeps_secrets, looks_like }
 import ./suspects { lengthen }
 
 part proofs/hunches
@@ -18,16 +17,16 @@ pub fn said_aloud(round: Round) -> List<Hunch> {
     any plank in round.planks { plank.uncle == hunch.uncle and leaves_down(plank, hunch) }
   }
 
-  scene = Scene(round, none)
-  found = count_aloud(scene)
+  sight = Sight(round, none)
+  found = count_aloud(sight)
   prove every hunch in found {
     every at in 0..plank_count {
-      if scene.planks[at].is_in_play() and could_weigh(scene.planks[at], hunch.seat, hunch.weight) {
+      if sight.planks[at].is_in_play() and could_weigh(sight.planks[at], hunch.seat, hunch.weight) {
         leaves_down(round.planks[at], hunch)
       }
     }
   } by {
-    lighter_leaves_down(round.planks[at], scene.planks[at], hunch)
+    lighter_leaves_down(round.planks[at], sight.planks[at], hunch)
   }
 
   found
@@ -75,13 +74,13 @@ data Ways { yours: List<Child>, count: Size }
 
 // Four blankets can be filled in 73,440 ways, but one team's in only 306. So each team's fillings
 // are listed, and their pairs are only counted.
-fn count_aloud(scene: Scene) -> List<Hunch> {
-  claim every hunch in result { is_sensible(scene, hunch) }
+fn count_aloud(sight: Sight) -> List<Hunch> {
+  claim every hunch in result { is_sensible(sight, hunch) }
 
-  yours = blankets_of(scene, :red)
-  rivals = fillings(scene, :blue, blankets_of(scene, :blue))
-  all_ways = fillings(scene, :red, yours)
-    .map(filling => Ways { yours: filling.children, count: count_beside(filling, rivals, scene) })
+  yours = blankets_of(sight, :red)
+  rivals = fillings(sight, :blue, blankets_of(sight, :blue))
+  all_ways = fillings(sight, :red, yours)
+    .map(filling => Ways { yours: filling.children, count: count_beside(filling, rivals, sight) })
 
   var found = List<Hunch>()
   for place, blanket in yours {
@@ -93,13 +92,13 @@ fn count_aloud(scene: Scene) -> List<Hunch> {
   found
 }
 
-fn blankets_of(scene: Scene, team: Team) -> List<Blanket> {
+fn blankets_of(sight: Sight, team: Team) -> List<Blanket> {
   claim every blanket in result {
-    scene.planks.get(blanket.at) == blanket.plank and has_blanket(blanket.plank)
+    sight.planks.get(blanket.at) == blanket.plank and has_blanket(blanket.plank)
   }
 
   var found = List<Blanket>()
-  for at, plank in scene.planks {
+  for at, plank in sight.planks {
     for rider in plank.riders {
       if rider.child is none and rider.team == team { found.push(Blanket { at, plank, rider }) }
     }
@@ -109,30 +108,30 @@ fn blankets_of(scene: Scene, team: Team) -> List<Blanket> {
 }
 
 // Each blanket covers a different child, and the others who were sent back fit in the hand.
-fn fillings(scene: Scene, team: Team, blankets: [Blanket]) -> List<Filling> {
+fn fillings(sight: Sight, team: Team, blankets: [Blanket]) -> List<Filling> {
   claim every filling in result { are_light_enough(blankets, filling.children) }
 
   var line_ups: List<List<Child>> = [[]]
   for done, blanket in blankets {
     invariant every line_up in line_ups { are_light_enough(blankets[..done], line_up) }
 
-    line_ups = lengthen(line_ups, suspects_under(scene, blanket))
+    line_ups = lengthen(line_ups, suspects_under(sight, blanket))
   }
 
-  sent_back = Child.all.filter(child => came_back(scene, team, child))
-  hand_size = scene.holding(team).children
+  sent_back = Child.all.filter(child => came_back(sight, team, child))
+  hand_size = sight.holding(team).children
   line_ups
     .filter(line_up => sent_back.count(child => not line_up.has(child)) <= hand_size)
     .map(line_up => filling_of(line_up, blankets))
 }
 
-fn suspects_under(scene: Scene, blanket: Blanket) -> List<Child> {
+fn suspects_under(sight: Sight, blanket: Blanket) -> List<Child> {
   claim result.all_distinct(child => child)
   claim every child in result { is_light_enough(blanket, child) }
 
   Child.all.filter(
-    child => (scene.owner_of(child) is none or came_back(scene, blanket.rider.team, child))
-      and could_be_under(scene, blanket.plank, blanket.rider, child)
+    child => (sight.owner_of(child) is none or came_back(sight, blanket.rider.team, child))
+      and could_be_under(sight, blanket.plank, blanket.rider, child)
   )
 }
 
@@ -149,9 +148,9 @@ fn filling_of(children: [Child], blankets: [Blanket]) -> Filling {
 }
 
 // How many of the rival's fillings share no child with yours, and would raise no uncle who's down.
-fn count_beside(yours: Filling, rivals: [Filling], scene: Scene) -> Size {
+fn count_beside(yours: Filling, rivals: [Filling], sight: Sight) -> Size {
   // An uncle who has risen has no shortfall, and no blankets to add to his plank.
-  room = List.filled_by(plank_count, at => max(scene.planks[at].shortfall(), 1) - yours.lifts[at])
+  room = List.filled_by(plank_count, at => max(sight.planks[at].shortfall(), 1) - yours.lifts[at])
   rivals.count(
     other => (other.cards & yours.cards) == 0
       and other.lifts[0] < room[0]

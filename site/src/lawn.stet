@@ -12,7 +12,7 @@ import ./words
 
 pub view Lawn() {
   <div class="lawn" class.blue-side={game.viewer == :blue}>
-    for at, plank in game.scene.planks key plank.uncle {
+    for at, plank in game.sight.planks key plank.uncle {
       <section class="plank" id="plank-{at}" aria-label="Uncle {plank.uncle.title}'s seesaw">
         <Sign plank={plank} players={game.players}/>
         <div class="ride">

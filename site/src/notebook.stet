@@ -4,22 +4,22 @@ import ./family { Child, Team }
 import ./got_back { known_in_hand, row_of }
 import ./hunches { Hunch }
 import ./players { Players }
-import ./scene { Scene }
+import ./sight { Sight }
 import ./words
 
-pub view Notebook(scene: Scene, players: Players, hunches: [Hunch]) {
+pub view Notebook(sight: Sight, players: Players, hunches: [Hunch]) {
   <aside aria-label="Notebook">
-    for team in Team.all.filter(team => team != scene.viewer) {
-      <ClosedHand team={team} scene={scene} players={players} hunches={hunches}/>
+    for team in Team.all.filter(team => team != sight.viewer) {
+      <ClosedHand team={team} sight={sight} players={players} hunches={hunches}/>
     }
-    <Deck key={scene.viewer} scene={scene} players={players}/>
-    <Story scene={scene} players={players}/>
+    <Deck key={sight.viewer} sight={sight} players={players}/>
+    <Story sight={sight} players={players}/>
   </aside>
 }
 
-view ClosedHand(team: Team, scene: Scene, players: Players, hunches: [Hunch]) {
-  holding = scene.holding(team)
-  known = known_in_hand(scene, team)
+view ClosedHand(team: Team, sight: Sight, players: Players, hunches: [Hunch]) {
+  holding = sight.holding(team)
+  known = known_in_hand(sight, team)
   children = holding.children.with_noun("child", "children")
 
   <section
@@ -36,7 +36,7 @@ view ClosedHand(team: Team, scene: Scene, players: Players, hunches: [Hunch]) {
       <div class="card-row" aria-hidden="true">
         // A card turns over in place. One that popped in as a player's view closed would show that
         // they had known more.
-        for at, card in row_of(scene, team) key at {
+        for at, card in row_of(sight, team) key at {
           <span class.face-up={card is not none}>
             if card is some(child) { "{child.weight}" }
           </span>
@@ -49,7 +49,7 @@ view ClosedHand(team: Team, scene: Scene, players: Players, hunches: [Hunch]) {
   </section>
 }
 
-view Deck(scene: Scene, players: Players) {
+view Deck(sight: Sight, players: Players) {
   // The deck is one stop for Tab, and the arrows move within it.
   var current = Child.dot
 
@@ -59,7 +59,7 @@ view Deck(scene: Scene, players: Players) {
   }
 
   // Six cards are never dealt, so there are always some that are unseen.
-  unseen = scene.unseen()
+  unseen = sight.unseen()
   average = F64(unseen.sum(child => Int(child.weight))) / F64(unseen.size)
 
   <section>
@@ -74,7 +74,7 @@ view Deck(scene: Scene, players: Players) {
       for child in Child.all {
         <Chip
           child={child}
-          owner={scene.owner_of(child)}
+          owner={sight.owner_of(child)}
           players={players}
           id="chip-{child.name}"
           tabindex={if child == @current { 0 } else { -1 }}
@@ -102,8 +102,8 @@ view Chip(child: Child, owner: Team?, players: Players, ...span) {
   </span>
 }
 
-view Story(scene: Scene, players: Players) {
-  moves = scene.moves()
+view Story(sight: Sight, players: Players) {
+  moves = sight.moves()
 
   <section class="story">
     <h2>

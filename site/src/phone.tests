@@ -8,7 +8,6 @@ import ./odds
 import ./picnic { Picnic, Step }
 import ./round { Move }
 import ./rounds { any_move, hide, show }
-import ./scene { Scene }
 import ./sight { Sight }
 import ./tabs { diary_after, for_two, open_diary, prompt_of }
 
@@ -169,7 +168,7 @@ fn first_moment(is_wanted: fn(Picnic) -> Bool) -> Diary {
 
 // One plank is won, and on another both teams have ten or more in view, and a blanket.
 fn has_full_signs(picnic: Picnic) -> Bool {
-  planks = Scene(picnic.round, none).planks
+  planks = Sight(picnic.round, none).planks
   planks.any(plank => plank.outcome is :won(_))
     and planks.any(
       plank => Team.all.all(team => plank.known_lift(team) >= 10 and plank.has_secrets(team))
@@ -213,7 +212,7 @@ test "the widest names don't push the longest prompts over a plank" {
   has_run_out = each(true, false)
   tab = open_diary(first_moment(picnic => {
     is_open = picnic.round.planks.any(plank => plank.outcome == :open)
-    last_mover = Scene(picnic.round, none).moves().last()?.rider.team
+    last_mover = Sight(picnic.round, none).moves().last()?.rider.team
     is_open
       and picnic.round.mover() == (if has_run_out { none } else { last_mover else Team.red })
       and last_mover is not none

@@ -6,7 +6,7 @@ import ./estimate { Estimate }
 import ./family { Child, Team }
 import ./plank { Plank, Seat, seat_count }
 import ./round { Move, Round, Side, plank_count }
-import ./sight { Sight }
+import ./sight { Sight, TeamSight }
 
 // A captain tries every move on `deals` imagined deals. With each of its `rethinks`, it drops the
 // worse half of the moves and tries the rest again.
@@ -23,14 +23,14 @@ const deck_average = Child.all.sum(child => Int(child.weight)) / Child.all.size
 data Candidate { move: Move, total: Int = 0 }
 
 // It has to be the turn of the team that has this sight.
-pub fn choose(sight: Sight, captain: Captain, edit rng: Rng) -> Move {
+pub fn choose(sight: TeamSight, captain: Captain, edit rng: Rng) -> Move {
   estimate = Estimate(sight)
   var candidates = moves(sight).map(move => Candidate { move })
   for _ in 0..=captain.rethinks {
     for _ in 0..captain.deals {
       round = imagine(sight, estimate, edit rng)
       for edit candidate in candidates {
-        candidate.total += play_out(round, sight.team, candidate.move, edit rng)
+        candidate.total += play_out(round, sight.team(), candidate.move, edit rng)
       }
     }
 
@@ -43,12 +43,12 @@ pub fn choose(sight: Sight, captain: Captain, edit rng: Rng) -> Move {
 }
 
 // The outer seats come first, so that they win a tie.
-fn moves(sight: Sight) -> List<Move> {
+fn moves(sight: TeamSight) -> List<Move> {
   var found = List<Move>()
   for seat in reverse 1..=seat_count {
     for at, plank in sight.planks {
       if not plank.is_free(seat) { continue }
-      for child in sight.side.hand { found.push(Move { child, plank: at, seat }) }
+      for child in sight.hand { found.push(Move { child, plank: at, seat }) }
     }
   }
 
@@ -56,17 +56,17 @@ fn moves(sight: Sight) -> List<Move> {
 }
 
 // A whole round that fits what the team can see.
-fn imagine(sight: Sight, estimate: Estimate, edit rng: Rng) -> Round {
+fn imagine(sight: TeamSight, estimate: Estimate, edit rng: Rng) -> Round {
+  team = sight.team()
   guess = estimate.guesses[rng.below(estimate.guesses.size)]
-  spare = sight.unseen().filter(
-    child => not guess.planks.any(plank => plank.children_of(sight.team.other()).has(child))
-  )
-  other = Side {
-    hand: guess.in_hand + rng.sample(spare, sight.other_hand_size - guess.in_hand.size),
-  }
+  spare = sight.unseen()
+    .filter(child => not guess.planks.any(plank => plank.children_of(team.other()).has(child)))
+  unknown = sight.holding(team.other()).children - guess.in_hand.size
+  own = Side { hand: sight.hand, blankets: sight.holding(team).blankets }
+  other = Side { hand: guess.in_hand + rng.sample(spare, unknown) }
 
-  (red, blue) = if sight.team == :red { (sight.side, other) } else { (other, sight.side) }
-  Round { red, blue, planks: guess.planks, next: sight.team }
+  (red, blue) = if team == :red { (own, other) } else { (other, own) }
+  Round { red, blue, planks: guess.planks, next: team }
 }
 
 // Returns the team's lead at the end of the round.
@@ -113,9 +113,9 @@ fn best_seat(plank: Plank) -> Seat? {
 
 // A blanket pays when the lift is far from what an average child would give, and is wasted on a
 // move that's likely to settle the plank. Chance comes into it, or a blanket would be easy to read.
-fn is_worth_hiding(sight: Sight, estimate: Estimate, move: Move, edit rng: Rng) -> Bool {
+fn is_worth_hiding(sight: TeamSight, estimate: Estimate, move: Move, edit rng: Rng) -> Bool {
   outcomes = estimate.outcomes(move)
   stays_open = 2 * outcomes.count(outcome => outcome == :open) > outcomes.size
   surprise = (move.child.weight - deck_average).abs() * move.seat
-  sight.side.blankets > 0 and stays_open and rng.below(20) < surprise + 4
+  sight.holding(sight.team()).blankets > 0 and stays_open and rng.below(20) < surprise + 4
 }

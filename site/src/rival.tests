@@ -41,8 +41,9 @@ test "an imagined round looks like the real one, and has no child twice" (seed: 
     sight = Sight(round, team)
     imagined = imagine(sight, Estimate(sight), edit rng)
     seen = Sight(imagined, team)
-    expect imagined.mover() == team and seen.side == sight.side and seen.planks == sight.planks
-    expect seen.other_hand_size == sight.other_hand_size
+    expect imagined.mover() == team and seen.hand == sight.hand and seen.planks == sight.planks
+    expect seen.holding(team) == sight.holding(team)
+    expect seen.holding(team.other()).children == sight.holding(team.other()).children
 
     seated = imagined.planks.flat_map(
       plank => plank.riders.filter(rider => not plank.outcome.sends_back(rider.team))

@@ -6,7 +6,7 @@ import ./family { Child, Team }
 import ./picnic { Picnic, Step }
 import ./round { Move }
 import ./rounds { after, any_move, hide, show, until_ann_runs_out }
-import ./scene { Scene }
+import ./sight { Sight }
 import ./tabs { diary_after, for_two, open_diary, open_for_two, take_turn }
 
 // These all deal you the same hand, and deal the rival different ones.
@@ -31,7 +31,7 @@ test "two games that differ only in the rival's secrets give the same page" with
     }
 
     real = Diary { seed, steps: moves.map(move => Step.play(move)) }
-    other = look_alike(moves, Scene(round, :red), edit rng)
+    other = look_alike(moves, Sight(round, :red), edit rng)
     if other == real { continue }
     picked = if round.mover() is none { none } else { rng.choice(round.red.hand) }
     expect page_of(other, picked) == page_of(real, picked)
@@ -40,16 +40,16 @@ test "two games that differ only in the rival's secrets give the same page" with
 }
 
 // Any game that you couldn't tell from this one. It may be the same game.
-fn look_alike(moves: [Move], scene: Scene, edit rng: random.Rng) -> Diary {
+fn look_alike(moves: [Move], sight: Sight, edit rng: random.Rng) -> Diary {
   loop {
     var diary = Diary { seed: look_alike_seeds[rng.below(look_alike_seeds.size)] }
     dealt = diary.picnic().round.blue.hand
-    for turn, seen in scene.moves() {
+    for turn, seen in sight.moves() {
       child = seen.rider.child else dealt[rng.below(dealt.size)]
       diary.steps.push(:play(Move { ..moves[turn], child }))
     }
 
-    if Scene(diary.picnic().round, :red).planks == scene.planks { return diary }
+    if Sight(diary.picnic().round, :red).planks == sight.planks { return diary }
   }
 }
 

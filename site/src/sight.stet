@@ -1,5 +1,5 @@
-// What one team can see of a round. The rival and Grandma think from a Sight, and the tags are made
-// from one, so none of them can give away what's under a blanket.
+// What a player or an onlooker can see of a round. The page is drawn from a Sight, and the rival
+// and Grandma think from one, so none of them can give away a hand, or what's under a blanket.
 import ./family { Child, Team, Uncle }
 import ./plank { Outcome, Plank, Rider, Seat }
 import ./round { Round, Side, plank_count }
@@ -14,27 +14,43 @@ pub data PlankSight { uncle: Uncle, outcome: Outcome, is_round_over: Bool, rider
 // The blankets come off when a plank is settled, or the round ends with it still open.
 pub fn PlankSight.is_in_play(self) -> Bool { @outcome == :open and not @is_round_over }
 
+// What anyone can tell of a team's hand.
+pub data Holding { children: Size, blankets: Size }
+
+// `viewer` is none for an onlooker, who's on neither team and has no hand.
 pub type Sight {
-  pub readonly team: Team,
-  pub readonly side: Side,
-  pub readonly other_hand_size: Size,
-  pub readonly other_blankets: Size,
+  pub readonly viewer: Team?,
+  pub readonly hand: List<Child>,
+  red: Holding,
+  blue: Holding,
   pub readonly planks: List<PlankSight>,
 }
+  claim if @viewer is none { @hand.is_empty() }
   claim @planks.size == plank_count
   claim every plank in @planks {
     every rider in plank.riders {
-      (rider.child is none) == (rider.is_hidden and rider.team != @team and plank.is_in_play())
+      (rider.child is none) == (rider.is_hidden and rider.team != @viewer and plank.is_in_play())
     }
   }
 
-pub fn Sight.new(round: Round, team: Team) -> Sight {
-  // A team sees its own hand and blankets, how many the other team has, and each plank.
-  spec own = if team == :red { round.red } else { round.blue }
-  spec other = if team == :red { round.blue } else { round.red }
-  claim result.team == team and identical(result.side, own)
-  claim result.other_hand_size == other.hand.size and result.other_blankets == other.blankets
-  claim every at in 0..plank_count { looks_like(round.planks[at], result.planks[at], team) }
+// A sight that isn't an onlooker's.
+pub type TeamSight = Sight where it.viewer is not none
+
+pub fn Sight.new(round: Round, viewer: Team?) -> Sight {
+  // The viewer sees their own hand, how many children and blankets each team has, and each plank.
+  claim result.viewer == viewer
+  claim match viewer {
+    some(:red) => identical(result.hand, round.red.hand)
+    some(:blue) => identical(result.hand, round.blue.hand)
+    none => result.hand == []
+  }
+
+  claim every team: Team {
+    result.holding(team).children == round.side(team).hand.size
+      and result.holding(team).blankets == round.side(team).blankets
+  }
+
+  claim every at in 0..plank_count { looks_like(round.planks[at], result.planks[at], viewer) }
   claim every plank in result.planks { plank.is_round_over == (round.mover() is none) }
 
   // Once the round is over, nobody is under a blanket.
@@ -46,15 +62,28 @@ pub fn Sight.new(round: Round, team: Team) -> Sight {
 
   is_round_over = round.mover() is none
   Sight {
-    team,
-    side: round.side(team),
-    other_hand_size: round.side(team.other()).hand.size,
-    other_blankets: round.side(team.other()).blankets,
-    planks: round.planks.map(plank => look_at(plank, team, is_round_over)),
+    viewer,
+    hand: if viewer is some(team) { round.side(team).hand } else { [] },
+    red: holding_of(round.red),
+    blue: holding_of(round.blue),
+    planks: round.planks.map(plank => look_at(plank, viewer, is_round_over)),
   }
 }
 
-// `viewer` is none for an onlooker, who's on neither team.
+fn holding_of(side: Side) -> Holding {
+  Holding { children: side.hand.size, blankets: side.blankets }
+}
+
+pub fn Sight.holding(self, team: Team) -> Holding {
+  if team == :red { @red } else { @blue }
+}
+
+pub fn Sight.team(self) -> Team {
+  require @viewer is not none
+
+  @viewer else panic("an onlooker is on neither team")
+}
+
 pub fn look_at(plank: Plank, viewer: Team?, is_round_over: Bool = false) -> PlankSight {
   claim looks_like(plank, result, viewer) and result.is_round_over == is_round_over
 
@@ -69,8 +98,8 @@ fn spot(rider: Rider, viewer: Team?, is_in_play: Bool) -> Spotted {
   Spotted { child: if is_covered { none } else { child }, team, seat, is_hidden, turn }
 }
 
-// A team sees its own children, those who are face up, and everyone on a plank that's out of play.
-// Of any other rider, it sees all but who it is.
+// Viewers see their own children, those who are face up, and everyone on a plank that's out of
+// play. Of any other rider, they see all but who it is.
 pub spec fn looks_like(plank: Plank, seen: PlankSight, viewer: Team?) -> Bool {
   seen.uncle == plank.uncle
     and seen.outcome == plank.outcome
@@ -84,18 +113,24 @@ pub spec fn looks_like(plank: Plank, seen: PlankSight, viewer: Team?) -> Bool {
     }
 }
 
-// Until the round is over, swap the children in the other team's hand and under its blankets for
-// any others, and a team sees exactly the same.
-pub proof fn no_peeking(round: Round, swapped: Round, team: Team) {
-  require round.mover() is not none
-  require round.side(team) == swapped.side(team)
-  require round.side(team.other()).hand.size == swapped.side(team.other()).hand.size
-  require round.side(team.other()).blankets == swapped.side(team.other()).blankets
-  require every at in 0..plank_count {
-    differ_only_under_blankets(round.planks[at], swapped.planks[at], team)
+// Swap the children in any hand but the viewer's for any others, and the sight is exactly the same.
+// Until the round is over, that goes for those under any blankets but the viewer's too.
+pub proof fn keeps_secrets(round: Round, swapped: Round, viewer: Team?) {
+  require every team: Team {
+    round.side(team).hand.size == swapped.side(team).hand.size
+      and round.side(team).blankets == swapped.side(team).blankets
+      and (if team == viewer { round.side(team).hand == swapped.side(team).hand })
   }
 
-  claim Sight(round, team) == Sight(swapped, team)
+  require every at in 0..plank_count {
+    if round.mover() is none {
+      round.planks[at] == swapped.planks[at]
+    } else {
+      differ_only_under_blankets(round.planks[at], swapped.planks[at], viewer)
+    }
+  }
+
+  claim Sight(round, viewer) == Sight(swapped, viewer)
 }
 
 // The planks are alike, but for who's under the blankets that aren't the viewer's.
@@ -134,10 +169,10 @@ pub fn PlankSight.shows(self, child: Child) -> Bool { @riders.any(rider => rider
 pub fn Sight.owner_of(self, child: Child) -> Team? {
   claim (result is none) == is_unseen(self, child)
   claim if result is some(owner) {
-    if @side.hand.has(child) { owner == @team } else { is_seen_with(self, child, owner) }
+    if @hand.has(child) { owner == @viewer } else { is_seen_with(self, child, owner) }
   }
 
-  if @side.hand.has(child) { @team } else { seated_owner(@planks, child) }
+  if @hand.has(child) { @viewer } else { seated_owner(@planks, child) }
 }
 
 // The team that a child has been seen to sit for, if any.
@@ -157,7 +192,7 @@ pub fn Sight.unseen(self) -> List<Child> {
 }
 
 pub spec fn is_unseen(sight: Sight, child: Child) -> Bool {
-  not sight.side.hand.has(child) and every plank in sight.planks {
+  not sight.hand.has(child) and every plank in sight.planks {
     every rider in plank.riders { rider.child != child }
   }
 }
@@ -173,7 +208,7 @@ pub fn Sight.sent_back_before(self, turn: Int) -> List<Child> {
   claim every child: Child { result.has(child) == was_sent_back(self, child, turn) }
   claim result.all_distinct(child => child)
 
-  other = @team.other()
+  other = @team().other()
   Child.all.filter(
     child => @owner_of(child) == other
       and @planks.all(
@@ -184,11 +219,31 @@ pub fn Sight.sent_back_before(self, turn: Int) -> List<Child> {
 }
 
 // The child is the other team's, and wherever it's been seen, that team lost before this turn.
-pub spec fn was_sent_back(sight: Sight, child: Child, turn: Int) -> Bool {
-  sight.owner_of(child) == sight.team.other() and every plank in sight.planks {
+pub spec fn was_sent_back(sight: TeamSight, child: Child, turn: Int) -> Bool {
+  sight.owner_of(child) == sight.team().other() and every plank in sight.planks {
     if any rider in plank.riders { rider.child == child } {
-      (plank.outcome is :tied | :stuck or plank.outcome == :won(sight.team))
+      (plank.outcome is :tied | :stuck or plank.outcome == :won(sight.team()))
         and every rider in plank.riders { rider.turn < turn }
     }
   }
 }
+
+// A move as the viewer saw it. `settles` is true if it was the one that settled its plank.
+pub data SeenMove { rider: Spotted, plank: PlankSight, settles: Bool }
+
+pub fn Sight.moves(self) -> List<SeenMove> {
+  var moves = List<SeenMove>()
+  for plank in @planks {
+    for at, rider in plank.riders {
+      moves.push(SeenMove {
+        rider,
+        plank,
+        settles: plank.outcome != :open and at == plank.riders.size - 1,
+      })
+    }
+  }
+
+  moves.sorted_by(move => move.rider.turn)
+}
+
+pub fn Sight.has_just_settled(self) -> Bool { @moves().last()?.settles else false }

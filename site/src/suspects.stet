@@ -1,26 +1,26 @@
 // Who might be under the other team's blankets, going by the cards alone.
 import ./family { Child }
-import ./sight { Sight, Spotted, is_unseen, was_sent_back }
+import ./sight { Sight, Spotted, TeamSight, is_unseen, was_sent_back }
 
 // Whether this child might be under a blanket that went down on this turn.
-pub spec fn is_suspect(sight: Sight, child: Child, turn: Int) -> Bool {
+pub spec fn is_suspect(sight: TeamSight, child: Child, turn: Int) -> Bool {
   opaque
   is_unseen(sight, child) or was_sent_back(sight, child, turn)
 }
 
 // The riders that the team can't see.
-pub spec fn blankets(sight: Sight) -> [Spotted] {
+pub spec fn blankets(sight: TeamSight) -> [Spotted] {
   sight.planks.flat_map(plank => plank.riders.filter(rider => rider.child is none))
 }
 
 // A line-up names a different child for each blanket, in the order of the planks' riders.
-pub spec fn is_line_up(line_up: [Child], covered: [Spotted], sight: Sight) -> Bool {
+pub spec fn is_line_up(line_up: [Child], covered: [Spotted], sight: TeamSight) -> Bool {
   line_up.size == covered.size
     and line_up.all_distinct(child => child)
     and every at, child in line_up { is_suspect(sight, child, covered[at].turn) }
 }
 
-pub fn line_ups(sight: Sight) -> List<List<Child>> {
+pub fn line_ups(sight: TeamSight) -> List<List<Child>> {
   claim every line_up: List<Child> {
     result.has(line_up) == is_line_up(line_up, blankets(sight), sight)
   }
@@ -86,7 +86,7 @@ proof fn line_up_grows(
   suspects: [Child],
   covered: [Spotted],
   at: Int,
-  sight: Sight,
+  sight: TeamSight,
 ) {
   require 0 <= at < covered.size
   require every so_far: List<Child> {

@@ -2,8 +2,7 @@
 import ./family { Child }
 import ./plank { Outcome }
 import ./players { Players }
-import ./scene { SeenMove }
-import ./sight { PlankSight, Spotted }
+import ./sight { PlankSight, SeenMove, Spotted }
 
 // A note slides from one pitch to another. Times are in seconds, and pitches in hertz.
 pub data Note { start: F64, length: F64, from: F64, to: F64 }

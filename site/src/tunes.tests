@@ -3,10 +3,10 @@ import ./picnic { Picnic }
 import ./players { pair_of }
 import ./round { Move }
 import ./rounds { after, hide, round_of, show, until_ann_runs_out }
-import ./scene { Scene }
+import ./sight { Sight }
 
 fn heard(move: Move) -> List<Note> {
-  tune_for(Scene(after(round_of([], [:dot, :tess]), [move]), :red).moves()[0], :against(:poppy))
+  tune_for(Sight(after(round_of([], [:dot, :tess]), [move]), :red).moves()[0], :against(:poppy))
 }
 
 test "you can hear a child's weight, but not through a blanket" {
@@ -20,7 +20,7 @@ test "the whistle goes only when an uncle rises" {
 }
 
 fn last_heard(moves: [Move], viewer: Team?, players: Players) -> List<Note> {
-  seen = Scene(after(Picnic(3).round, moves), viewer).moves()
+  seen = Sight(after(Picnic(3).round, moves), viewer).moves()
   tune_for(seen[seen.size - 1], players)
 }
 

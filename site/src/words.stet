@@ -6,8 +6,7 @@ import ./picnic { Picnic }
 import ./plank { Outcome }
 import ./players { Players }
 import ./round { Move }
-import ./scene { SeenMove }
-import ./sight { PlankSight, Spotted }
+import ./sight { PlankSight, SeenMove, Spotted }
 
 pub fn name_of(team: Team, players: Players) -> Text {
   match players {

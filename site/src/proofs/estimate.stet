@@ -2,20 +2,20 @@
 part of estimate
 
 // All that `is_possible` asks, apart from who may be under the blankets.
-spec fn fits(guess: Guess, sight: Sight, sent_back: [Child]) -> Bool {
+spec fn fits(guess: Guess, sight: TeamSight, sent_back: [Child]) -> Bool {
   opaque
-  (every at in 0..plank_count { looks_like(guess.planks[at], sight.planks[at], sight.team) })
+  (every at in 0..plank_count { looks_like(guess.planks[at], sight.planks[at], sight.team()) })
     and guess.in_hand == sent_back.filter(child => not line_up_of(guess, sight).has(child))
-    and guess.in_hand.size <= sight.other_hand_size
+    and guess.in_hand.size <= sight.holding(sight.team().other()).children
 }
 
-proof fn possible_if_line_up_fits(guess: Guess, sight: Sight, sent_back: [Child]) {
+proof fn possible_if_line_up_fits(guess: Guess, sight: TeamSight, sent_back: [Child]) {
   require sent_back == sight.sent_back_before(Int.max_value())
   claim is_possible(guess, sight)
     == (fits(guess, sight, sent_back)
       and is_line_up(line_up_of(guess, sight), blankets(sight), sight))
 
-  if every at in 0..plank_count { looks_like(guess.planks[at], sight.planks[at], sight.team) } {
+  if every at in 0..plank_count { looks_like(guess.planks[at], sight.planks[at], sight.team()) } {
     secrets_match_blankets(guess.planks[0], sight, 0, guess.planks[0].riders.size)
     secrets_match_blankets(guess.planks[1], sight, 1, guess.planks[1].riders.size)
     secrets_match_blankets(guess.planks[2], sight, 2, guess.planks[2].riders.size)
@@ -25,7 +25,7 @@ proof fn possible_if_line_up_fits(guess: Guess, sight: Sight, sent_back: [Child]
   }
 }
 
-proof fn line_up_by_riders(hidden: [Rider], covered: [Spotted], sight: Sight) {
+proof fn line_up_by_riders(hidden: [Rider], covered: [Spotted], sight: TeamSight) {
   require hidden.map(rider => rider.turn) == covered.map(rider => rider.turn)
   claim is_line_up(children(hidden), covered, sight)
     == (hidden.all_distinct(rider => rider.child)
@@ -33,7 +33,7 @@ proof fn line_up_by_riders(hidden: [Rider], covered: [Spotted], sight: Sight) {
 }
 
 // A proof's lists have no limit, so this shows that code could hold this one.
-proof fn line_up_is_short(guess: Guess, sight: Sight) {
+proof fn line_up_is_short(guess: Guess, sight: TeamSight) {
   claim line_up_of(guess, sight).size <= plank_count * seat_count
 
   prove every plank in guess.planks { plank.riders.size <= seat_count } by {
@@ -42,8 +42,11 @@ proof fn line_up_is_short(guess: Guess, sight: Sight) {
 }
 
 // A guess has this line-up just if each of its planks has its own share of it.
-proof fn line_up_splits(guess: Guess, sight: Sight, line_up: [Child], first: Int, second: Int) {
-  require every at in 0..plank_count { looks_like(guess.planks[at], sight.planks[at], sight.team) }
+proof fn line_up_splits(guess: Guess, sight: TeamSight, line_up: [Child], first: Int, second: Int) {
+  require every at in 0..plank_count {
+    looks_like(guess.planks[at], sight.planks[at], sight.team())
+  }
+
   require first == sight.planks[0].riders.count(rider => rider.child is none)
   require second == first + sight.planks[1].riders.count(rider => rider.child is none)
   require second <= line_up.size
@@ -54,17 +57,17 @@ proof fn line_up_splits(guess: Guess, sight: Sight, line_up: [Child], first: Int
 
   secrets_match_blankets(guess.planks[0], sight, 0, guess.planks[0].riders.size)
   secrets_match_blankets(guess.planks[1], sight, 1, guess.planks[1].riders.size)
-  top = children(secrets(guess.planks[0].riders, sight.planks[0].is_in_play(), sight.team))
-  middle = children(secrets(guess.planks[1].riders, sight.planks[1].is_in_play(), sight.team))
-  bottom = children(secrets(guess.planks[2].riders, sight.planks[2].is_in_play(), sight.team))
+  top = children(secrets(guess.planks[0].riders, sight.planks[0].is_in_play(), sight.team()))
+  middle = children(secrets(guess.planks[1].riders, sight.planks[1].is_in_play(), sight.team()))
+  bottom = children(secrets(guess.planks[2].riders, sight.planks[2].is_in_play(), sight.team()))
   prove top.size == first and middle.size == second - first
   prove line_up_of(guess, sight) == top + middle + bottom
   prove line_up == line_up[..first] + line_up[first..second] + line_up[second..]
 }
 
-spec fn is_filled(plank: Plank, sight: Sight, at: PlankIndex, hidden: [Child]) -> Bool {
-  looks_like(plank, sight.planks[at], sight.team)
-    and children(secrets(plank.riders, sight.planks[at].is_in_play(), sight.team)) == hidden
+spec fn is_filled(plank: Plank, sight: TeamSight, at: PlankIndex, hidden: [Child]) -> Bool {
+  looks_like(plank, sight.planks[at], sight.team())
+    and children(secrets(plank.riders, sight.planks[at].is_in_play(), sight.team())) == hidden
 }
 
 spec fn could_be(spotted: Spotted, rider: Rider) -> Bool {
@@ -81,25 +84,25 @@ proof fn was_free(plank: Plank, earlier: Plank, place: Int) {
 }
 
 // The secrets come in the same order as the blankets that cover them.
-proof fn secret_is_next(plank: Plank, sight: Sight, at: PlankIndex, place: Int) {
-  require looks_like(plank, sight.planks[at], sight.team) and 0 <= place < plank.riders.size
+proof fn secret_is_next(plank: Plank, sight: TeamSight, at: PlankIndex, place: Int) {
+  require looks_like(plank, sight.planks[at], sight.team()) and 0 <= place < plank.riders.size
 
   spec used = sight.planks[at].riders[..place].count(rider => rider.child is none)
-  spec hidden = secrets(plank.riders, sight.planks[at].is_in_play(), sight.team)
+  spec hidden = secrets(plank.riders, sight.planks[at].is_in_play(), sight.team())
   claim if sight.planks[at].riders[place].child is none {
     used < hidden.size and hidden[used] == plank.riders[place]
   }
 
   prove plank.riders == plank.riders[..place] + [plank.riders[place]] + plank.riders[place + 1..]
   prove hidden
-    == secrets(plank.riders[..place], sight.planks[at].is_in_play(), sight.team)
-      + secrets([plank.riders[place]], sight.planks[at].is_in_play(), sight.team)
-      + secrets(plank.riders[place + 1..], sight.planks[at].is_in_play(), sight.team)
+    == secrets(plank.riders[..place], sight.planks[at].is_in_play(), sight.team())
+      + secrets([plank.riders[place]], sight.planks[at].is_in_play(), sight.team())
+      + secrets(plank.riders[place + 1..], sight.planks[at].is_in_play(), sight.team())
 }
 
-proof fn secrets_match_blankets(plank: Plank, sight: Sight, at: PlankIndex, place: Int) {
-  require looks_like(plank, sight.planks[at], sight.team) and 0 <= place <= plank.riders.size
-  claim secrets(plank.riders[..place], sight.planks[at].is_in_play(), sight.team)
+proof fn secrets_match_blankets(plank: Plank, sight: TeamSight, at: PlankIndex, place: Int) {
+  require looks_like(plank, sight.planks[at], sight.team()) and 0 <= place <= plank.riders.size
+  claim secrets(plank.riders[..place], sight.planks[at].is_in_play(), sight.team())
       .map(rider => rider.turn)
     == sight.planks[at].riders[..place]
       .filter(rider => rider.child is none)
@@ -108,38 +111,38 @@ proof fn secrets_match_blankets(plank: Plank, sight: Sight, at: PlankIndex, plac
   if place > 0 { secrets_match_blankets(plank, sight, at, place - 1) }
 }
 
-spec fn is_sight_of(round: Round, sight: Sight) -> Bool {
+spec fn is_sight_of(round: Round, sight: TeamSight) -> Bool {
   has_no_doubles(round)
     and has_true_record(round)
-    and sight.side == round.side(sight.team)
-    and sight.other_hand_size == round.side(sight.team.other()).hand.size
-    and every at in 0..plank_count { looks_like(round.planks[at], sight.planks[at], sight.team) }
+    and sight.hand == round.side(sight.team()).hand
+    and sight.holding(sight.team().other()).children == round.side(sight.team().other()).hand.size
+    and every at in 0..plank_count { looks_like(round.planks[at], sight.planks[at], sight.team()) }
 }
 
-proof fn truth_is_possible(round: Round, sight: Sight, truth: Guess) {
+proof fn truth_is_possible(round: Round, sight: TeamSight, truth: Guess) {
   require is_sight_of(round, sight) and truth.planks == round.planks
   require truth.in_hand == sight.sent_back_before(Int.max_value())
     .filter(child => not children(all_secrets(round.planks, sight)).has(child))
   claim is_possible(truth, sight)
-  claim every child in truth.in_hand { round.side(sight.team.other()).hand.has(child) }
+  claim every child in truth.in_hand { round.side(sight.team().other()).hand.has(child) }
 
   secrets_differ(round, sight)
   prove every at in 0..plank_count {
-    every rider in secrets(round.planks[at].riders, sight.planks[at].is_in_play(), sight.team) {
+    every rider in secrets(round.planks[at].riders, sight.planks[at].is_in_play(), sight.team()) {
       is_suspect(sight, rider.child, rider.turn)
     }
   } by {
     secret_is_suspected(round, sight, at, rider)
   }
 
-  prove every child in truth.in_hand { round.side(sight.team.other()).hand.has(child) } by {
+  prove every child in truth.in_hand { round.side(sight.team().other()).hand.has(child) } by {
     sent_back_is_held_or_hidden(round, sight, child)
   }
 
-  pigeonhole(truth.in_hand, child => child, round.side(sight.team.other()).hand)
+  pigeonhole(truth.in_hand, child => child, round.side(sight.team().other()).hand)
 }
 
-proof fn secrets_differ(round: Round, sight: Sight) {
+proof fn secrets_differ(round: Round, sight: TeamSight) {
   require is_sight_of(round, sight)
   claim all_secrets(round.planks, sight).all_distinct(rider => rider.child)
 
@@ -151,15 +154,15 @@ proof fn secrets_differ(round: Round, sight: Sight) {
   singles_differ(hidden)
 }
 
-proof fn is_hidden_once(round: Round, sight: Sight, child: Child) {
+proof fn is_hidden_once(round: Round, sight: TeamSight, child: Child) {
   require copies(round, :red, child) + copies(round, :blue, child) <= 1
   require every at in 0..plank_count { sight.planks[at].outcome == round.planks[at].outcome }
   claim all_secrets(round.planks, sight).count(rider => rider.child == child) <= 1
 
-  secrets_are_seated(round.planks[0].riders, sight.planks[0].is_in_play(), sight.team, child)
-  secrets_are_seated(round.planks[1].riders, sight.planks[1].is_in_play(), sight.team, child)
-  secrets_are_seated(round.planks[2].riders, sight.planks[2].is_in_play(), sight.team, child)
-  prove copies(round, sight.team.other(), child) <= 1
+  secrets_are_seated(round.planks[0].riders, sight.planks[0].is_in_play(), sight.team(), child)
+  secrets_are_seated(round.planks[1].riders, sight.planks[1].is_in_play(), sight.team(), child)
+  secrets_are_seated(round.planks[2].riders, sight.planks[2].is_in_play(), sight.team(), child)
+  prove copies(round, sight.team().other(), child) <= 1
 }
 
 proof fn secrets_are_seated(riders: [Rider], is_in_play: Bool, viewer: Team, child: Child) {
@@ -178,10 +181,10 @@ proof fn singles_differ(riders: [Rider]) {
   if riders.size > 0 { singles_differ(riders[..riders.size - 1]) }
 }
 
-proof fn secret_is_suspected(round: Round, sight: Sight, at: PlankIndex, rider: Rider) {
+proof fn secret_is_suspected(round: Round, sight: TeamSight, at: PlankIndex, rider: Rider) {
   require is_sight_of(round, sight)
   require sight.planks[at].is_in_play() and round.planks[at].riders.has(rider)
-  require rider.is_hidden and rider.team != sight.team
+  require rider.is_hidden and rider.team != sight.team()
   claim is_suspect(sight, rider.child, rider.turn)
 
   sits_in_one_place(round, at, rider)
@@ -201,7 +204,7 @@ proof fn secret_is_suspected(round: Round, sight: Sight, at: PlankIndex, rider: 
 // Wherever a hidden child can be seen, they were sent back from there before they were hidden.
 proof fn was_seen_earlier(
   round: Round,
-  sight: Sight,
+  sight: TeamSight,
   at: PlankIndex,
   rider: Rider,
   other: PlankIndex,
@@ -209,7 +212,7 @@ proof fn was_seen_earlier(
 ) {
   require is_sight_of(round, sight)
   require sight.planks[at].is_in_play() and round.planks[at].riders.has(rider)
-  require rider.is_hidden and rider.team != sight.team
+  require rider.is_hidden and rider.team != sight.team()
   require 0 <= place < sight.planks[other].riders.size
     and sight.planks[other].riders[place].child == rider.child
   claim sight.planks[other].riders[place].team == rider.team
@@ -223,15 +226,15 @@ proof fn was_seen_earlier(
   prove every earlier in round.planks[other].riders { earlier.turn < rider.turn }
 }
 
-proof fn sent_back_is_held_or_hidden(round: Round, sight: Sight, child: Child) {
+proof fn sent_back_is_held_or_hidden(round: Round, sight: TeamSight, child: Child) {
   require is_sight_of(round, sight) and was_sent_back(sight, child, Int.max_value())
   require not children(all_secrets(round.planks, sight)).has(child)
-  claim round.side(sight.team.other()).hand.has(child)
+  claim round.side(sight.team().other()).hand.has(child)
 
-  owner = sight.team.other()
+  owner = sight.team().other()
   prove copies(round, owner, child) >= 1
   prove every at in 0..plank_count {
-    every rider in secrets(round.planks[at].riders, sight.planks[at].is_in_play(), sight.team) {
+    every rider in secrets(round.planks[at].riders, sight.planks[at].is_in_play(), sight.team()) {
       rider.child != child
     }
   }

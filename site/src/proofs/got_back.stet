@@ -1,27 +1,27 @@
 // The lemmas which show that the children who are known to be in a hand really are.
 part of got_back
 
-spec fn is_scene_of(round: Round, scene: Scene) -> Bool {
+spec fn is_sight_of(round: Round, sight: Sight) -> Bool {
   has_no_doubles(round)
     and has_true_record(round)
-    and scene.planks.size == plank_count
-    and every at in 0..plank_count { looks_like(round.planks[at], scene.planks[at], scene.viewer) }
+    and sight.planks.size == plank_count
+    and every at in 0..plank_count { looks_like(round.planks[at], sight.planks[at], sight.viewer) }
 }
 
-proof fn known_is_held(round: Round, scene: Scene, team: Team, child: Child) {
-  require is_scene_of(round, scene)
-  require came_back(scene, team, child) and not could_be_hidden(scene, team, child)
+proof fn known_is_held(round: Round, sight: Sight, team: Team, child: Child) {
+  require is_sight_of(round, sight)
+  require came_back(sight, team, child) and not could_be_hidden(sight, team, child)
   claim round.side(team).hand.has(child) and was_returned(round, team, child)
 
   prove was_returned(round, team, child)
   prove copies(round, team, child) >= 1
   prove every at in 0..plank_count {
     every place, rider in round.planks[at].riders {
-      if rider.child == child { scene.planks[at].riders[place].child == child }
+      if rider.child == child { sight.planks[at].riders[place].child == child }
     }
   } by {
-    if rider.child == child and scene.planks[at].riders[place].child is none {
-      hidden_is_suspected(round, scene, team, at, place)
+    if rider.child == child and sight.planks[at].riders[place].child is none {
+      hidden_is_suspected(round, sight, team, at, place)
     }
   }
 
@@ -29,11 +29,11 @@ proof fn known_is_held(round: Round, scene: Scene, team: Team, child: Child) {
 }
 
 // A child who really is under a blanket is among those who could be.
-proof fn hidden_is_suspected(round: Round, scene: Scene, team: Team, at: PlankIndex, place: Int) {
-  require is_scene_of(round, scene) and 0 <= place < round.planks[at].riders.size
-  require scene.planks[at].riders[place].child is none
+proof fn hidden_is_suspected(round: Round, sight: Sight, team: Team, at: PlankIndex, place: Int) {
+  require is_sight_of(round, sight) and 0 <= place < round.planks[at].riders.size
+  require sight.planks[at].riders[place].child is none
   require copies(round, team, round.planks[at].riders[place].child) >= 1
-  claim could_be_hidden(scene, team, round.planks[at].riders[place].child)
+  claim could_be_hidden(sight, team, round.planks[at].riders[place].child)
 
   rider = round.planks[at].riders[place]
   sits_in_one_place(round, at, rider)
@@ -41,7 +41,7 @@ proof fn hidden_is_suspected(round: Round, scene: Scene, team: Team, at: PlankIn
   // No child is on both teams, so the blanket is this team's.
   prove rider.team == team
   prove every other in 0..plank_count {
-    every spot, seen in scene.planks[other].riders {
+    every spot, seen in sight.planks[other].riders {
       if seen.child == rider.child {
         other != at and every earlier in round.planks[other].riders { earlier.turn < rider.turn }
       }
@@ -50,8 +50,8 @@ proof fn hidden_is_suspected(round: Round, scene: Scene, team: Team, at: PlankIn
     if seen.child == rider.child { sat_there_earlier(round, at, place, other, spot) }
   }
 
-  prove was_back_before(scene, rider.child, rider.turn)
-  least_is_no_more(round.planks[at], scene.planks[at], scene.viewer, place)
+  prove was_back_before(sight, rider.child, rider.turn)
+  least_is_no_more(round.planks[at], sight.planks[at], sight.viewer, place)
 }
 
 proof fn sat_there_earlier(round: Round, at: PlankIndex, place: Int, other: PlankIndex, spot: Int) {
@@ -78,10 +78,10 @@ proof fn least_is_no_more(plank: Plank, seen: PlankSight, viewer: Team?, place: 
     <= plank.riders.sum(rider => rider.child.weight * rider.seat)
 }
 
-proof fn held_came_back(round: Round, scene: Scene, team: Team, child: Child) {
-  require is_scene_of(round, scene)
+proof fn held_came_back(round: Round, sight: Sight, team: Team, child: Child) {
+  require is_sight_of(round, sight)
   require round.side(team).hand.has(child) and was_returned(round, team, child)
-  claim came_back(scene, team, child)
+  claim came_back(sight, team, child)
 
   prove every at in 0..plank_count {
     every rider in round.planks[at].riders {
@@ -93,5 +93,5 @@ proof fn held_came_back(round: Round, scene: Scene, team: Team, child: Child) {
     if rider.child == child { held_was_sent_back(round, team, at, rider) }
   }
 
-  prove sight.seated_owner(scene.planks, child) == team
+  prove seated_owner(sight.planks, child) == team
 }

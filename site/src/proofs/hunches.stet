@@ -33,9 +33,9 @@ spec fn has_blanket(plank: PlankSight) -> Bool {
   any rider in plank.riders { rider.child is none }
 }
 
-spec fn is_sensible(scene: Scene, hunch: Hunch) -> Bool {
+spec fn is_sensible(sight: Sight, hunch: Hunch) -> Bool {
   any at in 0..plank_count {
-    plank = scene.planks[at]
+    plank = sight.planks[at]
     plank.uncle == hunch.uncle
       and has_blanket(plank)
       and could_weigh(plank, hunch.seat, hunch.weight)

@@ -6,22 +6,22 @@ fn midway() -> Round {
   after(start, [hide(:dot, 2, 1), hide(:dex, 2, 2), show(:kay, 1, 1), hide(:tess, 0, 5)])
 }
 
-fn seen_with(scene: Scene, team: Team) -> List<Child> {
-  Child.all.filter(child => scene.owner_of(child) == team)
+fn seen_with(sight: Sight, team: Team) -> List<Child> {
+  Child.all.filter(child => sight.owner_of(child) == team)
 }
 
 test "an onlooker sees no hand, and nobody who's under a blanket" {
-  scene = Scene(midway(), none)
-  expect scene.hand == []
-  expect scene.moves().map(move => move.rider.child) == [none, none, :kay, :tess]
-  expect seen_with(scene, :red) == [:kay] and seen_with(scene, :blue) == [:tess]
-  expect scene.unseen().size == 16
-  expect scene.holding(:red) == Holding { children: 1, blankets: 1 }
-  expect scene.holding(:blue) == Holding { children: 2, blankets: 0 }
+  sight = Sight(midway(), none)
+  expect sight.hand == []
+  expect sight.moves().map(move => move.rider.child) == [none, none, :kay, :tess]
+  expect seen_with(sight, :red) == [:kay] and seen_with(sight, :blue) == [:tess]
+  expect sight.unseen().size == 16
+  expect sight.holding(:red) == Holding { children: 1, blankets: 1 }
+  expect sight.holding(:blue) == Holding { children: 2, blankets: 0 }
 }
 
 test "a player also sees their own hand, and under their own blankets" {
-  (red, blue) = (Scene(midway(), :red), Scene(midway(), :blue))
+  (red, blue) = (Sight(midway(), :red), Sight(midway(), :blue))
   expect red.hand == [:theo] and blue.hand == [:bea, :mina]
   expect seen_with(red, :red) == [:dot, :kay, :theo] and seen_with(red, :blue) == [:tess]
   expect seen_with(blue, :red) == [:kay] and seen_with(blue, :blue) == [:dex, :bea, :mina, :tess]
