@@ -2,12 +2,13 @@
 import ./family { Child, Team }
 import ./picnic { Picnic }
 import ./plank { Outcome, Plank, Rider, ends_as_foretold, seat_count }
-import ./round {
-  Move, PlankIndex, Round, copies, has_no_doubles, has_true_record, is_held_unless_seated,
-  plank_count, sits_in_one_place,
+import ./round { Move, PlankIndex, Round, copies, plank_count, seated }
+import ./sight { Sight, Spotted, TeamSight, looks_like }
+import ./suspects {
+  Blanket, blanket_over, blankets, blankets_on, hidden_is_suspected, is_held_unless_hidden,
+  is_light_enough, is_line_up, is_sight_of, is_suspect, line_ups, now, rider_is_light_enough,
+  sent_back, was_sent_back,
 }
-import ./sight { Sight, Spotted, TeamSight, looks_like, was_sent_back }
-import ./suspects { blankets, is_line_up, is_suspect, line_ups }
 
 part proofs/estimate
 
@@ -23,9 +24,9 @@ pub spec fn is_possible(guess: Guess, sight: TeamSight) -> Bool {
   hidden = all_secrets(guess.planks, sight)
   (every at in 0..plank_count { looks_like(guess.planks[at], sight.planks[at], sight.viewer) })
     and hidden.all_distinct(rider => rider.child)
-    and (every rider in hidden { is_suspect(sight, rider.child, rider.turn) })
+    and (every rider in hidden { is_suspect(sight, rider.team, rider.child, rider.turn) })
     and guess.in_hand
-      == sight.sent_back_before(Int.max_value()).filter(child => not children(hidden).has(child))
+      == sent_back(sight, sight.team().other()).filter(child => not children(hidden).has(child))
     and guess.in_hand.size <= sight.holding(sight.team().other()).children
 }
 
@@ -34,7 +35,7 @@ spec fn secrets(riders: [Rider], is_in_play: Bool, viewer: Team?) -> [Rider] {
   riders.filter(rider => rider.is_hidden and rider.team != viewer and is_in_play)
 }
 
-spec fn all_secrets(planks: [Plank; plank_count], sight: TeamSight) -> [Rider] {
+spec fn all_secrets(planks: [Plank; plank_count], sight: Sight) -> [Rider] {
   secrets(planks[0].riders, sight.planks[0].is_in_play(), sight.viewer)
     + secrets(planks[1].riders, sight.planks[1].is_in_play(), sight.viewer)
     + secrets(planks[2].riders, sight.planks[2].is_in_play(), sight.viewer)
@@ -53,25 +54,25 @@ pub fn Estimate.new(sight: TeamSight) -> Estimate {
   claim result.guesses.all_distinct(guess => line_up_of(guess, sight))
   claim result.team == sight.team()
 
-  sent_back = sight.sent_back_before(Int.max_value())
-  candidates = line_ups(sight)
+  returned = sent_back(sight, sight.team().other())
+  candidates = line_ups(sight, blankets(sight))
   var guesses = List<Guess>()
   for at, line_up in candidates {
     invariant every guess: Guess {
       guesses.has(guess)
-        == (fits(guess, sight, sent_back)
+        == (fits(guess, sight, returned)
           and any tried in candidates[..at] { tried == line_up_of(guess, sight) })
     }
 
-    if try_out(sight, line_up, sent_back) is some(guess) { guesses.push(guess) }
+    if try_out(sight, line_up, returned) is some(guess) { guesses.push(guess) }
   }
 
   prove every guess: Guess {
     is_possible(guess, sight)
-      == (fits(guess, sight, sent_back)
+      == (fits(guess, sight, returned)
         and is_line_up(line_up_of(guess, sight), blankets(sight), sight))
   } by {
-    possible_if_line_up_fits(guess, sight, sent_back)
+    possible_if_line_up_fits(guess, sight, returned)
   }
 
   prove every guess: Guess {
@@ -93,23 +94,23 @@ pub proof fn truth_is_guessed(picnic: Picnic, team: Team) {
 
   sight = Sight(picnic.round, team)
   hidden = children(all_secrets(picnic.round.planks, sight))
-  in_hand = sight.sent_back_before(Int.max_value()).filter(child => not hidden.has(child))
+  in_hand = sent_back(sight, sight.team().other()).filter(child => not hidden.has(child))
   truth = Guess { planks: picnic.round.planks, in_hand }
   truth_is_possible(picnic.round, sight, truth)
   prove Estimate(sight).guesses.has(truth)
 }
 
 // Returns none if the line-up can't be right, as when it would have raised an uncle who's down.
-fn try_out(sight: TeamSight, line_up: [Child], sent_back: [Child]) -> Guess? {
+fn try_out(sight: TeamSight, line_up: [Child], returned: [Child]) -> Guess? {
   proved require line_up.size == blankets(sight).size
   claim every guess: Guess {
-    (result == guess) == (fits(guess, sight, sent_back) and line_up_of(guess, sight) == line_up)
+    (result == guess) == (fits(guess, sight, returned) and line_up_of(guess, sight) == line_up)
   }
 
   first = sight.planks[0].riders.count(rider => rider.child is none)
   second = first + sight.planks[1].riders.count(rider => rider.child is none)
   prove every guess: Guess {
-    if fits(guess, sight, sent_back) and line_up_of(guess, sight) == line_up {
+    if fits(guess, sight, returned) and line_up_of(guess, sight) == line_up {
       is_filled(guess.planks[0], sight, 0, line_up[..first])
         and is_filled(guess.planks[1], sight, 1, line_up[first..second])
         and is_filled(guess.planks[2], sight, 2, line_up[second..])
@@ -123,7 +124,7 @@ fn try_out(sight: TeamSight, line_up: [Child], sent_back: [Child]) -> Guess? {
     try fill(sight, 1, line_up[first..second]),
     try fill(sight, 2, line_up[second..]),
   ]
-  in_hand = sent_back.filter(child => not line_up.has(child))
+  in_hand = returned.filter(child => not line_up.has(child))
   if in_hand.size > sight.holding(sight.team().other()).children { return none }
   found = Guess { planks, in_hand }
   proof line_up_splits(found, sight, line_up, first, second)

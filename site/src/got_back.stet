@@ -2,12 +2,12 @@
 // can't give away who's under a blanket.
 import ./family { Child, Team }
 import ./picnic { Picnic }
-import ./plank { Plank, Rider }
-import ./round {
-  PlankIndex, Round, copies, has_no_doubles, has_true_record, held_was_sent_back,
-  is_held_unless_seated, plank_count, sits_in_one_place,
+import ./round { PlankIndex, Round, copies, held_was_sent_back, plank_count }
+import ./sight { Sight, is_seen_with, is_unseen }
+import ./suspects {
+  blanket_over, blankets, blankets_on, could_be_under, hidden_is_suspected, is_held_unless_hidden,
+  is_sight_of, is_suspect, now, rider_is_light_enough, sent_back, was_sent_back,
 }
-import ./sight { PlankSight, Sight, Spotted, looks_like, seated_owner }
 
 part proofs/got_back
 
@@ -17,9 +17,11 @@ pub fn known_in_hand(sight: Sight, team: Team) -> List<Child> {
     every earlier in 0..later { Int(result[earlier]) < Int(result[later]) }
   }
 
-  Child.all.filter(
-    child => came_back(sight, team, child) and not could_be_hidden(sight, team, child)
-  )
+  sent_back(sight, team).filter(child => not could_be_hidden(sight, child))
+}
+
+fn could_be_hidden(sight: Sight, child: Child) -> Bool {
+  blankets(sight).any(blanket => could_be_under(sight, blanket, child))
 }
 
 // A card for each child in the hand. Those that are known come first, and none is a card's back.
@@ -57,7 +59,7 @@ pub proof fn nobody_is_forgotten(picnic: Picnic, viewer: Team?, team: Team, chil
 
   sight = Sight(picnic.round, viewer)
   held_came_back(picnic.round, sight, team, child)
-  prove not could_be_hidden(sight, team, child)
+  stays_face_up(sight, team, child)
 }
 
 // The child sat for this team on a plank that was lost, tied or full.
@@ -66,37 +68,4 @@ spec fn was_returned(round: Round, team: Team, child: Child) -> Bool {
     (plank.outcome is :tied | :stuck or plank.outcome == :won(team.other()))
       and any rider in plank.riders { rider.child == child and rider.team == team }
   }
-}
-
-// The child has been seen to sit for this team, and only on planks that sent them back.
-pub fn came_back(sight: Sight, team: Team, child: Child) -> Bool {
-  seated_owner(sight.planks, child) == team
-    and sight.planks.all(plank => not plank.shows(child) or plank.outcome.sends_back(team))
-}
-
-fn could_be_hidden(sight: Sight, team: Team, child: Child) -> Bool {
-  sight.planks.any(
-    plank => plank.riders.any(
-      rider => rider.child is none
-        and rider.team == team
-        and could_be_under(sight, plank, rider, child)
-    )
-  )
-}
-
-// The child hasn't been seen since this blanket went down, and is light enough to be under it.
-pub fn could_be_under(sight: Sight, plank: PlankSight, blanket: Spotted, child: Child) -> Bool {
-  was_back_before(sight, child, blanket.turn)
-    and least_lift(plank, blanket.seat, child) < plank.uncle.load
-}
-
-fn was_back_before(sight: Sight, child: Child, turn: Int) -> Bool {
-  sight.planks.all(plank => not plank.shows(child) or plank.riders.all(rider => rider.turn < turn))
-}
-
-// The plank's lift with this child under the blanket in this seat, and a 1 under any other.
-fn least_lift(plank: PlankSight, seat: Int, child: Child) -> Int {
-  plank.riders.sum(
-    rider => rider.lift() else if rider.seat == seat { child.weight * seat } else { rider.seat }
-  )
 }

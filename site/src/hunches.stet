@@ -1,11 +1,10 @@
 // What the rival says of your hidden children. It counts as an onlooker would, since if it counted
 // its own secret cards aloud, you could work them out from what it said.
 import ./family { Child, Team, Uncle }
-import ./got_back { came_back, could_be_under }
 import ./plank { Plank, Rider, Seat }
-import ./round { PlankIndex, Round, plank_count }
-import ./sight { PlankSight, Sight, Spotted, differ_only_under_blankets, keeps_secrets, looks_like }
-import ./suspects { lengthen }
+import ./round { Round, plank_count }
+import ./sight { PlankSight, Sight, differ_only_under_blankets, keeps_secrets, looks_like }
+import ./suspects { Blanket, blankets, is_light_enough, line_ups, seen_lift, sent_back }
 
 part proofs/hunches
 
@@ -63,96 +62,69 @@ pub proof fn gives_nothing_away(round: Round, swapped: Round) {
   keeps_secrets(round, swapped, none)
 }
 
-data Blanket { at: PlankIndex, plank: PlankSight, rider: Spotted }
-
 // One way to fill one team's blankets. `cards` has a bit for each of its children, and `lifts` has
 // what it adds to each plank.
 data Filling { children: List<Child>, cards: u32, lifts: [Int; plank_count] }
 
-// A way to fill your blankets, and how many ways to fill the rival's go with it.
-data Ways { yours: List<Child>, count: Size }
+// A way to fill red's blankets, which are yours, and how many ways to fill blue's go with it.
+data Ways { red: List<Child>, count: Size }
 
 // Four blankets can be filled in 73,440 ways, but one team's in only 306. So each team's fillings
 // are listed, and their pairs are only counted.
 fn count_aloud(sight: Sight) -> List<Hunch> {
   claim every hunch in result { is_sensible(sight, hunch) }
 
-  yours = blankets_of(sight, :red)
-  rivals = fillings(sight, :blue, blankets_of(sight, :blue))
-  all_ways = fillings(sight, :red, yours)
-    .map(filling => Ways { yours: filling.children, count: count_beside(filling, rivals, sight) })
+  red = blankets_of(sight, :red)
+  blue = fillings(sight, :blue, blankets_of(sight, :blue))
+  all_ways = fillings(sight, :red, red)
+    .map(filling => Ways { red: filling.children, count: count_beside(filling, blue, sight) })
 
   var found = List<Hunch>()
-  for place, blanket in yours {
+  for place, blanket in red {
+    plank = sight.planks[blanket.plank]
     weight = average_under(all_ways, place)
-    prove could_weigh(blanket.plank, blanket.rider.seat, weight)
-    found.push(Hunch { uncle: blanket.plank.uncle, seat: blanket.rider.seat, weight })
+    prove could_weigh(plank, blanket.seat, weight)
+    found.push(Hunch { uncle: plank.uncle, seat: blanket.seat, weight })
   }
 
   found
 }
 
 fn blankets_of(sight: Sight, team: Team) -> List<Blanket> {
-  claim every blanket in result {
-    sight.planks.get(blanket.at) == blanket.plank and has_blanket(blanket.plank)
-  }
+  claim every blanket in result { has_blanket(sight.planks[blanket.plank]) }
 
-  var found = List<Blanket>()
-  for at, plank in sight.planks {
-    for rider in plank.riders {
-      if rider.child is none and rider.team == team { found.push(Blanket { at, plank, rider }) }
-    }
-  }
-
-  found
+  blankets(sight).filter(blanket => blanket.team == team)
 }
 
-// Each blanket covers a different child, and the others who were sent back fit in the hand.
-fn fillings(sight: Sight, team: Team, blankets: [Blanket]) -> List<Filling> {
-  claim every filling in result { are_light_enough(blankets, filling.children) }
+// The team's line-ups that leave no more sent-back children in its hand than it holds.
+fn fillings(sight: Sight, team: Team, covered: [Blanket]) -> List<Filling> {
+  claim every filling in result { are_light_enough(sight, covered, filling.children) }
 
-  var line_ups: List<List<Child>> = [[]]
-  for done, blanket in blankets {
-    invariant every line_up in line_ups { are_light_enough(blankets[..done], line_up) }
-
-    line_ups = lengthen(line_ups, suspects_under(sight, blanket))
-  }
-
-  sent_back = Child.all.filter(child => came_back(sight, team, child))
+  returned = sent_back(sight, team)
   hand_size = sight.holding(team).children
-  line_ups
-    .filter(line_up => sent_back.count(child => not line_up.has(child)) <= hand_size)
-    .map(line_up => filling_of(line_up, blankets))
+  line_ups(sight, covered)
+    .filter(line_up => returned.count(child => not line_up.has(child)) <= hand_size)
+    .map(line_up => filling_of(line_up, covered))
 }
 
-fn suspects_under(sight: Sight, blanket: Blanket) -> List<Child> {
-  claim result.all_distinct(child => child)
-  claim every child in result { is_light_enough(blanket, child) }
-
-  Child.all.filter(
-    child => (sight.owner_of(child) is none or came_back(sight, blanket.rider.team, child))
-      and could_be_under(sight, blanket.plank, blanket.rider, child)
-  )
-}
-
-fn filling_of(children: [Child], blankets: [Blanket]) -> Filling {
+fn filling_of(children: [Child], covered: [Blanket]) -> Filling {
   claim result.children == children
 
   var filling = Filling { children, cards: 0, lifts: [0; plank_count] }
   for place, child in children {
     filling.cards |= u32(1) << Int(child)
-    filling.lifts[blankets[place].at] += child.weight * blankets[place].rider.seat
+    filling.lifts[covered[place].plank] += child.weight * covered[place].seat
   }
 
   filling
 }
 
-// How many of the rival's fillings share no child with yours, and would raise no uncle who's down.
-fn count_beside(yours: Filling, rivals: [Filling], sight: Sight) -> Size {
+// How many of blue's fillings share no child with red's, and would raise no uncle who's down.
+fn count_beside(red: Filling, blue: [Filling], sight: Sight) -> Size {
   // An uncle who has risen has no shortfall, and no blankets to add to his plank.
-  room = List.filled_by(plank_count, at => max(sight.planks[at].shortfall(), 1) - yours.lifts[at])
-  rivals.count(
-    other => (other.cards & yours.cards) == 0
+  room = List.filled_by(plank_count, at => max(sight.planks[at].shortfall(), 1) - red.lifts[at])
+  blue.count(
+    other => (other.cards & red.cards) == 0
       and other.lifts[0] < room[0]
       and other.lifts[1] < room[1]
       and other.lifts[2] < room[2]
@@ -161,16 +133,16 @@ fn count_beside(yours: Filling, rivals: [Filling], sight: Sight) -> Size {
 
 // The average weight under one of your blankets, to the nearest whole number.
 fn average_under(all_ways: [Ways], place: Int) -> Int {
-  require every ways in all_ways { 0 <= place < ways.yours.size }
+  require every ways in all_ways { 0 <= place < ways.red.size }
 
   // It's within half of the average, and a half rounds up.
   spec size = all_ways.sum(ways => Int(ways.count))
-  spec weights = all_ways.sum(ways => ways.count * ways.yours[place].weight)
+  spec weights = all_ways.sum(ways => ways.count * ways.red[place].weight)
   claim (2 * result - 1) * size <= 2 * weights < (2 * result + 1) * size
-  claim any ways in all_ways { ways.yours[place].weight >= result }
+  claim any ways in all_ways { ways.red[place].weight >= result }
 
   count = all_ways.sum(ways => Int(ways.count))
-  total = all_ways.sum(ways => ways.count * ways.yours[place].weight)
+  total = all_ways.sum(ways => ways.count * ways.red[place].weight)
   average = (2 * total + count) / (2 * count)
   proof total_is_bounded(all_ways, place, average - 1)
   average

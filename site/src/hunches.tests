@@ -3,7 +3,7 @@ import test_tabs { css, wait }
 import ./diary { Diary }
 import ./picnic { Picnic }
 import ./plank { Rider }
-import ./round { Move }
+import ./round { Move, PlankIndex }
 import ./rounds { after, any_move, hide, show }
 import ./tabs { open_after, open_diary, take_turn }
 

@@ -221,7 +221,7 @@ spec fn in_hand(round: Round, team: Team, child: Child) -> Int {
   held(round.side(team).hand, child)
 }
 
-spec fn seated(plank: Plank, team: Team, child: Child) -> Int {
+pub spec fn seated(plank: Plank, team: Team, child: Child) -> Int {
   plank.riders.count(rider => rider.team == team and rider.child == child)
 }
 

@@ -172,12 +172,8 @@ pub fn Sight.owner_of(self, child: Child) -> Team? {
     if @hand.has(child) { owner == @viewer } else { is_seen_with(self, child, owner) }
   }
 
-  if @hand.has(child) { @viewer } else { seated_owner(@planks, child) }
-}
-
-// The team that a child has been seen to sit for, if any.
-pub fn seated_owner(planks: [PlankSight], child: Child) -> Team? {
-  for plank in planks {
+  if @hand.has(child) { return @viewer }
+  for plank in @planks {
     if plank.riders.first_where(rider => rider.child == child) is some(rider) { return rider.team }
   }
 
@@ -200,31 +196,6 @@ pub spec fn is_unseen(sight: Sight, child: Child) -> Bool {
 pub spec fn is_seen_with(sight: Sight, child: Child, team: Team) -> Bool {
   any plank in sight.planks {
     any rider in plank.riders { rider.child == child and rider.team == team }
-  }
-}
-
-// The other team's children who were sent back before this turn, and haven't been seen since.
-pub fn Sight.sent_back_before(self, turn: Int) -> List<Child> {
-  claim every child: Child { result.has(child) == was_sent_back(self, child, turn) }
-  claim result.all_distinct(child => child)
-
-  other = @team().other()
-  Child.all.filter(
-    child => @owner_of(child) == other
-      and @planks.all(
-        plank => not plank.shows(child)
-          or (plank.outcome.sends_back(other) and plank.riders.all(rider => rider.turn < turn))
-      )
-  )
-}
-
-// The child is the other team's, and wherever it's been seen, that team lost before this turn.
-pub spec fn was_sent_back(sight: TeamSight, child: Child, turn: Int) -> Bool {
-  sight.owner_of(child) == sight.team().other() and every plank in sight.planks {
-    if any rider in plank.riders { rider.child == child } {
-      (plank.outcome is :tied | :stuck or plank.outcome == :won(sight.team()))
-        and every rider in plank.riders { rider.turn < turn }
-    }
   }
 }
 

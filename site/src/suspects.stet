@@ -1,40 +1,142 @@
-// Who might be under the other team's blankets, going by the cards alone.
-import ./family { Child }
-import ./sight { Sight, Spotted, TeamSight, is_unseen, was_sent_back }
+// Who could be under a blanket, going by what one viewer can see. All card counting starts here,
+// and differs only in how far it goes on:
+// - got_back.stet takes each blanket by itself, which is enough to turn a card over.
+// - estimate.stet seats each line-up on real planks, to find just what a player could be facing.
+// - hunches.stet pairs red's line-ups with blue's, since an onlooker sees under neither's blankets.
+import ./family { Child, Team }
+import ./plank { Plank, Rider, Seat }
+import ./round {
+  PlankIndex, Round, copies, has_no_doubles, has_true_record, is_held_unless_seated, plank_count,
+  sits_in_one_place,
+}
+import ./sight { PlankSight, Sight, is_seen_with, is_unseen, looks_like }
 
-// Whether this child might be under a blanket that went down on this turn.
-pub spec fn is_suspect(sight: TeamSight, child: Child, turn: Int) -> Bool {
-  opaque
-  is_unseen(sight, child) or was_sent_back(sight, child, turn)
+part proofs/suspects
+
+// A turn that's later than any move's.
+pub const now = Int.max_value()
+
+// A blanket that the viewer can't see under.
+pub data Blanket { plank: PlankIndex, team: Team, seat: Seat, turn: Int }
+
+// They come in the order of the planks' riders.
+pub fn blankets(sight: Sight) -> List<Blanket> {
+  blankets_on(sight, 0) + blankets_on(sight, 1) + blankets_on(sight, 2)
 }
 
-// The riders that the team can't see.
-pub spec fn blankets(sight: TeamSight) -> [Spotted] {
-  sight.planks.flat_map(plank => plank.riders.filter(rider => rider.child is none))
+pub fn blankets_on(sight: Sight, plank: PlankIndex) -> List<Blanket> {
+  sight.planks[plank].riders
+    .filter(rider => rider.child is none)
+    .map(rider => Blanket { plank, team: rider.team, seat: rider.seat, turn: rider.turn })
 }
 
-// A line-up names a different child for each blanket, in the order of the planks' riders.
-pub spec fn is_line_up(line_up: [Child], covered: [Spotted], sight: TeamSight) -> Bool {
-  line_up.size == covered.size
-    and line_up.all_distinct(child => child)
-    and every at, child in line_up { is_suspect(sight, child, covered[at].turn) }
-}
-
-pub fn line_ups(sight: TeamSight) -> List<List<Child>> {
-  claim every line_up: List<Child> {
-    result.has(line_up) == is_line_up(line_up, blankets(sight), sight)
+// The children who were sent back to this team and haven't been seen since, in the deck's order.
+pub fn sent_back(sight: Sight, team: Team) -> List<Child> {
+  claim every child: Child { result.has(child) == was_sent_back(sight, team, child, now) }
+  claim every later in 0..result.size {
+    every earlier in 0..later { Int(result[earlier]) < Int(result[later]) }
   }
 
+  Child.all.filter(child => came_back_before(sight, team, child, now))
+}
+
+fn came_back_before(sight: Sight, team: Team, child: Child, turn: Int) -> Bool {
+  claim result == was_sent_back(sight, team, child, turn)
+
+  sight.planks.any(plank => plank.shows(child))
+    and sight.owner_of(child) == team
+    and sight.planks.all(
+      plank => not plank.shows(child)
+        or (plank.outcome.sends_back(team) and plank.riders.all(rider => rider.turn < turn))
+    )
+}
+
+// The child has sat for this team, and wherever they've been seen, it lost before this turn.
+pub spec fn was_sent_back(sight: Sight, team: Team, child: Child, turn: Int) -> Bool {
+  sight.owner_of(child) == team
+    and (any plank in sight.planks {
+      any rider in plank.riders { rider.child == child }
+    })
+    and every plank in sight.planks {
+      if any rider in plank.riders { rider.child == child } {
+        (plank.outcome is :tied | :stuck or plank.outcome == :won(team.other()))
+          and every rider in plank.riders { rider.turn < turn }
+      }
+    }
+}
+
+pub fn could_be_under(sight: Sight, blanket: Blanket, child: Child) -> Bool {
+  claim result == fits_under(sight, blanket, child)
+
+  plank = sight.planks[blanket.plank]
+  (sight.owner_of(child) is none or came_back_before(sight, blanket.team, child, blanket.turn))
+    and least_lift(plank, blanket.seat, child) < plank.uncle.load
+}
+
+// The plank's lift with this child under the blanket in this seat, and a 1 under any other.
+fn least_lift(plank: PlankSight, seat: Int, child: Child) -> Int {
+  plank.riders.sum(
+    rider => rider.lift() else if rider.seat == seat { child.weight * seat } else { rider.seat }
+  )
+}
+
+pub spec fn fits_under(sight: Sight, blanket: Blanket, child: Child) -> Bool {
+  is_suspect(sight, blanket.team, child, blanket.turn) and is_light_enough(sight, blanket, child)
+}
+
+// By the cards alone, this child might be under a blanket that the team put down on this turn.
+pub spec fn is_suspect(sight: Sight, team: Team, child: Child, turn: Int) -> Bool {
+  opaque
+  is_unseen(sight, child) or was_sent_back(sight, team, child, turn)
+}
+
+// From under this blanket, the child might have left the uncle down.
+pub spec fn is_light_enough(sight: Sight, blanket: Blanket, child: Child) -> Bool {
+  opaque
+  plank = sight.planks[blanket.plank]
+  seen_lift(plank, blanket.seat, child.weight) < plank.uncle.load
+}
+
+// The plank's lift with this weight under the blanket in this seat, and a 1 under any other.
+pub spec fn seen_lift(plank: PlankSight, seat: Int, weight: Int) -> Int {
+  plank.riders.sum(rider => if rider.child is some(child) {
+    child.weight * rider.seat
+  } else if rider.seat == seat {
+    weight * seat
+  } else {
+    rider.seat
+  })
+}
+
+// The unseen children come first. The rival draws its guesses by their places, so another order
+// would change its moves.
+fn suspects_under(sight: Sight, blanket: Blanket) -> List<Child> {
+  claim every child: Child { result.has(child) == fits_under(sight, blanket, child) }
+  claim result.all_distinct(child => child)
+
+  (sight.unseen() + sent_back(sight, blanket.team)).filter(
+    child => could_be_under(sight, blanket, child)
+  )
+}
+
+// A line-up names a different child for each of these blankets.
+pub spec fn is_line_up(line_up: [Child], covered: [Blanket], sight: Sight) -> Bool {
+  line_up.size == covered.size
+    and line_up.all_distinct(child => child)
+    and every at, child in line_up { fits_under(sight, covered[at], child) }
+}
+
+pub fn line_ups(sight: Sight, covered: [Blanket]) -> List<List<Child>> {
+  claim every line_up: List<Child> { result.has(line_up) == is_line_up(line_up, covered, sight) }
   claim result.all_distinct(line_up => line_up)
 
   var found: List<List<Child>> = [[]]
-  covered = sight.planks.flat_map(plank => plank.riders.filter(rider => rider.child is none))
-  for at, rider in covered {
+  for at, blanket in covered {
     invariant every line_up: List<Child> {
       found.has(line_up) == is_line_up(line_up, covered[..at], sight)
     }
 
-    suspects = sight.unseen() + sight.sent_back_before(rider.turn)
+    suspects = suspects_under(sight, blanket)
     prove every line_up: List<Child> {
       is_one_longer(line_up, found, suspects) == is_line_up(line_up, covered[..at + 1], sight)
     } by {
@@ -48,7 +150,7 @@ pub fn line_ups(sight: TeamSight) -> List<List<Child>> {
 }
 
 // Each way to add one of the suspects to one of these line-ups that doesn't have them yet.
-pub fn lengthen(found: [List<Child>], suspects: [Child]) -> List<List<Child>> {
+fn lengthen(found: [List<Child>], suspects: [Child]) -> List<List<Child>> {
   proved require found.all_distinct(line_up => line_up) and suspects.all_distinct(child => child)
   claim every line_up: List<Child> {
     result.has(line_up) == is_one_longer(line_up, found, suspects)
@@ -72,30 +174,4 @@ pub fn lengthen(found: [List<Child>], suspects: [Child]) -> List<List<Child>> {
   }
 
   longer
-}
-
-spec fn is_one_longer(line_up: [Child], shorter: [List<Child>], suspects: [Child]) -> Bool {
-  last = line_up.last() else return false
-  so_far = line_up[..line_up.size - 1]
-  (any other in shorter { other == so_far }) and suspects.has(last) and not so_far.has(last)
-}
-
-proof fn line_up_grows(
-  line_up: List<Child>,
-  found: [List<Child>],
-  suspects: [Child],
-  covered: [Spotted],
-  at: Int,
-  sight: TeamSight,
-) {
-  require 0 <= at < covered.size
-  require every so_far: List<Child> {
-    found.has(so_far) == is_line_up(so_far, covered[..at], sight)
-  }
-
-  require every child: Child {
-    suspects.has(child) == is_suspect(sight, child, covered[at].turn)
-  }
-
-  claim is_one_longer(line_up, found, suspects) == is_line_up(line_up, covered[..at + 1], sight)
 }

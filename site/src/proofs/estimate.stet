@@ -2,34 +2,62 @@
 part of estimate
 
 // All that `is_possible` asks, apart from who may be under the blankets.
-spec fn fits(guess: Guess, sight: TeamSight, sent_back: [Child]) -> Bool {
+spec fn fits(guess: Guess, sight: TeamSight, returned: [Child]) -> Bool {
   opaque
-  (every at in 0..plank_count { looks_like(guess.planks[at], sight.planks[at], sight.team()) })
-    and guess.in_hand == sent_back.filter(child => not line_up_of(guess, sight).has(child))
+  (every at in 0..plank_count { looks_like(guess.planks[at], sight.planks[at], sight.viewer) })
+    and guess.in_hand == returned.filter(child => not line_up_of(guess, sight).has(child))
     and guess.in_hand.size <= sight.holding(sight.team().other()).children
 }
 
-proof fn possible_if_line_up_fits(guess: Guess, sight: TeamSight, sent_back: [Child]) {
-  require sent_back == sight.sent_back_before(Int.max_value())
+proof fn possible_if_line_up_fits(guess: Guess, sight: TeamSight, returned: [Child]) {
+  require returned == sent_back(sight, sight.team().other())
   claim is_possible(guess, sight)
-    == (fits(guess, sight, sent_back)
+    == (fits(guess, sight, returned)
       and is_line_up(line_up_of(guess, sight), blankets(sight), sight))
 
-  if every at in 0..plank_count { looks_like(guess.planks[at], sight.planks[at], sight.team()) } {
-    secrets_match_blankets(guess.planks[0], sight, 0, guess.planks[0].riders.size)
-    secrets_match_blankets(guess.planks[1], sight, 1, guess.planks[1].riders.size)
-    secrets_match_blankets(guess.planks[2], sight, 2, guess.planks[2].riders.size)
-    hidden = all_secrets(guess.planks, sight)
-    prove hidden.map(rider => rider.turn) == blankets(sight).map(rider => rider.turn)
-    line_up_by_riders(hidden, blankets(sight), sight)
+  if every at in 0..plank_count { looks_like(guess.planks[at], sight.planks[at], sight.viewer) } {
+    secrets_are_under_blankets(guess.planks, sight)
+    line_up_by_riders(all_secrets(guess.planks, sight), blankets(sight), sight)
   }
 }
 
-proof fn line_up_by_riders(hidden: [Rider], covered: [Spotted], sight: TeamSight) {
-  require hidden.map(rider => rider.turn) == covered.map(rider => rider.turn)
+// Each of these riders has the blanket in the same place, and is light enough to be under it.
+spec fn are_under(hidden: [Rider], covered: [Blanket], sight: Sight) -> Bool {
+  hidden.size == covered.size and every at, rider in hidden {
+    (covered[at].team, covered[at].turn) == (rider.team, rider.turn)
+      and is_light_enough(sight, covered[at], rider.child)
+  }
+}
+
+proof fn secrets_are_under_blankets(planks: [Plank; plank_count], sight: TeamSight) {
+  require every at in 0..plank_count { looks_like(planks[at], sight.planks[at], sight.viewer) }
+  claim are_under(all_secrets(planks, sight), blankets(sight), sight)
+
+  secrets_are_light(planks[0], sight, 0)
+  secrets_are_light(planks[1], sight, 1)
+  secrets_are_light(planks[2], sight, 2)
+}
+
+proof fn secrets_are_light(plank: Plank, sight: TeamSight, at: PlankIndex) {
+  require looks_like(plank, sight.planks[at], sight.viewer)
+
+  spec hidden = secrets(plank.riders, sight.planks[at].is_in_play(), sight.viewer)
+  claim are_under(hidden, blankets_on(sight, at), sight)
+
+  secrets_match_blankets(plank, sight, at, plank.riders.size)
+  prove hidden.map(rider => blanket_over(rider, at)) == blankets_on(sight, at)
+  prove every place, rider in plank.riders {
+    if plank.outcome == :open { is_light_enough(sight, blanket_over(rider, at), rider.child) }
+  } by {
+    if plank.outcome == :open { rider_is_light_enough(plank, sight, at, place) }
+  }
+}
+
+proof fn line_up_by_riders(hidden: [Rider], covered: [Blanket], sight: Sight) {
+  require are_under(hidden, covered, sight)
   claim is_line_up(children(hidden), covered, sight)
     == (hidden.all_distinct(rider => rider.child)
-      and every rider in hidden { is_suspect(sight, rider.child, rider.turn) })
+      and every rider in hidden { is_suspect(sight, rider.team, rider.child, rider.turn) })
 }
 
 // A proof's lists have no limit, so this shows that code could hold this one.
@@ -44,7 +72,7 @@ proof fn line_up_is_short(guess: Guess, sight: TeamSight) {
 // A guess has this line-up just if each of its planks has its own share of it.
 proof fn line_up_splits(guess: Guess, sight: TeamSight, line_up: [Child], first: Int, second: Int) {
   require every at in 0..plank_count {
-    looks_like(guess.planks[at], sight.planks[at], sight.team())
+    looks_like(guess.planks[at], sight.planks[at], sight.viewer)
   }
 
   require first == sight.planks[0].riders.count(rider => rider.child is none)
@@ -57,17 +85,17 @@ proof fn line_up_splits(guess: Guess, sight: TeamSight, line_up: [Child], first:
 
   secrets_match_blankets(guess.planks[0], sight, 0, guess.planks[0].riders.size)
   secrets_match_blankets(guess.planks[1], sight, 1, guess.planks[1].riders.size)
-  top = children(secrets(guess.planks[0].riders, sight.planks[0].is_in_play(), sight.team()))
-  middle = children(secrets(guess.planks[1].riders, sight.planks[1].is_in_play(), sight.team()))
-  bottom = children(secrets(guess.planks[2].riders, sight.planks[2].is_in_play(), sight.team()))
+  top = children(secrets(guess.planks[0].riders, sight.planks[0].is_in_play(), sight.viewer))
+  middle = children(secrets(guess.planks[1].riders, sight.planks[1].is_in_play(), sight.viewer))
+  bottom = children(secrets(guess.planks[2].riders, sight.planks[2].is_in_play(), sight.viewer))
   prove top.size == first and middle.size == second - first
   prove line_up_of(guess, sight) == top + middle + bottom
   prove line_up == line_up[..first] + line_up[first..second] + line_up[second..]
 }
 
 spec fn is_filled(plank: Plank, sight: TeamSight, at: PlankIndex, hidden: [Child]) -> Bool {
-  looks_like(plank, sight.planks[at], sight.team())
-    and children(secrets(plank.riders, sight.planks[at].is_in_play(), sight.team())) == hidden
+  looks_like(plank, sight.planks[at], sight.viewer)
+    and children(secrets(plank.riders, sight.planks[at].is_in_play(), sight.viewer)) == hidden
 }
 
 spec fn could_be(spotted: Spotted, rider: Rider) -> Bool {
@@ -85,54 +113,48 @@ proof fn was_free(plank: Plank, earlier: Plank, place: Int) {
 
 // The secrets come in the same order as the blankets that cover them.
 proof fn secret_is_next(plank: Plank, sight: TeamSight, at: PlankIndex, place: Int) {
-  require looks_like(plank, sight.planks[at], sight.team()) and 0 <= place < plank.riders.size
+  require looks_like(plank, sight.planks[at], sight.viewer) and 0 <= place < plank.riders.size
 
   spec used = sight.planks[at].riders[..place].count(rider => rider.child is none)
-  spec hidden = secrets(plank.riders, sight.planks[at].is_in_play(), sight.team())
+  spec hidden = secrets(plank.riders, sight.planks[at].is_in_play(), sight.viewer)
   claim if sight.planks[at].riders[place].child is none {
     used < hidden.size and hidden[used] == plank.riders[place]
   }
 
   prove plank.riders == plank.riders[..place] + [plank.riders[place]] + plank.riders[place + 1..]
   prove hidden
-    == secrets(plank.riders[..place], sight.planks[at].is_in_play(), sight.team())
-      + secrets([plank.riders[place]], sight.planks[at].is_in_play(), sight.team())
-      + secrets(plank.riders[place + 1..], sight.planks[at].is_in_play(), sight.team())
+    == secrets(plank.riders[..place], sight.planks[at].is_in_play(), sight.viewer)
+      + secrets([plank.riders[place]], sight.planks[at].is_in_play(), sight.viewer)
+      + secrets(plank.riders[place + 1..], sight.planks[at].is_in_play(), sight.viewer)
 }
 
 proof fn secrets_match_blankets(plank: Plank, sight: TeamSight, at: PlankIndex, place: Int) {
-  require looks_like(plank, sight.planks[at], sight.team()) and 0 <= place <= plank.riders.size
-  claim secrets(plank.riders[..place], sight.planks[at].is_in_play(), sight.team())
-      .map(rider => rider.turn)
+  require looks_like(plank, sight.planks[at], sight.viewer) and 0 <= place <= plank.riders.size
+  claim secrets(plank.riders[..place], sight.planks[at].is_in_play(), sight.viewer)
+      .map(rider => blanket_over(rider, at))
     == sight.planks[at].riders[..place]
       .filter(rider => rider.child is none)
-      .map(rider => rider.turn)
+      .map(rider => Blanket { plank: at, team: rider.team, seat: rider.seat, turn: rider.turn })
 
   if place > 0 { secrets_match_blankets(plank, sight, at, place - 1) }
 }
 
-spec fn is_sight_of(round: Round, sight: TeamSight) -> Bool {
-  has_no_doubles(round)
-    and has_true_record(round)
-    and sight.hand == round.side(sight.team()).hand
-    and sight.holding(sight.team().other()).children == round.side(sight.team().other()).hand.size
-    and every at in 0..plank_count { looks_like(round.planks[at], sight.planks[at], sight.team()) }
-}
-
 proof fn truth_is_possible(round: Round, sight: TeamSight, truth: Guess) {
   require is_sight_of(round, sight) and truth.planks == round.planks
-  require truth.in_hand == sight.sent_back_before(Int.max_value())
+  require truth.in_hand == sent_back(sight, sight.team().other())
     .filter(child => not children(all_secrets(round.planks, sight)).has(child))
   claim is_possible(truth, sight)
   claim every child in truth.in_hand { round.side(sight.team().other()).hand.has(child) }
 
   secrets_differ(round, sight)
   prove every at in 0..plank_count {
-    every rider in secrets(round.planks[at].riders, sight.planks[at].is_in_play(), sight.team()) {
-      is_suspect(sight, rider.child, rider.turn)
+    every place, rider in round.planks[at].riders {
+      if sight.planks[at].riders[place].child is none {
+        is_suspect(sight, rider.team, rider.child, rider.turn)
+      }
     }
   } by {
-    secret_is_suspected(round, sight, at, rider)
+    if sight.planks[at].riders[place].child is none { hidden_is_suspected(round, sight, at, place) }
   }
 
   prove every child in truth.in_hand { round.side(sight.team().other()).hand.has(child) } by {
@@ -148,21 +170,28 @@ proof fn secrets_differ(round: Round, sight: TeamSight) {
 
   hidden = all_secrets(round.planks, sight)
   prove every child: Child { hidden.count(rider => rider.child == child) <= 1 } by {
-    is_hidden_once(round, sight, child)
+    is_hidden_once(round, sight, sight.team(), child)
   }
 
   singles_differ(hidden)
 }
 
-proof fn is_hidden_once(round: Round, sight: TeamSight, child: Child) {
-  require copies(round, :red, child) + copies(round, :blue, child) <= 1
+proof fn is_hidden_once(round: Round, sight: Sight, viewer: Team, child: Child) {
+  require sight.viewer == viewer and copies(round, viewer.other(), child) <= 1
   require every at in 0..plank_count { sight.planks[at].outcome == round.planks[at].outcome }
   claim all_secrets(round.planks, sight).count(rider => rider.child == child) <= 1
 
-  secrets_are_seated(round.planks[0].riders, sight.planks[0].is_in_play(), sight.team(), child)
-  secrets_are_seated(round.planks[1].riders, sight.planks[1].is_in_play(), sight.team(), child)
-  secrets_are_seated(round.planks[2].riders, sight.planks[2].is_in_play(), sight.team(), child)
-  prove copies(round, sight.team().other(), child) <= 1
+  prove every at in 0..plank_count {
+    secrets(round.planks[at].riders, sight.planks[at].is_in_play(), sight.viewer)
+        .count(rider => rider.child == child)
+      <= if round.planks[at].outcome == :open {
+        seated(round.planks[at], viewer.other(), child)
+      } else {
+        0
+      }
+  } by {
+    secrets_are_seated(round.planks[at].riders, sight.planks[at].is_in_play(), viewer, child)
+  }
 }
 
 proof fn secrets_are_seated(riders: [Rider], is_in_play: Bool, viewer: Team, child: Child) {
@@ -181,71 +210,16 @@ proof fn singles_differ(riders: [Rider]) {
   if riders.size > 0 { singles_differ(riders[..riders.size - 1]) }
 }
 
-proof fn secret_is_suspected(round: Round, sight: TeamSight, at: PlankIndex, rider: Rider) {
-  require is_sight_of(round, sight)
-  require sight.planks[at].is_in_play() and round.planks[at].riders.has(rider)
-  require rider.is_hidden and rider.team != sight.team()
-  claim is_suspect(sight, rider.child, rider.turn)
-
-  sits_in_one_place(round, at, rider)
-  prove every other in 0..plank_count {
-    every place, spotted in sight.planks[other].riders {
-      if spotted.child == rider.child {
-        spotted.team == rider.team
-          and sight.planks[other].outcome.sends_back(rider.team)
-          and every earlier in sight.planks[other].riders { earlier.turn < rider.turn }
-      }
-    }
-  } by {
-    was_seen_earlier(round, sight, at, rider, other, place)
-  }
-}
-
-// Wherever a hidden child can be seen, they were sent back from there before they were hidden.
-proof fn was_seen_earlier(
-  round: Round,
-  sight: TeamSight,
-  at: PlankIndex,
-  rider: Rider,
-  other: PlankIndex,
-  place: Int,
-) {
-  require is_sight_of(round, sight)
-  require sight.planks[at].is_in_play() and round.planks[at].riders.has(rider)
-  require rider.is_hidden and rider.team != sight.team()
-  require 0 <= place < sight.planks[other].riders.size
-    and sight.planks[other].riders[place].child == rider.child
-  claim sight.planks[other].riders[place].team == rider.team
-    and sight.planks[other].outcome.sends_back(rider.team)
-  claim every earlier in sight.planks[other].riders { earlier.turn < rider.turn }
-
-  sits_in_one_place(round, at, rider)
-  same = round.planks[other].riders[place]
-  prove same.child == rider.child and copies(round, same.team, rider.child) >= 1
-  prove same.team == rider.team and other != at
-  prove every earlier in round.planks[other].riders { earlier.turn < rider.turn }
-}
-
 proof fn sent_back_is_held_or_hidden(round: Round, sight: TeamSight, child: Child) {
-  require is_sight_of(round, sight) and was_sent_back(sight, child, Int.max_value())
+  require is_sight_of(round, sight) and was_sent_back(sight, sight.team().other(), child, now)
   require not children(all_secrets(round.planks, sight)).has(child)
   claim round.side(sight.team().other()).hand.has(child)
 
-  owner = sight.team().other()
-  prove copies(round, owner, child) >= 1
   prove every at in 0..plank_count {
-    every rider in secrets(round.planks[at].riders, sight.planks[at].is_in_play(), sight.team()) {
+    every rider in secrets(round.planks[at].riders, sight.planks[at].is_in_play(), sight.viewer) {
       rider.child != child
     }
   }
 
-  prove every at in 0..plank_count {
-    every place, rider in round.planks[at].riders {
-      if rider.child == child {
-        sight.planks[at].riders[place].child == child and round.planks[at].outcome.sends_back(owner)
-      }
-    }
-  }
-
-  is_held_unless_seated(round, owner, child)
+  is_held_unless_hidden(round, sight, sight.team().other(), child)
 }

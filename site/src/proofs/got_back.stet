@@ -1,87 +1,48 @@
 // The lemmas which show that the children who are known to be in a hand really are.
 part of got_back
 
-spec fn is_sight_of(round: Round, sight: Sight) -> Bool {
-  has_no_doubles(round)
-    and has_true_record(round)
-    and sight.planks.size == plank_count
-    and every at in 0..plank_count { looks_like(round.planks[at], sight.planks[at], sight.viewer) }
-}
-
 proof fn known_is_held(round: Round, sight: Sight, team: Team, child: Child) {
   require is_sight_of(round, sight)
-  require came_back(sight, team, child) and not could_be_hidden(sight, team, child)
+  require was_sent_back(sight, team, child, now) and not could_be_hidden(sight, child)
   claim round.side(team).hand.has(child) and was_returned(round, team, child)
 
-  prove was_returned(round, team, child)
-  prove copies(round, team, child) >= 1
   prove every at in 0..plank_count {
     every place, rider in round.planks[at].riders {
       if rider.child == child { sight.planks[at].riders[place].child == child }
     }
   } by {
-    if rider.child == child and sight.planks[at].riders[place].child is none {
-      hidden_is_suspected(round, sight, team, at, place)
+    if sight.planks[at].riders[place].child is none {
+      hidden_is_turned_over(round, sight, at, place)
     }
   }
 
-  is_held_unless_seated(round, team, child)
-}
-
-// A child who really is under a blanket is among those who could be.
-proof fn hidden_is_suspected(round: Round, sight: Sight, team: Team, at: PlankIndex, place: Int) {
-  require is_sight_of(round, sight) and 0 <= place < round.planks[at].riders.size
-  require sight.planks[at].riders[place].child is none
-  require copies(round, team, round.planks[at].riders[place].child) >= 1
-  claim could_be_hidden(sight, team, round.planks[at].riders[place].child)
-
-  rider = round.planks[at].riders[place]
-  sits_in_one_place(round, at, rider)
-
-  // No child is on both teams, so the blanket is this team's.
-  prove rider.team == team
-  prove every other in 0..plank_count {
-    every spot, seen in sight.planks[other].riders {
-      if seen.child == rider.child {
-        other != at and every earlier in round.planks[other].riders { earlier.turn < rider.turn }
-      }
+  is_held_unless_hidden(round, sight, team, child)
+  prove every at in 0..plank_count {
+    every rider in round.planks[at].riders {
+      if rider.child == child { rider.team == team }
     }
   } by {
-    if seen.child == rider.child { sat_there_earlier(round, at, place, other, spot) }
+    if rider.child == child { held_was_sent_back(round, team, at, rider) }
   }
-
-  prove was_back_before(sight, rider.child, rider.turn)
-  least_is_no_more(round.planks[at], sight.planks[at], sight.viewer, place)
 }
 
-proof fn sat_there_earlier(round: Round, at: PlankIndex, place: Int, other: PlankIndex, spot: Int) {
-  require has_no_doubles(round) and has_true_record(round) and round.planks[at].outcome == :open
-  require 0 <= place < round.planks[at].riders.size and 0 <= spot < round.planks[other].riders.size
-  require round.planks[other].riders[spot].child == round.planks[at].riders[place].child
+proof fn hidden_is_turned_over(round: Round, sight: Sight, at: PlankIndex, place: Int) {
+  require is_sight_of(round, sight) and 0 <= place < round.planks[at].riders.size
+  require sight.planks[at].riders[place].child is none
 
   spec rider = round.planks[at].riders[place]
-  claim if other == at {
-    spot == place
-  } else {
-    every earlier in round.planks[other].riders { earlier.turn < rider.turn }
-  }
+  claim could_be_hidden(sight, rider.child)
 
-  sits_in_one_place(round, at, rider)
-  same = round.planks[other].riders[spot]
-  prove copies(round, same.team, rider.child) >= 1 and copies(round, rider.team, rider.child) >= 1
-  prove same.team == rider.team
-}
-
-proof fn least_is_no_more(plank: Plank, seen: PlankSight, viewer: Team?, place: Int) {
-  require looks_like(plank, seen, viewer) and 0 <= place < plank.riders.size
-  claim least_lift(seen, plank.riders[place].seat, plank.riders[place].child)
-    <= plank.riders.sum(rider => rider.child.weight * rider.seat)
+  hidden_is_suspected(round, sight, at, place)
+  rider_is_light_enough(round.planks[at], sight, at, place)
+  prove blankets_on(sight, at).has(blanket_over(rider, at))
+  prove blankets(sight).has(blanket_over(rider, at))
 }
 
 proof fn held_came_back(round: Round, sight: Sight, team: Team, child: Child) {
   require is_sight_of(round, sight)
   require round.side(team).hand.has(child) and was_returned(round, team, child)
-  claim came_back(sight, team, child)
+  claim was_sent_back(sight, team, child, now)
 
   prove every at in 0..plank_count {
     every rider in round.planks[at].riders {
@@ -93,5 +54,31 @@ proof fn held_came_back(round: Round, sight: Sight, team: Team, child: Child) {
     if rider.child == child { held_was_sent_back(round, team, at, rider) }
   }
 
-  prove seated_owner(sight.planks, child) == team
+  prove every at in 0..plank_count {
+    every place, seen in sight.planks[at].riders {
+      if seen.child == child {
+        round.planks[at].riders[place].child == child and seen.team == team
+      }
+    }
+  }
+
+  prove not is_unseen(sight, child)
+  prove not is_seen_with(sight, child, team.other())
+  prove copies(round, team, child) >= 1 and not round.side(team.other()).hand.has(child)
+  prove sight.owner_of(child) == team
+}
+
+// A child who's known to be one team's can't be under the other's blanket.
+proof fn stays_face_up(sight: Sight, team: Team, child: Child) {
+  require sight.owner_of(child) == team
+  require every plank in sight.planks { not plank.has_secrets(team) }
+  claim not could_be_hidden(sight, child)
+
+  prove every at in 0..plank_count {
+    every blanket in blankets_on(sight, at) { blanket.team != team }
+  }
+
+  prove every blanket in blankets(sight) {
+    blanket.team != team and not is_suspect(sight, blanket.team, child, blanket.turn)
+  }
 }

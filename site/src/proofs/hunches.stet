@@ -1,17 +1,6 @@
 // The lemmas which show that the weight that the rival says would leave the uncle down.
 part of hunches
 
-// The plank's lift with this weight under the blanket in this seat, and a 1 under any other.
-spec fn seen_lift(plank: PlankSight, seat: Int, weight: Int) -> Int {
-  plank.riders.sum(rider => if rider.child is some(child) {
-    child.weight * rider.seat
-  } else if rider.seat == seat {
-    weight * seat
-  } else {
-    rider.seat
-  })
-}
-
 // Some child who's at least this heavy could sit in that seat, and leave the uncle down.
 spec fn could_weigh(plank: PlankSight, seat: Int, weight: Int) -> Bool {
   any child: Child {
@@ -19,14 +8,9 @@ spec fn could_weigh(plank: PlankSight, seat: Int, weight: Int) -> Bool {
   }
 }
 
-spec fn is_light_enough(blanket: Blanket, child: Child) -> Bool {
-  opaque
-  seen_lift(blanket.plank, blanket.rider.seat, child.weight) < blanket.plank.uncle.load
-}
-
-spec fn are_light_enough(blankets: [Blanket], line_up: [Child]) -> Bool {
-  line_up.size == blankets.size
-    and every place, blanket in blankets { is_light_enough(blanket, line_up[place]) }
+spec fn are_light_enough(sight: Sight, covered: [Blanket], line_up: [Child]) -> Bool {
+  line_up.size == covered.size
+    and every place, blanket in covered { is_light_enough(sight, blanket, line_up[place]) }
 }
 
 spec fn has_blanket(plank: PlankSight) -> Bool {
@@ -50,9 +34,9 @@ proof fn lighter_leaves_down(plank: Plank, seen: PlankSight, hunch: Hunch) {
 }
 
 proof fn total_is_bounded(all_ways: [Ways], place: Int, most: Int) {
-  require every ways in all_ways { 0 <= place < ways.yours.size }
-  claim if every ways in all_ways { ways.yours[place].weight <= most } {
-    all_ways.sum(ways => ways.count * ways.yours[place].weight)
+  require every ways in all_ways { 0 <= place < ways.red.size }
+  claim if every ways in all_ways { ways.red[place].weight <= most } {
+    all_ways.sum(ways => ways.count * ways.red[place].weight)
       <= most * all_ways.sum(ways => Int(ways.count))
   }
 
