@@ -1,7 +1,7 @@
 // Card counting: what a team can work out about the children under the other team's blankets.
 import ./family { Child, Team }
 import ./picnic { Picnic }
-import ./plank { Outcome, Plank, Rider, ends_as_foretold, seat_count }
+import ./plank { Outcome, Plank, Rider, ends_as_foretold }
 import ./round { Move, PlankIndex, Round, copies, plank_count, seated }
 import ./sight { Sight, Spotted, TeamSight, looks_like }
 import ./suspects {
@@ -77,8 +77,6 @@ pub fn Estimate.new(sight: TeamSight) -> Estimate {
 
   prove every guess: Guess {
     if is_possible(guess, sight) { candidates.has(line_up_of(guess, sight)) }
-  } by {
-    line_up_is_short(guess, sight)
   }
 
   Estimate { team: sight.team(), guesses }

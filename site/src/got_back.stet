@@ -6,7 +6,7 @@ import ./round { PlankIndex, Round, copies, held_was_sent_back, plank_count }
 import ./sight { Sight, is_seen_with, is_unseen }
 import ./suspects {
   blanket_over, blankets, blankets_on, could_be_under, hidden_is_suspected, is_held_unless_hidden,
-  is_sight_of, is_suspect, now, rider_is_light_enough, sent_back, was_sent_back,
+  is_sight_of, now, rider_is_light_enough, sent_back, was_sent_back,
 }
 
 part proofs/got_back

@@ -132,6 +132,7 @@ pub fn line_ups(sight: Sight, covered: [Blanket]) -> List<List<Child>> {
 
   var found: List<List<Child>> = [[]]
   for at, blanket in covered {
+    // What's been found is every line-up for the blankets so far.
     invariant every line_up: List<Child> {
       found.has(line_up) == is_line_up(line_up, covered[..at], sight)
     }

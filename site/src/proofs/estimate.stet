@@ -33,9 +33,16 @@ proof fn secrets_are_under_blankets(planks: [Plank; plank_count], sight: TeamSig
   require every at in 0..plank_count { looks_like(planks[at], sight.planks[at], sight.viewer) }
   claim are_under(all_secrets(planks, sight), blankets(sight), sight)
 
-  secrets_are_light(planks[0], sight, 0)
-  secrets_are_light(planks[1], sight, 1)
-  secrets_are_light(planks[2], sight, 2)
+  // Both lists are the three planks' own, joined in the same order.
+  prove every at in 0..plank_count {
+    are_under(
+      secrets(planks[at].riders, sight.planks[at].is_in_play(), sight.viewer),
+      blankets_on(sight, at),
+      sight,
+    )
+  } by {
+    secrets_are_light(planks[at], sight, at)
+  }
 }
 
 proof fn secrets_are_light(plank: Plank, sight: TeamSight, at: PlankIndex) {
@@ -60,15 +67,6 @@ proof fn line_up_by_riders(hidden: [Rider], covered: [Blanket], sight: Sight) {
       and every rider in hidden { is_suspect(sight, rider.team, rider.child, rider.turn) })
 }
 
-// A proof's lists have no limit, so this shows that code could hold this one.
-proof fn line_up_is_short(guess: Guess, sight: TeamSight) {
-  claim line_up_of(guess, sight).size <= plank_count * seat_count
-
-  prove every plank in guess.planks { plank.riders.size <= seat_count } by {
-    pigeonhole_in_range(plank.riders, rider => Int(rider.seat), 1, seat_count + 1)
-  }
-}
-
 // A guess has this line-up just if each of its planks has its own share of it.
 proof fn line_up_splits(guess: Guess, sight: TeamSight, line_up: [Child], first: Int, second: Int) {
   require every at in 0..plank_count {
@@ -83,14 +81,11 @@ proof fn line_up_splits(guess: Guess, sight: TeamSight, line_up: [Child], first:
       and is_filled(guess.planks[1], sight, 1, line_up[first..second])
       and is_filled(guess.planks[2], sight, 2, line_up[second..]))
 
-  secrets_match_blankets(guess.planks[0], sight, 0, guess.planks[0].riders.size)
-  secrets_match_blankets(guess.planks[1], sight, 1, guess.planks[1].riders.size)
   top = children(secrets(guess.planks[0].riders, sight.planks[0].is_in_play(), sight.viewer))
   middle = children(secrets(guess.planks[1].riders, sight.planks[1].is_in_play(), sight.viewer))
   bottom = children(secrets(guess.planks[2].riders, sight.planks[2].is_in_play(), sight.viewer))
   prove top.size == first and middle.size == second - first
   prove line_up_of(guess, sight) == top + middle + bottom
-  prove line_up == line_up[..first] + line_up[first..second] + line_up[second..]
 }
 
 spec fn is_filled(plank: Plank, sight: TeamSight, at: PlankIndex, hidden: [Child]) -> Bool {
@@ -189,18 +184,7 @@ proof fn is_hidden_once(round: Round, sight: Sight, viewer: Team, child: Child) 
       } else {
         0
       }
-  } by {
-    secrets_are_seated(round.planks[at].riders, sight.planks[at].is_in_play(), viewer, child)
   }
-}
-
-proof fn secrets_are_seated(riders: [Rider], is_in_play: Bool, viewer: Team, child: Child) {
-  claim secrets(riders, is_in_play, viewer).count(rider => rider.child == child)
-    <= if is_in_play {
-      riders.count(rider => rider.team == viewer.other() and rider.child == child)
-    } else {
-      0
-    }
 }
 
 proof fn singles_differ(riders: [Rider]) {

@@ -77,8 +77,4 @@ proof fn stays_face_up(sight: Sight, team: Team, child: Child) {
   prove every at in 0..plank_count {
     every blanket in blankets_on(sight, at) { blanket.team != team }
   }
-
-  prove every blanket in blankets(sight) {
-    blanket.team != team and not is_suspect(sight, blanket.team, child, blanket.turn)
-  }
 }

@@ -43,9 +43,6 @@ pub proof fn rider_is_light_enough(plank: Plank, sight: Sight, at: PlankIndex, p
 
   spec rider = plank.riders[place]
   claim is_light_enough(sight, blanket_over(rider, at), rider.child)
-
-  prove seen_lift(sight.planks[at], rider.seat, rider.child.weight)
-    <= plank.riders.sum(other => other.child.weight * other.seat)
 }
 
 // A child who really is under a blanket is a suspect there.
@@ -86,10 +83,6 @@ proof fn sat_there_earlier(round: Round, at: PlankIndex, place: Int, other: Plan
   sits_in_one_place(round, at, rider)
   same = round.planks[other].riders[spot]
   prove copies(round, same.team, rider.child) >= 1 and copies(round, rider.team, rider.child) >= 1
-  prove same.team == rider.team
-  prove if other != at {
-    every earlier in round.planks[other].riders { earlier.turn < rider.turn }
-  }
 }
 
 pub proof fn is_held_unless_hidden(round: Round, sight: Sight, team: Team, child: Child) {
