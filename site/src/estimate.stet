@@ -41,6 +41,12 @@ spec fn all_secrets(planks: [Plank; plank_count], sight: Sight) -> [Rider] {
     + secrets(planks[2].riders, sight.planks[2].is_in_play(), sight.viewer)
 }
 
+spec fn blanket_count(sight: Sight) -> Int {
+  sight.planks[0].riders.count(rider => rider.child is none)
+    + sight.planks[1].riders.count(rider => rider.child is none)
+    + sight.planks[2].riders.count(rider => rider.child is none)
+}
+
 spec fn children(riders: [Rider]) -> [Child] { riders.map(rider => rider.child) }
 
 spec fn line_up_of(guess: Guess, sight: TeamSight) -> [Child] {
@@ -55,7 +61,9 @@ pub fn Estimate.new(sight: TeamSight) -> Estimate {
   claim result.team == sight.team()
 
   returned = sent_back(sight, sight.team().other())
-  candidates = line_ups(sight, blankets(sight))
+  covered = blankets(sight)
+  proof blankets_are_counted(sight)
+  candidates = line_ups(sight, covered)
   var guesses = List<Guess>()
   for at, line_up in candidates {
     invariant every guess: Guess {
@@ -64,6 +72,7 @@ pub fn Estimate.new(sight: TeamSight) -> Estimate {
           and any tried in candidates[..at] { tried == line_up_of(guess, sight) })
     }
 
+    prove is_line_up(line_up, covered, sight)
     if try_out(sight, line_up, returned) is some(guess) { guesses.push(guess) }
   }
 
@@ -95,12 +104,11 @@ pub proof fn truth_is_guessed(picnic: Picnic, team: Team) {
   in_hand = sent_back(sight, sight.team().other()).filter(child => not hidden.has(child))
   truth = Guess { planks: picnic.round.planks, in_hand }
   truth_is_possible(picnic.round, sight, truth)
-  prove Estimate(sight).guesses.has(truth)
 }
 
 // Returns none if the line-up can't be right, as when it would have raised an uncle who's down.
 fn try_out(sight: TeamSight, line_up: [Child], returned: [Child]) -> Guess? {
-  proved require line_up.size == blankets(sight).size
+  proved require line_up.size == blanket_count(sight)
   claim every guess: Guess {
     (result == guess) == (fits(guess, sight, returned) and line_up_of(guess, sight) == line_up)
   }

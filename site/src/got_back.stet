@@ -5,23 +5,24 @@ import ./picnic { Picnic }
 import ./round { PlankIndex, Round, copies, held_was_sent_back, plank_count }
 import ./sight { Sight, is_seen_with, is_unseen }
 import ./suspects {
-  blanket_over, blankets, blankets_on, could_be_under, hidden_is_suspected, is_held_unless_hidden,
-  is_sight_of, now, rider_is_light_enough, sent_back, was_sent_back,
+  Blanket, blanket_over, blankets, blankets_on, could_be_under, hidden_is_suspected,
+  is_held_unless_hidden, is_sight_of, now, rider_is_light_enough, sent_back, was_sent_back,
 }
 
 part proofs/got_back
 
 // They come in the deck's order.
-pub fn known_in_hand(sight: Sight, team: Team) -> List<Child> {
+fn known_in_hand(sight: Sight, team: Team) -> List<Child> {
   claim every later in 0..result.size {
     every earlier in 0..later { Int(result[earlier]) < Int(result[later]) }
   }
 
-  sent_back(sight, team).filter(child => not could_be_hidden(sight, child))
+  covered = blankets(sight)
+  sent_back(sight, team).filter(child => not could_be_hidden(sight, covered, child))
 }
 
-fn could_be_hidden(sight: Sight, child: Child) -> Bool {
-  blankets(sight).any(blanket => could_be_under(sight, blanket, child))
+fn could_be_hidden(sight: Sight, covered: [Blanket], child: Child) -> Bool {
+  covered.any(blanket => could_be_under(sight, blanket, child))
 }
 
 // A card for each child in the hand. Those that are known come first, and none is a card's back.

@@ -1,7 +1,7 @@
 // What a careful player would jot down: the closed hands, the unseen cards and the moves so far.
 import ./child_figure { CaptainPortrait }
 import ./family { Child, Team }
-import ./got_back { known_in_hand, row_of }
+import ./got_back { row_of }
 import ./hunches { Hunch }
 import ./players { Players }
 import ./sight { Sight }
@@ -19,7 +19,8 @@ pub view Notebook(sight: Sight, players: Players, hunches: [Hunch]) {
 
 view ClosedHand(team: Team, sight: Sight, players: Players, hunches: [Hunch]) {
   holding = sight.holding(team)
-  known = known_in_hand(sight, team)
+  row = row_of(sight, team)
+  known = row.filter_map(card => card)
   children = holding.children.with_noun("child", "children")
 
   <section
@@ -36,7 +37,7 @@ view ClosedHand(team: Team, sight: Sight, players: Players, hunches: [Hunch]) {
       <div class="card-row" aria-hidden="true">
         // A card turns over in place. One that popped in as a player's view closed would show that
         // they had known more.
-        for at, card in row_of(sight, team) key at {
+        for at, card in row key at {
           <span class.face-up={card is not none}>
             if card is some(child) { "{child.weight}" }
           </span>

@@ -30,21 +30,25 @@ pub fn blankets_on(sight: Sight, plank: PlankIndex) -> List<Blanket> {
     .map(rider => Blanket { plank, team: rider.team, seat: rider.seat, turn: rider.turn })
 }
 
-// The children who were sent back to this team and haven't been seen since, in the deck's order.
-pub fn sent_back(sight: Sight, team: Team) -> List<Child> {
-  claim every child: Child { result.has(child) == was_sent_back(sight, team, child, now) }
+// The children who were sent back to this team before a turn, and haven't been seen since. They
+// come in the deck's order.
+pub fn sent_back(sight: Sight, team: Team, before: Int = now) -> List<Child> {
+  claim every child: Child {
+    result.has(child) == was_sent_back(sight, team, child, before)
+  }
+
   claim every later in 0..result.size {
     every earlier in 0..later { Int(result[earlier]) < Int(result[later]) }
   }
 
-  Child.all.filter(child => came_back_before(sight, team, child, now))
+  Child.all.filter(child => came_back_before(sight, team, child, before))
 }
 
 fn came_back_before(sight: Sight, team: Team, child: Child, turn: Int) -> Bool {
   claim result == was_sent_back(sight, team, child, turn)
 
-  sight.planks.any(plank => plank.shows(child))
-    and sight.owner_of(child) == team
+  sight.owner_of(child) == team
+    and sight.planks.any(plank => plank.shows(child))
     and sight.planks.all(
       plank => not plank.shows(child)
         or (plank.outcome.sends_back(team) and plank.riders.all(rider => rider.turn < turn))
@@ -68,9 +72,15 @@ pub spec fn was_sent_back(sight: Sight, team: Team, child: Child, turn: Int) -> 
 pub fn could_be_under(sight: Sight, blanket: Blanket, child: Child) -> Bool {
   claim result == fits_under(sight, blanket, child)
 
-  plank = sight.planks[blanket.plank]
   (sight.owner_of(child) is none or came_back_before(sight, blanket.team, child, blanket.turn))
-    and least_lift(plank, blanket.seat, child) < plank.uncle.load
+    and leaves_uncle_down(sight, blanket, child)
+}
+
+fn leaves_uncle_down(sight: Sight, blanket: Blanket, child: Child) -> Bool {
+  claim result == is_light_enough(sight, blanket, child)
+
+  plank = sight.planks[blanket.plank]
+  least_lift(plank, blanket.seat, child) < plank.uncle.load
 }
 
 // The plank's lift with this child under the blanket in this seat, and a 1 under any other.
@@ -110,13 +120,20 @@ pub spec fn seen_lift(plank: PlankSight, seat: Int, weight: Int) -> Int {
 
 // The unseen children come first. The rival draws its guesses by their places, so another order
 // would change its moves.
+fn suspects_for(sight: Sight, team: Team, turn: Int) -> List<Child> {
+  claim every child: Child { result.has(child) == is_suspect(sight, team, child, turn) }
+  claim result.all_distinct(child => child)
+
+  sight.unseen() + sent_back(sight, team, before: turn)
+}
+
+// Everyone for whom `could_be_under` is true.
 fn suspects_under(sight: Sight, blanket: Blanket) -> List<Child> {
   claim every child: Child { result.has(child) == fits_under(sight, blanket, child) }
   claim result.all_distinct(child => child)
 
-  (sight.unseen() + sent_back(sight, blanket.team)).filter(
-    child => could_be_under(sight, blanket, child)
-  )
+  suspects_for(sight, blanket.team, blanket.turn)
+    .filter(child => leaves_uncle_down(sight, blanket, child))
 }
 
 // A line-up names a different child for each of these blankets.

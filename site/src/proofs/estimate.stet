@@ -21,6 +21,8 @@ proof fn possible_if_line_up_fits(guess: Guess, sight: TeamSight, returned: [Chi
   }
 }
 
+proof fn blankets_are_counted(sight: Sight) { claim blankets(sight).size == blanket_count(sight) }
+
 // Each of these riders has the blanket in the same place, and is light enough to be under it.
 spec fn are_under(hidden: [Rider], covered: [Blanket], sight: Sight) -> Bool {
   hidden.size == covered.size and every at, rider in hidden {

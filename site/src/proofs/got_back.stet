@@ -3,7 +3,8 @@ part of got_back
 
 proof fn known_is_held(round: Round, sight: Sight, team: Team, child: Child) {
   require is_sight_of(round, sight)
-  require was_sent_back(sight, team, child, now) and not could_be_hidden(sight, child)
+  require was_sent_back(sight, team, child, now)
+    and not could_be_hidden(sight, blankets(sight), child)
   claim round.side(team).hand.has(child) and was_returned(round, team, child)
 
   prove every at in 0..plank_count {
@@ -31,7 +32,7 @@ proof fn hidden_is_turned_over(round: Round, sight: Sight, at: PlankIndex, place
   require sight.planks[at].riders[place].child is none
 
   spec rider = round.planks[at].riders[place]
-  claim could_be_hidden(sight, rider.child)
+  claim could_be_hidden(sight, blankets(sight), rider.child)
 
   hidden_is_suspected(round, sight, at, place)
   rider_is_light_enough(round.planks[at], sight, at, place)
@@ -72,7 +73,7 @@ proof fn held_came_back(round: Round, sight: Sight, team: Team, child: Child) {
 proof fn stays_face_up(sight: Sight, team: Team, child: Child) {
   require sight.owner_of(child) == team
   require every plank in sight.planks { not plank.has_secrets(team) }
-  claim not could_be_hidden(sight, child)
+  claim not could_be_hidden(sight, blankets(sight), child)
 
   prove every at in 0..plank_count {
     every blanket in blankets_on(sight, at) { blanket.team != team }
