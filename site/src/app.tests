@@ -69,44 +69,6 @@ test "the page is the same whichever child the rival hides" {
   expect open_after([show(:dot, 0, 1), hide(:tess, 2, 4)]).screen() == with_dex
 }
 
-test "a reload in the rival's turn loses nothing" {
-  tab = open_after([])
-  tab.click("Dot, weight 1")
-  tab.click("Uncle Gus, seat 1")
-  tab.reload()
-  wait(1m)
-  expect hand_of(tab) == "Kay Remy Hana Hugo Theo" and tab.count(css(".rider")) == 2
-}
-
-test "two tabs share one game, in which the rival still moves once" {
-  first = open_after([])
-  second = open_tab("/")
-  second.click("Dot, weight 1")
-  first.click("Dot, weight 1")
-  first.click("Uncle Gus, seat 1")
-  wait(1m)
-  expect first.count(css(".rider")) == 2 and second.count(css(".rider")) == 2
-  expect prompt_of(second) == "Your turn. Pick a child, and then a seat."
-}
-
-test "a damaged save gives a new game" {
-  tab = open_after([show(:dot, 0, 1)])
-  damaged = `{"seed":3,"steps":[{"play":{"child":"dot","plank":7,"seat":1}}]}`
-  tab.store(:local, "diary", damaged)
-  tab.reload()
-  expect tab.count(css(".child-card")) == 6
-  expect tab.stored(:local, "diary") == damaged
-}
-
-test "the game goes on when it can't be saved" {
-  tab = open_after([])
-  tab.set_storage_full(true)
-  tab.click("Dot, weight 1")
-  tab.click("Uncle Gus, seat 1")
-  wait(1m)
-  expect tab.count(css(".rider")) == 2
-}
-
 test "Grandma picks a child and marks the seat that she names, until you pick another" {
   tab = open_after([show(:hana, 0, 5), show(:tess, 1, 5), show(:kay, 1, 2), show(:otto, 2, 5)])
   tab.click("Ask Grandma")

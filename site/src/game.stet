@@ -1,18 +1,17 @@
-// The state of the page, and everything that changes it.
+// The state of the page, and everything that changes it. saving.stet keeps the diary itself.
 import random
-import storage
 import widgets/toasts
-import ./diary { Bookmark, Diary }
+import ./diary { Bookmark }
 import ./estimate { Estimate }
 import ./family { Child, Team }
 import ./hunches { Hunch, said_aloud }
-import ./late_saves { LastPress, newest }
 import ./passing { Opening }
 import ./picnic { Step }
 import ./plank { Seat }
 import ./players { Players }
 import ./rival { Captain }
 import ./round { Move, PlankIndex }
+import ./saving { saved_game }
 import ./sight { Sight }
 import ./sound
 import ./tunes
@@ -25,18 +24,9 @@ const listening_time = 50ms
 // How long the drawing takes to show a plank being settled.
 pub const settling_time = 2600ms
 
-var first_seed = fresh_seed()
-
-live saved = storage.slot("diary", Diary { seed: @first_seed }, on.outside_change: catch_up())
-
-live last_press =
-  storage.slot("last_press", LastPress {}, shows_notice: false, on.outside_change: catch_up())
-
-// The game that this window shows. That's the saved one, unless a late save has landed on it.
-var diary = newest(@saved.value, @last_press.value, @saved.value)
-
-// Whether to say that this game was dealt because the saved one couldn't be read.
-pub var shows_lost_save = false
+live saved = saved_game(on.outside_change: @opened = none)
+live diary = @saved.diary
+pub live shows_lost_save = @saved.is_lost
 
 pub live players = @diary.players
 pub live picnic = @diary.picnic()
@@ -55,7 +45,7 @@ pub live viewer = passing.viewer(@diary, @opened)
 pub live can_move = @viewer is not none and @viewer == @mover
 pub live sight = Sight(@picnic.round, @viewer)
 pub live blankets = @viewer.map(team => @sight.holding(team).blankets) else 0
-pub live estimate = if @viewer is none { none } else { Estimate(@sight) }
+pub live estimate = if @sight.viewer is none { none } else { Estimate(@sight) }
 
 pub live hunches: List<Hunch> = if @players is :against(_) { said_aloud(@picnic.round) } else { [] }
 
@@ -74,56 +64,13 @@ pub live hint: Move? = match @advice {
   else => none
 }
 
-fn fresh_seed() -> Int { Random.below(1_000_000_000) }
-
-// A save that can't be read is left alone until you move, since a newer page may have written it.
-task keep_first_deal {
-  @shows_lost_save = @saved.is_unreadable
-  if @saved.found is none and not @saved.is_unreadable {
-    @saved.set(Diary { ..@diary, after_press: @last_press.value.number })
-  }
-
-  mend_late_save()
-}
-
-// Another tab has changed the game.
-fn catch_up() {
-  @shows_lost_save = false
-  @opened = none
-  mend_late_save()
-}
-
-fn mend_late_save() {
-  @diary = newest(@saved.value, @last_press.value, @diary)
-  if @diary != @saved.value { @saved.set(@diary) }
-}
-
-// A change that isn't a press is marked, so that any window can tell if it lands late.
-fn save(make_change: pure fn(edit Diary), is_press: Bool) {
-  (press, shown) = (copy @last_press.value, copy @diary)
-  @saved.change(it => {
-    before = newest(it, press, shown)
-    it = before
-    make_change(edit it)
-    if it != before {
-      it.after_press = if is_press { none } else { press.number }
-    }
-  })
-
-  @diary = @saved.value
-  if is_press {
-    @last_press.set(LastPress { number: press.number + 1, diary: @diary })
-  }
-}
-
 pub fn dismiss_lost_save() {
-  @shows_lost_save = false
+  @saved.dismiss_loss()
   Window.focus("hand")
 }
 
 pub fn start(chosen_players: Players) {
-  seed = fresh_seed()
-  save(it => it.start(seed, chosen_players), is_press: true)
+  @saved.start(chosen_players)
   start_turn_afresh()
 }
 
@@ -145,8 +92,7 @@ pub fn seat_chosen(plank: PlankIndex, seat: Seat) {
 
   // This comes first, so that a move which finds that another tab got there leaves the view closed.
   @opened = @opened.map(opening => opening.after_move())
-  take_step(:play(move), @bookmark)
-  start_turn_afresh()
+  take_step(:play(move))
 }
 
 pub fn ask_grandma() {
@@ -160,20 +106,22 @@ pub fn ask_grandma() {
 
 fn nudge(advice: Str) { toasts.show(advice, duration: 2500ms) }
 
-pub fn deal_again() {
-  take_step(:deal_again, @bookmark)
+pub fn deal_again() { take_step(:deal_again) }
+
+fn take_step(step: Step) {
+  @saved.record_press(step, @bookmark)
+  sound_last_move()
   start_turn_afresh()
 }
 
 fn start_turn_afresh() {
   @picked = none
   @wants_blanket = false
-  @shows_lost_save = false
+  @saved.dismiss_loss()
   Window.focus("hand")
 }
 
-fn take_step(step: Step, chosen_at: Bookmark, is_press: Bool = true) {
-  save(it => it.record(step, chosen_at), is_press)
+fn sound_last_move() {
   if @sight.moves().last() is some(move) { sound.play(tunes.tune_for(move, @players)) }
 }
 
@@ -188,7 +136,8 @@ task play_for_rival {
 
   // Another window has often answered meanwhile, and hearing of that stops this task.
   await sleep(listening_time)
-  take_step(:play(move), chosen_at, is_press: false)
+  @saved.record_answer(:play(move), chosen_at)
+  sound_last_move()
 }
 
 // The luck in a choice comes from the seed, so reloading or asking again doesn't change it. The

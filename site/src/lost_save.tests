@@ -24,6 +24,14 @@ fn start_again(tab: BrowserTab) {
   tab.click(css("#play-felix"))
 }
 
+test "a damaged save gives a new game" {
+  tab = open_after([show(:dot, 0, 1)])
+  tab.store(:local, "diary", damaged)
+  tab.reload()
+  expect tab.count(css(".child-card")) == 6
+  expect tab.stored(:local, "diary") == damaged
+}
+
 test "the page says that a save couldn't be read, until you move or start a new game" {
   set_time_limit(120s)
   (text, is_move) = each((damaged, true), (damaged, false), ("not a save", true), ("", true))
