@@ -46,18 +46,12 @@ fn run(shortcut: Shortcut) {
   }
 }
 
-fn offer_new_game(click: PointerEvent) {
-  repeats.watch(click)
-  @popup = :new_game
-}
-
 view Page() {
   var listener = shortcuts.Listener()
 
-  <div
+  <repeats.Area
     class="picnic light"
     class.with-notice={game.shows_lost_save}
-    on.pointerdown={repeats.note_pointer_down(event)}
     on.keydown={if @listener.press(event, keys.commands()) is some(shortcut) { run(shortcut) }}
   >
     <div><Sky><Tools/></Sky><LostSave/></div>
@@ -65,11 +59,11 @@ view Page() {
       <Lawn/>
       <Notebook sight={game.sight} players={game.players} hunches={game.hunches}/>
     </main>
-    <Hand on.again={offer_new_game(value)}/>
+    <Hand on.again={@popup = :new_game}/>
     <Popups/>
     <toasts.ToastList/>
     <tooltips.Tooltips/>
-  </div>
+  </repeats.Area>
 }
 
 view Tools() {
@@ -77,7 +71,17 @@ view Tools() {
     <Icon name={icons.glasses}/>
   </Tool>
   <Tool label="Rules" on.click={@popup = :help}><Icon name={icons.book_open}/></Tool>
-  <Tool label="New game" on.click={offer_new_game(event)}><Icon name={icons.rotate_ccw}/></Tool>
+
+  // Its class brings it app.css's rules, though another file draws it.
+  <repeats.Button
+    control={:new_game}
+    class="tool"
+    aria-label="New game"
+    data-tip="New game"
+    on.press={@popup = :new_game}
+  >
+    <Icon name={icons.rotate_ccw}/> <span class="caption">"New game"</span>
+  </repeats.Button>
   <button aria-label="Sound" aria-pressed={sound.is_on} data-tip="Sound" on.click={sound.toggle()}>
     <Icon name={if sound.is_on { icons.volume_2 } else { icons.volume_x }}/>
   </button>
@@ -99,7 +103,7 @@ view Popups() {
     :finale => <Finale
       picnic={game.picnic}
       players={game.players}
-      on.again={offer_new_game(value)}
+      on.again={@popup = :new_game}
       on.close={@popup = none}
     />
   }

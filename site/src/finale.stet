@@ -3,10 +3,11 @@ import widgets/dialog
 import ./family { Team }
 import ./picnic { Picnic }
 import ./players { Players }
+import ./repeats
 import ./uncle_figure { UncleFigure }
 import ./words
 
-pub view Finale(picnic: Picnic, players: Players, on.again: PointerEvent, on.close) {
+pub view Finale(picnic: Picnic, players: Players, on.again, on.close) {
   <dialog.Dialog class="finale" aria-label="The result" on.close={on.close()}>
     if picnic.ahead() is some(winner) and players.cheer_for(winner) { <Confetti/> }
     <h2>{words.verdict(picnic, players)}</h2>
@@ -33,7 +34,9 @@ pub view Finale(picnic: Picnic, players: Players, on.again: PointerEvent, on.clo
     }
     <footer>
       <button on.click={on.close()}>"See the planks"</button>
-      <button class="primary" autofocus on.click={on.again(event)}>"Play again"</button>
+      <repeats.Button control={:new_game} class="primary" autofocus on.press={on.again()}>
+        "Play again"
+      </repeats.Button>
     </footer>
   </dialog.Dialog>
 }

@@ -6,7 +6,7 @@ import ./game
 import ./repeats
 import ./words
 
-pub view Hand(on.again: PointerEvent) {
+pub view Hand(on.again) {
   <section
     class="cloth"
     id="hand"
@@ -17,17 +17,13 @@ pub view Hand(on.again: PointerEvent) {
     <div class="cards">
       if game.mover is none {
         if game.picnic.course.next() is some(course) {
-          <button
-            class="primary onward"
-            on.click={
-              repeats.watch(event)
-              game.deal_again()
-            }
-          >
+          <repeats.Button control={:next_deal} class="primary onward" on.press={game.deal_again()}>
             "On to {course.name}"
-          </button>
+          </repeats.Button>
         } else {
-          <button class="primary onward" on.click={on.again(event)}>"Another picnic"</button>
+          <repeats.Button control={:new_game} class="primary onward" on.press={on.again()}>
+            "Another picnic"
+          </repeats.Button>
         }
       } else if game.viewer is some(team) {
         for child in game.sight.hand.sorted_by(child => Int(child)) key child {
@@ -67,12 +63,13 @@ fn invitation(mover: Team) -> Text {
 
 // It opens a player's own view.
 view OpenButton(team: Team) {
-  <button
+  <repeats.Button
+    control={:open_hand}
     class="open team-{team.name}"
-    on.click={if not repeats.is_repeat(event) { game.open_view(team) }}
+    on.press={game.open_view(team)}
   >
     "I'm {words.name_of(team, game.players)}"
-  </button>
+  </repeats.Button>
 }
 
 view Card(child: Child, team: Team) {

@@ -5,7 +5,6 @@ import json
 import random
 import test_tabs { BrowserTab, css, open_blank_tab, open_tab, wait }
 import ./diary { Diary }
-import ./picnic { Step }
 import ./rounds { any_move, show }
 import ./tabs { open_after, open_diary, saved_in, take_turn }
 

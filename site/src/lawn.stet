@@ -26,7 +26,8 @@ pub view Lawn() {
 
 view SeatButton(plank: PlankSight, at: PlankIndex, seat: Seat) {
   // The markers and their tags climb with the plank.
-  <button
+  <repeats.Button
+    control={:seat}
     class="plain seat-button"
     id="seat-{at}-{seat}"
     style.left="{percent_across(seesaw.pivot_x + seat * seesaw.seat_spacing)}%"
@@ -35,16 +36,13 @@ view SeatButton(plank: PlankSight, at: PlankIndex, seat: Seat) {
     aria-label={words.seat_label(plank, seat, game.players)}
     aria-describedby="marker-{at}-{seat} chances-{at}-{seat}"
     disabled={not game.can_move or not plank.is_free(seat)}
-    on.click={
-      repeats.watch(event)
-      game.seat_chosen(at, seat)
-    }
+    on.press={game.seat_chosen(at, seat)}
   >
     if plank.is_free(seat) {
       <Marker at={at} seat={seat}/>
       <Chances at={at} seat={seat}/>
     }
-  </button>
+  </repeats.Button>
 }
 
 // A free seat shows its multiplier, or what the chosen child would lift there.

@@ -1,5 +1,4 @@
 // The dialog that starts a picnic against the captain of your choice, or between two players.
-import widgets/dialog
 import ./child_figure { CaptainPortrait }
 import ./game
 import ./players { Pair, cut_to_fit }
@@ -7,13 +6,7 @@ import ./repeats
 import ./rival { Captain }
 
 pub view NewGame(on.close) {
-  // A repeated press that misses the dialog leaves it open, and Escape always closes it.
-  <dialog.Dialog
-    aria-label="Choose a rival"
-    on.pointerdown={repeats.note_pointer_down(event)}
-    on.close={if not repeats.is_pointer_repeating { on.close() }}
-    on.cancel={on.close()}
-  >
+  <repeats.Dialog aria-label="Choose a rival" on.close={on.close()}>
     // With the focus here, the dialog opens at its warning, and a second Enter or Space does
     // nothing.
     <h2 tabindex="-1" autofocus on.keydown.space={event.prevent_default()}>
@@ -22,11 +15,11 @@ pub view NewGame(on.close) {
     if game.is_under_way { <p>"This ends the picnic that you're playing."</p> }
     <div class="captains">
       for captain in Captain.all {
-        <button
+        <repeats.Button
+          control={:choose_rival}
           class="plain captain"
           id="play-{captain.name}"
-          on.click={
-            if repeats.is_repeat(event) { return }
+          on.press={
             game.start(:against(captain))
             on.close()
           }
@@ -37,12 +30,12 @@ pub view NewGame(on.close) {
             <span>{captain.manner}</span>
             <small class="record">{record_against(captain)}</small>
           </span>
-        </button>
+        </repeats.Button>
       }
       <TwoPlayers on.start={on.close()}/>
     </div>
     <footer><button on.click={on.close()}>"Cancel"</button></footer>
-  </dialog.Dialog>
+  </repeats.Dialog>
 }
 
 view TwoPlayers(on.start) {
@@ -55,12 +48,6 @@ view TwoPlayers(on.start) {
     on.start()
   }
 
-  // Enter in a name's field clicks Start too.
-  fn press_start(click: PointerEvent) {
-    if repeats.is_repeat(click) { return click.prevent_default() }
-    if @pair is not none { repeats.watch(click) }
-  }
-
   <form class="pair" aria-label="Two players" on.submit={start()}>
     <strong>"Two players"</strong>
     <NameField color="Red" name={edit @red} class="team-red"/>
@@ -68,7 +55,14 @@ view TwoPlayers(on.start) {
     <small class="tally" class.refusal={@pair is none} role="status">
       if @pair is some(pair) { {record_of(pair)} } else { "Give the two players different names." }
     </small>
-    <button class="primary" id="play-pair" on.click={press_start(event)}>"Start"</button>
+    // Enter in a name's field clicks this too.
+    <repeats.Button
+      control={if @pair is none { :refused_pair } else { :start_pair }}
+      class="primary"
+      id="play-pair"
+    >
+      "Start"
+    </repeats.Button>
   </form>
 }
 

@@ -6,7 +6,10 @@ import ./family { Team }
 import ./picnic { Step }
 import ./players { pair_of }
 import ./rounds { any_move, show }
-import ./tabs { hand_of, open_after, prompt_of, saved_in, take_turn, type_names }
+import ./tabs {
+  diary_after, hand_of, is_warning_in_view, open_after, open_diary, open_for_two, prompt_of,
+  saved_in, take_turn, type_names,
+}
 
 with test_tabs
 
@@ -81,6 +84,26 @@ test "the dialog's words stay clear of its fields on a phone" {
   refusal = tab.bounding_box(css(".tally"))
   expect not tab.bounding_boxes(css(".pair input, .pair button")).any(box => box.overlaps(refusal))
   expect not tab.overflows_horizontally(css("dialog"))
+}
+
+const windows = [
+  (320, 568), (360, 640), (375, 553), (375, 667), (667, 320), (844, 390), (1280, 800),
+]
+
+test "the warning is in view as the dialog opens, whoever is playing and however short the window" {
+  set_time_limit(120s)
+  moves = [show(:dot, 2, 1), show(:tess, 2, 5)]
+  tab = match Captain.all.get(each(0..4)) {
+    some(captain) => open_diary(Diary { ..diary_after(moves), players: :against(captain) })
+    none => open_for_two(moves)
+  }
+
+  for (width, height) in windows {
+    tab.resize(width, height)
+    tab.press_in("New game", "enter")
+    expect is_warning_in_view(tab, height)
+    tab.press("escape")
+  }
 }
 
 // Plays the saved picnic so that this team wins. Just the last move is made on the page.

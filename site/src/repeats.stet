@@ -1,5 +1,58 @@
 // Tells a repeated press from a new one. A press can put another control in its own place, and Stet
 // only drops the rest of a double press, which a slower or a third one gets past.
+//
+// If a new control mustn't take such a press, or brings one that mustn't into its place, give it a
+// row below and draw it as a <repeats.Button>.
+import widgets/dialog
+
+// For a second after a press on a control that's watched, another press in its place is a repeat.
+pub table Control | is_watched: Bool | ignores_repeats: Bool {
+  // These may put the button that opens a hand in their place.
+  seat            | true             | false
+  next_deal       | true             | false
+  start_pair      | true             | true
+  open_hand       | false            | true
+
+  // New game, Another picnic and Play again open a dialog, whose buttons end the picnic.
+  new_game        | true             | false
+  choose_rival    | false            | true
+
+  // That's Start while the two names match, when it leads nowhere.
+  refused_pair    | false            | true
+}
+
+pub view Button(control: Control, on.press, children: view(), ...button) {
+  <button
+    on.click={
+      // Without its default, a repeated press doesn't send a form either.
+      if control.ignores_repeats and is_repeat(event) { return event.prevent_default() }
+      if control.is_watched { @watched = (place_of(event), event.time_stamp) }
+      on.press()
+    }
+    ...
+  >
+    children()
+  </button>
+}
+
+// A Button that ignores repeats has to be inside one of these two, which see each pointer go down.
+// This one goes round the page.
+pub view Area(children: view(), ...div) {
+  <div on.pointerdown={note_pointer_down(event)} ...>children()</div>
+}
+
+// A dialog keeps its presses from the page. A repeat that misses this one leaves it open, and
+// Escape always closes it.
+pub view Dialog(on.close, children: view(), ...dialog) {
+  <dialog.Dialog
+    on.pointerdown={note_pointer_down(event)}
+    on.close={if not @is_pointer_repeating { on.close() }}
+    on.cancel={on.close()}
+    ...
+  >
+    children()
+  </dialog.Dialog>
+}
 
 const wary_ms = 1000.0
 
@@ -14,7 +67,7 @@ fn Place.is_near(self, other: Place) -> Bool {
     and other.top - @height - stray <= @top <= other.top + other.height + stray
 }
 
-fn control_of(click: PointerEvent) -> Place {
+fn place_of(click: PointerEvent) -> Place {
   Place {
     left: click.client_x - click.x,
     top: click.client_y - click.y,
@@ -29,23 +82,22 @@ var watched: (Place, F64)? = none
 
 // Whether the pointer's latest press is a repeat. That's decided as it goes down, and not by its
 // click, which may come after the second is over.
-pub var is_pointer_repeating = false
+var is_pointer_repeating = false
 
-// For the next second, a press in this control's place is a repeat.
-pub fn watch(click: PointerEvent) { @watched = (control_of(click), click.time_stamp) }
-
-// A dialog keeps its presses from the page, so one that asks about repeats has to call this too.
-pub fn note_pointer_down(event: PointerEvent) {
-  @is_pointer_repeating = is_watched(point_of(event), event.time_stamp)
+fn note_pointer_down(event: PointerEvent) {
+  @is_pointer_repeating = is_in_watched_place(point_of(event), event.time_stamp)
 }
 
 // A key's click has no count, and no point of its own.
-pub fn is_repeat(click: PointerEvent) -> Bool {
-  if click.click_count == 0 { return is_watched(control_of(click), click.time_stamp) }
-  @is_pointer_repeating or is_watched(point_of(click), click.time_stamp)
+fn is_repeat(click: PointerEvent) -> Bool {
+  if click.click_count == 0 {
+    return is_in_watched_place(place_of(click), click.time_stamp)
+  }
+
+  @is_pointer_repeating or is_in_watched_place(point_of(click), click.time_stamp)
 }
 
-fn is_watched(place: Place, time: F64) -> Bool {
+fn is_in_watched_place(place: Place, time: F64) -> Bool {
   (watched_place, since) = @watched else return false
   time - since < wary_ms and place.is_near(watched_place)
 }

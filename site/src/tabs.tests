@@ -55,3 +55,10 @@ pub fn type_names(tab: BrowserTab, red: Str, blue: Str) {
   tab.type(role(:field, "Red"), red)
   tab.type(role(:field, "Blue"), blue)
 }
+
+pub fn is_warning_in_view(tab: BrowserTab, height: Int) -> Bool {
+  warning = tab.bounding_box(css("dialog p", text: "This ends the picnic that you're playing."))
+  dialog = tab.bounding_box(css("dialog"))
+  max(dialog.y, 0.0) <= warning.y
+    and warning.y + warning.height <= min(dialog.y + dialog.height, F64(height))
+}

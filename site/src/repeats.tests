@@ -1,10 +1,44 @@
-// A press that was meant for a seat, or for a button that deals, never opens a hand.
-import test_tabs { BrowserTab, css, wait }
-import ./presses { Means, press_at, press_by }
+// A repeated press never opens a hand, and never ends a picnic.
+import test_tabs { BoundingBox, BrowserTab, css, wait }
+import ./finale { well_played }
 import ./rounds { show, until_ann_runs_out }
-import ./tabs { hand_of, open_for_two, prompt_of, type_names }
+import ./tabs {
+  for_two, hand_of, is_warning_in_view, open_after, open_diary, open_for_two, prompt_of, saved_in,
+  type_names,
+}
 
 with test_tabs
+
+type Means = mouse | finger | enter | space
+
+fn press_by(tab: BrowserTab, target: Str, means: Means) {
+  match means {
+    :mouse => tab.click(target)
+    :finger => tab.tap(target)
+    :enter | :space => tab.press_in(target, means.name)
+  }
+}
+
+// Presses whatever is in the middle of this box by now. A key goes to whatever has the focus.
+fn press_at(tab: BrowserTab, box: BoundingBox, means: Means, held_for: Duration = 0s) {
+  front = css(if tab.count(css("dialog")) == 0 { "body" } else { "dialog" })
+  corner = tab.bounding_box(front)
+  (x, y) = (box.x + box.width / 2.0 - corner.x, box.y + box.height / 2.0 - corner.y)
+  match means {
+    :mouse => {
+      tab.point_at(front, x, y)
+      tab.pointer_down()
+      wait(held_for)
+      tab.pointer_up()
+    }
+    :finger => {
+      tab.finger_down(front, x, y)
+      wait(held_for)
+      tab.finger_up()
+    }
+    :enter | :space => tab.press(means.name)
+  }
+}
 
 type Haste = double_click | double_tap | held_enter | held_space
 
@@ -164,4 +198,86 @@ test "a press somewhere else opens the hand without waiting" {
   wait(each(0ms, 600ms))
   tab.tap("I'm Ben")
   expect tab.count(css(".child-card")) == 6
+}
+
+test "Enter or Space twice on New game starts nothing, and the keyboard still can" {
+  set_time_limit(120s)
+  tab = open_after([show(:dot, 2, 1), show(:tess, 2, 5)])
+  key = each("enter", "space")
+  tab.press_in("New game", key)
+  wait(100ms)
+  tab.press(key)
+  expect saved_in(tab).seed == 3 and saved_in(tab).steps.size == 2
+
+  wait(1s)
+  tab.press("tab")
+  expect tab.is_focused(css("#play-poppy"))
+  tab.press(key)
+  expect saved_in(tab).seed != 3 and saved_in(tab).steps.is_empty()
+}
+
+test "in a short window the warning shows, a second tap starts nothing, and Start can be reached" {
+  set_time_limit(120s)
+  (width, height) = each((375, 553), (320, 568), (844, 390))
+  tab = open_for_two([show(:dot, 2, 1)])
+  tab.resize(width, height)
+  under_way = tab.stored(:local, "diary")
+  box = tab.bounding_box("New game")
+  tab.tap("New game")
+  wait(500ms)
+  expect is_warning_in_view(tab, height)
+  press_at(tab, box, :finger)
+  expect tab.stored(:local, "diary") == under_way
+
+  wait(1s)
+  tab.scroll_by(css("dialog"), 0.0, 1000.0)
+  wait(1s)
+  start = tab.bounding_box("Start")
+  expect 0.0 <= start.y and start.y + start.height <= F64(height)
+  tab.tap("Start")
+  expect prompt_of(tab) == "Pass to Ben." and saved_in(tab).steps.is_empty()
+}
+
+// Each button that opens the dialog, on a page that has it.
+fn with_opener(opener: Int) -> (BrowserTab, Text) {
+  match opener {
+    0 => (open_after([]), "New game")
+    1 => (open_for_two([show(:dot, 2, 1)]), "New game")
+    2 => (open_diary(well_played()), "Play again")
+    else => (open_diary(for_two(well_played())), "Another picnic")
+  }
+}
+
+test "whatever opened the dialog, repeating that press within a second starts nothing" {
+  set_time_limit(4m)
+  (tab, target) = with_opener(each(0..4))
+  means = Means.all[each(0..4)]
+  before = tab.stored(:local, "diary")
+  for (width, height) in [(375, 553), (375, 667), (844, 390), (1280, 800)] {
+    tab.resize(width, height)
+    tab.reload()
+    if target == "Play again" { wait(3s) }
+    box = tab.bounding_box(target)
+    press_by(tab, target, means)
+    for delay in [550ms, 400ms] {
+      wait(delay)
+      press_at(tab, box, means)
+    }
+
+    expect tab.stored(:local, "diary") == before
+  }
+}
+
+test "a repeat that misses the dialog leaves it open, but Escape or a later press there closes it" {
+  tab = open_after([show(:dot, 2, 1), show(:tess, 2, 5)])
+  tab.resize(1280, 800)
+  box = tab.bounding_box("New game")
+  tab.click("New game")
+  wait(600ms)
+  press_at(tab, box, :mouse)
+  expect tab.count(css("dialog")) == 1
+
+  wait(600ms)
+  if each(true, false) { tab.press("escape") } else { press_at(tab, box, :mouse) }
+  expect tab.count(css("dialog")) == 0 and saved_in(tab).steps.size == 2
 }
