@@ -1,6 +1,7 @@
 import random
 import ./players { pair_of }
-import ./rounds { any_move, hide }
+import ./random_play { any_step }
+import ./rounds { hide }
 
 test "a saved diary follows its picnic to the end, though two tabs send each step" (seed: u32) {
   earlier = Result { captain: :felix, winner: none }
@@ -8,7 +9,7 @@ test "a saved diary follows its picnic to the end, though two tabs send each ste
   var played = Picnic(seed), rng = random.new(seed)
   while not played.is_over() {
     expect diary.results == [earlier]
-    step = any_move(played.round, edit rng).map(move => Step.play(move)) else Step.deal_again
+    step = any_step(played, edit rng)
     expect played.apply(step)
     chosen_at = diary.bookmark()
     diary.record(step, chosen_at)
@@ -27,7 +28,7 @@ fn play_on(edit diary: Diary, steps: Int, edit rng: random.Rng) {
   for _ in 0..steps {
     picnic = diary.picnic()
     if picnic.is_over() { return }
-    step = any_move(picnic.round, edit rng).map(move => Step.play(move)) else Step.deal_again
+    step = any_step(picnic, edit rng)
     chosen_at = diary.bookmark()
     diary.record(step, chosen_at)
     diary.record(step, chosen_at)

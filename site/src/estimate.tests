@@ -1,7 +1,8 @@
 import random
 import ./picnic { Picnic }
+import ./random_play { Turn, any_move }
 import ./round { Round }
-import ./rounds { after, any_move, hide, round_of, show }
+import ./rounds { after, hide, round_of, show }
 
 fn rival_suspects(round: Round, plank: PlankIndex, seat: Int) -> List<Child> {
   riders = Estimate(Sight(round, :blue)).guesses.flat_map(guess => guess.planks[plank].riders)
@@ -86,8 +87,6 @@ fn children_on(planks: [Plank]) -> List<Child> {
   planks.flat_map(plank => plank.riders.map(rider => rider.child))
 }
 
-type Turn = Int where 0 <= it <= 12
-
 test "the guesses are just the games that could have looked like this one" (
   seed: u32,
   first_blanket: Turn,
@@ -96,9 +95,7 @@ test "the guesses are just the games that could have looked like this one" (
   set_time_limit(120s)
   start = Picnic(seed).round
   var round = copy start, moves = List<Move>(), rng = random.new(seed)
-  while any_move(round, edit rng) is some(drawn) {
-    // Left to chance, the blankets would mostly be gone before anyone had been sent back.
-    move = Move { ..drawn, is_hidden: drawn.is_hidden and moves.size >= first_blanket }
+  while any_move(round, edit rng, first_blanket) is some(move) {
     moves.push(move)
     round = after(round, [move])
     sight = Sight(round, team)

@@ -1,8 +1,9 @@
 import random
 import ./estimate { Estimate }
 import ./picnic { Picnic }
+import ./random_play { any_move }
 import ./round { Move, Round }
-import ./rounds { after, any_move, hide, show, until_ann_runs_out }
+import ./rounds { after, hide, show, until_ann_runs_out }
 import ./sight { Sight }
 
 // Blue has lost Gus, and got Dex and Tess back. It's blue's turn.
@@ -69,7 +70,7 @@ test "whoever is known came back and is in the hand, and only a blanket leaves o
   viewer: Team?,
 ) {
   var round = copy Picnic(seed).round, rng = random.new(seed), played = Set<Child>()
-  while next_move(round, edit rng) is some(move) {
+  while any_move(round, edit rng, first_blanket: 3) is some(move) {
     played.add(move.child)
     round = after(round, [move])
     sight = Sight(round, viewer)
@@ -90,7 +91,7 @@ test "a player knows whoever every guess leaves in the hand, unless blankets sha
   viewer: Team,
 ) {
   var round = copy Picnic(seed).round, rng = random.new(seed)
-  while next_move(round, edit rng) is some(move) {
+  while any_move(round, edit rng, first_blanket: 3) is some(move) {
     round = after(round, [move])
     sight = Sight(round, viewer)
     guesses = Estimate(Sight(round, viewer)).guesses
@@ -101,11 +102,4 @@ test "a player knows whoever every guess leaves in the hand, unless blankets sha
       expect known == certain
     }
   }
-}
-
-// Left to chance, the blankets would mostly be gone before anyone had been sent back.
-fn next_move(round: Round, edit rng: random.Rng) -> Move? {
-  move = try any_move(round, edit rng)
-  is_early = round.planks.all(plank => plank.outcome == :open)
-  Move { ..move, is_hidden: move.is_hidden and (not is_early or rng.chance(0.2)) }
 }

@@ -1,9 +1,9 @@
-import random
 import test_tabs { BrowserTab, css, wait }
 import ./diary { Diary }
-import ./picnic { Course, Picnic, Step }
+import ./picnic { Course }
+import ./random_play { first_moment }
 import ./round { Move }
-import ./rounds { any_move, hide, show }
+import ./rounds { hide, show }
 import ./tabs { hand_of, open_after, open_diary, prompt_of }
 
 with test_tabs
@@ -123,21 +123,14 @@ test "the blankets come off as the rival plays its last child" {
 
 // A random picnic up to the end of this course, in which a blanket is left on an open plank.
 fn run_out_at(course: Course) -> Diary {
-  var rng = random.new(1)
-  loop {
-    seed = rng.below(1_000_000)
-    var picnic = Picnic(seed), steps = List<Step>()
-    while picnic.course != course or picnic.round.mover() is not none {
-      step = any_move(picnic.round, edit rng).map(move => Step.play(move)) else Step.deal_again
-      steps.push(step)
-      picnic = picnic.after(step)
-    }
-
+  diary = first_moment(picnic => {
     open = picnic.round.planks.filter(plank => plank.outcome == :open)
-    if open.any(plank => plank.riders.any(rider => rider.is_hidden)) {
-      return Diary { seed, players: :against(:felix), steps }
-    }
-  }
+    picnic.course == course
+      and picnic.round.mover() is none
+      and open.any(plank => plank.riders.any(rider => rider.is_hidden))
+  })
+
+  Diary { ..diary, players: :against(:felix) }
 }
 
 test "tea's summary says why it ended, but supper still ends with the verdict" {

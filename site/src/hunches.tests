@@ -3,8 +3,9 @@ import test_tabs { css, wait }
 import ./diary { Diary }
 import ./picnic { Picnic }
 import ./plank { Rider }
+import ./random_play { Turn, any_move }
 import ./round { Move, PlankIndex }
-import ./rounds { after, any_move, hide, show }
+import ./rounds { after, hide, show }
 import ./tabs { open_after, open_diary, take_turn }
 
 test "the rival allows for its own blanket, and doesn't say a weight that would have raised Raj"
@@ -63,8 +64,6 @@ test "a child who came back to a hand that's now empty is under the blanket" wit
   expect tab.texts(css(".hunch")) == ["9?"]
 }
 
-type Turn = Int where 0 <= it <= 10
-
 test "the spoken weight is an onlooker's count, which never rules out the truth" (
   seed: u32,
   first_blanket: Turn,
@@ -72,12 +71,8 @@ test "the spoken weight is an onlooker's count, which never rules out the truth"
 ) {
   set_time_limit(4m)
   var round = copy Picnic(seed).round, rng = random.new(seed)
-  while any_move(round, edit rng) is some(drawn) {
-    // Left to chance, the blankets would mostly be gone before anyone had been sent back.
-    is_hidden = drawn.is_hidden and round.moves_made >= first_blanket
-    move = Move { ..drawn, is_hidden }
-
-    // Nor would both teams' blankets often share a plank.
+  while any_move(round, edit rng, first_blanket) is some(move) {
+    // This crowds one plank, so that both teams' blankets often share it.
     is_crowding = rng.chance(0.6) and round.planks[favorite].is_free(move.seat)
     round = after(round, [if is_crowding { Move { ..move, plank: favorite } } else { move }])
     (covered, ways) = (covered_riders(round), ways_to_fill(round))

@@ -5,7 +5,8 @@ import json
 import random
 import test_tabs { BrowserTab, css, open_blank_tab, open_tab, wait }
 import ./diary { Diary }
-import ./rounds { any_move, show }
+import ./random_play { any_move }
+import ./rounds { show }
 import ./tabs { open_after, open_diary, saved_in, take_turn }
 
 with test_tabs

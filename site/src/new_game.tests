@@ -3,9 +3,10 @@ import random
 import test_tabs { BrowserTab, css, open_blank_tab, role, wait }
 import ./diary { Diary }
 import ./family { Team }
-import ./picnic { Step }
+import ./picnic { Picnic }
 import ./players { pair_of }
-import ./rounds { any_move, show }
+import ./random_play { steps_to_end }
+import ./rounds { show }
 import ./tabs {
   diary_after, hand_of, is_warning_in_view, open_after, open_diary, open_for_two, prompt_of,
   saved_in, take_turn, type_names,
@@ -111,14 +112,8 @@ fn win_for(tab: BrowserTab, winner: Team) {
   saved = saved_in(tab)
   var rng = random.new(1)
   loop {
-    var picnic = saved.picnic(), steps = List<Step>()
-    while not picnic.is_over() {
-      step = any_move(picnic.round, edit rng).map(move => Step.play(move)) else Step.deal_again
-      steps.push(step)
-      picnic = picnic.after(step)
-    }
-
-    if picnic.ahead() == winner and steps.pop() is some(:play(last)) {
+    var steps = steps_to_end(saved.picnic(), edit rng)
+    if Picnic.replay(saved.seed, steps).ahead() == winner and steps.pop() is some(:play(last)) {
       tab.store(:local, "diary", json.encode(Diary { ..saved, steps }))
       wait(1s)
       take_turn(tab, last)

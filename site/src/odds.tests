@@ -1,8 +1,9 @@
 import random
 import test_tabs { css }
 import ./family { Child }
+import ./random_play { any_move }
 import ./round { Round }
-import ./rounds { after, any_move, hide, round_of, show }
+import ./rounds { after, hide, round_of, show }
 import ./tabs { open_after }
 import ./words
 

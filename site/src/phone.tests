@@ -5,9 +5,10 @@ import ./diary { Diary }
 import ./estimate { Estimate }
 import ./family { Child, Team }
 import ./odds
-import ./picnic { Picnic, Step }
+import ./picnic { Picnic }
+import ./random_play { first_moment, steps_to_end }
 import ./round { Move }
-import ./rounds { any_move, hide, show }
+import ./rounds { hide, show }
 import ./sight { Sight }
 import ./tabs { diary_after, for_two, open_diary, prompt_of }
 
@@ -31,20 +32,22 @@ fn one_seat_tagged_four_times() -> Position {
 fn crowded_positions() -> List<Position> {
   var found = Map<(Int, Int, Int), Position>(), rng = random.new(1)
   for seed in 0..1000 {
-    var picnic = Picnic(seed), steps = List<Step>()
-    while not picnic.is_over() {
+    var picnic = Picnic(seed)
+    steps = steps_to_end(picnic, edit rng)
+    for taken, step in steps {
       if picnic.round.mover() == :red {
         estimate = Estimate(Sight(picnic.round, :red))
         for move in picnic.round.red.hand.flat_map(to_every_seat) {
           kind = (move.plank, move.seat, odds.chances(estimate, move).size)
           if kind.2 >= 3 and not found.has(kind) {
-            found[kind] = Position { diary: Diary { seed, steps }, picked: move.child }
+            found[kind] = Position {
+              diary: Diary { seed, steps: steps[..taken] },
+              picked: move.child,
+            }
           }
         }
       }
 
-      step = any_move(picnic.round, edit rng).map(move => Step.play(move)) else Step.deal_again
-      steps.push(step)
       picnic = picnic.after(step)
     }
   }
@@ -147,23 +150,14 @@ test "in any other window, the tags are apart and scrolling brings each into vie
   }
 }
 
-// The first moment in some random picnics, between the widest names, that's like this.
-fn first_moment(is_wanted: fn(Picnic) -> Bool) -> Diary {
-  var rng = random.new(1)
-  loop {
-    seed = rng.below(1_000_000)
-    var picnic = Picnic(seed), steps = List<Step>()
-    while not picnic.is_over() {
-      has_long_scores = Team.all.all(team => picnic.score(team) >= 100)
-      if has_long_scores and is_wanted(picnic) {
-        return for_two(Diary { seed, steps }, "W".repeat(12), "M".repeat(12))
-      }
+// A moment like this in a picnic that's under way, with long scores and the widest names.
+fn widest_moment(is_wanted: fn(Picnic) -> Bool) -> Diary {
+  diary = first_moment(picnic => {
+    has_long_scores = Team.all.all(team => picnic.score(team) >= 100)
+    has_long_scores and not picnic.is_over() and is_wanted(picnic)
+  })
 
-      step = any_move(picnic.round, edit rng).map(move => Step.play(move)) else Step.deal_again
-      steps.push(step)
-      picnic = picnic.after(step)
-    }
-  }
+  for_two(diary, "W".repeat(12), "M".repeat(12))
 }
 
 // One plank is won, and on another both teams have ten or more in view, and a blanket.
@@ -196,7 +190,7 @@ fn expect_fit_on_phones(tab: BrowserTab) {
 
 test "with the widest names, a phone shows every plank, tag and number, in both views" {
   set_time_limit(4m)
-  diary = first_moment(has_full_signs)
+  diary = widest_moment(has_full_signs)
   tab = open_diary(diary)
   tab.set_reduced_motion(true)
   expect_fit_on_phones(tab)
@@ -210,7 +204,7 @@ test "with the widest names, a phone shows every plank, tag and number, in both 
 test "the widest names don't push the longest prompts over a plank" {
   set_time_limit(4m)
   has_run_out = each(true, false)
-  tab = open_diary(first_moment(picnic => {
+  tab = open_diary(widest_moment(picnic => {
     is_open = picnic.round.planks.any(plank => plank.outcome == :open)
     last_mover = Sight(picnic.round, none).moves().last()?.rider.team
     is_open
@@ -226,7 +220,7 @@ test "the widest names don't push the longest prompts over a plank" {
 
 test "with the widest names, no number is cut off at any width" {
   set_time_limit(4m)
-  tab = open_diary(first_moment(has_full_signs))
+  tab = open_diary(widest_moment(has_full_signs))
   tab.set_reduced_motion(true)
   for width in [321, 361, 441, 641, 801, 1001, 1021, 1261, 1401, 1920] {
     tab.resize(width, 700)

@@ -1,4 +1,4 @@
-import ./rounds { any_move }
+import ./random_play { any_move }
 
 fn finish_round(edit picnic: Picnic, edit rng: random.Rng) {
   while any_move(picnic.round, edit rng) is some(move) { expect picnic.apply(:play(move)) }

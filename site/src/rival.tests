@@ -1,5 +1,6 @@
 import ./picnic { Picnic }
-import ./rounds { after, any_move, hide, round_of, show }
+import ./random_play { any_move }
+import ./rounds { after, hide, round_of, show }
 
 // Plays a whole picnic, in which every move has to be allowed, and returns the winner.
 fn contest(seed: Int, red: Captain, blue: Captain) -> Team? {

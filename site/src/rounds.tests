@@ -1,5 +1,4 @@
 // Helpers for tests that set up a round by hand.
-import random
 import ./family { Child, Team }
 import ./plank { Plank, Seat }
 import ./round { Move, PlankIndex, Round, Side }
@@ -28,21 +27,6 @@ pub fn after(take round: Round, moves: [Move]) -> Round {
   }
 
   round
-}
-
-// One of the moves that can be made now, or none if the round is over.
-pub fn any_move(round: Round, edit rng: random.Rng) -> Move? {
-  team = try round.mover()
-  loop {
-    move = Move {
-      child: try rng.choice(round.side(team).hand),
-      plank: rng.below(3),
-      seat: rng.between(1, 5),
-      is_hidden: rng.chance(0.4),
-    }
-
-    if round.allows(team, move) { return move }
-  }
 }
 
 // With seed 3, Ann has then played her last child, and Ben holds Dex, Bea, Kit, Otto and Tess.

@@ -4,8 +4,9 @@ import test_tabs { css, role, wait }
 import ./diary { Diary }
 import ./family { Child, Team }
 import ./picnic { Picnic, Step }
+import ./random_play { any_moves }
 import ./round { Move }
-import ./rounds { after, any_move, hide, show, until_ann_runs_out }
+import ./rounds { after, hide, show, until_ann_runs_out }
 import ./sight { Sight }
 import ./tabs { diary_after, for_two, open_diary, open_for_two, take_turn }
 
@@ -23,13 +24,9 @@ test "two games that differ only in the rival's secrets give the same page" with
   var rng = random.new(1), compared = 0
   while compared < 40 {
     seed = look_alike_seeds[rng.below(look_alike_seeds.size)]
-    var round = copy Picnic(seed).round, moves = List<Move>()
-    for _ in 0..rng.between(1, 12) {
-      move = any_move(round, edit rng) else break
-      moves.push(move)
-      round = after(round, [move])
-    }
-
+    count = rng.between(1, 12)
+    moves = any_moves(Picnic(seed).round, count, edit rng)
+    round = after(Picnic(seed).round, moves)
     real = Diary { seed, steps: moves.map(move => Step.play(move)) }
     other = look_alike(moves, Sight(round, :red), edit rng)
     if other == real { continue }
@@ -93,13 +90,9 @@ test "neither the shared view nor a player's own gives away another's secrets" w
   var rng = random.new(2), compared = 0
   while compared < 10 {
     seed = rng.below(1000)
-    var round = copy Picnic(seed).round, moves = List<Move>()
-    for _ in 0..rng.between(2, 12) {
-      move = any_move(round, edit rng) else break
-      moves.push(move)
-      round = after(round, [move])
-    }
-
+    count = rng.between(2, 12)
+    moves = any_moves(Picnic(seed).round, count, edit rng)
+    round = after(Picnic(seed).round, moves)
     if viewer is not none and round.mover() != viewer { continue }
     real = Diary { seed, steps: moves.map(move => Step.play(move)) }
     other = with_other_secrets(real, viewer, edit rng) else continue
