@@ -1,4 +1,5 @@
 import test_tabs { css, open_tab, wait }
+import ./positions { theo_would_win_gus }
 import ./rounds { hide, show }
 import ./tabs { hand_of, open_after, prompt_of }
 
@@ -70,7 +71,7 @@ test "the page is the same whichever child the rival hides" {
 }
 
 test "Grandma picks a child and marks the seat that she names, until you pick another" {
-  tab = open_after([show(:hana, 0, 5), show(:tess, 1, 5), show(:kay, 1, 2), show(:otto, 2, 5)])
+  tab = open_after(theo_would_win_gus())
   tab.click("Ask Grandma")
   expect prompt_of(tab) == "Grandma would put Theo in seat 4 of Gus's plank."
   expect tab.count(css(".advised")) == 1 and tab.count(css("#seat-2-4 .advised")) == 1

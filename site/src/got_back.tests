@@ -1,22 +1,18 @@
 import random
 import ./estimate { Estimate }
 import ./picnic { Picnic }
+import ./positions { gus_is_lost, lunch_after }
 import ./random_play { any_move }
-import ./round { Move, Round }
-import ./rounds { after, hide, show, until_ann_runs_out }
+import ./round { Move }
+import ./rounds { after, hide, show }
 import ./sight { Sight }
 
-// Blue has lost Gus, and got Dex and Tess back. It's blue's turn.
-fn gus_is_lost() -> List<Move> {
-  [show(:dot, 2, 3), show(:dex, 2, 2), show(:kay, 2, 4), show(:tess, 2, 1), show(:remy, 2, 5)]
-}
-
 fn blues_known(moves: [Move], viewer: Team? = none) -> List<Child> {
-  known_in_hand(Sight(after(Picnic(3).round, moves), viewer), :blue)
+  known_in_hand(Sight(lunch_after(moves), viewer), :blue)
 }
 
 test "a row has the known children in the deck's order, and then the backs" {
-  sight = Sight(after(Picnic(3).round, gus_is_lost()), none)
+  sight = Sight(lunch_after(gus_is_lost()), none)
   expect row_of(sight, :blue) == [:dex, :tess, none, none, none, none]
   expect row_of(sight, :red) == [none, none, none]
 }

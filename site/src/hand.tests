@@ -1,8 +1,8 @@
 import test_tabs { BrowserTab, css, wait }
 import ./diary { Diary }
 import ./picnic { Course }
+import ./positions { all_but_kit, everyone_is_seated }
 import ./random_play { first_moment }
-import ./round { Move }
 import ./rounds { hide, show }
 import ./tabs { hand_of, open_after, open_diary, prompt_of }
 
@@ -79,15 +79,6 @@ test "a round ends when both hands are empty, and its open planks score nothing"
   expect prompt_of(tab) == "Poppy is thinking…"
 }
 
-// Your hand is then empty, and Poppy has just Kit.
-fn all_but_kit() -> List<Move> {
-  [
-    show(:dot, 0, 4), show(:dex, 0, 3), show(:kay, 0, 2), hide(:tess, 0, 1), show(:theo, 1, 1),
-    show(:bea, 1, 4), show(:remy, 1, 2), hide(:otto, 1, 3), show(:hana, 2, 1), show(:mina, 2, 4),
-    hide(:hugo, 2, 2),
-  ]
-}
-
 test "one empty hand uncovers nobody" {
   tab = open_after(all_but_kit())
   expect hand_of(tab) == "" and tab.texts(css(".holding")) == ["1 child, 0 blankets"]
@@ -98,7 +89,7 @@ test "one empty hand uncovers nobody" {
 }
 
 test "the blankets come off when both hands are empty, and stay off after a reload" {
-  tab = open_after(all_but_kit() + [show(:kit, 2, 3)])
+  tab = open_after(everyone_is_seated())
   for _ in 0..2 {
     expect tab.count(css(".blanket:not(.off), .hunch, .boast")) == 0
     expect tab.count(css(".rider .body")) == 12 and tab.count(css(".gone, .risen")) == 0

@@ -3,6 +3,7 @@ import test_tabs { css, wait }
 import ./diary { Diary }
 import ./picnic { Picnic }
 import ./plank { Rider }
+import ./positions { lunch_after }
 import ./random_play { Turn, any_move }
 import ./round { Move, PlankIndex }
 import ./rounds { after, hide, show }
@@ -43,14 +44,14 @@ test "with no blanket of the rival's, the guess goes by the children in view" wi
 }
 
 test "children who came back count only under a blanket that went down afterward" with test_tabs {
-  gus_is_lost = [show(:hugo, 2, 1), show(:tess, 2, 5), show(:theo, 2, 2)].list()
+  blue_wins_gus = [show(:hugo, 2, 1), show(:tess, 2, 5), show(:theo, 2, 2)].list()
   (otto, kit) = (show(:otto, 1, 1), show(:kit, 1, 2))
   (moves, ways, weight, bubble) = each(
-    (gus_is_lost + [otto, hide(:dot, 0, 1), kit], 15, 72, "5?"),
-    (gus_is_lost + [otto, hide(:theo, 0, 1), kit], 15, 72, "5?"),
-    ([hide(:dot, 0, 1), otto].list() + gus_is_lost + [kit], 13, 55, "4?"),
+    (blue_wins_gus + [otto, hide(:dot, 0, 1), kit], 15, 72, "5?"),
+    (blue_wins_gus + [otto, hide(:theo, 0, 1), kit], 15, 72, "5?"),
+    ([hide(:dot, 0, 1), otto].list() + blue_wins_gus + [kit], 13, 55, "4?"),
   )
-  fitting = ways_to_fill(after(Picnic(3).round, moves))
+  fitting = ways_to_fill(lunch_after(moves))
   expect fitting.size == ways and fitting.sum(way => Int(way[0].weight)) == weight
   expect open_after(moves).texts(css(".hunch")) == [bubble]
 }
@@ -100,7 +101,7 @@ test "the ways that fit are as many as were counted by hand" {
   ])
   expect ways_to_fill(beside_her_own).size == 6
 
-  two = after(Picnic(3).round, [hide(:kay, 0, 4), hide(:dex, 0, 5)])
+  two = lunch_after([hide(:kay, 0, 4), hide(:dex, 0, 5)])
   expect ways_to_fill(two).size == 116
   expect ways_to_fill(after(two, [hide(:remy, 2, 1), hide(:bea, 0, 3)])).size == 9240
 }

@@ -1,4 +1,5 @@
 import test_tabs { css, wait }
+import ./positions { gus_is_full }
 import ./rounds { hide, show }
 import ./tabs { open_after, open_for_two }
 
@@ -55,10 +56,9 @@ test "on a small phone, the prompt doesn't cover the warning on Gus's plank" {
 }
 
 test "in a short window, a long notebook doesn't push a seat under the cloth" {
-  tab = open_for_two([
-    show(:remy, 2, 1), show(:bea, 2, 2), show(:kay, 2, 3), show(:dex, 2, 4), show(:dot, 2, 5),
-    show(:mina, 1, 5), show(:hana, 1, 1), show(:kit, 1, 3), show(:hugo, 1, 2),
-  ])
+  tab = open_for_two(
+    gus_is_full() + [show(:mina, 1, 5), show(:hana, 1, 1), show(:kit, 1, 3), show(:hugo, 1, 2)]
+  )
   expect tab.count(css(".got-back")) == 2
   for (width, height) in [(1024, 700), (1280, 720), (1366, 650)] {
     tab.resize(width, height)

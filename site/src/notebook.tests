@@ -1,5 +1,9 @@
 import test_tabs { BrowserTab, css, open_tab, role, wait }
-import ./rounds { hide, show, until_ann_runs_out }
+import ./positions {
+  blue_has_played_on, dex_and_bea_are_back, dex_is_seated_again, gus_is_full, gus_is_lost,
+  hana_would_win_gus, ned_is_tied, ned_is_tied_and_gus_is_full,
+}
+import ./rounds { hide, show }
 import ./tabs { open_after, open_for_two, prompt_of, take_turn }
 
 with test_tabs
@@ -25,9 +29,7 @@ test "the moves are told newest first, and a hidden child is named once the plan
 }
 
 test "a tie and a full plank are told apart" {
-  tie = [show(:kay, 0, 5), show(:otto, 0, 4)]
-  jam = [show(:dot, 2, 5), show(:dex, 2, 4), show(:kay, 2, 3), show(:bea, 2, 2), show(:theo, 2, 1)]
-  expect open_after(tie[..] + jam).texts(css(".move b")) == [
+  expect open_after(ned_is_tied_and_gus_is_full()).texts(css(".move b")) == [
     "It's full, and Gus won't budge. Everyone goes back.",
     "Ned rose on a tie. Everyone goes back.",
   ]
@@ -59,7 +61,7 @@ fn noted(tab: BrowserTab, team: Team) -> List<Text> {
 }
 
 test "the rival's children turn face up as they come back" {
-  tab = open_after(until_ann_runs_out()[..4])
+  tab = open_after(hana_would_win_gus())
   expect noted(tab, :blue) == ["####"]
   take_turn(tab, show(:hana, 2, 4))
   expect noted(tab, :blue) == ["12####", "Got back: Dex 1, Bea 2"]
@@ -68,7 +70,7 @@ test "the rival's children turn face up as they come back" {
 }
 
 test "a child who's seated again leaves the row, in the shared view and in a player's own" {
-  tab = open_for_two(until_ann_runs_out()[..5])
+  tab = open_for_two(dex_and_bea_are_back())
   expect noted(tab, :blue) == ["12####", "Got back: Dex 1, Bea 2"] and noted(tab, :red) == ["###"]
   take_turn(tab, show(:dex, 0, 1))
   expect noted(tab, :blue) == ["2####", "Got back: Bea 2"]
@@ -77,7 +79,7 @@ test "a child who's seated again leaves the row, in the shared view and in a pla
 }
 
 test "a child who comes back twice is shown once, in another tab and after a reload too" {
-  tab = open_for_two(until_ann_runs_out()[..6])
+  tab = open_for_two(dex_is_seated_again())
   other = open_tab("/")
   for move in [show(:kay, 0, 2), show(:bea, 0, 3)] { take_turn(tab, move) }
   expect noted(tab, :blue) == ["####"]
@@ -90,7 +92,7 @@ test "a child who comes back twice is shown once, in another tab and after a rel
 }
 
 test "the cards stay when a round ends, and the next deal clears them" {
-  tab = open_for_two(until_ann_runs_out() + [show(:dex, 1, 3)])
+  tab = open_for_two(blue_has_played_on())
   take_turn(tab, show(:tess, 1, 4))
   expect prompt_of(tab).starts_with("Lunch is over.")
   expect noted(tab, :red) == ["8", "Got back: Hugo 8"]
@@ -100,15 +102,13 @@ test "the cards stay when a round ends, and the next deal clears them" {
 }
 
 test "a full plank turns both teams' children face up, in the deck's order" {
-  tab = open_for_two([
-    show(:remy, 2, 1), show(:bea, 2, 2), show(:kay, 2, 3), show(:dex, 2, 4), show(:dot, 2, 5),
-  ])
+  tab = open_for_two(gus_is_full())
   expect noted(tab, :red) == ["146###", "Got back: Dot 1, Kay 4, Remy 6"]
   expect noted(tab, :blue) == ["12####", "Got back: Dex 1, Bea 2"]
 }
 
 test "a tie turns both teams' children face up" {
-  tab = open_for_two([show(:kay, 0, 5), show(:otto, 0, 4)])
+  tab = open_for_two(ned_is_tied())
   expect noted(tab, :red) == ["4#####", "Got back: Kay 4"]
   expect noted(tab, :blue) == ["5#####", "Got back: Otto 5"]
 }
@@ -122,7 +122,7 @@ test "twins who come back have a card each" {
 test "a blanket turns the cards over until it comes off, whoever is under it" {
   (hidden, afterward) =
     each((Child.dex, "Got back: Dex 1, Bea 2"), (Child.kit, "Got back: Dex 1, Bea 2, Kit 4"))
-  tab = open_for_two(until_ann_runs_out()[..5])
+  tab = open_for_two(dex_and_bea_are_back())
   take_turn(tab, hide(hidden, 0, 1))
   expect noted(tab, :blue) == ["#####"]
   take_turn(tab, show(:hugo, 0, 5))
@@ -130,10 +130,7 @@ test "a blanket turns the cards over until it comes off, whoever is under it" {
 }
 
 test "the shared view takes another blanket to hide a 1, though both 1s are in view" {
-  tab = open_for_two([
-    show(:dot, 2, 3), show(:dex, 2, 2), show(:kay, 2, 4), show(:tess, 2, 1), show(:remy, 2, 5),
-    hide(:mina, 1, 5), hide(:hana, 1, 3), show(:dex, 0, 1),
-  ])
+  tab = open_for_two(gus_is_lost() + [hide(:mina, 1, 5), hide(:hana, 1, 3), show(:dex, 0, 1)])
   expect tab.count(css(".got-back")) == 0
   tab.click("I'm Ann")
   expect tab.texts(css(".got-back")) == ["Got back: Tess 9"]

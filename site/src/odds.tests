@@ -1,6 +1,7 @@
 import random
 import test_tabs { css }
 import ./family { Child }
+import ./positions { gus_has_one_seat_left }
 import ./random_play { any_move }
 import ./round { Round }
 import ./rounds { after, hide, round_of, show }
@@ -46,7 +47,7 @@ test "a seat says just what the cards allow, with no percentage" {
 }
 
 test "a seat that could end in any way has all four tags, in order" {
-  tab = open_after([show(:dot, 2, 1), show(:dex, 2, 3), show(:kay, 2, 2), hide(:bea, 2, 5)])
+  tab = open_after(gus_has_one_seat_left())
   tab.click("Remy, weight 6")
 
   // A hidden 5 wins, a 7 or a 9 loses, a 6 ties, and anyone lighter leaves Gus down.
@@ -81,7 +82,7 @@ test "in a random round, the tags foretell each move, from the mover's side" (se
 
 test "blue's tags come in the same order as red's" {
   start = round_of([:dex, :bea, :tess], [:dot, :kay, :remy], leader: :blue)
-  round = after(start, [show(:dot, 2, 1), show(:dex, 2, 3), show(:kay, 2, 2), hide(:bea, 2, 5)])
+  round = after(start, gus_has_one_seat_left())
   expect tags_of(round, :blue, show(:remy, 2, 4)) == ["may win", "may lose", "may tie", "may fill"]
 }
 

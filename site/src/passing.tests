@@ -1,6 +1,7 @@
 import json
 import test_tabs { BrowserTab, css, open_tab, wait }
-import ./rounds { hide, show, until_ann_runs_out }
+import ./positions { blue_has_played_on, red_has_just_hugo, red_has_run_out, theo_would_win_gus }
+import ./rounds { hide, show }
 import ./tabs {
   deck_of, diary_after, for_two, hand_of, open_for_two, prompt_of, sign_of, take_turn,
 }
@@ -69,7 +70,7 @@ test "a player sees under their own blanket, until a reload, and both see the un
 }
 
 test "Grandma advises whoever's view is open, and her advice goes with it" {
-  tab = open_for_two([show(:hana, 0, 5), show(:tess, 1, 5), show(:kay, 1, 2), show(:otto, 2, 5)])
+  tab = open_for_two(theo_would_win_gus())
   tab.click("I'm Ann")
   tab.click("Ask Grandma")
   expect prompt_of(tab) == "Grandma would put Theo in seat 4 of Gus's plank."
@@ -86,7 +87,7 @@ test "Grandma advises whoever's view is open, and her advice goes with it" {
 test "a view stays while the other hand is empty, and goes when the round ends" {
   set_time_limit(120s)
   tab = open_for_two([])
-  for move in until_ann_runs_out() { take_turn(tab, move) }
+  for move in red_has_run_out() { take_turn(tab, move) }
   expect is_shared(tab, "Ben")
   take_turn(tab, show(:dex, 1, 3))
   expect hand_of(tab) == "Bea Kit Otto Tess"
@@ -104,7 +105,7 @@ test "a view stays while the other hand is empty, and goes when the round ends" 
 }
 
 test "a new tab, or another tab's move, gives the shared view, though the turn is the same player's" {
-  first = open_for_two(until_ann_runs_out())
+  first = open_for_two(red_has_run_out())
   first.click("I'm Ben")
   for key in ["9", "f"] { first.press(key) }
   second = open_tab("/")
@@ -117,16 +118,16 @@ test "a new tab, or another tab's move, gives the shared view, though the turn i
 }
 
 test "a tab that has missed a move drops its own, and gives the shared view" {
-  tab = open_for_two(until_ann_runs_out())
+  tab = open_for_two(red_has_run_out())
   tab.click("I'm Ben")
-  later = json.encode(for_two(diary_after(until_ann_runs_out() + [show(:dex, 1, 3)])))
+  later = json.encode(for_two(diary_after(blue_has_played_on())))
   tab.store(:local, "diary", later, is_heard: false)
   take_turn(tab, show(:tess, 1, 5))
   expect is_shared(tab, "Ben") and tab.stored(:local, "diary") == later
 }
 
 test "two can go on passing when the game can't be saved" {
-  tab = open_for_two(until_ann_runs_out()[..10])
+  tab = open_for_two(red_has_just_hugo())
   tab.set_storage_full(true)
   take_turn(tab, show(:hugo, 1, 2))
   expect is_shared(tab, "Ben")

@@ -6,6 +6,7 @@ import ./estimate { Estimate }
 import ./family { Child, Team }
 import ./odds
 import ./picnic { Picnic }
+import ./positions { gus_has_one_seat_left, gus_is_full }
 import ./random_play { first_moment, steps_to_end }
 import ./round { Move }
 import ./rounds { hide, show }
@@ -24,8 +25,7 @@ fn three_seats_tagged() -> Position {
 }
 
 fn one_seat_tagged_four_times() -> Position {
-  moves = [show(:dot, 2, 1), show(:dex, 2, 3), show(:kay, 2, 2), hide(:bea, 2, 5)]
-  Position { diary: diary_after(moves), picked: :remy }
+  Position { diary: diary_after(gus_has_one_seat_left()), picked: :remy }
 }
 
 // For each seat, the first positions in many random picnics that give it three tags, and four.
@@ -230,10 +230,7 @@ test "with the widest names, no number is cut off at any width" {
 
 test "with the widest names, scrolling down a phone shows both hands' rows and lines whole" {
   set_time_limit(120s)
-  moves = [
-    show(:remy, 2, 1), show(:bea, 2, 2), show(:kay, 2, 3), show(:dex, 2, 4), show(:dot, 2, 5),
-  ]
-  tab = open_diary(for_two(diary_after(moves), "W".repeat(12), "M".repeat(12)))
+  tab = open_diary(for_two(diary_after(gus_is_full()), "W".repeat(12), "M".repeat(12)))
   tab.set_reduced_motion(true)
   expect_fit_on_phones(tab)
 

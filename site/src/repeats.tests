@@ -1,7 +1,8 @@
 // A repeated press never opens a hand, and never ends a picnic.
 import test_tabs { BoundingBox, BrowserTab, css, wait }
 import ./finale { well_played }
-import ./rounds { show, until_ann_runs_out }
+import ./positions { lunch_is_over }
+import ./rounds { show }
 import ./tabs {
   for_two, hand_of, is_warning_in_view, open_after, open_diary, open_for_two, prompt_of, saved_in,
   type_names,
@@ -72,9 +73,7 @@ fn hold(tab: BrowserTab, target: Str, key: Str) {
   tab.key_up(key)
 }
 
-fn after_lunch() -> BrowserTab {
-  open_for_two(until_ann_runs_out() + [show(:dex, 1, 3), show(:tess, 1, 4)])
-}
+fn after_lunch() -> BrowserTab { open_for_two(lunch_is_over()) }
 
 fn about_to_sit() -> BrowserTab {
   tab = open_for_two([])

@@ -28,12 +28,3 @@ pub fn after(take round: Round, moves: [Move]) -> Round {
 
   round
 }
-
-// With seed 3, Ann has then played her last child, and Ben holds Dex, Bea, Kit, Otto and Tess.
-pub fn until_ann_runs_out() -> List<Move> {
-  [
-    show(:dot, 2, 1), show(:dex, 2, 2), show(:theo, 2, 3), show(:bea, 2, 5), show(:hana, 2, 4),
-    show(:dex, 0, 1), show(:kay, 0, 2), show(:bea, 0, 3), show(:remy, 0, 5), show(:mina, 1, 1),
-    show(:hugo, 1, 2),
-  ]
-}

@@ -4,9 +4,10 @@ import test_tabs { css, role, wait }
 import ./diary { Diary }
 import ./family { Child, Team }
 import ./picnic { Picnic, Step }
+import ./positions { dex_and_bea_are_back, gus_is_lost }
 import ./random_play { any_moves }
 import ./round { Move }
-import ./rounds { after, hide, show, until_ann_runs_out }
+import ./rounds { after, hide, show }
 import ./sight { Sight }
 import ./tabs { diary_after, for_two, open_diary, open_for_two, take_turn }
 
@@ -78,7 +79,7 @@ test "the shared view is the same whichever child has just been hidden" with tes
 test "a hand's row doesn't say whether a child who came back has been hidden again" with test_tabs {
   viewer: Team? = each(none, Team.red)
   pages = [Child.dex, Child.bea, Child.otto].map(
-    child => page_for(diary_after(until_ann_runs_out()[..5] + [hide(child, 0, 1)]), viewer)
+    child => page_for(diary_after(dex_and_bea_are_back() + [hide(child, 0, 1)]), viewer)
   )
 
   expect pages[0] == pages[1] and pages[0] == pages[2] and pages[0].contains("Ben hid someone")
@@ -165,10 +166,7 @@ test "the deck doesn't remember which card a player was looking at" with test_ta
 
 // Only Ann knows that Hana is on Ned's plank, where Tess would then have raised him.
 test "what a player worked out from their own blanket goes with their view" with test_tabs {
-  tab = open_for_two([
-    show(:dot, 2, 3), show(:dex, 2, 2), show(:kay, 2, 4), show(:tess, 2, 1), show(:remy, 2, 5),
-    hide(:mina, 0, 3), hide(:hana, 0, 2), show(:bea, 1, 1),
-  ])
+  tab = open_for_two(gus_is_lost() + [hide(:mina, 0, 3), hide(:hana, 0, 2), show(:bea, 1, 1)])
   tab.click("I'm Ann")
   expect tab.texts(css(".face-up, .got-back")) == ["9", "Got back: Tess 9"]
   take_turn(tab, show(:theo, 1, 2))

@@ -1,5 +1,6 @@
 // What two players see together, which is what an onlooker would know.
 import test_tabs { css, wait }
+import ./positions { everyone_is_seated }
 import ./rounds { hide, show }
 import ./tabs { deck_of, hand_of, open_for_two, prompt_of, sign_of }
 
@@ -44,11 +45,7 @@ test "the notebook says what each player holds" {
 }
 
 test "a round that runs out of children takes both teams' blankets off" {
-  tab = open_for_two([
-    show(:dot, 0, 4), show(:dex, 0, 3), show(:kay, 0, 2), hide(:tess, 0, 1), show(:theo, 1, 1),
-    show(:bea, 1, 4), show(:remy, 1, 2), hide(:otto, 1, 3), show(:hana, 2, 1), show(:mina, 2, 4),
-    hide(:hugo, 2, 2), show(:kit, 2, 3),
-  ])
+  tab = open_for_two(everyone_is_seated())
   expect tab.count(css(".blanket")) == 3 and tab.count(css(".blanket.off")) == 3
   expect sign_of(tab, 2) == ["Nobody lifted him.", "Ann 24", "Ben 24"]
   expect prompt_of(tab)

@@ -1,4 +1,5 @@
 import test_tabs { css }
+import ./positions { ned_is_tied_and_gus_is_full }
 import ./rounds { hide, show }
 import ./tabs { hand_of, open_after, prompt_of }
 
@@ -17,9 +18,7 @@ test "a sign counts your hidden children, and marks the rival's as unknown" {
 }
 
 test "a tie and a full plank score nothing, and send everyone back" {
-  tie = [show(:kay, 0, 5), show(:otto, 0, 4)]
-  jam = [show(:dot, 2, 5), show(:dex, 2, 4), show(:kay, 2, 3), show(:bea, 2, 2), show(:theo, 2, 1)]
-  tab = open_after(tie[..] + jam)
+  tab = open_after(ned_is_tied_and_gus_is_full())
   expect tab.texts(css(".standing")) == ["A tie. Nobody wins.", "50 to go", "He won't budge."]
   expect tab.count(css(".risen")) == 1 and tab.count(css("#plank-0 .risen")) == 1
   expect tab.texts(css(".score p")) == ["You 0", "Poppy 0"]

@@ -4,12 +4,11 @@ import test_tabs { BrowserTab, css, open_blank_tab, role }
 import ./diary { Diary }
 import ./picnic { Step }
 import ./players { pair_of }
+import ./positions { usual_seed }
 import ./round { Move }
 
-// With this seed, you're dealt Dot 1, Kay 4, Remy 6, Hana 8, Hugo 8 and Theo 9.
-// Poppy is dealt Dex 1, Bea 2, Mina 3, Kit 4, Otto 5 and Tess 9.
 pub fn diary_after(moves: [Move]) -> Diary {
-  Diary { seed: 3, steps: moves.map(move => Step.play(move)) }
+  Diary { seed: usual_seed, steps: moves.map(move => Step.play(move)) }
 }
 
 pub fn open_diary(diary: Diary) -> BrowserTab {

@@ -1,8 +1,8 @@
 import ./family { Team }
-import ./picnic { Picnic }
 import ./players { pair_of }
+import ./positions { lunch_after, lunch_is_over }
 import ./round { Move }
-import ./rounds { after, hide, round_of, show, until_ann_runs_out }
+import ./rounds { after, hide, round_of, show }
 import ./sight { Sight }
 
 fn heard(move: Move) -> List<Note> {
@@ -20,7 +20,7 @@ test "the whistle goes only when an uncle rises" {
 }
 
 fn last_heard(moves: [Move], viewer: Team?, players: Players) -> List<Note> {
-  seen = Sight(after(Picnic(3).round, moves), viewer).moves()
+  seen = Sight(lunch_after(moves), viewer).moves()
   tune_for(seen[seen.size - 1], players)
 }
 
@@ -39,7 +39,7 @@ test "either player's win gets the happy tune, which a rival's doesn't" {
   happy = last_heard([show(:theo, 0, 5)], :red, :against(:poppy))
   expect last_heard([show(:theo, 0, 5)], none, two_players()) == happy
 
-  blue_wins = until_ann_runs_out() + [show(:dex, 1, 3), show(:tess, 1, 4)]
+  blue_wins = lunch_is_over()
   expect last_heard(blue_wins, none, two_players()) == happy
   expect last_heard(blue_wins, :red, :against(:poppy)) != happy
 }
