@@ -1,5 +1,5 @@
 import random
-import ./players { pair_of }
+import ./diaries { pair_of }
 import ./random_play { any_step }
 import ./rounds { hide }
 

@@ -9,22 +9,15 @@ fn rival_suspects(round: Round, plank: PlankIndex, seat: Int) -> List<Child> {
   Child.all.filter(child => riders.any(rider => rider.seat == seat and rider.child == child))
 }
 
-fn weight_in(estimate: Estimate, plank: PlankIndex, seat: Int) -> F64 {
-  riders = estimate.guesses.flat_map(guess => guess.planks[plank].riders)
-  total = riders.filter(rider => rider.seat == seat).sum(rider => Int(rider.child.weight))
-  (F64(total) / F64(estimate.guesses.size)).round()
-}
-
-test "a hidden child is put at the average of the unseen cards, whoever it really is" {
+test "each unseen card is guessed once for a hidden child, whoever it really is" {
   child = each(Child.kay, Child.rosa)
-
-  // The deck weighs 90. Without these six it's 42 over 12 cards, which rounds up to 4.
-  heavy = after(round_of([child], [:tess, :theo, :hana, :hugo, :juno, :jude]), [hide(child, 2, 1)])
-  expect weight_in(Estimate(Sight(heavy, :blue)), 2, 1) == 4.0
-
-  // Without these it's 76 over 12, which rounds down to 6.
-  light = after(round_of([child], [:dot, :dex, :bea, :bo, :mina, :opal]), [hide(child, 2, 1)])
-  expect weight_in(Estimate(Sight(light, :blue)), 2, 1) == 6.0
+  held: List<Child> = each(
+    [Child.tess, :theo, :hana, :hugo, :juno, :jude],
+    [Child.dot, :dex, :bea, :bo, :mina, :opal],
+  )
+  round = after(round_of([child], held), [hide(child, 2, 1)])
+  expect rival_suspects(round, 2, 1) == Child.all.filter(other => not held.has(other))
+  expect Estimate(Sight(round, :blue)).guesses.size == 12
 }
 
 test "a child who would have raised the uncle isn't suspected, nor one who's in view" {
@@ -102,13 +95,6 @@ test "the guesses are just the games that could have looked like this one" (
     estimate = Estimate(sight)
     games = retellings(moves, sight).filter_map(told => act_out(told, start.side(team).hand, sight))
     expect estimate.guesses.map(describe).sorted() == games.map(describe).sorted()
-
-    for at, plank in sight.planks {
-      for place, rider in plank.riders {
-        total = games.sum(game => Int(game.planks[at].riders[place].child.weight))
-        expect weight_in(estimate, at, rider.seat) == (F64(total) / F64(games.size)).round()
-      }
-    }
 
     if round.mover() == team and any_move(round, edit rng) is some(next) {
       endings = games.map(

@@ -1,12 +1,10 @@
-import random
 import test_tabs { BrowserTab, css, open_tab, wait }
+import ./diaries { for_two, one_move_from_a_draw, well_played }
 import ./diary { Diary }
-import ./picnic { Step }
+import ./rival { Captain }
 import ./round { Move }
 import ./rounds { show }
-import ./sight { Sight }
-import ./tabs { for_two, hand_of, open_after, open_diary, prompt_of }
-import ./rival { Captain }
+import ./tabs { open_after, open_diary, prompt_of }
 
 with test_tabs
 
@@ -61,22 +59,6 @@ test "a whole picnic ends with the right uncles, totals and winner, and is count
   expect tab.count(css(".record", text: "Not played yet")) == 2
 }
 
-// A finished picnic, in which Vera made your moves against Poppy.
-pub fn well_played() -> Diary {
-  var diary = Diary { seed: 3 }, rng = random.new(1)
-  while not diary.picnic().is_over() {
-    round = diary.picnic().round
-    if round.mover() is some(team) {
-      move = rival.choose(Sight(round, team), if team == :red { :vera } else { :poppy }, edit rng)
-      diary.record(:play(move), diary.bookmark())
-    } else {
-      diary.record(:deal_again, diary.bookmark())
-    }
-  }
-
-  diary
-}
-
 test "a win gets confetti, and goes on your record" {
   tab = open_diary(well_played())
   wait(3s)
@@ -84,28 +66,6 @@ test "a win gets confetti, and goes on your record" {
     and tab.count(css(".confetti")) == 1
   tab.click("Play again")
   expect tab.texts(css("#play-poppy .record")) == ["You've won 1 of 1"]
-}
-
-// You have Ned, Raj and Magnus, for 160. Poppy has Gus, Lou, Bruno and Wen, for 218. Kofi rose on a
-// tie, and only Sal, who's worth 58, is still down.
-fn one_move_from_a_draw() -> Diary {
-  lunch = [
-    show(:hana, 1, 4), show(:tess, 2, 5), show(:theo, 2, 4), show(:kit, 1, 5), show(:hugo, 0, 5),
-  ]
-  tea = [
-    show(:hugo, 1, 2), show(:tess, 2, 4), show(:juno, 0, 5), show(:otto, 0, 3), show(:hana, 2, 5),
-    show(:mina, 1, 5), show(:opal, 1, 4), show(:jude, 1, 3),
-  ]
-  supper = [
-    show(:kit, 0, 4), show(:hugo, 2, 4), show(:hana, 2, 5), show(:juno, 1, 4), show(:opal, 1, 5),
-    show(:jude, 0, 5),
-  ]
-  steps = lunch.map(move => Step.play(move))
-    + [Step.deal_again]
-    + tea.map(move => Step.play(move))
-    + [Step.deal_again]
-    + supper.map(move => Step.play(move))
-  Diary { seed: 3, steps }
 }
 
 test "level scores are a draw, which counts as played but not won" {
@@ -159,42 +119,4 @@ test "a new picnic in another tab takes the result away, and keeps the record" {
   expect not tab.is_visible("Play again") and tab.is_visible("Cousin Vera")
   tab.click("New game")
   expect tab.has_text(css("#play-poppy .record"), "of 1")
-}
-
-test "a new game warns of the one under way, and can be canceled" {
-  tab = open_after([show(:dot, 0, 1), show(:dex, 0, 2)])
-  tab.click(css(".blanket-button"))
-  tab.click("New game")
-  expect tab.is_visible("This ends the picnic that you're playing.")
-  tab.click("Cancel")
-  expect hand_of(tab) == "Kay Remy Hana Hugo Theo"
-
-  tab.click("New game")
-  tab.click(css("#play-felix"))
-  expect tab.count(css(".rider")) == 0 and tab.texts(css(".score p")) == ["You 0", "Felix 0"]
-  expect tab.attribute(css(".blanket-button"), "aria-pressed") == "false"
-}
-
-test "a rival who was thinking doesn't move in the new game" {
-  tab = open_after([show(:dot, 0, 1)])
-  tab.click("New game")
-  tab.click(css("#play-poppy"))
-  wait(1m)
-  expect tab.count(css(".rider")) == 0
-}
-
-test "with the scores at their widest, no words spill over at any width" {
-  set_time_limit(4m)
-  tab = open_diary(one_move_from_a_draw())
-
-  // The styles change at multiples of 20, so one past those is where each has the least room.
-  var too_narrow = List<Int>()
-  for width in 321..1921 by 20 {
-    tab.resize(width, 700)
-    if tab.overflows_horizontally(css("html, h1, .course, .score p, .tools, .sign p, bdi, aside")) {
-      too_narrow.push(width)
-    }
-  }
-
-  expect too_narrow == []
 }

@@ -1,7 +1,8 @@
 import test_tabs { css, wait }
+import ./diaries { diary_after }
 import ./diary { Diary }
 import ./rounds { hide, show }
-import ./tabs { diary_after, open_diary, prompt_of, saved_in }
+import ./tabs { open_diary, prompt_of, saved_in }
 
 with test_tabs
 

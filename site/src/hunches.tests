@@ -9,6 +9,28 @@ import ./round { Move, PlankIndex }
 import ./rounds { after, hide, show }
 import ./tabs { open_after, open_diary, take_turn }
 
+test "the rival says what it makes of your hidden children" with test_tabs {
+  // Only Dex has been shown, and the other 17 cards average 5.2.
+  near = open_after([hide(:dot, 2, 1), show(:dex, 1, 1)])
+  expect near.texts(css("#plank-2 .hunch[data-seat='1']")) == ["5?"]
+    and near.count(css(".hunch")) == 1
+
+  // Here an 8 or a 9 would have raised Ned, and the rest average 4.2.
+  far = open_after([hide(:dot, 0, 5), show(:dex, 1, 1)])
+  expect far.texts(css(".boast")) == ["“Seat 5 on Ned's plank? About 4, I'd say.”"]
+}
+
+test "each of two blankets gets its own guess" with test_tabs {
+  tab = open_after([hide(:dot, 0, 5), show(:dex, 1, 1), hide(:kay, 2, 1), show(:bea, 1, 2)])
+  expect tab.texts(css("#plank-0 .hunch")) == ["4?"]
+  expect tab.texts(css("#plank-2 .hunch")) == ["6?"]
+}
+
+test "the rival's guess doesn't give away the child that it hid on the same plank" with test_tabs {
+  beside_dex = open_after([hide(:dot, 0, 3), hide(:dex, 0, 4)]).texts(css(".hunch"))
+  expect open_after([hide(:dot, 0, 3), hide(:tess, 0, 4)]).texts(css(".hunch")) == beside_dex
+}
+
 test "the rival allows for its own blanket, and doesn't say a weight that would have raised Raj"
     with test_tabs {
   set_time_limit(120s)

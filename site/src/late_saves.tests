@@ -7,7 +7,7 @@ import test_tabs { BrowserTab, css, open_blank_tab, open_tab, wait }
 import ./diary { Diary }
 import ./random_play { any_move }
 import ./rounds { show }
-import ./tabs { open_after, open_diary, saved_in, take_turn }
+import ./tabs { open_after, open_diary, open_saved, saved_in, take_turn }
 
 with test_tabs
 
@@ -73,9 +73,7 @@ test "if a late save lands while no window is open, the rival just plays its las
     == ["Poppy sat Otto on Ned's plank: 5×1=5.", "You sat Kay on Raj's plank: 4×1=4."]
   tab.close()
 
-  next = open_blank_tab()
-  next.store(:local, "diary", late)
-  next.visit("/")
+  next = open_saved(late else panic("the move was saved"))
   expect next.texts(css(".move")) == moves[1..] and moves.size == 4
   wait(2s)
   expect next.texts(css(".move")) == moves

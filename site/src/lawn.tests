@@ -1,7 +1,8 @@
 import test_tabs { css, wait }
+import ./diaries { one_move_from_a_draw }
 import ./positions { gus_is_full }
 import ./rounds { hide, show }
-import ./tabs { open_after, open_for_two }
+import ./tabs { open_after, open_diary, open_for_two }
 
 with test_tabs
 
@@ -65,4 +66,20 @@ test "in a short window, a long notebook doesn't push a seat under the cloth" {
     seat = tab.bounding_box(css("#seat-2-1"))
     expect seat.y + seat.height <= tab.bounding_box(css(".cloth")).y
   }
+}
+
+test "with the scores at their widest, no words spill over at any width" {
+  set_time_limit(4m)
+  tab = open_diary(one_move_from_a_draw())
+
+  // The styles change at multiples of 20, so one past those is where each has the least room.
+  var too_narrow = List<Int>()
+  for width in 321..1921 by 20 {
+    tab.resize(width, 700)
+    if tab.overflows_horizontally(css("html, h1, .course, .score p, .tools, .sign p, bdi, aside")) {
+      too_narrow.push(width)
+    }
+  }
+
+  expect too_narrow == []
 }

@@ -1,18 +1,11 @@
-import test_tabs { BrowserTab, css, open_blank_tab, open_tab, wait }
+import test_tabs { BrowserTab, css, open_tab, wait }
 import ./rounds { show }
-import ./tabs { open_after }
+import ./tabs { open_after, open_saved }
 
 with test_tabs
 
 const damaged = `{"seed":3,"steps":[{"play":{"child":"dot","plank":7,"seat":1}}]}`
 const notice = "Your saved game couldn't be read, so this is a new one, with no record of wins."
-
-fn open_saved(text: Str) -> BrowserTab {
-  tab = open_blank_tab()
-  tab.store(:local, "diary", text)
-  tab.visit("/")
-  tab
-}
 
 fn make_a_move(tab: BrowserTab) {
   tab.press_in(css(".child-card:nth-child(1)"), "enter")

@@ -1,14 +1,14 @@
 import json
 import random
-import test_tabs { BrowserTab, css, open_blank_tab, role, wait }
+import test_tabs { BrowserTab, css, role, wait }
+import ./diaries { diary_after, pair_of }
 import ./diary { Diary }
 import ./family { Team }
 import ./picnic { Picnic }
-import ./players { pair_of }
 import ./random_play { steps_to_end }
 import ./rounds { show }
 import ./tabs {
-  diary_after, hand_of, is_warning_in_view, open_after, open_diary, open_for_two, prompt_of,
+  hand_of, is_warning_in_view, open_after, open_diary, open_for_two, open_saved, prompt_of,
   saved_in, take_turn, type_names,
 }
 
@@ -87,6 +87,28 @@ test "the dialog's words stay clear of its fields on a phone" {
   expect not tab.overflows_horizontally(css("dialog"))
 }
 
+test "a new game warns of the one under way, and can be canceled" {
+  tab = open_after([show(:dot, 0, 1), show(:dex, 0, 2)])
+  tab.click(css(".blanket-button"))
+  tab.click("New game")
+  expect tab.is_visible("This ends the picnic that you're playing.")
+  tab.click("Cancel")
+  expect hand_of(tab) == "Kay Remy Hana Hugo Theo"
+
+  tab.click("New game")
+  tab.click(css("#play-felix"))
+  expect tab.count(css(".rider")) == 0 and tab.texts(css(".score p")) == ["You 0", "Felix 0"]
+  expect tab.attribute(css(".blanket-button"), "aria-pressed") == "false"
+}
+
+test "a rival who was thinking doesn't move in the new game" {
+  tab = open_after([show(:dot, 0, 1)])
+  tab.click("New game")
+  tab.click(css("#play-poppy"))
+  wait(1m)
+  expect tab.count(css(".rider")) == 0
+}
+
 const windows = [
   (320, 568), (360, 640), (375, 553), (375, 667), (667, 320), (844, 390), (1280, 800),
 ]
@@ -134,9 +156,7 @@ const tea_with_felix = `{"seed":3,"captain":"felix","steps":[`
 
 test "an old save opens where it was, and a pair's record is kept apart from its rivals'" {
   set_time_limit(120s)
-  tab = open_blank_tab()
-  tab.store(:local, "diary", tea_with_felix)
-  tab.visit("/")
+  tab = open_saved(tea_with_felix)
   expect tab.is_visible("Tea, round 2 of 3")
     and tab.texts(css(".score p")) == ["You 90", "Felix 60"]
   expect tab.texts(css(".move")) == ["Felix sat Hugo on Kofi's plank: 8×2=16."]

@@ -1,10 +1,9 @@
 import json
 import test_tabs { BrowserTab, css, open_tab, wait }
+import ./diaries { diary_after, for_two }
 import ./positions { blue_has_played_on, red_has_just_hugo, red_has_run_out, theo_would_win_gus }
 import ./rounds { hide, show }
-import ./tabs {
-  deck_of, diary_after, for_two, hand_of, open_for_two, prompt_of, sign_of, take_turn,
-}
+import ./tabs { deck_of, hand_of, open_for_two, prompt_of, sign_of, take_turn }
 
 with test_tabs
 

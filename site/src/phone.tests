@@ -1,6 +1,7 @@
 // No tag is ever out of sight, since a seat without its tag looks safe.
 import random
 import test_tabs { BoundingBox, BrowserTab, css, wait }
+import ./diaries { diary_after, for_two }
 import ./diary { Diary }
 import ./estimate { Estimate }
 import ./family { Child, Team }
@@ -11,7 +12,7 @@ import ./random_play { first_moment, steps_to_end }
 import ./round { Move }
 import ./rounds { hide, show }
 import ./sight { Sight }
-import ./tabs { diary_after, for_two, open_diary, prompt_of }
+import ./tabs { open_diary, prompt_of }
 
 with test_tabs
 

@@ -1,6 +1,4 @@
-pub fn pair_of(red: Str, blue: Str) -> Pair {
-  Pair.from_typed(red, blue) else panic("the names match")
-}
+import ./diaries { pair_of }
 
 fn kept_of(typed: Str) -> Text { pair_of(typed, "Ben").red }
 

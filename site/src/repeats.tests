@@ -1,10 +1,10 @@
 // A repeated press never opens a hand, and never ends a picnic.
 import test_tabs { BoundingBox, BrowserTab, css, wait }
-import ./finale { well_played }
+import ./diaries { for_two, well_played }
 import ./positions { lunch_is_over }
 import ./rounds { show }
 import ./tabs {
-  for_two, hand_of, is_warning_in_view, open_after, open_diary, open_for_two, prompt_of, saved_in,
+  hand_of, is_warning_in_view, open_after, open_diary, open_for_two, prompt_of, saved_in,
   type_names,
 }
 

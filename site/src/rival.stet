@@ -6,7 +6,7 @@ import ./estimate { Estimate }
 import ./family { Child, Team }
 import ./plank { Plank, Seat, seat_count }
 import ./round { Move, Round, Side, plank_count }
-import ./sight { Sight, TeamSight }
+import ./sight { TeamSight }
 
 // A captain tries every move on `deals` imagined deals. With each of its `rethinks`, it drops the
 // worse half of the moves and tries the rest again.

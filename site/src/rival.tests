@@ -1,6 +1,7 @@
 import ./picnic { Picnic }
 import ./random_play { any_move }
 import ./rounds { after, hide, round_of, show }
+import ./sight { Sight }
 
 // Plays a whole picnic, in which every move has to be allowed, and returns the winner.
 fn contest(seed: Int, red: Captain, blue: Captain) -> Team? {

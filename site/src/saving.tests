@@ -1,7 +1,8 @@
 import json
-import test_tabs { css, open_blank_tab, open_tab, wait }
+import test_tabs { css, open_tab, wait }
+import ./diaries { diary_after }
 import ./rounds { show }
-import ./tabs { diary_after, hand_of, open_after, open_diary, prompt_of, take_turn }
+import ./tabs { hand_of, open_after, open_diary, open_saved, prompt_of, take_turn }
 
 with test_tabs
 
@@ -79,9 +80,7 @@ test "the game goes on when it can't be saved" {
 test "an older save's records stay, and the next save has the same words for the winners" {
   set_time_limit(120s)
   records = `"results":[{"captain":"poppy","winner":"you"},{"captain":"vera","winner":"rival"}]`
-  tab = open_blank_tab()
-  tab.store(:local, "diary", `{"seed":3,"captain":"felix",` + records + `}`)
-  tab.visit("/")
+  tab = open_saved(`{"seed":3,"captain":"felix",` + records + `}`)
   take_turn(tab, show(:dot, 2, 1))
   wait(2s)
   expect tab.stored(:local, "diary")

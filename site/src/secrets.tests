@@ -1,15 +1,16 @@
 // Whatever is on the page, it tells nobody more about another's cards than the rules do.
 import random
 import test_tabs { css, role, wait }
+import ./diaries { diary_after, for_two, steps_of }
 import ./diary { Diary }
 import ./family { Child, Team }
-import ./picnic { Picnic, Step }
+import ./picnic { Picnic }
 import ./positions { dex_and_bea_are_back, gus_is_lost }
 import ./random_play { any_moves }
 import ./round { Move }
 import ./rounds { after, hide, show }
 import ./sight { Sight }
-import ./tabs { diary_after, for_two, open_diary, open_for_two, take_turn }
+import ./tabs { open_diary, open_for_two, take_turn }
 
 // These all deal you the same hand, and deal the rival different ones.
 const look_alike_seeds = [3, 40_850, 107_794, 171_251, 272_248, 273_474]
@@ -28,7 +29,7 @@ test "two games that differ only in the rival's secrets give the same page" with
     count = rng.between(1, 12)
     moves = any_moves(Picnic(seed).round, count, edit rng)
     round = after(Picnic(seed).round, moves)
-    real = Diary { seed, steps: moves.map(move => Step.play(move)) }
+    real = Diary { seed, steps: steps_of(moves) }
     other = look_alike(moves, Sight(round, :red), edit rng)
     if other == real { continue }
     picked = if round.mover() is none { none } else { rng.choice(round.red.hand) }
@@ -95,7 +96,7 @@ test "neither the shared view nor a player's own gives away another's secrets" w
     moves = any_moves(Picnic(seed).round, count, edit rng)
     round = after(Picnic(seed).round, moves)
     if viewer is not none and round.mover() != viewer { continue }
-    real = Diary { seed, steps: moves.map(move => Step.play(move)) }
+    real = Diary { seed, steps: steps_of(moves) }
     other = with_other_secrets(real, viewer, edit rng) else continue
     expect page_for(other, viewer) == page_for(real, viewer)
     compared += 1

@@ -9,7 +9,7 @@ import ./round {
   PlankIndex, Round, copies, has_no_doubles, has_true_record, is_held_unless_seated, plank_count,
   sits_in_one_place,
 }
-import ./sight { PlankSight, Sight, is_seen_with, is_unseen, looks_like }
+import ./sight { PlankSight, Sight, is_unseen, looks_like }
 
 part proofs/suspects
 

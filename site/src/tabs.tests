@@ -1,29 +1,20 @@
 // Helpers for page tests.
 import json
 import test_tabs { BrowserTab, css, open_blank_tab, role }
+import ./diaries { diary_after, for_two }
 import ./diary { Diary }
-import ./picnic { Step }
-import ./players { pair_of }
-import ./positions { usual_seed }
 import ./round { Move }
 
-pub fn diary_after(moves: [Move]) -> Diary {
-  Diary { seed: usual_seed, steps: moves.map(move => Step.play(move)) }
-}
-
-pub fn open_diary(diary: Diary) -> BrowserTab {
+pub fn open_saved(text: Str) -> BrowserTab {
   tab = open_blank_tab()
-  tab.store(:local, "diary", json.encode(diary))
+  tab.store(:local, "diary", text)
   tab.visit("/")
   tab
 }
 
-pub fn open_after(moves: [Move]) -> BrowserTab { open_diary(diary_after(moves)) }
+pub fn open_diary(diary: Diary) -> BrowserTab { open_saved(json.encode(diary)) }
 
-// Ann is red, and is dealt what you'd be. Ben is blue.
-pub fn for_two(diary: Diary, red: Str = "Ann", blue: Str = "Ben") -> Diary {
-  Diary { ..diary, players: :between(pair_of(red, blue)), last_pair: pair_of(red, blue) }
-}
+pub fn open_after(moves: [Move]) -> BrowserTab { open_diary(diary_after(moves)) }
 
 pub fn open_for_two(moves: [Move]) -> BrowserTab { open_diary(for_two(diary_after(moves))) }
 

@@ -1,5 +1,5 @@
+import ./diaries { pair_of }
 import ./family { Team }
-import ./players { pair_of }
 import ./positions { lunch_after, lunch_is_over }
 import ./round { Move }
 import ./rounds { after, hide, round_of, show }

@@ -3,7 +3,6 @@ import ./family { Child, Team, Uncle }
 import ./hunches { Hunch }
 import ./odds { Chance }
 import ./picnic { Picnic }
-import ./plank { Outcome }
 import ./players { Players }
 import ./round { Move }
 import ./sight { PlankSight, SeenMove, Spotted }
